@@ -1,0 +1,59 @@
+// Who plays what, and where that puts everyone on the evening's clock. A Casting is only a
+// suggestion. It's a Plan that is known to keep the rules.
+import ./play { ActorId, Play, RoleId, Scene, SceneId }
+
+// One role in one scene, which is the least that can be handed to another actor.
+pub data Part { scene: SceneId, role: RoleId }
+
+pub data Casting { cuts: Set<SceneId> = Set(), cast: Map<Part, ActorId> = Map() }
+
+// The play as it goes on when everyone is well.
+pub fn Casting.usual(play: Play) -> Casting {
+  var casting = Casting {}
+  for scene in play.scenes {
+    for entrance in scene.entrances {
+      actor = play.roles[entrance.role].usual_actor else continue
+      casting.cast[Part { scene: scene.id, role: entrance.role }] = actor
+    }
+  }
+
+  casting
+}
+
+pub fn Casting.actor(self, scene: SceneId, role: RoleId) -> ActorId? {
+  @cast.get(Part { scene, role })
+}
+
+// An entrance that's played tonight, timed from the top of the show. `change` is its role's.
+pub data Appearance { part: Part, on: Int, off: Int, change: Int }
+
+// A cut scene takes no time, so it brings everything after it forward.
+pub fn running_time(scenes: [Scene], cuts: Set<SceneId>) -> Int {
+  scenes.sum(scene => if cuts.has(scene.id) { 0 } else { Int(scene.length) })
+}
+
+// Every entrance that's left after these cuts, in the order that they're made.
+pub fn appearances(play: Play, cuts: Set<SceneId>) -> List<Appearance> {
+  var found = List<Appearance>()
+  for at, scene in play.scenes {
+    if cuts.has(scene.id) { continue }
+    top = running_time(play.scenes[..at], cuts)
+    for entrance in scene.entrances {
+      found.push(Appearance {
+        part: Part { scene: scene.id, role: entrance.role },
+        on: top + entrance.on,
+        off: top + entrance.off,
+        change: play.roles[entrance.role].change,
+      })
+    }
+  }
+
+  found.sorted_by(appearance => appearance.on)
+}
+
+// Whether one actor couldn't make both of these.
+pub fn Appearance.clashes_with(self, other: Appearance) -> Bool {
+  is_before = @off + other.change <= other.on
+  is_after = other.off + @change <= @on
+  @part.role != other.part.role and not is_before and not is_after
+}

@@ -1,0 +1,47 @@
+// What must never happen in front of an audience, worded without looking at the rules. Each is
+// proved of every Plan.
+import ./casting { Part }
+import ./plan { Plan }
+import ./play { ActorId, RoleId, Scene }
+import ./promises { is_played, top_of }
+
+spec fn is_on_stage(plan: Plan, actor: ActorId, role: RoleId, second: Int) -> Bool {
+  any at, scene in plan.play.scenes {
+    is_played(plan.casting, scene)
+      and plan.casting.cast.get(Part { scene: scene.id, role }) == actor
+      and any entrance in scene.entrances {
+        entrance.role == role
+          and entrance.on <= second - top_of(plan.play, plan.casting, at) < entrance.off
+      }
+  }
+}
+
+// Pick any two seconds of the evening. If an actor is seen as two different people in them, the
+// seconds are further apart than the later costume takes, and so they're never the same second.
+pub proof fn nobody_changes_by_magic(
+  plan: Plan,
+  actor: ActorId,
+  roles: (RoleId, RoleId),
+  now: Int,
+  then: Int,
+) {
+  require roles.0 != roles.1 and now <= then
+  require is_on_stage(plan, actor, roles.0, now) and is_on_stage(plan, actor, roles.1, then)
+  claim then - now > plan.play.roles[roles.1].change
+}
+
+pub proof fn the_sick_stay_in_bed(plan: Plan, actor: ActorId, role: RoleId, second: Int) {
+  require plan.night.out.has(actor)
+  claim not is_on_stage(plan, actor, role, second)
+}
+
+// However long a chain of scenes that each need the next, if the first is played then so is the
+// last.
+pub proof fn no_thread_is_lost(plan: Plan, chain: [Scene]) {
+  require chain.size > 0 and is_played(plan.casting, chain[0])
+  require every scene in chain { plan.play.scenes.has(scene) }
+  require every at in 1..chain.size { chain[at - 1].needs.has(chain[at].id) }
+  claim is_played(plan.casting, chain[chain.size - 1])
+
+  if chain.size > 1 { no_thread_is_lost(plan, chain[1..]) }
+}

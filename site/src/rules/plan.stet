@@ -1,0 +1,96 @@
+// A casting that keeps every rule. The search only makes suggestions, and `Plan.check` is the one
+// way to turn a suggestion into something that the page will show as tonight's casting.
+import ./casting { Casting, Part, running_time }
+import ./night { Cover, Night }
+import ./play { Play }
+import ./promises {
+  cuts_only_what_can_go, is_fully_cast, leaves_time_to_change, splits_only_if_approved,
+}
+
+pub type Plan { pub readonly play: Play, pub readonly night: Night, pub readonly casting: Casting }
+  claim is_fully_cast(@play, @night, @casting)
+  claim leaves_time_to_change(@play, @casting)
+  claim splits_only_if_approved(@play, @night, @casting)
+  claim cuts_only_what_can_go(@play, @night, @casting)
+
+pub fn Plan.check(play: Play, night: Night, casting: Casting) -> Plan? {
+  // It refuses nothing that keeps the rules.
+  claim (result is not none)
+    == (is_fully_cast(play, night, casting)
+      and leaves_time_to_change(play, casting)
+      and splits_only_if_approved(play, night, casting)
+      and cuts_only_what_can_go(play, night, casting))
+  claim if result is some(plan) {
+    plan.play == play and plan.night == night and plan.casting == casting
+  }
+
+  is_sound = are_cuts_allowed(play, night, casting)
+    and is_cast(play, night, casting)
+    and not has_clash(play, casting)
+    and not has_unapproved_split(play, night, casting)
+
+  if is_sound { Plan { play, night, casting } } else { none }
+}
+
+fn are_cuts_allowed(play: Play, night: Night, casting: Casting) -> Bool {
+  claim result == cuts_only_what_can_go(play, night, casting)
+
+  play.scenes.all(scene => {
+    if casting.cuts.has(scene.id) { return scene.is_optional and not night.kept.has(scene.id) }
+    not scene.needs.any(needed => casting.cuts.has(needed))
+  })
+}
+
+fn is_cast(play: Play, night: Night, casting: Casting) -> Bool {
+  claim result == is_fully_cast(play, night, casting)
+
+  play.scenes.all(scene => {
+    casting.cuts.has(scene.id) or scene.entrances.all(entrance => {
+      has_actor(play, night, casting, Part { scene: scene.id, role: entrance.role })
+    })
+  })
+}
+
+fn has_actor(play: Play, night: Night, casting: Casting, part: Part) -> Bool {
+  actor = casting.cast.get(part) else return false
+  if night.out.has(actor) or not play.actors.has(actor) { return false }
+  if play.roles[part.role].usual_actor == actor { return true }
+  knowledge = night.knows.get(Cover { actor, role: part.role }) else return false
+  knowledge.covers(part.scene)
+}
+
+fn has_clash(play: Play, casting: Casting) -> Bool {
+  claim result == not leaves_time_to_change(play, casting)
+
+  for i, earlier in play.scenes {
+    for j, later in play.scenes {
+      if casting.cuts.has(earlier.id) or casting.cuts.has(later.id) { continue }
+      earlier_top = running_time(play.scenes[..i], casting.cuts)
+      later_top = running_time(play.scenes[..j], casting.cuts)
+      if earlier.entrances.any(first => later.entrances.any(second => {
+        comes_on = later_top + second.on
+        first.role != second.role
+          and earlier_top + first.on <= comes_on
+          and comes_on < earlier_top + first.off + play.roles[second.role].change
+          and casting.actor(earlier.id, first.role) == casting.actor(later.id, second.role)
+      })) {
+        return true
+      }
+    }
+  }
+
+  false
+}
+
+fn has_unapproved_split(play: Play, night: Night, casting: Casting) -> Bool {
+  claim result == not splits_only_if_approved(play, night, casting)
+
+  play.scenes.any(one => play.scenes.any(other => {
+    if casting.cuts.has(one.id) or casting.cuts.has(other.id) { return false }
+    one.entrances.any(entrance => {
+      other.has(entrance.role)
+        and casting.actor(one.id, entrance.role) != casting.actor(other.id, entrance.role)
+        and night.splits.get(entrance.role) != true
+    })
+  }))
+}

@@ -1,0 +1,84 @@
+import ./night { Knowledge }
+import ./sketch { actor, add_scene, role, scene }
+
+// Ann has just the 60 seconds of Song to get from the King into the Ghost.
+fn haunting(ghost_change: Int = 60) -> Play {
+  var play = sketch.company("Haunting", [
+    ("Ann", [("King", 20), ("Ghost", ghost_change)]),
+    ("Bo", [("Fool", 10)]),
+    ("Cy", []),
+  ])
+
+  add_scene(edit play, "Court", "2", ["King", "Fool 0:30-1:00"])
+  add_scene(edit play, "Song", "1", ["Fool"], is_optional: true)
+  add_scene(edit play, "Crypt", "2", ["Ghost"])
+  add_scene(edit play, "Letter", "1", ["Fool"], is_optional: true)
+  add_scene(edit play, "Reply", "1", ["Fool"], is_optional: true, needs: ["Letter"])
+  play
+}
+
+fn passes(play: Play, night: Night, casting: Casting) -> Bool {
+  Plan.check(play, night, casting) is not none
+}
+
+fn cutting(play: Play, titles: [Str]) -> Casting {
+  Casting { ..Casting.usual(play), cuts: Set.of(titles.map(title => scene(play, title))) }
+}
+
+fn recast(edit casting: Casting, play: Play, title: Str, role_name: Str, name: Str) {
+  casting.cast[Part { scene: scene(play, title), role: role(play, role_name) }] = actor(play, name)
+}
+
+fn teach(edit night: Night, play: Play, name: Str, role_name: Str, knowledge: Knowledge) {
+  night.knows[Cover { actor: actor(play, name), role: role(play, role_name) }] = knowledge
+}
+
+test "a change may take exactly the time there is, and not a second more" {
+  expect passes(haunting(), Night {}, Casting.usual(haunting()))
+  expect not passes(haunting(ghost_change: 61), Night {}, Casting.usual(haunting()))
+}
+
+test "a cut can't take away the time that a change needs" {
+  expect not passes(haunting(), Night {}, cutting(haunting(), ["Song"]))
+  expect passes(haunting(ghost_change: 0), Night {}, cutting(haunting(), ["Song"]))
+}
+
+test "a scene is cut only if it's optional, not kept and not needed" {
+  play = haunting()
+  expect passes(play, Night {}, cutting(play, ["Reply"]))
+  expect passes(play, Night {}, cutting(play, ["Letter", "Reply"]))
+  expect not passes(play, Night {}, cutting(play, ["Letter"]))
+  expect not passes(play, Night {}, cutting(play, ["Crypt"]))
+  expect not passes(play, Night { kept: Set.of([scene(play, "Reply")]) }, cutting(play, ["Reply"]))
+}
+
+test "a cover has to be here, know the scene and be offstage" {
+  play = haunting()
+  var night = Night { out: Set.of([actor(play, "Ann")]) }, casting = Casting.usual(play)
+  expect not passes(play, night, casting)
+
+  recast(edit casting, play, "Court", "King", "Cy")
+  recast(edit casting, play, "Crypt", "Ghost", "Cy")
+  teach(edit night, play, "Cy", "King", :whole_part)
+  expect not passes(play, night, casting)
+  teach(edit night, play, "Cy", "Ghost", :only([scene(play, "Court")]))
+  expect not passes(play, night, casting)
+  teach(edit night, play, "Cy", "Ghost", :only([scene(play, "Crypt")]))
+  expect passes(play, night, casting)
+
+  recast(edit casting, play, "Court", "King", "Bo")
+  teach(edit night, play, "Bo", "King", :whole_part)
+  expect not passes(play, night, casting)
+}
+
+test "a role is split only with approval" {
+  play = haunting()
+  var night = Night {}, casting = Casting.usual(play)
+  recast(edit casting, play, "Song", "Fool", "Cy")
+  teach(edit night, play, "Cy", "Fool", :whole_part)
+  expect not passes(play, night, casting)
+  night.splits[role(play, "Fool")] = false
+  expect not passes(play, night, casting)
+  night.splits[role(play, "Fool")] = true
+  expect passes(play, night, casting)
+}

@@ -1,0 +1,88 @@
+// The rules of the brief, stated for the prover. Nothing here runs, and nothing here calls the code
+// that it judges, so one slip can't change both.
+import ./casting { Casting, Part }
+import ./night { Cover, Night }
+import ./play { ActorId, Entrance, Play, Scene }
+
+pub spec fn is_played(casting: Casting, scene: Scene) -> Bool { not casting.cuts.has(scene.id) }
+
+pub spec fn actor_of(casting: Casting, scene: Scene, entrance: Entrance) -> ActorId? {
+  casting.cast.get(Part { scene: scene.id, role: entrance.role })
+}
+
+// When the scene at this position begins tonight.
+pub spec fn top_of(play: Play, casting: Casting, at: Int) -> Int {
+  require 0 <= at <= play.scenes.size
+
+  play.scenes[..at].sum(scene => if casting.cuts.has(scene.id) { 0 } else { Int(scene.length) })
+}
+
+// Every entrance is made by a member of the company who is here, in their own role or in a scene
+// that they're said to know.
+pub spec fn is_fully_cast(play: Play, night: Night, casting: Casting) -> Bool {
+  every scene in play.scenes {
+    every entrance in scene.entrances {
+      if is_played(casting, scene) {
+        actor_of(casting, scene, entrance) is some(actor)
+          and play.actors.has(actor)
+          and not night.out.has(actor)
+          and knows(play, night, actor, scene, entrance)
+      }
+    }
+  }
+}
+
+spec fn knows(play: Play, night: Night, actor: ActorId, scene: Scene, entrance: Entrance) -> Bool {
+  said = night.knows.get(Cover { actor, role: entrance.role })
+  play.roles.get(entrance.role)?.usual_actor == actor
+    or said is some(:whole_part)
+    or (said is some(:only(scenes)) and scenes.has(scene.id))
+}
+
+// Whenever an actor comes on in one role, and then or later in another, they're off for at least
+// the second role's change time in between.
+pub spec fn leaves_time_to_change(play: Play, casting: Casting) -> Bool {
+  every i, earlier in play.scenes {
+    every j, later in play.scenes {
+      every first in earlier.entrances {
+        every second in later.entrances {
+          if is_played(casting, earlier)
+              and is_played(casting, later)
+              and actor_of(casting, earlier, first) == actor_of(casting, later, second)
+              and first.role != second.role
+              and top_of(play, casting, i) + first.on <= top_of(play, casting, j) + second.on {
+            (top_of(play, casting, j) + second.on) - (top_of(play, casting, i) + first.off)
+              >= play.roles[second.role].change
+          }
+        }
+      }
+    }
+  }
+}
+
+// A role keeps one actor all evening, unless splitting it was approved.
+pub spec fn splits_only_if_approved(play: Play, night: Night, casting: Casting) -> Bool {
+  every one in play.scenes {
+    every other in play.scenes {
+      every first in one.entrances {
+        every second in other.entrances {
+          if is_played(casting, one) and is_played(casting, other) and first.role == second.role {
+            actor_of(casting, one, first) == actor_of(casting, other, second)
+              or night.splits.get(first.role) == true
+          }
+        }
+      }
+    }
+  }
+}
+
+// Only an optional scene is cut, and never while a remaining scene depends on it.
+pub spec fn cuts_only_what_can_go(play: Play, night: Night, casting: Casting) -> Bool {
+  every scene in play.scenes {
+    if is_played(casting, scene) {
+      every needed in scene.needs { not casting.cuts.has(needed) }
+    } else {
+      scene.is_optional and not night.kept.has(scene.id)
+    }
+  }
+}
