@@ -1,0 +1,102 @@
+// One running order boiled down for the search: what has to be cast, who could take it, and what
+// can't go to the same actor. Actors, roles and slots are known here by their positions.
+import ../rules/casting { Appearance, Part }
+import ../rules/night { Cover, Night }
+import ../rules/play { ActorId, Play, RoleId }
+
+// What the search makes of a question that hasn't been answered.
+pub type Outlook = hopeful | confirmed_only
+
+// Prices say how much upheaval something is. A cover also costs one for each minute that the role
+// is on stage, so that small roles are handed on before large ones.
+const cover_price = 30
+const split_price = 20
+const question_price = 6
+
+// What goes to one actor as a piece: a whole role, or one scene of a role that may be split.
+// `prices` has what it costs to bring each actor into the role, or none if they can't take this.
+pub data Slot {
+  role: Size,
+  appearances: List<Appearance>,
+  usual_actor: Size?,
+  prices: List<Int?>,
+  rivals: List<Size> = [],
+}
+
+// `split_prices` has what each role costs for every actor after its first.
+pub data Puzzle { actors: List<ActorId>, split_prices: List<Int> = [], slots: List<Slot> = [] }
+
+pub fn Puzzle.new(play: Play, night: Night, outlook: Outlook, tonight: [Appearance]) -> Puzzle {
+  var puzzle = Puzzle { actors: least_busy_first(play, night, tonight) }
+  for role, appearances in tonight.group_by(it => it.part.role) {
+    puzzle.add_role(play, night, outlook, role, appearances)
+  }
+
+  for at in 0..puzzle.slots.size {
+    for other in 0..at {
+      if not puzzle.slots[at].clashes_with(puzzle.slots[other]) { continue }
+      puzzle.slots[at].rivals.push(other)
+      puzzle.slots[other].rivals.push(at)
+    }
+  }
+
+  puzzle
+}
+
+// The search prefers earlier actors when all else is equal.
+fn least_busy_first(play: Play, night: Night, tonight: [Appearance]) -> List<ActorId> {
+  play.actors.keys().filter(actor => not night.out.has(actor)).sorted_by(actor => {
+    stage_time(tonight.filter(it => play.roles[it.part.role].usual_actor == actor))
+  })
+}
+
+pub fn stage_time(appearances: [Appearance]) -> Int { appearances.sum(it => it.off - it.on) }
+
+fn Puzzle.add_role(
+  edit self,
+  play: Play,
+  night: Night,
+  outlook: Outlook,
+  role: RoleId,
+  appearances: List<Appearance>,
+) {
+  approval = night.splits.get(role)
+  may_split = approval else (outlook is :hopeful)
+  pieces = if may_split {
+    appearances.group_by(it => it.part.scene).values()
+  } else {
+    [appearances]
+  }
+
+  usual = play.roles[role].usual_actor
+  price = cover_price + stage_time(appearances) / 60
+  for piece in pieces {
+    prices = @actors.map(actor => {
+      if actor == usual { return some(0) }
+      match night.knows.get(Cover { actor, role }) {
+        some(said) if piece.all(it => said.covers(it.part.scene)) => price
+        none if outlook is :hopeful => price + question_price
+        else => none
+      }
+    })
+
+    usual_actor = @actors.find_where(actor => actor == usual)
+    @slots.push(Slot { role: @split_prices.size, appearances: piece, usual_actor, prices })
+  }
+
+  @split_prices.push(if approval is none { split_price + question_price } else { split_price })
+}
+
+fn Slot.clashes_with(self, other: Slot) -> Bool {
+  @appearances.any(mine => other.appearances.any(theirs => mine.clashes_with(theirs)))
+}
+
+// Turns an actor for each slot into an actor for each part.
+pub fn Puzzle.cast(self, holders: [Size]) -> Map<Part, ActorId> {
+  var cast = Map<Part, ActorId>()
+  for at, slot in @slots {
+    for appearance in slot.appearances { cast[appearance.part] = @actors[holders[at]] }
+  }
+
+  cast
+}
