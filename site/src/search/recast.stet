@@ -1,0 +1,155 @@
+// Finds the cheapest way to fill a puzzle's slots. It starts from the usual casting and touches
+// only what it has to: a missing actor's slots are open, and giving one to somebody opens whichever
+// of their own it clashes with.
+import ./bottleneck
+import ./puzzle { Puzzle }
+
+// How many more steps the search may take. Casting is as hard as coloring a graph, so without a
+// limit an unlucky play could freeze the page.
+pub data Effort { steps_left: Int, has_run_out: Bool = false }
+
+// Returns each slot's actor. If the effort runs out, it returns the best that it had found.
+pub fn cheapest(puzzle: Puzzle, edit effort: Effort) -> List<Size>? {
+  if bottleneck.find(puzzle) is not none { return none }
+
+  // A low ceiling keeps the search from wandering down long chains of swaps before it has tried the
+  // short ones.
+  var ceiling = first_ceiling
+  loop {
+    var search = Search(puzzle, ceiling)
+    search.explore(puzzle, 0, edit effort)
+    if search.best is not none or not search.has_hit_ceiling or effort.has_run_out {
+      return search.best
+    }
+
+    ceiling += ceiling / 2
+  }
+}
+
+const first_ceiling = 100
+
+// `blocks` counts, for each slot and actor, the rival slots that the actor has been given.
+// `players` has, for each role, the actor of each slot that has been given out.
+type Search {
+  holders: List<Size?>,
+  blocks: List<List<Int>>,
+  players: List<List<Size>>,
+  is_always_open: List<Bool>,
+  ceiling: Int,
+  has_hit_ceiling: Bool = false,
+  best: List<Size>? = none,
+}
+
+fn Search.new(puzzle: Puzzle, ceiling: Int) -> Search {
+  Search {
+    holders: puzzle.slots.map(_ => none),
+    blocks: puzzle.slots.map(_ => List.filled(puzzle.actors.size, 0)),
+    players: puzzle.split_prices.map(_ => List<Size>()),
+    // The usual casting can clash with itself, as when a cut has shortened a change.
+    is_always_open: puzzle.slots.map(slot => {
+      slot.rivals.any(rival => puzzle.slots[rival].usual_actor == slot.usual_actor)
+    }),
+    ceiling,
+  }
+}
+
+fn Search.explore(edit self, puzzle: Puzzle, spent: Int, edit effort: Effort) {
+  if effort.steps_left <= 0 {
+    effort.has_run_out = true
+    return
+  }
+
+  effort.steps_left -= 1
+  match @survey(puzzle) {
+    :dead_end => {}
+    :complete => if @can_afford(spent) { @keep_as_best(puzzle, spent) }
+    :choose(slot, least, least_for_role) => for (actor, price) in @choices(puzzle, slot) {
+      if not @can_afford(spent + least - least_for_role + max(price, least_for_role)) { continue }
+      @give(puzzle, slot, actor)
+      @explore(puzzle, spent + price, edit effort)
+      @take_back(puzzle, slot, actor)
+    }
+  }
+}
+
+fn Search.can_afford(edit self, total: Int) -> Bool {
+  if total >= @ceiling { @has_hit_ceiling = true }
+  total < @ceiling
+}
+
+fn Search.keep_as_best(edit self, puzzle: Puzzle, spent: Int) {
+  @ceiling = spent
+  @best = List.filled_by(puzzle.slots.size, at => {
+    @holders[at] else puzzle.slots[at].usual_actor else panic("a slot with no actor is open")
+  })
+}
+
+// `slot` is the open one with the fewest choices. Filling all the open slots will cost at least
+// `least`, of which `least_for_role` is for this slot's role.
+type Survey = dead_end | complete | choose(slot: Size, least: Int, least_for_role: Int)
+
+fn Search.survey(self, puzzle: Puzzle) -> Survey {
+  var least = List.filled(@players.size, 0), hardest: Size? = none, fewest = Int.max_value()
+  for at, slot in puzzle.slots {
+    if not @is_open(puzzle, at) { continue }
+    var count = 0, lowest = Int.max_value()
+    for actor in 0..puzzle.actors.size {
+      lowest = min(lowest, @price(puzzle, at, actor) else continue)
+      count += 1
+    }
+
+    if count == 0 { return :dead_end }
+    least[slot.role] = max(least[slot.role], lowest)
+    if count < fewest { (hardest, fewest) = (at, count) }
+  }
+
+  slot = hardest else return :complete
+  :choose(slot, least.sum(), least[puzzle.slots[slot].role])
+}
+
+// A slot that isn't open or given out stays with its usual actor.
+fn Search.is_open(self, puzzle: Puzzle, at: Size) -> Bool {
+  if @holders[at] is not none { return false }
+  slot = puzzle.slots[at]
+  usual = slot.usual_actor else return true
+  @is_always_open[at] or @blocks[at][usual] > 0 or not @players[slot.role].is_empty()
+}
+
+fn Search.price(self, puzzle: Puzzle, at: Size, actor: Size) -> Int? {
+  if @blocks[at][actor] > 0 { return none }
+  slot = puzzle.slots[at]
+  to_join = try slot.prices[actor]
+  players = @players[slot.role]
+  if players.is_empty() { return to_join }
+  if players.has(actor) { 0 } else { to_join + puzzle.split_prices[slot.role] }
+}
+
+// The actors who could take a slot, with their prices. Those who would have to give up nothing come
+// first.
+fn Search.choices(self, puzzle: Puzzle, at: Size) -> List<(Size, Int)> {
+  var found = List<(Size, Int)>()
+  for actor in 0..puzzle.actors.size {
+    found.push((actor, @price(puzzle, at, actor) else continue))
+  }
+
+  found.sorted_by(((actor, price)) => {
+    (
+      puzzle.slots[at].rivals.count(
+        rival => puzzle.slots[rival].usual_actor == actor and @holders[rival] is none
+      ),
+      price,
+    )
+  })
+}
+
+fn Search.give(edit self, puzzle: Puzzle, at: Size, actor: Size) {
+  @holders[at] = actor
+  @players[puzzle.slots[at].role].push(actor)
+  for rival in puzzle.slots[at].rivals { @blocks[rival][actor] += 1 }
+}
+
+fn Search.take_back(edit self, puzzle: Puzzle, at: Size, actor: Size) {
+  @holders[at] = none
+  _ = @players[puzzle.slots[at].role].pop()
+  for rival in puzzle.slots[at].rivals { @blocks[rival][actor] -= 1 }
+}

@@ -1,0 +1,39 @@
+import ../rules/casting { appearances }
+import ../rules/night { Night }
+import ./puzzle { Outlook }
+import ./worlds { every_choice, small_world }
+
+// What these holders cost, or none if they break the puzzle's rules.
+fn total_price(puzzle: Puzzle, holders: [Size]) -> Int? {
+  var total = 0, seen = List<(Size, Size)>()
+  for at, slot in puzzle.slots {
+    price = try slot.prices[holders[at]]
+    if slot.rivals.any(rival => holders[rival] == holders[at]) { return none }
+    if seen.has((slot.role, holders[at])) { continue }
+    if seen.any(it => it.0 == slot.role) { total += puzzle.split_prices[slot.role] }
+    total += price
+    seen.push((slot.role, holders[at]))
+  }
+
+  total
+}
+
+test "the search finds as cheap a casting as trying them all does" (seed: u32, outlook: Outlook) {
+  (play, night) = small_world(seed)
+  puzzle = Puzzle(play, night, outlook, appearances(play, Set()))
+  all = every_choice(puzzle.slots.size, puzzle.actors.size)
+  lowest = all.filter_map(holders => total_price(puzzle, holders)).min()
+
+  var effort = Effort { steps_left: 100_000 }
+  match cheapest(puzzle, edit effort) {
+    some(holders) => expect lowest is not none and total_price(puzzle, holders) == lowest
+    none => expect lowest is none
+  }
+}
+
+test "a search that runs out of effort says so" {
+  (play, _) = small_world(1)
+  var effort = Effort { steps_left: 0 }
+  puzzle = Puzzle(play, Night {}, :hopeful, appearances(play, Set()))
+  expect cheapest(puzzle, edit effort) is none and effort.has_run_out
+}
