@@ -8,15 +8,35 @@ import ./puzzle { Puzzle }
 // limit an unlucky play could freeze the page.
 pub data Effort { steps_left: Int, has_run_out: Bool = false }
 
+fn Effort.spend(edit self, steps: Int) -> Bool {
+  @steps_left -= steps
+  if @steps_left < 0 { @has_run_out = true }
+  not @has_run_out
+}
+
+// Setting up a puzzle takes about as long as this many steps.
+const setup_steps = 100
+const first_ceiling = 100
+
 // Returns each slot's actor. If the effort runs out, it returns the best that it had found.
 pub fn cheapest(puzzle: Puzzle, edit effort: Effort) -> List<Size>? {
-  if bottleneck.find(puzzle) is not none { return none }
+  solve(puzzle, :cheapest, edit effort)
+}
+
+pub fn is_possible(puzzle: Puzzle, edit effort: Effort) -> Bool {
+  solve(puzzle, :anything, edit effort) is not none
+}
+
+type Goal = cheapest | anything
+
+fn solve(puzzle: Puzzle, goal: Goal, edit effort: Effort) -> List<Size>? {
+  if not effort.spend(setup_steps) or bottleneck.find(puzzle) is not none { return none }
 
   // A low ceiling keeps the search from wandering down long chains of swaps before it has tried the
   // short ones.
   var ceiling = first_ceiling
   loop {
-    var search = Search(puzzle, ceiling)
+    var search = Search(puzzle, goal, ceiling)
     search.explore(puzzle, 0, edit effort)
     if search.best is not none or not search.has_hit_ceiling or effort.has_run_out {
       return search.best
@@ -26,8 +46,6 @@ pub fn cheapest(puzzle: Puzzle, edit effort: Effort) -> List<Size>? {
   }
 }
 
-const first_ceiling = 100
-
 // `blocks` counts, for each slot and actor, the rival slots that the actor has been given.
 // `players` has, for each role, the actor of each slot that has been given out.
 type Search {
@@ -35,12 +53,13 @@ type Search {
   blocks: List<List<Int>>,
   players: List<List<Size>>,
   is_always_open: List<Bool>,
+  goal: Goal,
   ceiling: Int,
   has_hit_ceiling: Bool = false,
   best: List<Size>? = none,
 }
 
-fn Search.new(puzzle: Puzzle, ceiling: Int) -> Search {
+fn Search.new(puzzle: Puzzle, goal: Goal, ceiling: Int) -> Search {
   Search {
     holders: puzzle.slots.map(_ => none),
     blocks: puzzle.slots.map(_ => List.filled(puzzle.actors.size, 0)),
@@ -49,17 +68,13 @@ fn Search.new(puzzle: Puzzle, ceiling: Int) -> Search {
     is_always_open: puzzle.slots.map(slot => {
       slot.rivals.any(rival => puzzle.slots[rival].usual_actor == slot.usual_actor)
     }),
+    goal,
     ceiling,
   }
 }
 
 fn Search.explore(edit self, puzzle: Puzzle, spent: Int, edit effort: Effort) {
-  if effort.steps_left <= 0 {
-    effort.has_run_out = true
-    return
-  }
-
-  effort.steps_left -= 1
+  if not effort.spend(1) { return }
   match @survey(puzzle) {
     :dead_end => {}
     :complete => if @can_afford(spent) { @keep_as_best(puzzle, spent) }
@@ -78,7 +93,7 @@ fn Search.can_afford(edit self, total: Int) -> Bool {
 }
 
 fn Search.keep_as_best(edit self, puzzle: Puzzle, spent: Int) {
-  @ceiling = spent
+  @ceiling = if @goal is :cheapest { spent } else { 0 }
   @best = List.filled_by(puzzle.slots.size, at => {
     @holders[at] else puzzle.slots[at].usual_actor else panic("a slot with no actor is open")
   })

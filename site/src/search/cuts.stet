@@ -1,0 +1,97 @@
+// Chooses the running order: the one that loses the least stage time and can still be cast. A cut
+// isn't always a help, since it also shortens the changes that ran through that scene.
+import ../rules/casting { Casting, appearances }
+import ../rules/night { Night }
+import ../rules/play { Play, Scene, SceneId }
+import ./bottleneck { Bottleneck }
+import ./puzzle { Outlook, Puzzle }
+import ./recast { Effort }
+
+// Returns none if there's no way, or if the effort ran out before one was found.
+pub fn best_casting(play: Play, night: Night, outlook: Outlook, edit effort: Effort) -> Casting? {
+  var search = Search { play, night, outlook, effort }
+  search.explore(Set(), cuttable(play, night))
+  effort = search.effort
+  search.best
+}
+
+// Looks for a bottleneck that no cut could clear.
+pub fn unavoidable_bottleneck(play: Play, night: Night) -> Bottleneck? {
+  bottleneck.find(puzzle_without(play, night, :hopeful, Set(), cuttable(play, night)))
+}
+
+// The scenes that could go, longest first. That leaves out an optional one that another needs, if
+// that other has to stay.
+pub fn cuttable(play: Play, night: Night) -> List<SceneId> {
+  play.scenes
+    .filter(scene => with_dependents(play, scene.id).all(id => may_go(play, night, id)))
+    .sorted_by(scene => -Int(scene.length))
+    .map(scene => scene.id)
+}
+
+fn may_go(play: Play, night: Night, id: SceneId) -> Bool {
+  play.scene(id)?.is_optional == true and not night.kept.has(id)
+}
+
+// The scene, and all that would have to be cut along with it.
+fn with_dependents(play: Play, id: SceneId) -> Set<SceneId> {
+  var found = Set.of([id])
+  while play.scenes.first_where(scene => depends_on(scene, found)) is some(dependent) {
+    found.add(dependent.id)
+  }
+
+  found
+}
+
+fn depends_on(scene: Scene, others: Set<SceneId>) -> Bool {
+  not others.has(scene.id) and scene.needs.any(needed => others.has(needed))
+}
+
+// The `emptied` scenes take their usual time but need no actors. That's kinder than either playing
+// or cutting them, so if it can't be cast then no choice about them can.
+fn puzzle_without(
+  play: Play,
+  night: Night,
+  outlook: Outlook,
+  cuts: Set<SceneId>,
+  emptied: [SceneId],
+) -> Puzzle {
+  Puzzle(play, night, outlook, appearances(play, cuts).filter(it => not emptied.has(it.part.scene)))
+}
+
+type Search {
+  play: read Play,
+  night: read Night,
+  outlook: Outlook,
+  effort: Effort,
+  best: Casting? = none,
+  least_lost: Int = Int.max_value(),
+}
+
+// Tries these cuts, and then these along with some of the `undecided` scenes.
+fn Search.explore(edit self, cuts: Set<SceneId>, undecided: [SceneId]) {
+  lost = @play.scenes.filter(scene => cuts.has(scene.id)).sum(scene => Int(scene.length))
+  if lost >= @least_lost { return }
+  puzzle = puzzle_without(@play, @night, @outlook, cuts, [])
+  if recast.cheapest(puzzle, edit @effort) is some(holders) {
+    (@best, @least_lost) = (Casting { cuts, cast: puzzle.cast(holders) }, lost)
+  } else {
+    @cut_more(cuts, undecided)
+  }
+}
+
+// The longest scene is tried in the show first, so that a small loss is found early.
+fn Search.cut_more(edit self, cuts: Set<SceneId>, undecided: [SceneId]) {
+  scene = undecided.first() else return
+  if not recast.is_possible(
+    puzzle_without(@play, @night, @outlook, cuts, undecided),
+    edit @effort,
+  ) {
+    return
+  }
+
+  @cut_more(cuts, undecided.filter(other => not with_dependents(@play, other).has(scene)))
+
+  going = with_dependents(@play, scene)
+  @explore(going.union(cuts), undecided.filter(other => not going.has(other)))
+}
