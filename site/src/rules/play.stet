@@ -58,6 +58,18 @@ pub fn Play.scenes_with(self, role: RoleId) -> List<SceneId> {
   @scenes.filter(scene => scene.has(role)).map(scene => scene.id)
 }
 
+pub fn Play.stage_time(self, role: RoleId) -> Int {
+  @scenes.sum(scene => scene.entrances.sum(it => if it.role == role {
+    Int(it.off) - it.on
+  } else {
+    0
+  }))
+}
+
+pub fn Play.roles_of(self, actor: ActorId) -> List<RoleId> {
+  @roles.keys().filter(role => @roles[role].usual_actor == actor)
+}
+
 pub fn Play.add_actor(edit self, name: Str) -> ignorable ActorId {
   id = ActorId(@next_id)
   @next_id += 1

@@ -1,11 +1,12 @@
-// Chooses the running order: the one that loses the least stage time and can still be cast. A cut
+// Chooses the running order: the one whose cuts and recasting together cost least. A cut
 // isn't always a help, since it also shortens the changes that ran through that scene.
 import ../rules/casting { Casting, appearances }
 import ../rules/night { Night }
 import ../rules/play { Play, Scene, SceneId }
 import ./bottleneck { Bottleneck }
+import ./prices
 import ./puzzle { Outlook, Puzzle }
-import ./recast { Effort }
+import ./recast { Effort, Solution }
 
 // Returns none if there's no way, or if the effort ran out before one was found.
 pub fn best_casting(play: Play, night: Night, outlook: Outlook, edit effort: Effort) -> Casting? {
@@ -65,28 +66,25 @@ type Search {
   outlook: Outlook,
   effort: Effort,
   best: Casting? = none,
-  least_lost: Int = Int.max_value(),
+  lowest_price: Int = Int.max_value(),
 }
 
 // Tries these cuts, and then these along with some of the `undecided` scenes.
 fn Search.explore(edit self, cuts: Set<SceneId>, undecided: [SceneId]) {
-  lost = @play.scenes.filter(scene => cuts.has(scene.id)).sum(scene => Int(scene.length))
-  if lost >= @least_lost { return }
   puzzle = puzzle_without(@play, @night, @outlook, cuts, [])
-  if recast.cheapest(puzzle, edit @effort) is some(holders) {
-    (@best, @least_lost) = (Casting { cuts, cast: puzzle.cast(holders) }, lost)
-  } else {
-    @cut_more(cuts, undecided)
+  if @improve(puzzle, cuts, 0) is some(found) {
+    @best = Casting { cuts, cast: puzzle.cast(found.holders) }
+    @lowest_price = @price_of(cuts) + found.price
   }
+
+  @cut_more(cuts, undecided)
 }
 
 // The longest scene is tried in the show first, so that a small loss is found early.
 fn Search.cut_more(edit self, cuts: Set<SceneId>, undecided: [SceneId]) {
   scene = undecided.first() else return
-  if not recast.is_possible(
-    puzzle_without(@play, @night, @outlook, cuts, undecided),
-    edit @effort,
-  ) {
+  one_more = undecided.map(id => @price_of(Set.of([id]))).min() else 0
+  if @improve(puzzle_without(@play, @night, @outlook, cuts, undecided), cuts, one_more) is none {
     return
   }
 
@@ -94,4 +92,15 @@ fn Search.cut_more(edit self, cuts: Set<SceneId>, undecided: [SceneId]) {
 
   going = with_dependents(@play, scene)
   @explore(going.union(cuts), undecided.filter(other => not going.has(other)))
+}
+
+// Looks for a solution that beats the best so far, once these cuts and `extra` are paid for.
+fn Search.improve(edit self, puzzle: Puzzle, cuts: Set<SceneId>, extra: Int) -> Solution? {
+  limit = @lowest_price - @price_of(cuts) - extra
+  if limit <= 0 { return none }
+  recast.cheapest(puzzle, limit, edit @effort)
+}
+
+fn Search.price_of(self, cuts: Set<SceneId>) -> Int {
+  @play.scenes.sum(scene => if cuts.has(scene.id) { prices.cut(scene) } else { 0 })
 }

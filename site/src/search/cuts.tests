@@ -1,7 +1,5 @@
-import ../rules/casting { Part, running_time }
 import ../rules/night { Cover }
 import ../rules/plan { Plan }
-import ../rules/play { ActorId }
 import ../rules/sketch { actor, add_scene, role, scene }
 import ./worlds { every_choice, small_world }
 
@@ -17,26 +15,43 @@ fn with_every_yes(play: Play, night: Night) -> Night {
   hoped
 }
 
+// Adds up a casting's price from its finished form, which the search never does.
+fn total_price(play: Play, night: Night, casting: Casting) -> Int {
+  var total = play.scenes.filter(it => casting.cuts.has(it.id)).sum(prices.cut)
+  for id, details in play.roles {
+    players = Set.of(casting.cast.filter((part, _) => part.role == id).values())
+    total += max(players.size - 1, 0) * (prices.split + unless(night.splits.has(id)))
+    for player in players {
+      if player == details.usual_actor { continue }
+      total += prices.cover(play, id) + unless(night.knows.has(Cover { actor: player, role: id }))
+    }
+  }
+
+  total
+}
+
+fn unless(is_answered: Bool) -> Int {
+  if is_answered { 0 } else { prices.question }
+}
+
 // Tries every set of cuts with every casting, and lets the proved check judge them.
-fn longest_show(play: Play, night: Night) -> Int? {
+fn every_valid_casting(play: Play, night: Night) -> List<Casting> {
   here = play.actors.keys().filter(it => not night.out.has(it))
-  every_choice(play.scenes.size, 2)
-    .filter_map(flags => {
-      var cuts = Set<SceneId>()
-      for at, it in play.scenes {
-        if flags[at] == 1 { cuts.add(it.id) }
-      }
+  var valid = List<Casting>()
+  for flags in every_choice(play.scenes.size, 2) {
+    var casting = Casting {}
+    for at, it in play.scenes {
+      if flags[at] == 1 { casting.cuts.add(it.id) }
+    }
 
-      parts = Set.of(appearances(play, cuts).map(it => it.part)).keys()
-      can_be_cast = every_choice(parts.size, here.size).any(choice => {
-        var cast = Map<Part, ActorId>()
-        for at, part in parts { cast[part] = here[choice[at]] }
-        Plan.check(play, night, Casting { cuts, cast }) is not none
-      })
+    parts = Set.of(appearances(play, casting.cuts).map(it => it.part)).keys()
+    for choice in every_choice(parts.size, here.size) {
+      for at, part in parts { casting.cast[part] = here[choice[at]] }
+      if Plan.check(play, night, casting) is not none { valid.push(casting) }
+    }
+  }
 
-      if can_be_cast { running_time(play.scenes, cuts) } else { none }
-    })
-    .max()
+  valid
 }
 
 fn search(play: Play, night: Night, outlook: Outlook) -> Casting? {
@@ -44,14 +59,12 @@ fn search(play: Play, night: Night, outlook: Outlook) -> Casting? {
   best_casting(play, night, outlook, edit effort)
 }
 
-test "the search keeps as much of the show as trying everything does" (
-  seed: u32,
-  outlook: Outlook,
-) {
+test "the search finds as cheap a night as trying everything does" (seed: u32, outlook: Outlook) {
   (play, night) = small_world(seed)
   assumed = if outlook is :hopeful { with_every_yes(play, night) } else { night }
   found = search(play, night, outlook)
-  expect found.map(it => running_time(play.scenes, it.cuts)) == longest_show(play, assumed)
+  lowest = every_valid_casting(play, assumed).map(it => total_price(play, night, it)).min()
+  expect found.map(it => total_price(play, night, it)) == lowest
   if found is some(casting) { expect Plan.check(play, assumed, casting) is not none }
   if outlook is :hopeful and found is not none {
     expect unavoidable_bottleneck(play, night) is none

@@ -3,15 +3,10 @@
 import ../rules/casting { Appearance, Part }
 import ../rules/night { Cover, Night }
 import ../rules/play { ActorId, Play, RoleId }
+import ./prices
 
 // What the search makes of a question that hasn't been answered.
 pub type Outlook = hopeful | confirmed_only
-
-// Prices say how much upheaval something is. A cover also costs one for each minute that the role
-// is on stage, so that small roles are handed on before large ones.
-const cover_price = 30
-const split_price = 20
-const question_price = 6
 
 // What goes to one actor as a piece: a whole role, or one scene of a role that may be split.
 // `prices` has what it costs to bring each actor into the role, or none if they can't take this.
@@ -27,7 +22,7 @@ pub data Slot {
 pub data Puzzle { actors: List<ActorId>, split_prices: List<Int> = [], slots: List<Slot> = [] }
 
 pub fn Puzzle.new(play: Play, night: Night, outlook: Outlook, tonight: [Appearance]) -> Puzzle {
-  var puzzle = Puzzle { actors: least_busy_first(play, night, tonight) }
+  var puzzle = Puzzle { actors: least_busy_first(play, night) }
   for role, appearances in tonight.group_by(it => it.part.role) {
     puzzle.add_role(play, night, outlook, role, appearances)
   }
@@ -44,13 +39,10 @@ pub fn Puzzle.new(play: Play, night: Night, outlook: Outlook, tonight: [Appearan
 }
 
 // The search prefers earlier actors when all else is equal.
-fn least_busy_first(play: Play, night: Night, tonight: [Appearance]) -> List<ActorId> {
-  play.actors.keys().filter(actor => not night.out.has(actor)).sorted_by(actor => {
-    stage_time(tonight.filter(it => play.roles[it.part.role].usual_actor == actor))
-  })
+fn least_busy_first(play: Play, night: Night) -> List<ActorId> {
+  here = play.actors.keys().filter(actor => not night.out.has(actor))
+  here.sorted_by(actor => play.roles_of(actor).sum(role => play.stage_time(role)))
 }
-
-pub fn stage_time(appearances: [Appearance]) -> Int { appearances.sum(it => it.off - it.on) }
 
 fn Puzzle.add_role(
   edit self,
@@ -69,22 +61,22 @@ fn Puzzle.add_role(
   }
 
   usual = play.roles[role].usual_actor
-  price = cover_price + stage_time(appearances) / 60
+  price = prices.cover(play, role)
   for piece in pieces {
-    prices = @actors.map(actor => {
+    to_join = @actors.map(actor => {
       if actor == usual { return some(0) }
       match night.knows.get(Cover { actor, role }) {
         some(said) if piece.all(it => said.covers(it.part.scene)) => price
-        none if outlook is :hopeful => price + question_price
+        none if outlook is :hopeful => price + prices.question
         else => none
       }
     })
 
     usual_actor = @actors.find_where(actor => actor == usual)
-    @slots.push(Slot { role: @split_prices.size, appearances: piece, usual_actor, prices })
+    @slots.push(Slot { role: @split_prices.size, appearances: piece, usual_actor, prices: to_join })
   }
 
-  @split_prices.push(if approval is none { split_price + question_price } else { split_price })
+  @split_prices.push(if approval is none { prices.split + prices.question } else { prices.split })
 }
 
 fn Slot.clashes_with(self, other: Slot) -> Bool {

@@ -18,30 +18,22 @@ fn Effort.spend(edit self, steps: Int) -> Bool {
 const setup_steps = 100
 const first_ceiling = 100
 
-// Returns each slot's actor. If the effort runs out, it returns the best that it had found.
-pub fn cheapest(puzzle: Puzzle, edit effort: Effort) -> List<Size>? {
-  solve(puzzle, :cheapest, edit effort)
-}
+// `holders` has each slot's actor.
+pub data Solution { holders: List<Size>, price: Int }
 
-pub fn is_possible(puzzle: Puzzle, edit effort: Effort) -> Bool {
-  solve(puzzle, :anything, edit effort) is not none
-}
-
-type Goal = cheapest | anything
-
-fn solve(puzzle: Puzzle, goal: Goal, edit effort: Effort) -> List<Size>? {
+// Returns the cheapest solution that costs less than `limit`. If the effort runs out, it returns
+// the best that it had found.
+pub fn cheapest(puzzle: Puzzle, limit: Int, edit effort: Effort) -> Solution? {
   if not effort.spend(setup_steps) or bottleneck.find(puzzle) is not none { return none }
 
   // A low ceiling keeps the search from wandering down long chains of swaps before it has tried the
   // short ones.
   var ceiling = first_ceiling
   loop {
-    var search = Search(puzzle, goal, ceiling)
+    var search = Search(puzzle, min(ceiling, limit))
     search.explore(puzzle, 0, edit effort)
-    if search.best is not none or not search.has_hit_ceiling or effort.has_run_out {
-      return search.best
-    }
-
+    could_go_higher = search.has_hit_ceiling and ceiling < limit and not effort.has_run_out
+    if search.best is not none or not could_go_higher { return search.best }
     ceiling += ceiling / 2
   }
 }
@@ -53,13 +45,12 @@ type Search {
   blocks: List<List<Int>>,
   players: List<List<Size>>,
   is_always_open: List<Bool>,
-  goal: Goal,
   ceiling: Int,
   has_hit_ceiling: Bool = false,
-  best: List<Size>? = none,
+  best: Solution? = none,
 }
 
-fn Search.new(puzzle: Puzzle, goal: Goal, ceiling: Int) -> Search {
+fn Search.new(puzzle: Puzzle, ceiling: Int) -> Search {
   Search {
     holders: puzzle.slots.map(_ => none),
     blocks: puzzle.slots.map(_ => List.filled(puzzle.actors.size, 0)),
@@ -68,7 +59,6 @@ fn Search.new(puzzle: Puzzle, goal: Goal, ceiling: Int) -> Search {
     is_always_open: puzzle.slots.map(slot => {
       slot.rivals.any(rival => puzzle.slots[rival].usual_actor == slot.usual_actor)
     }),
-    goal,
     ceiling,
   }
 }
@@ -93,10 +83,12 @@ fn Search.can_afford(edit self, total: Int) -> Bool {
 }
 
 fn Search.keep_as_best(edit self, puzzle: Puzzle, spent: Int) {
-  @ceiling = if @goal is :cheapest { spent } else { 0 }
-  @best = List.filled_by(puzzle.slots.size, at => {
+  @ceiling = spent
+  holders = List.filled_by(puzzle.slots.size, at => {
     @holders[at] else puzzle.slots[at].usual_actor else panic("a slot with no actor is open")
   })
+
+  @best = Solution { holders, price: spent }
 }
 
 // `slot` is the open one with the fewest choices. Filling all the open slots will cost at least

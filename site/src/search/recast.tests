@@ -25,8 +25,8 @@ test "the search finds as cheap a casting as trying them all does" (seed: u32, o
   lowest = all.filter_map(holders => total_price(puzzle, holders)).min()
 
   var effort = Effort { steps_left: 100_000 }
-  match cheapest(puzzle, edit effort) {
-    some(holders) => expect lowest is not none and total_price(puzzle, holders) == lowest
+  match cheapest(puzzle, Int.max_value(), edit effort) {
+    some(found) => expect found.price == lowest and total_price(puzzle, found.holders) == lowest
     none => expect lowest is none
   }
 }
@@ -35,5 +35,5 @@ test "a search that runs out of effort says so" {
   (play, _) = small_world(1)
   var effort = Effort { steps_left: 0 }
   puzzle = Puzzle(play, Night {}, :hopeful, appearances(play, Set()))
-  expect cheapest(puzzle, edit effort) is none and effort.has_run_out
+  expect cheapest(puzzle, Int.max_value(), edit effort) is none and effort.has_run_out
 }
