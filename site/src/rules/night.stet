@@ -15,12 +15,30 @@ pub table Knowledge.covers(self, scene: SceneId) -> Bool {
 pub data Cover { actor: ActorId, role: RoleId }
 
 // A question that hasn't been answered has no entry. `splits` says whether a role may be shared
-// between actors, and `kept` has the optional scenes that mustn't be cut after all.
+// between actors, and `kept` has the optional scenes that mustn't be cut after all. `is_settled`
+// says that the stage manager would rather go on with what's confirmed than answer any more.
 pub data Night {
   out: Set<ActorId> = Set(),
   knows: Map<Cover, Knowledge> = Map(),
   splits: Map<RoleId, Bool> = Map(),
   kept: Set<SceneId> = Set(),
+  is_settled: Bool = false,
 }
 
 pub Night is Json
+
+pub type Question = knows(Cover) | may_split(RoleId)
+
+pub fn Night.has_answered(self, question: Question) -> Bool {
+  match question {
+    :knows(cover) => @knows.has(cover)
+    :may_split(role) => @splits.has(role)
+  }
+}
+
+pub fn Night.answer(edit self, question: Question, is_yes: Bool) {
+  match question {
+    :knows(cover) => @knows[cover] = if is_yes { :whole_part } else { :nothing }
+    :may_split(role) => @splits[role] = is_yes
+  }
+}

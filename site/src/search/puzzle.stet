@@ -1,7 +1,7 @@
 // One running order boiled down for the search: what has to be cast, who could take it, and what
 // can't go to the same actor. Actors, roles and slots are known here by their positions.
 import ../rules/casting { Appearance, Part }
-import ../rules/night { Cover, Night }
+import ../rules/night { Cover, Knowledge, Night }
 import ../rules/play { ActorId, Play, RoleId }
 import ./prices
 
@@ -65,7 +65,8 @@ fn Puzzle.add_role(
   for piece in pieces {
     to_join = @actors.map(actor => {
       if actor == usual { return some(0) }
-      match night.knows.get(Cover { actor, role }) {
+      knowledge: read Knowledge? = night.knows.get(Cover { actor, role })
+      match knowledge {
         some(said) if piece.all(it => said.covers(it.part.scene)) => price
         none if outlook is :hopeful => price + prices.question
         else => none

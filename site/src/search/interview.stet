@@ -1,0 +1,89 @@
+// Decides what to ask next. It finds the best casting that the answers so far leave possible, and
+// asks about one thing that this takes on trust. Once it takes nothing on trust, it's tonight's.
+import ../rules/casting { Casting, appearances }
+import ../rules/night { Cover, Night, Question }
+import ../rules/plan { Plan }
+import ../rules/play { ActorId, Play, RoleId }
+import ./bottleneck { Bottleneck }
+import ./cuts
+import ./puzzle { Outlook }
+import ./recast { Effort }
+
+// `draft` is how the evening goes if `question` and all of `later` get a yes. `fallback` is the
+// best that could go on without asking anything more.
+pub data Asking { question: Question, later: List<Question>, draft: Plan, fallback: Plan? }
+
+pub type Step = asking(Asking) | ready(Plan) | stuck(Bottleneck?)
+
+// If the search `was_cut_short`, it may have missed a better casting, or the only one.
+pub data Progress { step: Step, was_cut_short: Bool }
+
+const usual_steps = 60_000
+
+pub fn next_step(play: Play, night: Night, steps: Int = usual_steps) -> Progress {
+  // Tonight's casting is judged by the real answers, and never by the hoped-for ones.
+  claim if result.step is :ready(plan) { plan.play == play and plan.night == night }
+  claim if result.step is :asking(asking) { not night.has_answered(asking.question) }
+
+  (confirmed, is_rough) = search(play, night, :confirmed_only, steps)
+  fallback = confirmed.map(casting => checked(play, night, casting))
+  if night.is_settled and fallback is some(plan) {
+    return Progress { step: :ready(plan), was_cut_short: is_rough }
+  }
+
+  (hoped, was_cut_short) = search(play, night, :hopeful, steps)
+  step: Step = match (hoped, fallback) {
+    (some(casting), _) => ask_about(play, night, casting, fallback)
+    (none, some(plan)) => :ready(plan)
+    (none, none) => :stuck(cuts.unavoidable_bottleneck(play, night))
+  }
+
+  Progress { step, was_cut_short }
+}
+
+fn search(play: Play, night: Night, outlook: Outlook, steps: Int) -> (Casting?, Bool) {
+  var effort = Effort { steps_left: steps }
+  casting = cuts.best_casting(play, night, outlook, edit effort)
+  (casting, effort.has_run_out)
+}
+
+fn checked(play: Play, night: Night, casting: Casting) -> Plan {
+  Plan.check(play, night, casting) else panic("the search suggested a casting that breaks a rule")
+}
+
+fn ask_about(play: Play, night: Night, casting: Casting, fallback: Plan?) -> Step {
+  open = assumptions(play, night, casting).filter(question => not night.has_answered(question))
+  question = open.first() else return :ready(checked(play, night, casting))
+
+  var hoped = copy night
+  for each in open { hoped.answer(each, true) }
+  :asking(Asking {
+    question,
+    later: open[1..].list(),
+    draft: checked(play, hoped, casting),
+    fallback,
+  })
+}
+
+// All that has to be true for this casting to work. The roles that have lost their actor come
+// first, the largest of them foremost, since a no there makes the rest pointless.
+fn assumptions(play: Play, night: Night, casting: Casting) -> List<Question> {
+  by_role = appearances(play, casting.cuts).group_by(it => it.part.role)
+  roles =
+    by_role.keys().sorted_by(role => (has_usual_actor(play, night, role), -play.stage_time(role)))
+
+  var found = List<Question>()
+  for role in roles {
+    actors = Set.of(by_role[role].map(it => casting.cast[it.part]))
+    if actors.size > 1 { found.push(:may_split(role)) }
+    for actor in actors {
+      if actor != play.roles[role].usual_actor { found.push(:knows(Cover { actor, role })) }
+    }
+  }
+
+  found
+}
+
+fn has_usual_actor(play: Play, night: Night, role: RoleId) -> Bool {
+  play.roles[role].usual_actor is some(actor) and not night.out.has(actor)
+}
