@@ -1,0 +1,46 @@
+// The page's state: the play and tonight's answers, which are saved in the browser. Other files
+// change them only through the functions here, and each change can be undone.
+import json { Json }
+import storage
+import extra/undo
+import ./rules/night { Night }
+import ./rules/play { Play }
+import ./rules/sample
+
+data Book { play: Play, night: Night = Night {} }
+Book is Json
+
+var history = undo.History<Book>.new(max_steps: 200)
+
+// Undo mustn't erase what another tab has done.
+live store =
+  storage.slot("prompt-book", Book { play: sample.play() }, on.outside_change: @history.clear())
+
+pub live play = @store.value.play
+pub live night = @store.value.night
+pub live can_undo = @history.can_undo()
+pub live can_redo = @history.can_redo()
+
+fn change(make_change: pure fn(edit Book)) {
+  before = copy @store.value
+  @store.change(book => make_change(edit book))
+  if @store.value != before { @history.record(before) }
+}
+
+// A decision to settle was about things as they stood, so any other change reopens the interview.
+pub fn change_night(make_change: pure fn(edit Night)) {
+  change(book => {
+    book.night.is_settled = false
+    make_change(edit book.night)
+  })
+}
+
+pub fn undo() {
+  var book = copy @store.value
+  if @history.undo(edit book) { @store.set(book) }
+}
+
+pub fn redo() {
+  var book = copy @store.value
+  if @history.redo(edit book) { @store.set(book) }
+}

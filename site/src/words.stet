@@ -1,0 +1,32 @@
+// How things are named in a sentence.
+import ./rules/play { ActorId, Play, RoleId, SceneId }
+
+// Joins names as in "Ann, Bo and Cy".
+pub fn listed(names: [Text]) -> Text {
+  match names {
+    [] => ""
+    [only] => only
+    [.., last] => "{names[..names.size - 1].join(", ")} and {last}"
+  }
+}
+
+pub fn actors(play: Play, ids: [ActorId]) -> Text { listed(ids.map(id => play.actors[id])) }
+
+pub fn roles(play: Play, ids: [RoleId]) -> Text { listed(ids.map(id => play.roles[id].name)) }
+
+// Scenes are numbered from 1. An interval has no number, and a cut changes nobody's.
+pub fn number_of(play: Play, id: SceneId) -> Int? {
+  (try play.scenes.filter(scene => not scene.is_interval()).find_where(scene => scene.id == id)) + 1
+}
+
+// Names scenes by their numbers, as in "scenes 2, 4 and 9".
+pub fn scenes(play: Play, ids: [SceneId]) -> Text {
+  numbers = Set.of(ids.filter_map(id => number_of(play, id))).keys().sorted()
+  "{if numbers.size == 1 { "scene" } else { "scenes" }} {listed(numbers.map(number => "{number}"))}"
+}
+
+// Names one scene in full, as in "5. The Woolshed Dance".
+pub fn heading(play: Play, id: SceneId) -> Text {
+  title = play.scene(id)?.title else panic("no such scene")
+  if number_of(play, id) is some(number) { "{number}. {title}" } else { title }
+}
