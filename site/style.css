@@ -10,8 +10,9 @@
   --limelight: #f6c26b;
 }
 
-body { background: var(--paper) }
-h1, h2, h3 { letter-spacing: 0 }
+:root, body { background: var(--paper) }
+h1, h2, h3 { margin: 0; font-family: var(--font-heading); letter-spacing: 0 }
+p { margin: 0 }
 h2 { font-size: 1.5rem }
 h3 { font-size: 1.2rem }
 
@@ -65,7 +66,7 @@ h3 { font-size: 1.2rem }
 }
 
 @media print {
-  body { background: none }
+  :root, body { background: none }
   .screen-only { display: none !important }
   .panel { padding: 0; border: 0; break-inside: avoid }
   .stage { padding: 0; color: black; background: none }

@@ -1,0 +1,151 @@
+// The evening at a glance: a row for each actor, with their entrances and changes along it.
+import icons { Icon }
+import ../desk
+import ../rules/casting { Appearance, Casting, running_time }
+import ../rules/changes
+import ../rules/changes { Change }
+import ../rules/clock { in_words, stopwatch }
+import ../rules/night { Cover, Question }
+import ../rules/play { ActorId, Play }
+import ../words
+import ./ruler { Column, Ruler }
+
+table Kind  | label: Str {
+  own       | "Own role"
+  cover     | "Covering"
+  pencilled | "Pencilled in"
+  asked     | "This question"
+  missing   | "Out tonight"
+}
+
+// `question` is the one that's being asked, whose entrances stand out.
+pub view Chart(title: Str, play: Play, casting: Casting, question: Question? = none) {
+  live ruler = Ruler(play, casting.cuts)
+  live all_changes = changes.all(play, casting)
+
+  <section class="panel chart">
+    <header>
+      <h3>"{title} " <small>{stopwatch(running_time(play.scenes, casting.cuts))}</small></h3>
+      <Legend has_covers={not desk.night.out.is_empty()} is_asking={question is not none}/>
+    </header>
+    <div class="scroller" tabindex="0" role="group" aria-label="Who is on stage when">
+      <div class="lanes" style.--minutes={@ruler.width / 60}>
+        <div class="lane scenes">
+          <span class="name"></span>
+          <div class="track">
+            for column in @ruler.columns key column.scene.id {
+              <SceneHead play={play} ruler={@ruler} column={column}/>
+            }
+          </div>
+        </div>
+        for actor, name in play.actors key actor {
+          <div class="lane" class.out={desk.night.out.has(actor)} data-actor={name}>
+            <span class="name">{name}</span>
+            <div class="track">
+              for change in @all_changes
+                  if change.actor == actor and change.to.change > 0
+                  key change.to {
+                <Changing play={play} ruler={@ruler} change={change}/>
+              }
+              for at, appearance in shown_for(play, casting, actor) key at {
+                <Bar
+                  play={play}
+                  ruler={@ruler}
+                  appearance={appearance}
+                  kind={kind_of(play, actor, appearance, question)}
+                />
+              }
+            </div>
+          </div>
+        }
+      </div>
+    </div>
+  </section>
+}
+
+// A missing actor's row shows what they would have played.
+fn shown_for(play: Play, casting: Casting, actor: ActorId) -> List<Appearance> {
+  if not desk.night.out.has(actor) { return changes.track(play, casting, actor) }
+  changes.track(play, Casting { ..Casting.usual(play), cuts: casting.cuts }, actor)
+}
+
+fn kind_of(play: Play, actor: ActorId, appearance: Appearance, question: Question?) -> Kind {
+  cover = Cover { actor, role: appearance.part.role }
+  if desk.night.out.has(actor) { return :missing }
+  if question == Question.knows(cover) or question == Question.may_split(cover.role) {
+    return :asked
+  }
+
+  if play.roles[cover.role].usual_actor == actor { return :own }
+  if desk.night.knows.has(cover) { :cover } else { :pencilled }
+}
+
+view SceneHead(play: Play, ruler: Ruler, column: Column) {
+  live span = ruler.span_of(column)
+  live heading = words.heading(play, column.scene.id)
+  live when = if column.is_cut {
+    "cut"
+  } else {
+    "{stopwatch(column.top)} to {stopwatch(column.top + column.length)}"
+  }
+
+  <div
+    class="scene"
+    class.cut={column.is_cut}
+    class.interval={column.scene.is_interval()}
+    style.left="{@span.left}%"
+    style.width="{@span.width}%"
+  >
+    <span data-tip="{@heading}, {@when}">
+      if column.is_cut {
+        "{words.number_of(play, column.scene.id) else 0}"
+        <Icon name={icons.scissors} aria-label="cut"/>
+      } else {
+        {@heading}
+      }
+    </span>
+  </div>
+}
+
+view Bar(play: Play, ruler: Ruler, appearance: Appearance, kind: Kind) {
+  live span = ruler.span(appearance.on, appearance.off)
+  live role = play.roles[appearance.part.role].name
+
+  <div
+    class="bar is-{kind.name}"
+    style.left="{@span.left}%"
+    style.width="{@span.width}%"
+    data-tip="{@role} in {words.scenes(play, [appearance.part.scene])}, {stopwatch(appearance.on)} to {stopwatch(appearance.off)}"
+  >
+    <span>{@role}</span>
+  </div>
+}
+
+// A change is drawn at the last moment that it could be made.
+view Changing(play: Play, ruler: Ruler, change: Change) {
+  live span = ruler.span(change.to.on - change.to.change, change.to.on)
+
+  <div
+    class="change"
+    class.tight={change.is_tight()}
+    style.left="{@span.left}%"
+    style.width="{@span.width}%"
+    data-tip="Into {play.roles[change.to.part.role].name}: needs {in_words(change.to.change)}, has {in_words(max(change.available(), 0))}"
+  ></div>
+}
+
+view Legend(has_covers: Bool, is_asking: Bool) {
+  live kinds: List<Kind> = if is_asking {
+    Kind.all.list()
+  } else if has_covers {
+    [:own, :cover, :missing]
+  } else {
+    [:own]
+  }
+
+  <ul class="legend">
+    for kind in @kinds { <li><i class="is-{kind.name}"></i>{kind.label}</li> }
+    <li><i class="changing"></i>"Changing"</li>
+    <li><i class="changing tight"></i>"Tight change"</li>
+  </ul>
+}

@@ -1,0 +1,23 @@
+import test_tabs { BrowserTab, css, open_tab }
+
+with test_tabs
+
+fn tip(tab: BrowserTab, selector: Str) -> Text { tab.attribute(css(selector), "data-tip") else "" }
+
+test "an ordinary night is drawn with each entrance at its time" {
+  tab = open_tab("/")
+  expect tab.texts(css(".chart h3")) == ["An ordinary night 1:20:00"]
+  expect tab.texts(css("[data-actor=Tom] .bar"))
+    == ["Sergeant Doyle", "Swagman", "Sergeant Doyle", "Sergeant Doyle", "Swagman"]
+  expect tab.attribute(css(".bar", text: "Ghost"), "data-tip")
+    == "Ghost in scene 8, 1:00:30 to 1:04:00"
+  expect tip(tab, "[data-actor=Tom] .tight") == "Into Swagman: needs 45 s, has 1 min"
+  expect tab.count(css("[data-actor=Marg] .change")) == 0
+}
+
+test "a bar lines up with its scene" {
+  tab = open_tab("/")
+  bar = tab.bounding_box(css(".bar", text: "Bank Clerk"))
+  scene = tab.bounding_box(css(".scene", text: "4. Crane Calls In the Debt"))
+  expect (bar.x - scene.x).abs() < 1.0 and (bar.width - scene.width * 3.0 / 7.0).abs() < 1.0
+}
