@@ -56,7 +56,7 @@ h3 { font-size: 1.2rem }
   background: radial-gradient(90% 120% at 20% 0%, #54344a, transparent 70%), var(--dusk);
 }
 
-.stage h2 { font-size: clamp(1.7rem, 3.6vw, 2.6rem); line-height: 1.12; outline: none }
+.stage h2 { font-size: clamp(1.6rem, 3vw, 2.3rem); line-height: 1.12; outline: none }
 .stage .eyebrow, .stage em { color: var(--limelight) }
 .stage button.primary { color: #2a1a08; background: var(--limelight); border-color: transparent }
 .stage button.primary:hover { background: #ffd68f }

@@ -6,6 +6,7 @@ import extra/undo
 import ./rules/night { Night }
 import ./rules/play { Play }
 import ./rules/sample
+import ./search/interview
 
 data Book { play: Play, night: Night = Night {} }
 Book is Json
@@ -18,6 +19,7 @@ live store =
 
 pub live play = @store.value.play
 pub live night = @store.value.night
+pub live progress = interview.next_step(@play, @night)
 pub live can_undo = @history.can_undo()
 pub live can_redo = @history.can_redo()
 
@@ -28,11 +30,14 @@ fn change(make_change: pure fn(edit Book)) {
 }
 
 // A decision to settle was about things as they stood, so any other change reopens the interview.
-pub fn change_night(make_change: pure fn(edit Night)) {
+// The focus goes to the heading of whatever comes next, so that it's in sight and is read out.
+pub fn decide(make_change: pure fn(edit Night)) {
   change(book => {
     book.night.is_settled = false
     make_change(edit book.night)
   })
+
+  Window.focus("now")
 }
 
 pub fn undo() {

@@ -1,4 +1,5 @@
 // How things are named in a sentence.
+import ./rules/casting { Casting, Share }
 import ./rules/play { ActorId, Play, RoleId, SceneId }
 
 // Joins names as in "Ann, Bo and Cy".
@@ -29,4 +30,15 @@ pub fn scenes(play: Play, ids: [SceneId]) -> Text {
 pub fn heading(play: Play, id: SceneId) -> Text {
   title = play.scene(id)?.title else panic("no such scene")
   if number_of(play, id) is some(number) { "{number}. {title}" } else { title }
+}
+
+// Names the role in a share, along with its scenes if it's split, as in "Dot in scenes 2 and 5".
+pub fn share(play: Play, casting: Casting, it: Share) -> Text {
+  name = play.roles[it.role].name
+  if casting.shares(play, it.role).size > 1 { "{name} in {scenes(play, it.scenes)}" } else { name }
+}
+
+// The headings of the scenes that are cut, in order.
+pub fn cuts(play: Play, casting: Casting) -> List<Text> {
+  play.scenes.filter(scene => casting.cuts.has(scene.id)).map(scene => heading(play, scene.id))
 }

@@ -38,7 +38,8 @@ pub view Chart(title: Str, play: Play, casting: Casting, question: Question? = n
             }
           </div>
         </div>
-        for actor, name in play.actors key actor {
+        for actor in affected_first(play, casting) key actor {
+          name = play.actors[actor]
           <div class="lane" class.out={desk.night.out.has(actor)} data-actor={name}>
             <span class="name">{name}</span>
             <div class="track">
@@ -61,6 +62,12 @@ pub view Chart(title: Str, play: Play, casting: Casting, question: Question? = n
       </div>
     </div>
   </section>
+}
+
+// Those who are out come first, and then those who cover for somebody.
+fn affected_first(play: Play, casting: Casting) -> List<ActorId> {
+  covering = casting.covers(play).map(share => share.actor)
+  play.actors.keys().sorted_by(actor => (not desk.night.out.has(actor), not covering.has(actor)))
 }
 
 // A missing actor's row shows what they would have played.

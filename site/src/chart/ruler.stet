@@ -32,8 +32,8 @@ pub fn Ruler.span_of(self, column: Column) -> Span {
 // A time on the edge of a cut scene could be on either side of its strip. The span takes whichever
 // keeps the strip out.
 pub fn Ruler.span(self, from: Int, to: Int) -> Span {
-  first = @columns.first_where(it => it.top <= from < it.top + it.length)
-  last = @columns.first_where(it => it.top < to <= it.top + it.length)
+  first: read Column? = @columns.first_where(it => it.top <= from < it.top + it.length)
+  last: read Column? = @columns.first_where(it => it.top < to <= it.top + it.length)
   @between(first?.place(from) else 0.0, last?.place(to) else 0.0)
 }
 

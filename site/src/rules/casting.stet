@@ -24,6 +24,22 @@ pub fn Casting.actor(self, scene: SceneId, role: RoleId) -> ActorId? {
   @cast.get(Part { scene, role })
 }
 
+// The scenes in which one actor plays one role.
+pub data Share { actor: ActorId, role: RoleId, scenes: List<SceneId> }
+
+// Who plays a role tonight, in the order that they come on. It's empty if all its scenes are cut.
+pub fn Casting.shares(self, play: Play, role: RoleId) -> List<Share> {
+  played = play.scenes_with(role).filter(scene => not @cuts.has(scene))
+  by_actor = played.group_by(scene => @actor(scene, role))
+  by_actor.filter_map((actor, scenes) => Share { actor: try actor, role, scenes })
+}
+
+// Every share that has gone to somebody other than the role's usual actor.
+pub fn Casting.covers(self, play: Play) -> List<Share> {
+  play.roles.keys()
+    .flat_map(role => @shares(play, role).filter(it => it.actor != play.roles[role].usual_actor))
+}
+
 // An entrance that's played tonight, timed from the top of the show. `change` is its role's.
 pub data Appearance { part: Part, on: Int, off: Int, change: Int }
 

@@ -1,6 +1,6 @@
 // What's different about tonight: who is out, and what the stage manager has said so far.
 import json { Json }
-import ./play { ActorId, RoleId, SceneId }
+import ./play { ActorId, Play, RoleId, SceneId }
 
 // How much of somebody else's role an actor knows.
 pub type Knowledge = whole_part | nothing | only(List<SceneId>)
@@ -40,5 +40,26 @@ pub fn Night.answer(edit self, question: Question, is_yes: Bool) {
   match question {
     :knows(cover) => @knows[cover] = if is_yes { :whole_part } else { :nothing }
     :may_split(role) => @splits[role] = is_yes
+  }
+}
+
+// Records that only these scenes of a role are known. That may come to all of it, or to none.
+pub fn Night.answer_scenes(edit self, play: Play, cover: Cover, known: [SceneId]) {
+  all = play.scenes_with(cover.role)
+  some_of = all.filter(scene => known.has(scene))
+  @knows[cover] = if some_of.is_empty() {
+    :nothing
+  } else if some_of == all {
+    :whole_part
+  } else {
+    :only(some_of)
+  }
+}
+
+// Answers no for everybody who is here and hasn't been asked about this role.
+pub fn Night.rule_out_the_rest(edit self, play: Play, role: RoleId) {
+  for actor, _ in play.actors {
+    if @out.has(actor) or actor == play.roles[role].usual_actor { continue }
+    _ = @knows.get_or_insert(Cover { actor, role }, :nothing)
   }
 }

@@ -7,10 +7,7 @@ import ../rules/play { ActorId }
 import ../words
 import ./skyline { Skyline }
 
-fn mark_out(actor: ActorId) {
-  desk.change_night(night => night.out.add(actor))
-  Window.focus("now")
-}
+fn mark_out(actor: ActorId) { desk.decide(night => night.out.add(actor)) }
 
 // The first screen, for while everybody is well.
 pub view RollCall() {
@@ -53,7 +50,7 @@ pub view WhoIsOut() {
         class="patient"
         aria-label="{name} is back"
         data-tip="{name} can go on after all"
-        on.click={desk.change_night(night => night.out.swap_remove(actor))}
+        on.click={desk.decide(night => night.out.swap_remove(actor))}
       >
         {name}<Icon name={icons.x}/>
       </button>

@@ -2,6 +2,8 @@
 import ../chart/chart { Chart }
 import ../desk
 import ../rules/casting { Casting }
+import ./pencil { Pencil }
+import ./question { QuestionCard }
 import ./roll_call { RollCall, WhoIsOut }
 
 pub view Tonight() {
@@ -11,6 +13,15 @@ pub view Tonight() {
       <Chart title="An ordinary night" play={desk.play} casting={Casting.usual(desk.play)}/>
     } else {
       <WhoIsOut/>
+      if desk.progress.step is :asking(asking) {
+        <div class="interview"><QuestionCard asking={asking}/><Pencil asking={asking}/></div>
+        <Chart
+          title="If every answer is yes"
+          play={asking.draft.play}
+          casting={asking.draft.casting}
+          question={asking.question}
+        />
+      }
     }
   </div>
 }

@@ -1,0 +1,27 @@
+import ./sample
+import ./sketch { actor, role, scene }
+
+test "ticking every scene of a role is the whole part, and ticking none is a no" {
+  play = sample.play()
+  cover = Cover { actor: actor(play, "Wen"), role: role(play, "Swagman") }
+  (yarn, billabong) = (scene(play, "The Swagman's Yarn"), scene(play, "The Billabong"))
+  var night = Night {}
+  night.answer_scenes(play, cover, [billabong])
+  expect night.knows[cover] == :only([billabong])
+  night.answer_scenes(play, cover, [billabong, yarn])
+  expect night.knows[cover] == :whole_part
+  night.answer_scenes(play, cover, [scene(play, "The Trial")])
+  expect night.knows[cover] == :nothing
+}
+
+test "ruling out the rest leaves alone the sick, the role's own actor and anyone who said yes" {
+  play = sample.play()
+  dot = role(play, "Dot")
+  var night = Night { out: Set.of([actor(play, "Tom")]) }
+  night.answer(:knows(Cover { actor: actor(play, "Wen"), role: dot }), true)
+  night.rule_out_the_rest(play, dot)
+  expect night.knows
+      .filter((_, said) => said is :nothing)
+      .map((cover, _) => play.actors[cover.actor])
+    == ["Marg", "Dev", "Priya", "Lachie"]
+}

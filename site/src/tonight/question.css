@@ -1,0 +1,17 @@
+/* The buttons stay at the foot of the card, so they don't move between questions. */
+.question { grid-template-rows: auto auto 1fr auto; align-content: stretch; gap: 0.7rem; min-height: 20rem }
+
+.reasons { margin: 0; padding: 0; list-style: none; font-size: 1rem; color: #eadfd6 }
+.reasons li { margin-block: 0.2rem }
+
+.replies { display: flex; flex-wrap: wrap; gap: 0.5rem }
+.replies button { min-height: 2.75rem; padding-inline: 1.1rem; font-size: 1rem }
+.replies button:not(.primary) { border-color: #ffffff40; background: #ffffff14 }
+.replies button:not(.primary):hover { background: #ffffff2b }
+
+form { max-width: none }
+fieldset { display: flex; flex-flow: row wrap; gap: 0.4rem 1.25rem }
+
+@media (max-width: 40rem) {
+  .replies button { flex: 1 1 40% }
+}

@@ -1,0 +1,83 @@
+import test_tabs { css }
+import ../steps { headline, say_yes, without }
+
+with test_tabs
+
+test "a question says why it's asked, and what it's part of" {
+  tab = without("Tom")
+  expect headline(tab) == "Does Wen know the part of Sergeant Doyle?"
+    and tab.is_focused(css("#now"))
+  expect tab.texts(css(".reasons li")) == [
+    "Tom is out. That leaves scenes 2, 5 and 7 to cover, with 9 min 30 s on stage.",
+    "Wen is free for it by handing Shearer to Priya.",
+    "The closest change is Sergeant Doyle into Swagman, which needs 45 s and has 1 min.",
+  ]
+  expect tab.texts(css(".pencil li"))
+    == ["Wen plays Sergeant Doyle", "Wen plays Swagman", "Priya plays Shearer"]
+  expect tab.is_visible("3 more yeses would do it")
+}
+
+test "the chart tells what's confirmed from what's asked and what's pencilled in" {
+  tab = without("Tom")
+  say_yes(tab, 1)
+  expect tab.texts(css(".lane[data-actor] .name"))[..4] == ["Tom", "Priya", "Wen", "Marg"]
+  expect tab.count(css("[data-actor=Tom] .is-missing")) == 5
+  expect tab.texts(css("[data-actor=Wen] .is-cover")) == List.filled(3, "Sergeant Doyle")
+  expect tab.texts(css("[data-actor=Wen] .is-asked")) == ["Swagman", "Swagman"]
+  expect tab.texts(css("[data-actor=Priya] .is-pencilled")) == List.filled(3, "Shearer")
+  expect tab.texts(css(".pencil .confirmed")) == ["Wen plays Sergeant Doyle"]
+}
+
+test "a role that's handed on is asked about in its turn" {
+  tab = without("Tom")
+  say_yes(tab, 2)
+  expect headline(tab) == "Does Priya know the part of Shearer?"
+  expect tab.texts(css(".reasons li"))[..2] == [
+    "Wen is needed for Sergeant Doyle and Swagman. That leaves scenes 3, 5 and 6 to cover, with 10 min 30 s on stage.",
+    "Priya is offstage at all the right moments.",
+  ]
+}
+
+test "a no moves on to somebody else, and Undo brings the question back" {
+  tab = without("Tom")
+  tab.click("No")
+  expect headline(tab) == "Does Lachie know the part of Sergeant Doyle?"
+    and tab.is_visible("Question 2")
+  tab.click("Undo")
+  expect headline(tab) == "Does Wen know the part of Sergeant Doyle?"
+}
+
+test "a double click answers one question, and not the next as well" {
+  tab = without("Tom")
+  tab.double_click("Yes, all of it")
+  expect tab.is_visible("Question 2")
+}
+
+test "a role isn't split without asking" {
+  tab = without("Marg")
+  say_yes(tab, 1)
+  expect headline(tab) == "May Squatter Crane be split between actors?"
+  expect tab.is_visible("The audience would see Lachie in scene 4, and Priya in scene 9.")
+  tab.click("No, one actor only")
+  expect not tab.has_text(css(".pencil"), "Squatter Crane in")
+}
+
+test "somebody who knows only some scenes is given no others" {
+  tab = without("Tom")
+  tab.click("Only some scenes")
+  expect tab.is_disabled("Just those")
+  tab.click(css("label", text: "7. The Lock-Up"))
+  tab.click("Just those")
+  expect tab.is_visible("Question 2") and tab.count(css("fieldset")) == 0
+  expect tab.count(css("[data-actor=Wen] .bar", text: "Sergeant Doyle")) <= 1
+}
+
+test "ticks that were left behind don't count for the next question" {
+  tab = without("Tom")
+  tab.click("Only some scenes")
+  tab.click(css("label", text: "7. The Lock-Up"))
+  tab.click("Back")
+  tab.click("No")
+  tab.click("Only some scenes")
+  expect tab.is_visible("Which scenes does Lachie know?") and tab.is_disabled("Just those")
+}
