@@ -8,6 +8,7 @@
   --paper: light-dark(#faf6ef, #171412);
   --dusk: #241b33;
   --limelight: #f6c26b;
+  --cover: light-dark(#1a5f59, #8fd8cf);
 }
 
 :root, body { background: var(--paper) }
@@ -25,6 +26,7 @@ h3 { font-size: 1.2rem }
 }
 
 .panel {
+  --background: var(--card);
   display: grid;
   grid-template-columns: minmax(0, 1fr);
   align-content: start;
@@ -59,6 +61,8 @@ h3 { font-size: 1.2rem }
 .stage h2 { font-size: clamp(1.6rem, 3vw, 2.3rem); line-height: 1.12; outline: none }
 .stage .eyebrow, .stage em { color: var(--limelight) }
 .stage button.primary { color: #2a1a08; background: var(--limelight); border-color: transparent }
+.stage button:not(.primary, .plain) { border-color: #ffffff40; background: #ffffff1c }
+.stage button:not(.primary, .plain):hover { background: #ffffff33 }
 .stage button.primary:hover { background: #ffd68f }
 
 @media (max-width: 40rem) {

@@ -1,6 +1,7 @@
 // The page's frame.
 import icons { Icon }
 import site
+import widgets/toasts
 import widgets/tooltips
 import ./desk
 import ./tonight/tonight { Tonight }
@@ -30,6 +31,7 @@ view Page() {
       </div>
     </header>
     <main><Tonight/></main>
+    <toasts.ToastList/>
     <tooltips.Tooltips/>
   </div>
 }

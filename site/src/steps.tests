@@ -1,5 +1,5 @@
 // Steps that several page tests take.
-import test_tabs { BrowserTab, css, open_tab }
+import test_tabs { BrowserTab, css, open_tab, wait }
 
 pub fn without(name: Str) -> BrowserTab {
   tab = open_tab("/")
@@ -11,5 +11,16 @@ pub fn without(name: Str) -> BrowserTab {
 pub fn headline(tab: BrowserTab) -> Text { tab.texts(css("#now")).join("") }
 
 pub fn say_yes(tab: BrowserTab, times: Int) {
-  for _ in 0..times { tab.click(css(".replies .primary")) }
+  for _ in 0..times {
+    tab.click(css(".replies .primary"))
+    wait(1s)
+  }
+}
+
+// The text of each row of a table, with its cells separated by bars.
+pub fn rows(tab: BrowserTab, table: Str) -> List<Text> {
+  tab.texts(css("{table} tbody td"))
+    .chunks(tab.count(css("{table} thead th")))
+    .list()
+    .map(cells => cells.join(" | "))
 }

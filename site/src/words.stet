@@ -20,10 +20,17 @@ pub fn number_of(play: Play, id: SceneId) -> Int? {
   (try play.scenes.filter(scene => not scene.is_interval()).find_where(scene => scene.id == id)) + 1
 }
 
+pub fn numbers(play: Play, ids: [SceneId]) -> List<Text> {
+  Set.of(ids.filter_map(id => number_of(play, id))).keys().sorted().map(number => "{number}")
+}
+
 // Names scenes by their numbers, as in "scenes 2, 4 and 9".
 pub fn scenes(play: Play, ids: [SceneId]) -> Text {
-  numbers = Set.of(ids.filter_map(id => number_of(play, id))).keys().sorted()
-  "{if numbers.size == 1 { "scene" } else { "scenes" }} {listed(numbers.map(number => "{number}"))}"
+  match numbers(play, ids) {
+    [] => "the interval"
+    [only] => "scene {only}"
+    several => "scenes {listed(several)}"
+  }
 }
 
 // Names one scene in full, as in "5. The Woolshed Dance".

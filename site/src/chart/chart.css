@@ -58,7 +58,7 @@ h3 small { margin-inline-start: 0.3rem; font: 0.85rem var(--font-sans); color: v
 
 .is-own { color: light-dark(#3d342c, #e9dfd2); background: light-dark(#e8dfd1, #443b33); outline: 1px solid var(--card) }
 .is-cover { color: white; background: light-dark(#1f6f68, #21786f) }
-.is-pencilled { color: light-dark(#1a5f59, #8fd8cf); background: var(--card); border: 1.5px dashed }
+.is-pencilled { color: var(--cover); background: var(--card); border: 1.5px dashed }
 .is-asked { z-index: 1; font-weight: 600; color: #2a1a08; background: var(--limelight); box-shadow: 0 0 0 1px #b9811f, 0 0 10px #f6c26baa }
 .is-missing { color: var(--destructive); border: 1px dotted }
 

@@ -6,8 +6,6 @@
 
 .replies { display: flex; flex-wrap: wrap; gap: 0.5rem }
 .replies button { min-height: 2.75rem; padding-inline: 1.1rem; font-size: 1rem }
-.replies button:not(.primary) { border-color: #ffffff40; background: #ffffff14 }
-.replies button:not(.primary):hover { background: #ffffff2b }
 
 form { max-width: none }
 fieldset { display: flex; flex-flow: row wrap; gap: 0.4rem 1.25rem }

@@ -2,6 +2,7 @@
 import ../chart/chart { Chart }
 import ../desk
 import ../rules/casting { Casting }
+import ../sheet/sheet { CallSheet }
 import ./pencil { Pencil }
 import ./question { QuestionCard }
 import ./roll_call { RollCall, WhoIsOut }
@@ -13,6 +14,7 @@ pub view Tonight() {
       <Chart title="An ordinary night" play={desk.play} casting={Casting.usual(desk.play)}/>
     } else {
       <WhoIsOut/>
+      if desk.progress.step is :ready(plan) { <CallSheet plan={plan}/> }
       if desk.progress.step is :asking(asking) {
         <div class="interview"><QuestionCard asking={asking}/><Pencil asking={asking}/></div>
         <Chart
