@@ -63,3 +63,41 @@ pub fn Night.rule_out_the_rest(edit self, play: Play, role: RoleId) {
     _ = @knows.get_or_insert(Cover { actor, role }, :nothing)
   }
 }
+
+// Something that the stage manager has said, and can take back.
+pub type Decision = answer(Question) | keep(SceneId)
+
+pub fn Night.decisions(self) -> List<Decision> {
+  @knows.map((cover, _) => Decision.answer(:knows(cover)))
+    + @splits.map((role, _) => Decision.answer(:may_split(role)))
+    + @kept.map(scene => Decision.keep(scene))
+}
+
+// Whether a decision rules something out.
+pub fn Night.is_refusal(self, decision: Decision) -> Bool {
+  match decision {
+    :answer(:knows(cover)) => @knows[cover] is not :whole_part
+    :answer(:may_split(role)) => not @splits[role]
+    :keep(_) => true
+  }
+}
+
+pub fn Night.take_back(edit self, decision: Decision) {
+  match decision {
+    :answer(:knows(cover)) => @knows.retain((other, _) => other != cover)
+    :answer(:may_split(role)) => @splits.retain((other, _) => other != role)
+    :keep(scene) => @kept.retain(other => other != scene)
+  }
+}
+
+// Who knows what is still true tomorrow, but an approval was only for the night that it was given.
+pub fn Night.start_another(edit self) {
+  claim @out.is_empty() and @splits.is_empty() and @knows == old @knows
+
+  self = Night { knows: @knows }
+}
+
+pub fn Night.mark_well(edit self, actor: ActorId) {
+  @out.swap_remove(actor)
+  if @out.is_empty() { @start_another() }
+}

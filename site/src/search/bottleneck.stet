@@ -1,5 +1,6 @@
 // Finds a moment with more roles than there are actors to take them. That rules out a running order
 // far sooner than a search could, and it's a reason that a person can follow.
+import ../rules/casting { Appearance }
 import ../rules/play { ActorId, RoleId, SceneId }
 import ./puzzle { Puzzle }
 
@@ -9,36 +10,38 @@ pub data Bottleneck { scene: SceneId, roles: List<RoleId>, actors: List<ActorId>
 
 // Returns the bottleneck with the fewest roles, since that's the easiest to do something about.
 pub fn find(puzzle: Puzzle) -> Bottleneck? {
-  var found = List<Bottleneck>()
-  for slot in puzzle.slots {
-    for appearance in slot.appearances {
-      busy = busy_at(puzzle, appearance.on - appearance.change)
-      if short_of_actors(puzzle, busy, appearance.part.scene) is some(it) { found.push(it) }
-    }
-  }
-
+  moments = puzzle.slots.flat_map(slot => slot.appearances.map(it => it.on - it.change))
+  found =
+    Set.of(moments.sorted()).filter_map(second => short_of_actors(puzzle, busy_at(puzzle, second)))
   found.min_by(it => it.roles.size)
 }
 
+data Busy { slot: Size, appearance: Appearance }
+
 // One slot for each role that needs an actor at this second.
-fn busy_at(puzzle: Puzzle, second: Int) -> List<Size> {
-  var busy = Map<Size, Size>()
+fn busy_at(puzzle: Puzzle, second: Int) -> List<Busy> {
+  var by_role = Map<Size, Busy>()
   for at, slot in puzzle.slots {
-    if slot.appearances.any(it => it.on - it.change <= second < it.off) { busy[slot.role] = at }
+    for appearance in slot.appearances {
+      if appearance.on - appearance.change <= second < appearance.off {
+        by_role[slot.role] = Busy { slot: at, appearance }
+      }
+    }
   }
 
-  busy.values()
+  by_role.values()
 }
 
-fn short_of_actors(puzzle: Puzzle, slots: [Size], scene: SceneId) -> Bottleneck? {
+fn short_of_actors(puzzle: Puzzle, busy: [Busy]) -> Bottleneck? {
   var taken = Map<Size, Size>()
-  for slot in slots {
+  for Busy { slot, appearance } in busy {
     var tried = Set<Size>()
     if match_up(puzzle, slot, edit taken, edit tried) { continue }
-    competing = (tried.map(actor => taken[actor]) + [slot]).sorted()
+    competing = busy.filter(it => it.slot == slot or tried.any(actor => taken[actor] == it.slot))
+    last = competing.map(it => it.appearance).max_by(it => it.on) else appearance
     return Bottleneck {
-      scene,
-      roles: competing.map(at => puzzle.slots[at].appearances[0].part.role),
+      scene: last.part.scene,
+      roles: competing.map(it => it.appearance.part.role),
       actors: tried.map(actor => puzzle.actors[actor]),
     }
   }

@@ -23,10 +23,11 @@ fn rule_out_the_rest(cover: Cover) {
 
 pub view QuestionCard(asking: Asking) {
   live play = asking.draft.play
-  live number = desk.night.knows.size + desk.night.splits.size + 1
 
   <section class="stage dark question">
-    <p class="eyebrow">"Question {@number}"</p>
+    <p class="eyebrow">
+      if asking.question is :knows(cover) { "Ask {@play.actors[cover.actor]}" } else { "Your call" }
+    </p>
     <h2 id="now" tabindex="-1">
       match asking.question {
         :knows(cover) => {

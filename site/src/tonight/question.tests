@@ -42,7 +42,7 @@ test "a no moves on to somebody else, and Undo brings the question back" {
   tab = without("Tom")
   tab.click("No")
   expect headline(tab) == "Does Lachie know the part of Sergeant Doyle?"
-    and tab.is_visible("Question 2")
+    and tab.count(css(".answers li")) == 1
   tab.click("Undo")
   expect headline(tab) == "Does Wen know the part of Sergeant Doyle?"
 }
@@ -50,7 +50,7 @@ test "a no moves on to somebody else, and Undo brings the question back" {
 test "a double click answers one question, and not the next as well" {
   tab = without("Tom")
   tab.double_click("Yes, all of it")
-  expect tab.is_visible("Question 2")
+  expect tab.count(css(".answers li")) == 1
 }
 
 test "a role isn't split without asking" {
@@ -68,7 +68,7 @@ test "somebody who knows only some scenes is given no others" {
   expect tab.is_disabled("Just those")
   tab.click(css("label", text: "7. The Lock-Up"))
   tab.click("Just those")
-  expect tab.is_visible("Question 2") and tab.count(css("fieldset")) == 0
+  expect tab.count(css(".answers li")) == 1 and tab.count(css("fieldset")) == 0
   expect tab.count(css("[data-actor=Wen] .bar", text: "Sergeant Doyle")) <= 1
 }
 

@@ -39,3 +39,4 @@ li small { color: #dccfc8; line-height: 1.3 }
 
 .who-is-out { display: flex; flex-wrap: wrap; align-items: center; gap: 0.5rem }
 .patient { border-color: transparent; border-radius: 2rem; color: var(--destructive); background: var(--destructive-soft) }
+.end { margin-inline-start: auto }

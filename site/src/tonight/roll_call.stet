@@ -50,7 +50,7 @@ pub view WhoIsOut() {
         class="patient"
         aria-label="{name} is back"
         data-tip="{name} can go on after all"
-        on.click={desk.decide(night => night.out.swap_remove(actor))}
+        on.click={desk.decide(night => night.mark_well(actor))}
       >
         {name}<Icon name={icons.x}/>
       </button>
@@ -63,5 +63,12 @@ pub view WhoIsOut() {
         }
       </menus.Menu>
     }
+    <button
+      class="ghost end"
+      data-tip="Everyone is well again. Who knows what is remembered."
+      on.click={desk.decide(night => night.start_another())}
+    >
+      <Icon name={icons.sunrise}/>"Start a new night"
+    </button>
   </div>
 }

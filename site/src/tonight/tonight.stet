@@ -3,6 +3,8 @@ import ../chart/chart { Chart }
 import ../desk
 import ../rules/casting { Casting }
 import ../sheet/sheet { CallSheet }
+import ./answers { Answers }
+import ./dead_end { DeadEnd }
 import ./pencil { Pencil }
 import ./question { QuestionCard }
 import ./roll_call { RollCall, WhoIsOut }
@@ -14,16 +16,32 @@ pub view Tonight() {
       <Chart title="An ordinary night" play={desk.play} casting={Casting.usual(desk.play)}/>
     } else {
       <WhoIsOut/>
-      if desk.progress.step is :ready(plan) { <CallSheet plan={plan}/> }
-      if desk.progress.step is :asking(asking) {
-        <div class="interview"><QuestionCard asking={asking}/><Pencil asking={asking}/></div>
-        <Chart
-          title="If every answer is yes"
-          play={asking.draft.play}
-          casting={asking.draft.casting}
-          question={asking.question}
-        />
-      }
+      <Step/>
     }
+    <Answers/>
   </div>
+}
+
+view Step() {
+  if desk.progress.was_cut_short {
+    <p class="alert warning" role="status">
+      "There are too many possibilities to try them all, so there may be a better way than this."
+    </p>
+  }
+  match desk.progress.step {
+    :asking(asking) => {
+      <div class="interview"><QuestionCard asking={asking}/><Pencil asking={asking}/></div>
+      <Chart
+        title="If every answer is yes"
+        play={asking.draft.play}
+        casting={asking.draft.casting}
+        question={asking.question}
+      />
+    }
+    :ready(plan) => <CallSheet plan={plan}/>
+    :stuck(bottleneck) => {
+      <div class="interview"><DeadEnd bottleneck={bottleneck}/></div>
+      <Chart title="As it stands" play={desk.play} casting={Casting.usual(desk.play)}/>
+    }
+  }
 }

@@ -1,0 +1,42 @@
+import test_tabs { css, wait }
+import ../steps { headline, say_yes, without }
+
+with test_tabs
+
+test "a role that nobody knows is a dead end, until one of the noes is taken back" {
+  tab = without("Tom")
+  tab.click("No, nor anyone else")
+  expect headline(tab) == "There's no way through yet."
+  expect tab.is_visible("Nobody is left to play Sergeant Doyle, who is needed in scene 2.")
+  expect tab.count(css(".obstacles li")) == 6
+
+  tab.click(css(`.obstacles [aria-label="Take back: Lachie doesn't know Sergeant Doyle"]`))
+  expect headline(tab) == "Does Lachie know the part of Sergeant Doyle?"
+}
+
+test "a role that's only in optional scenes is cut, and insisting on them is what's blamed" {
+  tab = without("Tom")
+  say_yes(tab, 1)
+  tab.click("No, nor anyone else")
+  wait(1s)
+  while tab.count(css(".replies")) > 0 { say_yes(tab, 1) }
+  expect tab.count(css(".cuts li")) == 2
+
+  tab.click("Try to keep The Billabong")
+  expect tab.is_visible("Nobody is left to play Swagman, who is needed in scene 3.")
+  expect tab.texts(css(".obstacles li")).last() == "Keep 8. The Billabong"
+  expect not tab.has_text(css(".obstacles"), "Sergeant Doyle")
+}
+
+test "with too few people left, it says so without asking anything" {
+  tab = without("Tom")
+  for name in ["Dev", "Wen", "Priya"] {
+    tab.click("Someone else too")
+    tab.click(css("[role=menuitem]", text: name))
+  }
+
+  expect tab.is_visible("None of your answers is in the way.")
+  expect tab.texts(css(".why")) == [
+    "Around scene 2, Nell Quill, Mrs Tuckett, Dot and Sergeant Doyle are all on stage or changing at once, and only Lachie, Kirra and Marg could take them.",
+  ]
+}
