@@ -101,3 +101,17 @@ pub fn Night.mark_well(edit self, actor: ActorId) {
   @out.swap_remove(actor)
   if @out.is_empty() { @start_another() }
 }
+
+// Forgets whatever is about an actor, a role or a scene that's no longer in the play.
+pub fn Night.tidy(edit self, play: Play) {
+  @knows.retain((cover, knowledge) => {
+    has_scenes = knowledge is not :only(_)
+      or play.scenes_with(cover.role).any(scene => knowledge.covers(scene))
+    play.actors.has(cover.actor) and play.roles.has(cover.role) and has_scenes
+  })
+
+  @splits.retain((role, _) => play.roles.has(role))
+  @kept.retain(scene => play.scene(scene) is not none)
+  @out.retain(actor => play.actors.has(actor))
+  if @out.is_empty() { @start_another() }
+}

@@ -25,3 +25,21 @@ test "ruling out the rest leaves alone the sick, the role's own actor and anyone
       .map((cover, _) => play.actors[cover.actor])
     == ["Marg", "Dev", "Priya", "Lachie"]
 }
+
+test "tidying forgets what was said about anything that has been removed" {
+  var play = sample.play()
+  (wen, dev, dot) = (actor(play, "Wen"), actor(play, "Dev"), role(play, "Dot"))
+  (ghost, dance) = (role(play, "Ghost"), scene(play, "The Woolshed Dance"))
+  var night = Night { out: Set.of([wen, actor(play, "Tom")]), kept: Set.of([dance]) }
+  night.answer(:knows(Cover { actor: wen, role: dot }), true)
+  night.answer(:knows(Cover { actor: dev, role: ghost }), true)
+  night.answer_scenes(play, Cover { actor: dev, role: dot }, [dance])
+  night.answer(:may_split(ghost), true)
+  night.answer(:may_split(dot), true)
+
+  play.remove_actor(wen)
+  play.remove_role(ghost)
+  play.remove_scene(dance)
+  night.tidy(play)
+  expect night.decisions() == [:answer(:may_split(dot))] and night.out.size == 1
+}

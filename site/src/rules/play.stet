@@ -39,6 +39,10 @@ pub type Play {
   claim every scene in @scenes {
     every entrance in scene.entrances { @roles.has(entrance.role) }
   }
+  // A role's usual actor is in the company.
+  claim every _, role in @roles {
+    if role.usual_actor is some(actor) { @actors.has(actor) }
+  }
   // No two scenes share an id.
   // allow(slow-guard): A play has a few dozen scenes.
   claim every i in 0..@scenes.size {
@@ -80,7 +84,7 @@ pub fn Play.add_actor(edit self, name: Str) -> ignorable ActorId {
 pub fn Play.add_role(edit self, role: Role) -> ignorable RoleId {
   id = RoleId(@next_id)
   @next_id += 1
-  @roles[id] = role
+  @roles[id] = with_actor_in(role, @actors)
   id
 }
 
@@ -91,6 +95,61 @@ pub fn Play.add_scene(edit self, scene: Scene) -> ignorable SceneId {
   @next_id += 1
   @scenes.push(added)
   id
+}
+
+pub fn Play.rename(edit self, title: Str) { @title = title }
+
+// Another tab may have removed whatever was being edited. These three then add it afresh.
+pub fn Play.save_actor(edit self, id: ActorId?, name: Str) {
+  if id is some(known) and @actors.has(known) { @actors[known] = name } else { @add_actor(name) }
+}
+
+pub fn Play.save_role(edit self, id: RoleId?, role: Role) {
+  if id is some(known) and @roles.has(known) {
+    @roles[known] = with_actor_in(role, @actors)
+  } else {
+    @add_role(role)
+  }
+}
+
+pub fn Play.save_scene(edit self, scene: Scene) {
+  if @scenes.find_where(it => it.id == scene.id) is some(at) {
+    @scenes[at] = with_roles_in(scene, @roles)
+  } else {
+    @add_scene(scene)
+  }
+}
+
+// The actor's roles stay in the play, with nobody cast in them.
+pub fn Play.remove_actor(edit self, id: ActorId) {
+  @actors.retain((other, _) => other != id)
+  for _, edit role in @roles {
+    if role.usual_actor == id { role.usual_actor = none }
+  }
+}
+
+pub fn Play.remove_role(edit self, id: RoleId) {
+  @roles.retain((other, _) => other != id)
+  @scenes = @scenes.map(scene => with_roles_in(scene, @roles))
+}
+
+pub fn Play.remove_scene(edit self, id: SceneId) {
+  _ = @scenes.remove(@scenes.find_where(scene => scene.id == id) else return)
+  for edit scene in @scenes { scene.needs.retain(needed => needed != id) }
+}
+
+// Moves a scene to just before another, or to the end.
+pub fn Play.move_scene(edit self, id: SceneId, before: SceneId?) {
+  scene = @scenes.remove(@scenes.find_where(it => it.id == id) else return)
+  @scenes.insert(@scenes.find_where(it => it.id == before) else @scenes.size, scene)
+}
+
+fn with_actor_in(role: Role, actors: Map<ActorId, Text>) -> Role {
+  if role.usual_actor is some(actor) and actors.has(actor) {
+    role
+  } else {
+    Role { ..role, usual_actor: none }
+  }
 }
 
 // Drops the entrances of any role that has been removed.

@@ -1,4 +1,6 @@
 import json
+import ./sample
+import ./sketch
 
 fn two_hander() -> Play {
   var play = Play("Two Hander")
@@ -30,4 +32,33 @@ test "a play reads back from JSON, unless it has been damaged" {
   )
 
   expect text.contains(good) and json.try_decode<Play>(text.replace(good, bad)) is none
+}
+
+test "removing something takes every mention of it along" {
+  var play = sample.play()
+  (ghost, swagman) = (sketch.role(play, "Ghost"), sketch.role(play, "Swagman"))
+  play.remove_role(ghost)
+  play.remove_actor(sketch.actor(play, "Tom"))
+  play.remove_scene(sketch.scene(play, "The Swagman's Yarn"))
+  billabong = play.scenes[7]
+  expect billabong.needs.is_empty() and billabong.entrances.map(it => it.role) == [swagman]
+  expect play.roles[swagman].usual_actor is none and play.actors.size == 6
+}
+
+test "a scene moves before another, or to the end" {
+  var play = two_hander()
+  play.move_scene(SceneId(4), SceneId(3))
+  expect play.scenes.map(it => it.title) == ["Interval", "Court"]
+  play.move_scene(SceneId(4), none)
+  expect play == two_hander()
+}
+
+test "saving a scene replaces it, or adds it again if it has gone" {
+  var play = two_hander()
+  renamed = Scene { ..play.scenes[0], title: "Throne" }
+  play.save_scene(renamed)
+  expect play.scenes.map(it => it.title) == ["Throne", "Interval"]
+  play.remove_scene(renamed.id)
+  play.save_scene(renamed)
+  expect play.scenes.map(it => (it.title, Int(it.id))) == [("Interval", 4), ("Throne", 5)]
 }
