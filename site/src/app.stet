@@ -1,20 +1,39 @@
 // The page's frame.
 import icons { Icon }
 import site
+import widgets/tabs
 import widgets/toasts
 import widgets/tooltips
 import ./desk
+import ./editor/editor { Editor }
 import ./tonight/tonight { Tonight }
 
 const config = site.Config { base: "./" }
 
+table Screen | label: Str {
+  tonight    | "Tonight"
+  play       | "The play"
+}
+
 view Page() {
+  var screen = Screen.tonight
+
   <div class="frame">
     <header class="screen-only">
       <hgroup>
         <h1>"Going On One Actor Short"</h1>
         <p>{desk.play.title}</p>
       </hgroup>
+      <tabs.Tabs
+        id="screens"
+        class="screens"
+        aria-label="Screens"
+        items={Screen.all}
+        selected={@screen}
+        on.select={@screen = value}
+      >
+        view label(screen) { {screen.label} }
+      </tabs.Tabs>
       <div class="history">
         <button class="ghost" disabled={not desk.can_undo} on.click={desk.undo()}>
           <Icon name={icons.undo_2}/>"Undo"
@@ -30,7 +49,14 @@ view Page() {
         </button>
       </div>
     </header>
-    <main><Tonight/></main>
+    <main>
+      <tabs.Panel id="screens" class="screen">
+        match @screen {
+          :tonight => <Tonight/>
+          :play => <Editor/>
+        }
+      </tabs.Panel>
+    </main>
     <toasts.ToastList/>
     <tooltips.Tooltips/>
   </div>

@@ -40,6 +40,16 @@ pub fn decide(make_change: pure fn(edit Night)) {
   Window.focus("now")
 }
 
+pub fn change_play(make_change: pure fn(edit Play)) {
+  change(book => {
+    before = copy book.play
+    make_change(edit book.play)
+    if book.play == before { return }
+    book.night.is_settled = false
+    book.night.tidy(book.play)
+  })
+}
+
 pub fn undo() {
   var book = copy @store.value
   if @history.undo(edit book) { @store.set(book) }

@@ -24,3 +24,9 @@ pub fn rows(tab: BrowserTab, table: Str) -> List<Text> {
     .list()
     .map(cells => cells.join(" | "))
 }
+
+pub fn open_editor() -> BrowserTab {
+  tab = open_tab("/")
+  tab.click("The play")
+  tab
+}

@@ -1,0 +1,24 @@
+// The screen where the play is written down.
+import ../desk
+import ./company { Company }
+import ./roles { Roles }
+
+pub view Editor() {
+  <div class="editor">
+    <div class="top">
+      <input
+        class="title"
+        aria-label="Title of the play"
+        value={desk.play.title}
+        on.change={rename(value)}
+      />
+    </div>
+    <div class="sides">
+      <div class="side"><Company/><Roles/></div>
+    </div>
+  </div>
+}
+
+fn rename(title: Str) {
+  if not title.is_blank() { desk.change_play(play => play.rename(title.trim())) }
+}

@@ -1,0 +1,42 @@
+// The dialog that an actor, a role or a scene is edited in.
+import unicode
+import widgets/dialog
+
+// A click outside doesn't close it, so a half-filled form isn't lost by accident.
+pub view FormDialog(
+  title: Str,
+  problem: Str?,
+  can_remove: Bool,
+  is_wide: Bool = false,
+  on.save,
+  on.remove,
+  on.close,
+  children: view(),
+) {
+  <dialog.AlertDialog
+    class="form-dialog"
+    class.wide={is_wide}
+    aria-label={title}
+    on.close={on.close()}
+  >
+    <form on.submit={on.save()}>
+      <h2>{title}</h2>
+      children()
+      if problem is some(message) { <p class="alert danger" role="alert">{message}</p> }
+      <footer>
+        if can_remove {
+          <button type="button" class="ghost danger remove" on.click={on.remove()}>"Remove"</button>
+        }
+        <button type="button" on.click={on.close()}>"Cancel"</button>
+        <button class="primary">"Save"</button>
+      </footer>
+    </form>
+  </dialog.AlertDialog>
+}
+
+// A question has to make clear who it's about, so no two names may look alike.
+pub fn problem_with_name(name: Str, others: [Text]) -> Text? {
+  if unicode.trim(name).is_empty() { return "Give a name." }
+  twin = try others.first_where(other => unicode.name_key(other) == unicode.name_key(name))
+  "There's already a {twin}. Give a name that tells them apart."
+}
