@@ -2,6 +2,7 @@
 import ../desk
 import ./company { Company }
 import ./roles { Roles }
+import ./scenes { Scenes }
 
 pub view Editor() {
   <div class="editor">
@@ -14,6 +15,7 @@ pub view Editor() {
       />
     </div>
     <div class="sides">
+      <Scenes/>
       <div class="side"><Company/><Roles/></div>
     </div>
   </div>

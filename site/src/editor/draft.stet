@@ -1,0 +1,84 @@
+// A scene as it's being typed, and the reading of that into a Scene.
+import unicode
+import ../rules/clock
+import ../rules/clock { Seconds, stopwatch }
+import ../rules/play { Entrance, Play, RoleId, Scene, SceneId }
+
+// A blank `on` is the top of the scene, and a blank `off` is its end, however long it becomes.
+// `role` is a plain number, since a select is tied to it.
+pub data Line { key key: Int, role: Int? = none, on: Text = "", off: Text = "" }
+
+// A new scene has the id 0, which the play never gives out.
+pub data Draft {
+  id: SceneId = SceneId(0),
+  title: Text = "",
+  length: Text = "",
+  is_optional: Bool = false,
+  needs: List<SceneId> = [],
+  lines: List<Line> = [],
+}
+
+pub data Problem { message: Text }
+
+pub fn Draft.of(scene: Scene) -> Draft {
+  lines = List.filled_by(scene.entrances.size, at => {
+    entrance = scene.entrances[at]
+    on = if entrance.on == 0 { "" } else { stopwatch(entrance.on) }
+    off = if entrance.off == scene.length { "" } else { stopwatch(entrance.off) }
+    Line { key: at, role: Int(entrance.role), on, off }
+  })
+
+  Draft {
+    id: scene.id,
+    title: scene.title,
+    length: stopwatch(scene.length),
+    is_optional: scene.is_optional,
+    needs: scene.needs,
+    lines,
+  }
+}
+
+pub fn Draft.is_new(self) -> Bool { @id == SceneId(0) }
+
+pub fn Draft.add_line(edit self) {
+  @lines.push(Line { key: (@lines.map(line => line.key).max() else 0) + 1 })
+}
+
+pub fn Draft.read(self, play: Play) -> Scene {
+  title = unicode.trim(@title)
+  if title.is_empty() { fail Problem { message: "Give the scene a title." } }
+  length = clock.read(@length) else 0
+  if length == 0 {
+    fail Problem { message: "Give its length in minutes and seconds, such as 7:30." }
+  }
+
+  entrances = @lines.filter(line => not line.is_blank()).map(line => line.read(play, length))
+
+  // allow(slow-guard): A scene has only a few entrances.
+  Scene { id: @id, title, length, is_optional: @is_optional, needs: @needs, entrances }
+}
+
+fn Line.is_blank(self) -> Bool { @role is none and @on.is_blank() and @off.is_blank() }
+
+fn Line.read(self, play: Play, length: Seconds) -> Entrance {
+  role = RoleId(@role else 0)
+  name = play.roles.get(role)?.name
+    else fail Problem { message: "Choose a role for each entrance." }
+  (on, off) = (time_or(@on, 0, name), time_or(@off, length, name))
+  if max(on, off) > length {
+    fail Problem { message: "{name} is timed past the end of the scene, at {stopwatch(length)}." }
+  }
+
+  if off <= on {
+    fail Problem { message: "{name} has to come on before going off." }
+  }
+
+  Entrance { role, on, off }
+}
+
+fn time_or(typed: Str, if_blank: Seconds, name: Str) -> Seconds {
+  if typed.is_blank() { return if_blank }
+  clock.read(typed) else fail Problem {
+    message: "Write the times for {name} in minutes and seconds, such as 2:30.",
+  }
+}
