@@ -26,7 +26,6 @@ h3 { font-size: 1.2rem }
 }
 
 .panel {
-  --background: var(--card);
   display: grid;
   grid-template-columns: minmax(0, 1fr);
   align-content: start;
@@ -36,6 +35,8 @@ h3 { font-size: 1.2rem }
   border-radius: 14px;
   background: var(--card);
 }
+
+.panel :is(thead, tr) { --row-background: var(--card) }
 
 .panel > header {
   display: flex;

@@ -3,6 +3,7 @@ import ../desk
 import ./company { Company }
 import ./roles { Roles }
 import ./scenes { Scenes }
+import ./snags { Snags }
 
 pub view Editor() {
   <div class="editor">
@@ -14,6 +15,7 @@ pub view Editor() {
         on.change={rename(value)}
       />
     </div>
+    <Snags play={desk.play}/>
     <div class="sides">
       <Scenes/>
       <div class="side"><Company/><Roles/></div>

@@ -1,6 +1,7 @@
 // Tonight's screen, from choosing who is out to the finished call sheet.
 import ../chart/chart { Chart }
 import ../desk
+import ../editor/snags { Snags }
 import ../rules/casting { Casting }
 import ../sheet/sheet { CallSheet }
 import ./answers { Answers }
@@ -13,6 +14,7 @@ pub view Tonight() {
   <div class="tonight">
     if desk.night.out.is_empty() {
       <RollCall/>
+      <Snags play={desk.play}/>
       <Chart title="An ordinary night" play={desk.play} casting={Casting.usual(desk.play)}/>
     } else {
       <WhoIsOut/>
