@@ -5,6 +5,7 @@ hgroup { flex: 1; min-width: 0 }
 h1 { font-size: 1.4rem; line-height: 1.15 }
 hgroup p { margin: 0; font-family: var(--font-heading); font-size: 1rem; font-style: italic }
 .history { display: flex }
+.alert { margin-bottom: 1rem }
 .screen { margin: 0; padding: 0 }
 
 @media (max-width: 40rem) {

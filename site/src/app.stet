@@ -1,6 +1,7 @@
 // The page's frame.
 import icons { Icon }
 import site
+import widgets/dialog
 import widgets/tabs
 import widgets/toasts
 import widgets/tooltips
@@ -50,6 +51,11 @@ view Page() {
       </div>
     </header>
     <main>
+      if desk.is_unreadable {
+        <p class="alert warning" role="alert">
+          "The play that was saved here couldn't be read, so this is the sample."
+        </p>
+      }
       <tabs.Panel id="screens" class="screen">
         match @screen {
           :tonight => <Tonight/>
@@ -57,6 +63,7 @@ view Page() {
         }
       </tabs.Panel>
     </main>
+    <dialog.ConfirmDialog/>
     <toasts.ToastList/>
     <tooltips.Tooltips/>
   </div>

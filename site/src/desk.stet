@@ -20,6 +20,7 @@ live store =
 pub live play = @store.value.play
 pub live night = @store.value.night
 pub live progress = interview.next_step(@play, @night)
+pub live is_unreadable = @store.is_unreadable
 pub live can_undo = @history.can_undo()
 pub live can_redo = @history.can_redo()
 
@@ -49,6 +50,9 @@ pub fn change_play(make_change: pure fn(edit Play)) {
     book.night.tidy(book.play)
   })
 }
+
+// The answers go too, since the new play's ids mean other things.
+pub fn replace_play(play: Play) { change(book => book = Book { play }) }
 
 pub fn undo() {
   var book = copy @store.value

@@ -1,6 +1,7 @@
 // The screen where the play is written down.
 import ../desk
 import ./company { Company }
+import ./files { FileButtons }
 import ./roles { Roles }
 import ./scenes { Scenes }
 import ./snags { Snags }
@@ -14,6 +15,7 @@ pub view Editor() {
         value={desk.play.title}
         on.change={rename(value)}
       />
+      <FileButtons/>
     </div>
     <Snags play={desk.play}/>
     <div class="sides">

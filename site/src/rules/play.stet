@@ -30,10 +30,10 @@ pub fn Scene.has(self, role: RoleId) -> Bool { @entrances.any(entrance => entran
 // An id is never used again, so an old answer can't come to be about somebody else.
 pub type Play {
   pub readonly title: Text,
-  pub readonly actors: Map<ActorId, Text> = Map(),
-  pub readonly roles: Map<RoleId, Role> = Map(),
-  pub readonly scenes: List<Scene> = [],
-  next_id: Int = 1,
+  pub readonly actors: Map<ActorId, Text>,
+  pub readonly roles: Map<RoleId, Role>,
+  pub readonly scenes: List<Scene>,
+  next_id: Int,
 }
   // Every entrance belongs to a role of the play.
   claim every scene in @scenes {
@@ -48,13 +48,16 @@ pub type Play {
   claim every i in 0..@scenes.size {
     every j in 0..i { @scenes[i].id != @scenes[j].id }
   }
-  claim every scene in @scenes { Int(scene.id) < @next_id }
+  claim @next_id > 0
+  claim every scene in @scenes { 0 < Int(scene.id) < @next_id }
   claim every id, _ in @roles { Int(id) < @next_id }
   claim every id, _ in @actors { Int(id) < @next_id }
 
 pub Play is Json
 
-pub fn Play.new(title: Str) -> Play { Play { title } }
+pub fn Play.new(title: Str) -> Play {
+  Play { title, actors: Map(), roles: Map(), scenes: [], next_id: 1 }
+}
 
 pub fn Play.scene(self, id: SceneId) -> read Scene? { @scenes.first_where(scene => scene.id == id) }
 

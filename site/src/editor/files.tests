@@ -1,0 +1,88 @@
+import test_tabs { BrowserTab, css, open_tab }
+import ../steps { headline, open_editor, say_yes, without }
+
+with test_tabs
+
+fn open_file(tab: BrowserTab, text: Str) {
+  tab.add_file("play.json", "application/json", text.bytes)
+  tab.type(css("input[type=file]"), "play.json")
+}
+
+fn start_blank(tab: BrowserTab) {
+  tab.click("Start over")
+  tab.click("With a blank play")
+  tab.click("Replace it")
+}
+
+test "a saved copy brings the play back" {
+  tab = open_editor()
+  tab.click("Save a copy")
+  saved = tab.downloads()[0]
+  expect saved.name == "The Last Coach to Gidgee Creek.json"
+  start_blank(tab)
+  expect tab.count(css(".scene-row")) == 0
+
+  open_file(tab, saved.text())
+  tab.click("Replace it")
+  expect tab.count(css(".scene-row")) == 11
+}
+
+test "a file that isn't a play changes nothing" {
+  tab = open_editor()
+  open_file(
+    tab,
+    each("", "Act one", `{"title":"Hamlet","scenes":[{"id":1}]}`, `{"title":"A recipe"}`),
+  )
+  expect tab.is_visible("That file isn't a play that was saved from this page.")
+    and tab.is_disabled("Undo")
+}
+
+test "starting over asks first, forgets the answers, and can be undone" {
+  tab = without("Tom")
+  say_yes(tab, 1)
+  tab.click("The play")
+  tab.click("Start over")
+  tab.click("With a blank play")
+  tab.click("Cancel")
+  expect tab.count(css(".scene-row")) == 11
+
+  start_blank(tab)
+  tab.click("Tonight")
+  expect tab.is_visible("There's nobody in the company yet. Add them under “The play”.")
+  tab.click("Undo")
+  expect headline(tab) == "Does Wen know the part of Swagman?"
+}
+
+test "a play is typed up from nothing, and then cast without one of its actors" {
+  tab = open_editor()
+  start_blank(tab)
+  for name in ["Ann", "Bo"] {
+    tab.click("Add an actor")
+    tab.type("Name", name)
+    tab.click("Save")
+  }
+
+  tab.click("Add a role")
+  tab.type("Name", "Hermit")
+  tab.type("Usually played by", "Ann")
+  tab.click("Save")
+  tab.click("Add a scene")
+  tab.type("Title", "Cave")
+  tab.type("Length", "12")
+  tab.click("Add an entrance")
+  tab.type("Role 1", "Hermit")
+  tab.click("Save")
+
+  tab.click("Tonight")
+  tab.click("Ann is out")
+  say_yes(tab, 1)
+  expect tab.texts(css("blockquote")) == ["“At this performance, Hermit will be played by Bo.”"]
+  expect tab.texts(css(".summary dd")) == ["12:00", "1", "0", "0"]
+}
+
+test "damaged storage is owned up to" {
+  tab = open_tab("/")
+  tab.store(:local, "prompt-book", "not a play")
+  tab.reload()
+  expect tab.is_visible("The play that was saved here couldn't be read, so this is the sample.")
+}
