@@ -7,6 +7,7 @@ import ../rules/clock { in_words }
 import ../rules/plan { Plan }
 import ../rules/play { Scene }
 import ../words
+import ./cue_cards { CueCards }
 import ./report
 import ./tables { CastTable, TightTable }
 
@@ -24,6 +25,7 @@ pub view CallSheet(plan: Plan) {
       <Cuts plan={plan}/>
     </div>
   </div>
+  <CueCards plan={plan}/>
 }
 
 action copy_text(text: Text) {

@@ -86,3 +86,18 @@ test "the changes are copied as a message" {
     - 1:04:00 Priya, Ghost into Squatter Crane: needs 1 min 15 s, has 2 min
     """
 }
+
+test "each cover gets a card with every entrance and change, on tonight's clock" {
+  tab = settled_early()
+  expect tab.texts(css(".cue-card h3")) == ["Wen's evening"]
+  expect tab.texts(css(".cue-card li")) == [
+    "0:00 – 5:00 Coach Driver 1. Bailed Up",
+    "Change: needs 1 min, has 6 min 30 s",
+    "11:30 – 15:00 Sergeant Doyle 2. The Railway Hotel",
+    "38:00 – 41:30 Sergeant Doyle 7. The Lock-Up",
+    "Change: needs 20 s, has 12 min",
+    "53:30 – 54:30 Telegraph Boy 9. The Trial",
+    "Change: needs 30 s, has 2 min",
+    "56:30 – 1:01:00 Coach Driver 10. The Last Coach",
+  ]
+}
