@@ -98,7 +98,14 @@ fn Search.cut_more(edit self, cuts: Set<SceneId>, undecided: [SceneId]) {
 fn Search.improve(edit self, puzzle: Puzzle, cuts: Set<SceneId>, extra: Int) -> Solution? {
   limit = @lowest_price - @price_of(cuts) - extra
   if limit <= 0 { return none }
-  recast.cheapest(puzzle, limit, edit @effort)
+
+  // No one running order gets all the effort, or a hard one would hide an easy one with a cut.
+  allowed = @effort.steps_left / 2
+  var share = Effort { steps_left: allowed }
+  found = recast.cheapest(puzzle, limit, edit share)
+  @effort.steps_left -= allowed - share.steps_left
+  if share.has_run_out { @effort.has_run_out = true }
+  found
 }
 
 fn Search.price_of(self, cuts: Set<SceneId>) -> Int {

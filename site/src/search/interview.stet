@@ -18,7 +18,7 @@ pub type Step = asking(Asking) | ready(Plan) | stuck(Bottleneck?)
 // If the search `was_cut_short`, it may have missed a better casting, or the only one.
 pub data Progress { step: Step, was_cut_short: Bool }
 
-const usual_steps = 60_000
+const usual_steps = 80_000
 
 pub fn next_step(play: Play, night: Night, steps: Int = usual_steps) -> Progress {
   // Tonight's casting is judged by the real answers, and never by the hoped-for ones.

@@ -14,8 +14,6 @@ fn Effort.spend(edit self, steps: Int) -> Bool {
   not @has_run_out
 }
 
-// Setting up a puzzle takes about as long as this many steps.
-const setup_steps = 100
 const first_ceiling = 100
 
 // `holders` has each slot's actor.
@@ -24,7 +22,8 @@ pub data Solution { holders: List<Size>, price: Int }
 // Returns the cheapest solution that costs less than `limit`. If the effort runs out, it returns
 // the best that it had found.
 pub fn cheapest(puzzle: Puzzle, limit: Int, edit effort: Effort) -> Solution? {
-  if not effort.spend(setup_steps) or bottleneck.find(puzzle) is not none { return none }
+  // Setting a puzzle up takes about as long as a step for each slot.
+  if not effort.spend(puzzle.slots.size) or bottleneck.find(puzzle) is not none { return none }
 
   // A low ceiling keeps the search from wandering down long chains of swaps before it has tried the
   // short ones.

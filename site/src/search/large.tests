@@ -1,0 +1,61 @@
+// A play as large as any that goes on tour.
+import random
+import ../rules/night { Night }
+import ../rules/play { Entrance, Play, Role, Scene, SceneId }
+import ./interview { next_step }
+
+// Sixteen actors share 40 roles over 30 scenes, of which 10 are optional. Nobody has two roles in a
+// scene, and every entrance leaves time to change, so the usual casting works.
+fn epic(seed: u32) -> Play {
+  var rng = random.new(seed), play = Play("Epic")
+  actors = List.filled_by(16, at => play.add_actor("Actor {at}"))
+  for at in 0..40 {
+    play.add_role(Role {
+      name: "Role {at}",
+      usual_actor: actors[at % 16],
+      change: 20 + rng.below(70),
+    })
+  }
+
+  for at in 0..30 {
+    var on_stage = copy actors
+    rng.shuffle(edit on_stage)
+    entrances = on_stage[..2 + rng.below(9)].map(actor => {
+      roles = play.roles_of(actor)
+      Entrance {
+        role: roles[rng.below(roles.size)],
+        on: 45 + rng.below(60),
+        off: 195 + rng.below(60),
+      }
+    })
+
+    // allow(slow-guard): This is a test.
+    play.add_scene(Scene {
+      id: SceneId(0),
+      title: "Scene {at}",
+      length: 300,
+      is_optional: at % 3 == 1,
+      entrances,
+    })
+  }
+
+  play
+}
+
+test "a large play is recast without running out of effort, when half the answers are no" {
+  seed = each(0..4)
+  play = epic(u32(seed))
+  var rng = random.new(u32(seed)), night = Night { out: Set.of([play.actors.key_at(seed)]) }
+  loop {
+    progress = next_step(play, night)
+    expect not progress.was_cut_short and progress.step is not :stuck(_)
+    :asking(asking) = progress.step else break
+    night.answer(asking.question, rng.below(10) < 5)
+  }
+}
+
+test "with too little effort to finish, it still suggests something and says that it was cut short" {
+  play = epic(4)
+  progress = next_step(play, Night { out: Set.of([play.actors.key_at(4)]) }, steps: 2000)
+  expect progress.was_cut_short and progress.step is :asking(_)
+}
