@@ -2,11 +2,13 @@
 import icons { Icon }
 import site
 import widgets/dialog
+import widgets/shortcuts
 import widgets/tabs
 import widgets/toasts
 import widgets/tooltips
 import ./desk
 import ./editor/editor { Editor }
+import ./keys
 import ./tonight/tonight { Tonight }
 
 const config = site.Config { base: "./" }
@@ -18,8 +20,15 @@ table Screen | label: Str {
 
 view Page() {
   var screen = Screen.tonight
+  var listener = shortcuts.Listener()
 
-  <div class="frame">
+  // A key that's held down would answer questions that nobody had read.
+  fn press(key: KeyEvent) {
+    if key.repeat { return }
+    keys.run(@listener.press(key, keys.commands(is_tonight: @screen is :tonight)) else return)
+  }
+
+  <div class="frame" on.keydown={press(event)}>
     <header class="screen-only">
       <hgroup>
         <h1>"Going On One Actor Short"</h1>

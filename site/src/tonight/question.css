@@ -7,6 +7,18 @@
 .replies { display: flex; flex-wrap: wrap; gap: 0.5rem }
 .replies button { min-height: 2.75rem; padding-inline: 1.1rem; font-size: 1rem }
 
+@media (hover: hover) and (min-width: 40rem) {
+  .replies [aria-keyshortcuts]::after {
+    content: attr(aria-keyshortcuts) / "";
+    padding: 0 0.3rem;
+    border: 1px solid;
+    border-radius: 4px;
+    font-size: 0.7rem;
+    line-height: 1.1rem;
+    opacity: 0.6;
+  }
+}
+
 form { max-width: none }
 fieldset { display: flex; flex-flow: row wrap; gap: 0.4rem 1.25rem }
 

@@ -7,9 +7,7 @@ import ../search/interview { Asking }
 import ../words
 import ./reasons
 
-pub fn answer(question: Question, is_yes: Bool) {
-  desk.decide(night => night.answer(question, is_yes))
-}
+fn answer(question: Question, is_yes: Bool) { desk.decide(night => night.answer(question, is_yes)) }
 
 fn answer_scenes(cover: Cover, known: List<SceneId>) {
   play = copy desk.play
@@ -45,8 +43,10 @@ pub view QuestionCard(asking: Asking) {
     match asking.question {
       :knows(cover) => <CoverReplies key={cover} cover={cover}/>
       :may_split(_) => <div class="replies">
-        <Reply is_primary={true} on.press={answer(asking.question, true)}>"Yes, split it"</Reply>
-        <Reply on.press={answer(asking.question, false)}>"No, one actor only"</Reply>
+        <Reply is_primary={true} shortcut="Y" on.press={answer(asking.question, true)}>
+          "Yes, split it"
+        </Reply>
+        <Reply shortcut="N" on.press={answer(asking.question, false)}>"No, one actor only"</Reply>
       </div>
     }
   </section>
@@ -59,10 +59,10 @@ view CoverReplies(cover: Cover) {
     <ScenePicker cover={cover} on.cancel={@is_picking_scenes = false}/>
   } else {
     <div class="replies">
-      <Reply is_primary={true} on.press={answer(:knows(cover), true)}>
+      <Reply is_primary={true} shortcut="Y" on.press={answer(:knows(cover), true)}>
         <Icon name={icons.check}/>"Yes, all of it"
       </Reply>
-      <Reply on.press={answer(:knows(cover), false)}><Icon name={icons.x}/>"No"</Reply>
+      <Reply shortcut="N" on.press={answer(:knows(cover), false)}><Icon name={icons.x}/>"No"</Reply>
       if desk.play.scenes_with(cover.role).size > 1 {
         <Reply on.press={@is_picking_scenes = true}>"Only some scenes"</Reply>
       }
@@ -72,8 +72,12 @@ view CoverReplies(cover: Cover) {
 }
 
 // The second half of a double click would answer the next question unseen, so it's ignored.
-view Reply(is_primary: Bool = false, on.press, children: view()) {
-  <button class.primary={is_primary} on.click={if event.click_count <= 1 { on.press() }}>
+view Reply(is_primary: Bool = false, shortcut: Str? = none, on.press, children: view()) {
+  <button
+    class.primary={is_primary}
+    aria-keyshortcuts={shortcut}
+    on.click={if event.click_count <= 1 { on.press() }}
+  >
     children()
   </button>
 }

@@ -1,0 +1,28 @@
+// The keyboard shortcuts.
+import widgets/shortcuts { Command }
+import ./desk
+import ./rules/night { Question }
+
+pub type Action = undo | redo | answer(Question, Bool)
+
+pub fn commands(is_tonight: Bool) -> List<Command<Action>> {
+  var found: List<Command<Action>> = [
+    Command { id: :undo, label: "Undo", keys: "mod+z" },
+    Command { id: :redo, label: "Redo", keys: "mod+shift+z" },
+  ]
+
+  if is_tonight and not desk.night.out.is_empty() and desk.progress.step is :asking(asking) {
+    found.push(Command { id: :answer(asking.question, true), label: "Yes", keys: "y" })
+    found.push(Command { id: :answer(asking.question, false), label: "No", keys: "n" })
+  }
+
+  found
+}
+
+pub fn run(chosen: Action) {
+  match chosen {
+    :undo => desk.undo()
+    :redo => desk.redo()
+    :answer(question, is_yes) => desk.decide(night => night.answer(question, is_yes))
+  }
+}

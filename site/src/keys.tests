@@ -1,0 +1,24 @@
+import test_tabs { css }
+import ./steps { headline, without }
+
+with test_tabs
+
+test "Y and N answer the question, and the usual keys undo and redo" {
+  tab = without("Tom")
+  tab.press("n")
+  tab.press("y")
+  expect tab.texts(css(".answers li"))
+    == ["Wen doesn't know Sergeant Doyle", "Lachie knows Sergeant Doyle"]
+  tab.press("ctrl+z")
+  expect headline(tab) == "Does Lachie know the part of Sergeant Doyle?"
+  tab.press("ctrl+shift+z")
+  expect tab.count(css(".answers li")) == 2
+}
+
+test "a key doesn't answer a question that's out of sight" {
+  tab = without("Tom")
+  tab.click("The play")
+  tab.press("y")
+  tab.click("Tonight")
+  expect headline(tab) == "Does Wen know the part of Sergeant Doyle?"
+}
