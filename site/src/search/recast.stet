@@ -87,7 +87,24 @@ fn Search.keep_as_best(edit self, puzzle: Puzzle, spent: Int) {
     @holders[at] else puzzle.slots[at].usual_actor else panic("a slot with no actor is open")
   })
 
-  @best = Solution { holders, price: spent }
+  @best = Solution { holders: handed_back(puzzle, holders), price: spent }
+}
+
+// The price doesn't say how a split role is divided, so its usual actor gets every scene they can.
+fn handed_back(puzzle: Puzzle, holders: [Size]) -> List<Size> {
+  var kept_roles = Set<Size>(), fairer = holders.list()
+  for at, slot in puzzle.slots {
+    if holders[at] == slot.usual_actor { kept_roles.add(slot.role) }
+  }
+
+  for at, slot in puzzle.slots {
+    usual = slot.usual_actor else continue
+    if kept_roles.has(slot.role) and not slot.rivals.any(rival => fairer[rival] == usual) {
+      fairer[at] = usual
+    }
+  }
+
+  fairer
 }
 
 // `slot` is the open one with the fewest choices. Filling all the open slots will cost at least

@@ -1,5 +1,6 @@
 import ../rules/casting { appearances }
-import ../rules/night { Night }
+import ../rules/night { Cover, Night }
+import ../rules/sketch { actor, add_scene, role }
 import ./puzzle { Outlook }
 import ./worlds { every_choice, small_world }
 
@@ -36,4 +37,25 @@ test "a search that runs out of effort says so" {
   var effort = Effort { steps_left: 0 }
   puzzle = Puzzle(play, Night {}, :hopeful, appearances(play, Set()))
   expect cheapest(puzzle, Int.max_value(), edit effort) is none and effort.has_run_out
+}
+
+test "the usual actor of a split role gives up only the scenes that they have to" {
+  var play =
+    sketch.company("Split", [("Ann", [("Queen", 0)]), ("Bo", [("Page", 0)]), ("Cy", [("Cook", 0)])])
+  add_scene(edit play, "Throne", "1", ["Queen", "Page"])
+  add_scene(edit play, "Errand", "1", ["Page"])
+  add_scene(edit play, "Kitchen", "1", ["Page", "Cook"])
+  var night = Night {
+    out: Set.of([actor(play, "Ann")]),
+    splits: Map.of_pairs([(role(play, "Page"), true)]),
+  }
+
+  for (name, part) in [("Bo", "Queen"), ("Cy", "Page")] {
+    night.knows[Cover { actor: actor(play, name), role: role(play, part) }] = :whole_part
+  }
+
+  puzzle = Puzzle(play, night, :confirmed_only, appearances(play, Set()))
+  var effort = Effort { steps_left: 1000 }
+  found = cheapest(puzzle, 1000, edit effort) else panic("no casting")
+  expect found.holders.map(at => play.actors[puzzle.actors[at]]) == ["Bo", "Cy", "Bo", "Bo", "Cy"]
 }
