@@ -68,6 +68,7 @@ h3 { font-size: 1.2rem }
 
 @media (max-width: 40rem) {
   .panel { padding: 1rem }
+  .panel :is(td, th) { min-width: 0; white-space: normal }
 }
 
 @media print {

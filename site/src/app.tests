@@ -1,4 +1,5 @@
 import test_tabs { css, open_tab }
+import ./steps { say_yes, without }
 
 with test_tabs
 
@@ -32,4 +33,47 @@ test "Undo and Redo retrace changes, but not across another tab's" {
 
   open_tab("/").click("Tom is back")
   expect tab.count(css(".patient")) == 0 and tab.is_disabled("Undo")
+}
+
+test "two tabs can take turns at one interview" {
+  first = without("Tom")
+  second = open_tab("/")
+  say_yes(first, 1)
+  say_yes(second, 1)
+  say_yes(first, 1)
+  expect second.texts(css(".summary dd")) == first.texts(css(".summary dd"))
+    and second.is_visible("The show goes on.")
+}
+
+test "a form outlives the removal, in another tab, of what it's editing" {
+  (first, second) = (open_tab("/"), open_tab("/"))
+  for tab in [first, second] { tab.click("The play") }
+  first.click("Edit The Billabong")
+  for name in ["The Billabong", "The Swagman's Yarn"] {
+    second.click("Edit {name}")
+    second.click("Remove")
+  }
+
+  first.click("Save")
+  expect second.texts(css(".scene-row")).last() == "9. The BillabongOptional Ghost and Swagman 5:00"
+}
+
+test "nothing is cut off on a phone" {
+  tab = without("Marg")
+  tab.resize(360, 740)
+  expect not tab.overflows_horizontally(css("html"))
+  say_yes(tab, 4)
+  for part in ["html", ".cast", ".tight-changes"] {
+    expect not tab.overflows_horizontally(css(part))
+  }
+
+  tab.click("The play")
+  for part in ["html", ".roles"] { expect not tab.overflows_horizontally(css(part)) }
+}
+
+test "nothing panics, whatever is pressed" {
+  set_time_limit(120s)
+  tab = without(each("Marg", "Tom", "Wen"))
+  tab.run_random_steps(80)
+  expect tab.is_visible("Going On One Actor Short")
 }

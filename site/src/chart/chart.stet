@@ -21,7 +21,8 @@ table Kind  | label: Str {
 // `question` is the one that's being asked, whose entrances stand out.
 pub view Chart(title: Str, play: Play, casting: Casting, question: Question? = none) {
   live ruler = Ruler(play, casting.cuts)
-  live all_changes = changes.all(play, casting)
+  live all_changes =
+    changes.all(play, casting).filter(it => it.to.change > 0 and not desk.night.out.has(it.actor))
 
   <section class="panel chart">
     <header>
@@ -43,9 +44,7 @@ pub view Chart(title: Str, play: Play, casting: Casting, question: Question? = n
           <div class="lane" class.out={desk.night.out.has(actor)} data-actor={name}>
             <span class="name">{name}</span>
             <div class="track">
-              for change in @all_changes
-                  if change.actor == actor and change.to.change > 0
-                  key change.to {
+              for change in @all_changes if change.actor == actor key change.to {
                 <Changing play={play} ruler={@ruler} change={change}/>
               }
               for at, appearance in shown_for(play, casting, actor) key at {

@@ -54,8 +54,10 @@ pub fn Draft.read(self, play: Play) -> Scene {
 
   entrances = @lines.filter(line => not line.is_blank()).map(line => line.read(play, length))
 
+  needs = @needs.filter(needed => play.scene(needed) is not none)
+
   // allow(slow-guard): A scene has only a few entrances.
-  Scene { id: @id, title, length, is_optional: @is_optional, needs: @needs, entrances }
+  Scene { id: @id, title, length, is_optional: @is_optional, needs, entrances }
 }
 
 fn Line.is_blank(self) -> Bool { @role is none and @on.is_blank() and @off.is_blank() }

@@ -27,7 +27,7 @@ pub view Roles() {
   live columns = [
     column("name", "Role", cell_class: "wrap"),
     column("actor", "Played by"),
-    column("change", "To change into"),
+    column("change", "Change"),
   ]
   live table =
     data_table.table(@rows, row => "{row.id}", @columns, @query, on.query: @query = value)

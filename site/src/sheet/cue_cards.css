@@ -1,4 +1,4 @@
-.cue-cards { display: grid; grid-template-columns: repeat(auto-fit, minmax(min(20rem, 100%), 1fr)); align-items: start; gap: 1rem }
+.cue-cards { display: grid; grid-template-columns: repeat(auto-fit, minmax(min(19rem, 100%), 1fr)); align-items: start; gap: 1rem }
 ol { margin: 0; padding: 0; list-style: none }
 li { display: flex; gap: 0.75rem; margin: 0; padding-block: 0.3rem }
 small { display: block; color: var(--muted-foreground) }

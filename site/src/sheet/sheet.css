@@ -1,5 +1,5 @@
 .summary { grid-template-columns: minmax(0, 1fr) auto; align-items: center; gap: 1.5rem 3rem }
-.words { display: grid; gap: 0.8rem }
+.words { display: grid; gap: 1rem }
 
 blockquote {
   max-width: 44rem;
@@ -23,4 +23,9 @@ dd { margin: 0; font: 600 2rem / 1.15 var(--font-heading); font-variant-numeric:
 
 @media screen and (max-width: 44rem) {
   .summary { grid-template-columns: minmax(0, 1fr) }
+}
+
+@media print {
+  .details, .beside { display: block }
+  .panel { margin-block: 1.25rem }
 }

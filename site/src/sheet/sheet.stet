@@ -23,9 +23,9 @@ pub view CallSheet(plan: Plan) {
         <h3>"Tight changes"</h3><TightTable rows={report.tight_changes(plan)}/>
       </section>
       <Cuts plan={plan}/>
+      <CueCards plan={plan}/>
     </div>
   </div>
-  <CueCards plan={plan}/>
 }
 
 action copy_text(text: Text) {

@@ -2,16 +2,18 @@
   isolation: isolate;
   overflow: hidden;
   gap: 0.7rem;
+  padding-bottom: 7rem;
   background: linear-gradient(#1d1730, #43284a 45%, #93403a 82%, #d9793d);
 }
 
+.sample { font-size: 0.85rem; color: #fff6ea }
 .lead { max-width: 36rem; font-size: 1.05rem; color: #f1e3d6 }
 
 ul {
   display: grid;
   grid-template-columns: repeat(auto-fill, minmax(9rem, 1fr));
   gap: 0.6rem;
-  margin: 1rem 0 6rem;
+  margin: 1rem 0 0;
   padding: 0;
   list-style: none;
 }

@@ -4,6 +4,7 @@ import icons { Icon }
 import widgets/menus
 import ../desk
 import ../rules/play { ActorId }
+import ../rules/sample
 import ../words
 import ./skyline { Skyline }
 
@@ -36,6 +37,9 @@ pub view RollCall() {
         </li>
       }
     </ul>
+    if desk.play == sample.play() {
+      <p class="sample">"This is a sample company. Put in your own under “The play”."</p>
+    }
   </section>
 }
 

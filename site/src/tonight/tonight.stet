@@ -43,7 +43,7 @@ view Step() {
     :ready(plan) => <CallSheet plan={plan}/>
     :stuck(bottleneck) => {
       <div class="interview"><DeadEnd bottleneck={bottleneck}/></div>
-      <Chart title="As it stands" play={desk.play} casting={Casting.usual(desk.play)}/>
+      <Chart title="The gaps to fill" play={desk.play} casting={Casting.usual(desk.play)}/>
     }
   }
 }
