@@ -22,3 +22,11 @@ test "a key doesn't answer a question that's out of sight" {
   tab.click("Tonight")
   expect headline(tab) == "Does Wen know the part of Sergeant Doyle?"
 }
+
+test "a key that's held down answers only once" {
+  tab = without("Tom")
+  tab.key_down("n")
+  tab.key_repeat("n")
+  tab.key_up("n")
+  expect tab.count(css(".answers li")) == 1
+}

@@ -21,3 +21,11 @@ test "a bar lines up with its scene" {
   scene = tab.bounding_box(css(".scene", text: "4. Crane Calls In the Debt"))
   expect (bar.x - scene.x).abs() < 1.0 and (bar.width - scene.width * 3.0 / 7.0).abs() < 1.0
 }
+
+test "a change is drawn as long as it takes, ending at its entrance" {
+  tab = open_tab("/")
+  ghost = tab.bounding_box(css(".bar", text: "Ghost"))
+  change = tab.bounding_box(css(`.change[data-tip^="Into Ghost"]`))
+  expect (change.x + change.width - ghost.x).abs() < 1.0
+  expect (change.width - ghost.width * 120.0 / 210.0).abs() < 1.0
+}

@@ -56,3 +56,11 @@ test "a scene is moved by the keys" {
   for key in ["space", "down", "space"] { tab.press(key) }
   expect tab.texts(css(".scene-row b"))[..2] == ["1. The Railway Hotel", "2. Bailed Up"]
 }
+
+test "a scene isn't offered as something for itself to depend on" {
+  tab = open_editor()
+  tab.click("Edit The Lock-Up")
+  tab.type("Depends on", "the l")
+  expect tab.is_visible(role(:option, "10. The Last Coach"))
+  expect not tab.is_visible(role(:option, "7. The Lock-Up"))
+}

@@ -101,3 +101,16 @@ test "each cover gets a card with every entrance and change, on tonight's clock"
     "56:30 – 1:01:00 Coach Driver 10. The Last Coach",
   ]
 }
+
+test "the missing actor's row follows tonight's cuts" {
+  tab = settled_early()
+  expect tab.texts(css(".is-missing.bar")) == ["Sergeant Doyle", "Sergeant Doyle"]
+  expect tab.count(css(`.bar[data-tip="Sergeant Doyle in scene 7, 38:00 to 41:30"]`)) == 2
+}
+
+test "taking back an answer after settling reopens the whole interview" {
+  tab = settled_early()
+  tab.click("Take back: Wen knows Sergeant Doyle")
+  say_yes(tab, 1)
+  expect headline(tab) == "Does Wen know the part of Swagman?"
+}

@@ -40,13 +40,16 @@ pub view QuestionCard(asking: Asking) {
     <ul class="reasons">
       for at, reason in reasons.behind(asking.question, asking.draft) key at { <li>{reason}</li> }
     </ul>
+    // Each question gets new buttons, so that the second half of a double click is ignored.
     match asking.question {
       :knows(cover) => <CoverReplies key={cover} cover={cover}/>
-      :may_split(_) => <div class="replies">
-        <Reply is_primary={true} shortcut="Y" on.press={answer(asking.question, true)}>
+      :may_split(role) => <div class="replies" key={role}>
+        <button class="primary" aria-keyshortcuts="Y" on.click={answer(asking.question, true)}>
           "Yes, split it"
-        </Reply>
-        <Reply shortcut="N" on.press={answer(asking.question, false)}>"No, one actor only"</Reply>
+        </button>
+        <button aria-keyshortcuts="N" on.click={answer(asking.question, false)}>
+          "No, one actor only"
+        </button>
       </div>
     }
   </section>
@@ -59,27 +62,18 @@ view CoverReplies(cover: Cover) {
     <ScenePicker cover={cover} on.cancel={@is_picking_scenes = false}/>
   } else {
     <div class="replies">
-      <Reply is_primary={true} shortcut="Y" on.press={answer(:knows(cover), true)}>
+      <button class="primary" aria-keyshortcuts="Y" on.click={answer(:knows(cover), true)}>
         <Icon name={icons.check}/>"Yes, all of it"
-      </Reply>
-      <Reply shortcut="N" on.press={answer(:knows(cover), false)}><Icon name={icons.x}/>"No"</Reply>
+      </button>
+      <button aria-keyshortcuts="N" on.click={answer(:knows(cover), false)}>
+        <Icon name={icons.x}/>"No"
+      </button>
       if desk.play.scenes_with(cover.role).size > 1 {
-        <Reply on.press={@is_picking_scenes = true}>"Only some scenes"</Reply>
+        <button on.click={@is_picking_scenes = true}>"Only some scenes"</button>
       }
-      <Reply on.press={rule_out_the_rest(cover)}>"No, nor anyone else"</Reply>
+      <button on.click={rule_out_the_rest(cover)}>"No, nor anyone else"</button>
     </div>
   }
-}
-
-// The second half of a double click would answer the next question unseen, so it's ignored.
-view Reply(is_primary: Bool = false, shortcut: Str? = none, on.press, children: view()) {
-  <button
-    class.primary={is_primary}
-    aria-keyshortcuts={shortcut}
-    on.click={if event.click_count <= 1 { on.press() }}
-  >
-    children()
-  </button>
 }
 
 view ScenePicker(cover: Cover, on.cancel) {

@@ -81,3 +81,11 @@ test "ticks that were left behind don't count for the next question" {
   tab.click("Only some scenes")
   expect tab.is_visible("Which scenes does Lachie know?") and tab.is_disabled("Just those")
 }
+
+test "a double click doesn't answer two questions about splitting" {
+  tab = without("Marg")
+  for key in "n n y n n n y n n y n".split(' ') { tab.press(key) }
+  expect headline(tab) == "May Squatter Crane be split between actors?"
+  tab.double_click("No, one actor only")
+  expect headline(tab) == "May Captain Midnight be split between actors?"
+}
