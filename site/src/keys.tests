@@ -30,3 +30,10 @@ test "a key that's held down answers only once" {
   tab.key_up("n")
   expect tab.count(css(".answers li")) == 1
 }
+
+test "a stray Y while ticking scenes doesn't vouch for the whole part" {
+  tab = without("Tom")
+  tab.click("Only some scenes")
+  tab.press("y")
+  expect tab.is_visible("Which scenes does Wen know?") and tab.count(css(".answers li")) == 0
+}

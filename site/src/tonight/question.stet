@@ -79,7 +79,8 @@ view CoverReplies(cover: Cover) {
 view ScenePicker(cover: Cover, on.cancel) {
   var known = Set<SceneId>()
 
-  <form on.submit={answer_scenes(cover, @known.keys())}>
+  // Y would say that the whole part is known, so keys stop here.
+  <form on.submit={answer_scenes(cover, @known.keys())} on.keydown={event.stop_propagation()}>
     <fieldset>
       <legend>"Which scenes does {desk.play.actors[cover.actor]} know?"</legend>
       for at, scene in desk.play.scenes_with(cover.role) key scene {
