@@ -4,7 +4,8 @@ import ./casting { Casting, Part, running_time }
 import ./night { Cover, Night }
 import ./play { Play }
 import ./promises {
-  cuts_only_what_can_go, is_fully_cast, leaves_time_to_change, splits_only_if_approved,
+  cuts_only_what_can_go, is_fully_cast, leaves_time_between, leaves_time_to_change,
+  splits_only_if_approved,
 }
 
 pub type Plan { pub readonly play: Play, pub readonly night: Night, pub readonly casting: Casting }
@@ -62,24 +63,30 @@ fn has_actor(play: Play, night: Night, casting: Casting, part: Part) -> Bool {
 fn has_clash(play: Play, casting: Casting) -> Bool {
   claim result == not leaves_time_to_change(play, casting)
 
-  for i, earlier in play.scenes {
-    for j, later in play.scenes {
-      if casting.cuts.has(earlier.id) or casting.cuts.has(later.id) { continue }
-      earlier_top = running_time(play.scenes[..i], casting.cuts)
-      later_top = running_time(play.scenes[..j], casting.cuts)
-      if earlier.entrances.any(first => later.entrances.any(second => {
-        comes_on = later_top + second.on
-        first.role != second.role
-          and earlier_top + first.on <= comes_on
-          and comes_on < earlier_top + first.off + play.roles[second.role].change
-          and casting.actor(earlier.id, first.role) == casting.actor(later.id, second.role)
-      })) {
-        return true
-      }
+  for i in 0..play.scenes.size {
+    for j in 0..play.scenes.size {
+      if has_clash_between(play, casting, i, j) { return true }
     }
   }
 
   false
+}
+
+fn has_clash_between(play: Play, casting: Casting, i: Size, j: Size) -> Bool {
+  require i < play.scenes.size and j < play.scenes.size
+  claim result == not leaves_time_between(play, casting, i, j)
+
+  (earlier, later) = (play.scenes[i], play.scenes[j])
+  if casting.cuts.has(earlier.id) or casting.cuts.has(later.id) { return false }
+  earlier_top = running_time(play.scenes[..i], casting.cuts)
+  later_top = running_time(play.scenes[..j], casting.cuts)
+  earlier.entrances.any(first => later.entrances.any(second => {
+    comes_on = later_top + second.on
+    first.role != second.role
+      and earlier_top + first.on <= comes_on
+      and comes_on < earlier_top + first.off + play.roles[second.role].change
+      and casting.actor(earlier.id, first.role) == casting.actor(later.id, second.role)
+  }))
 }
 
 fn has_unapproved_split(play: Play, night: Night, casting: Casting) -> Bool {

@@ -42,19 +42,25 @@ spec fn knows(play: Play, night: Night, actor: ActorId, scene: Scene, entrance: 
 // Whenever an actor comes on in one role, and then or later in another, they're off for at least
 // the second role's change time in between.
 pub spec fn leaves_time_to_change(play: Play, casting: Casting) -> Bool {
-  every i, earlier in play.scenes {
-    every j, later in play.scenes {
-      every first in earlier.entrances {
-        every second in later.entrances {
-          if is_played(casting, earlier)
-              and is_played(casting, later)
-              and actor_of(casting, earlier, first) == actor_of(casting, later, second)
-              and first.role != second.role
-              and top_of(play, casting, i) + first.on <= top_of(play, casting, j) + second.on {
-            (top_of(play, casting, j) + second.on) - (top_of(play, casting, i) + first.off)
-              >= play.roles[second.role].change
-          }
-        }
+  every i in 0..play.scenes.size {
+    every j in 0..play.scenes.size { leaves_time_between(play, casting, i, j) }
+  }
+}
+
+// The same for a change out of the scene at `i` and into the one at `j`, which may be the same.
+pub spec fn leaves_time_between(play: Play, casting: Casting, i: Int, j: Int) -> Bool {
+  require 0 <= i < play.scenes.size and 0 <= j < play.scenes.size
+
+  (earlier, later) = (play.scenes[i], play.scenes[j])
+  every first in earlier.entrances {
+    every second in later.entrances {
+      if is_played(casting, earlier)
+          and is_played(casting, later)
+          and actor_of(casting, earlier, first) == actor_of(casting, later, second)
+          and first.role != second.role
+          and top_of(play, casting, i) + first.on <= top_of(play, casting, j) + second.on {
+        (top_of(play, casting, j) + second.on) - (top_of(play, casting, i) + first.off)
+          >= play.roles[second.role].change
       }
     }
   }
