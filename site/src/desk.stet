@@ -9,7 +9,7 @@ import ./rules/sample
 import ./search/interview
 
 data Book { play: Play, night: Night = Night {} }
-Book is Json
+Book is Json { is_saved = true }
 
 var history = undo.History<Book>.new(max_steps: 200)
 

@@ -21,6 +21,9 @@ pub data Draft {
 pub data Problem { message: Text }
 
 pub fn Draft.of(scene: Scene) -> Draft {
+  claim result.id == scene.id and result.needs == scene.needs
+  claim result.is_optional == scene.is_optional
+
   lines = List.filled_by(scene.entrances.size, at => {
     entrance = scene.entrances[at]
     on = if entrance.on == 0 { "" } else { stopwatch(entrance.on) }
@@ -45,6 +48,11 @@ pub fn Draft.add_line(edit self) {
 }
 
 pub fn Draft.read(self, play: Play) -> Scene {
+  claim if succeeds { result.id == @id and result.is_optional == @is_optional }
+  claim if succeeds {
+    every scene in play.scenes { result.needs.has(scene.id) == @needs.has(scene.id) }
+  }
+
   title = unicode.trim(@title)
   if title.is_empty() { fail Problem { message: "Give the scene a title." } }
   length = clock.read(@length) else 0

@@ -37,6 +37,26 @@ test "a file that isn't a play changes nothing" {
     and tab.is_disabled("Undo")
 }
 
+// The Trial depends on scenes 25 and 29, which are the fourth and the seventh.
+fn with_a_missing_scene() -> Text {
+  json.encode(sample.play()).replace(`"needs":[25,29]`, `"needs":[25,99]`)
+}
+
+test "a copy in which a scene depends on one that doesn't exist is refused" {
+  tab = open_editor()
+  open_file(tab, with_a_missing_scene())
+  expect tab.is_visible("That file isn't a play that was saved from this page.")
+    and tab.is_disabled("Undo")
+}
+
+test "such a copy that an earlier version let in is kept, with its other dependencies" {
+  tab = open_tab("/")
+  tab.store(:local, "prompt-book", "\{\"play\":{with_a_missing_scene()}}")
+  tab.reload()
+  tab.click("The play")
+  expect tab.texts(css(".depends")) == [5, 1, 3, 4, 9].map(number => "Depends on scene {number}")
+}
+
 test "starting over asks first, forgets the answers, and can be undone" {
   tab = without("Tom")
   say_yes(tab, 1)

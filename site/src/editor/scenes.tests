@@ -64,3 +64,18 @@ test "a scene isn't offered as something for itself to depend on" {
   expect tab.is_visible(role(:option, "10. The Last Coach"))
   expect not tab.is_visible(role(:option, "7. The Lock-Up"))
 }
+
+test "what a scene depends on outlasts its own renaming, and that of the scene it needs" {
+  tab = open_editor()
+  before = tab.texts(css(".depends"))
+  for title in ["The Trial", "The Lock-Up"] {
+    tab.click("Edit {title}")
+    tab.type("Title", "{title}, Revised")
+    tab.click("Save")
+  }
+
+  tab.reload()
+  tab.click("The play")
+  expect tab.is_visible("Edit The Trial, Revised")
+  expect tab.texts(css(".depends")) == before and before[3] == "Depends on scenes 4 and 7"
+}

@@ -2,6 +2,8 @@
 import json { Json }
 import ./clock { Seconds }
 
+part play_v1
+
 pub type ActorId = distinct Int
 pub type RoleId = distinct Int
 pub type SceneId = distinct Int
@@ -43,6 +45,11 @@ pub type Play {
   claim every _, role in @roles {
     if role.usual_actor is some(actor) { @actors.has(actor) }
   }
+  // A scene depends only on scenes of the play.
+  // allow(slow-guard): A play has a few dozen scenes.
+  claim every scene in @scenes {
+    every needed in scene.needs { has_scene(@scenes, needed) }
+  }
   // No two scenes share an id.
   // allow(slow-guard): A play has a few dozen scenes.
   claim every i in 0..@scenes.size {
@@ -52,8 +59,29 @@ pub type Play {
   claim every scene in @scenes { 0 < Int(scene.id) < @next_id }
   claim every id, _ in @roles { Int(id) < @next_id }
   claim every id, _ in @actors { Int(id) < @next_id }
+  // Editing anything else, even by a method that's added later, leaves each scene's terms alone.
+  claim every method except [save_scene, remove_scene] {
+    every scene in (old self).scenes { keeps_terms(@scenes, scene) }
+  }
 
-pub Play is Json
+pub Play is Json {
+  version = 2
+  fn upgrade(take old: PlayV1) -> Play { old.mended() }
+}
+
+// The scene is still there, with what it depended on, and is no more or less optional.
+spec fn keeps_terms(scenes: [Scene], was: Scene) -> Bool {
+  any scene in scenes {
+    scene.id == was.id and scene.needs == was.needs and scene.is_optional == was.is_optional
+  }
+}
+
+// The scene is as it was given, apart from depending on what isn't among `scenes`.
+spec fn has_terms_given(scene: Scene, given: Scene, scenes: [Scene]) -> Bool {
+  scene.is_optional == given.is_optional and every needed: SceneId {
+    scene.needs.has(needed) == (given.needs.has(needed) and scenes.any(it => it.id == needed))
+  }
+}
 
 pub fn Play.new(title: Str) -> Play {
   Play { title, actors: Map(), roles: Map(), scenes: [], next_id: 1 }
@@ -93,8 +121,12 @@ pub fn Play.add_role(edit self, role: Role) -> ignorable RoleId {
 
 // Adds a scene at the end, under an id of its own.
 pub fn Play.add_scene(edit self, scene: Scene) -> ignorable SceneId {
+  claim @scenes.last() is some(added)
+    and added.id == result
+    and has_terms_given(added, scene, old @scenes)
+
   id = SceneId(@next_id)
-  added = with_roles_in(Scene { ..scene, id }, @roles)
+  added = with_needs_in(with_roles_in(Scene { ..scene, id }, @roles), @scenes)
   @next_id += 1
   @scenes.push(added)
   id
@@ -116,8 +148,18 @@ pub fn Play.save_role(edit self, id: RoleId?, role: Role) {
 }
 
 pub fn Play.save_scene(edit self, scene: Scene) {
+  claim every other in old @scenes { other.id == scene.id or @scenes.has(other) }
+  claim any saved in @scenes {
+    has_terms_given(saved, scene, old @scenes)
+      and if has_scene(old @scenes, scene.id) {
+        saved.id == scene.id
+      } else {
+        not has_scene(old @scenes, saved.id)
+      }
+  }
+
   if @scenes.find_where(it => it.id == scene.id) is some(at) {
-    @scenes[at] = with_roles_in(scene, @roles)
+    @scenes[at] = with_needs_in(with_roles_in(scene, @roles), @scenes)
   } else {
     @add_scene(scene)
   }
@@ -137,8 +179,19 @@ pub fn Play.remove_role(edit self, id: RoleId) {
 }
 
 pub fn Play.remove_scene(edit self, id: SceneId) {
-  _ = @scenes.remove(@scenes.find_where(scene => scene.id == id) else return)
-  for edit scene in @scenes { scene.needs.retain(needed => needed != id) }
+  claim not has_scene(@scenes, id)
+
+  // The other scenes lose their need of this one, and nothing else.
+  claim every was in old @scenes {
+    was.id == id or any scene in @scenes {
+      scene.id == was.id and scene.is_optional == was.is_optional and every needed: SceneId {
+        scene.needs.has(needed) == (was.needs.has(needed) and needed != id)
+      }
+    }
+  }
+
+  others = @scenes.filter(scene => scene.id != id)
+  @scenes = others.map(scene => with_needs_in(scene, others))
 }
 
 // Moves a scene to just before another, or to the end.
@@ -159,3 +212,10 @@ fn with_actor_in(role: Role, actors: Map<ActorId, Text>) -> Role {
 fn with_roles_in(scene: Scene, roles: Map<RoleId, Role>) -> Scene {
   Scene { ..scene, entrances: scene.entrances.filter(entrance => roles.has(entrance.role)) }
 }
+
+// Drops the need of any scene that has been removed.
+fn with_needs_in(scene: Scene, scenes: [Scene]) -> Scene {
+  Scene { ..scene, needs: scene.needs.filter(needed => has_scene(scenes, needed)) }
+}
+
+pub fn has_scene(scenes: [Scene], id: SceneId) -> Bool { scenes.any(scene => scene.id == id) }

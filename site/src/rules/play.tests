@@ -28,6 +28,8 @@ test "a play reads back from JSON, unless it has been damaged" {
     (`"off":50`, `"off":61`),
     (`"off":50`, `"off":10`),
     (`"id":4`, `"id":3`),
+    (`"needs":[]`, `"needs":[9]`),
+    (`"needs":[]`, `"needs":[2]`),
     (`"next_id":5`, `"next_id":4`),
   )
 
@@ -61,4 +63,12 @@ test "saving a scene replaces it, or adds it again if it has gone" {
   play.remove_scene(renamed.id)
   play.save_scene(renamed)
   expect play.scenes.map(it => (it.title, Int(it.id))) == [("Interval", 4), ("Throne", 5)]
+}
+
+test "a scene is saved without its need of one that has gone" {
+  var play = two_hander()
+  needs = [4, 9].map(id => SceneId(id)).list()
+  play.save_scene(Scene { ..play.scenes[0], needs })
+  play.add_scene(Scene { ..play.scenes[0], needs })
+  expect play.scenes.map(it => it.needs.map(id => Int(id))) == [[4], [], [4]]
 }

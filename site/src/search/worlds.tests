@@ -18,24 +18,21 @@ fn small_play(edit rng: random.Rng) -> Play {
     play.add_role(Role { name: "Role {at}", usual_actor, change: rng.below(3) * 60 })
   })
 
-  first_scene = actors.size + roles.size + 1
   for at in 0..3 {
     entrances = List.filled_by(1 + rng.below(3), _ => {
       on = rng.below(3)
       Entrance { role: roles[rng.below(4)], on: on * 60, off: (on + 1 + rng.below(3 - on)) * 60 }
     })
 
-    needs = List.filled_by(rng.below(3) / 2, _ => SceneId(first_scene + rng.below(3)))
     is_optional = rng.below(3) > 0
     length = (3 + rng.below(3)) * 60
-    play.add_scene(Scene {
-      id: SceneId(0),
-      title: "Scene {at}",
-      length,
-      is_optional,
-      needs,
-      entrances,
-    })
+    play.add_scene(Scene { id: SceneId(0), title: "Scene {at}", length, is_optional, entrances })
+  }
+
+  // These come last, since a scene may depend on a later one.
+  for scene in copy play.scenes {
+    needs = List.filled_by(rng.below(3) / 2, _ => play.scenes[rng.below(3)].id)
+    play.save_scene(Scene { ..scene, needs })
   }
 
   play
