@@ -57,6 +57,24 @@ test "such a copy that an earlier version let in is kept, with its other depende
   expect tab.texts(css(".depends")) == [5, 1, 3, 4, 9].map(number => "Depends on scene {number}")
 }
 
+test "a copy that has run out of ids can still be added to, and outlasts a reload" {
+  tab = open_editor()
+  next_id = Int.max_value() - each(0, 1)
+  text = json.encode(sample.play()).replace(`"next_id":33`, "\"next_id\":{next_id}")
+  open_file(tab, text)
+  tab.click("Replace it")
+  for name in ["Bluey", "Snow"] {
+    tab.click("Add an actor")
+    tab.type("Name", name)
+    tab.click("Save")
+  }
+
+  tab.reload()
+  expect tab.texts(css(".roll-call li strong"))
+    == ["Marg", "Dev", "Priya", "Tom", "Kirra", "Lachie", "Wen", "Bluey", "Snow"]
+  expect tab.stored(:local, "prompt-book")?.contains("{Int.max_value()}") == true
+}
+
 test "starting over asks first, forgets the answers, and can be undone" {
   tab = without("Tom")
   say_yes(tab, 1)

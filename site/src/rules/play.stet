@@ -29,7 +29,8 @@ pub fn Scene.is_interval(self) -> Bool { @entrances.is_empty() }
 
 pub fn Scene.has(self, role: RoleId) -> Bool { @entrances.any(entrance => entrance.role == role) }
 
-// An id is never used again, so an old answer can't come to be about somebody else.
+// An id isn't used again while there are numbers left, so that a form which was left open can't
+// come to be about somebody else.
 pub type Play {
   pub readonly title: Text,
   pub readonly actors: Map<ActorId, Text>,
@@ -105,16 +106,46 @@ pub fn Play.roles_of(self, actor: ActorId) -> List<RoleId> {
   @roles.keys().filter(role => @roles[role].usual_actor == actor)
 }
 
+fn Play.uses(self, id: Int) -> Bool {
+  @actors.has(ActorId(id)) or @roles.has(RoleId(id)) or has_scene(@scenes, SceneId(id))
+}
+
+// Only a copy that was changed by hand can have run out of numbers. It gets the lowest free one.
+fn Play.take_id(edit self) -> Int {
+  claim never panics
+  claim 0 < result < @next_id and not @uses(result)
+  claim result == old @next_id or old @next_id == Int.max_value()
+  claim identical(self, Play { ..old self, next_id: @next_id })
+
+  if @next_id < Int.max_value() {
+    @next_id += 1
+    return @next_id - 1
+  }
+
+  for id in 1..@next_id {
+    if not @uses(id) { return id }
+  }
+
+  // No play that fits in memory has a use for every number.
+  spec used = @actors.keys().map(id => Int(id))
+    + @roles.keys().map(id => Int(id))
+    + @scenes.map(scene => Int(scene.id))
+  proof pigeonhole(range_list(1, @next_id), id => id, used)
+  panic("every id is in use")
+}
+
 pub fn Play.add_actor(edit self, name: Str) -> ignorable ActorId {
-  id = ActorId(@next_id)
-  @next_id += 1
+  claim not (old self).actors.has(result) and @actors.get(result) == name
+
+  id = ActorId(@take_id())
   @actors[id] = name
   id
 }
 
 pub fn Play.add_role(edit self, role: Role) -> ignorable RoleId {
-  id = RoleId(@next_id)
-  @next_id += 1
+  claim not (old self).roles.has(result) and @roles.has(result)
+
+  id = RoleId(@take_id())
   @roles[id] = with_actor_in(role, @actors)
   id
 }
@@ -125,9 +156,8 @@ pub fn Play.add_scene(edit self, scene: Scene) -> ignorable SceneId {
     and added.id == result
     and has_terms_given(added, scene, old @scenes)
 
-  id = SceneId(@next_id)
+  id = SceneId(@take_id())
   added = with_needs_in(with_roles_in(Scene { ..scene, id }, @roles), @scenes)
-  @next_id += 1
   @scenes.push(added)
   id
 }
@@ -136,10 +166,14 @@ pub fn Play.rename(edit self, title: Str) { @title = title }
 
 // Another tab may have removed whatever was being edited. These three then add it afresh.
 pub fn Play.save_actor(edit self, id: ActorId?, name: Str) {
+  claim never panics
+
   if id is some(known) and @actors.has(known) { @actors[known] = name } else { @add_actor(name) }
 }
 
 pub fn Play.save_role(edit self, id: RoleId?, role: Role) {
+  claim never panics
+
   if id is some(known) and @roles.has(known) {
     @roles[known] = with_actor_in(role, @actors)
   } else {
@@ -148,6 +182,7 @@ pub fn Play.save_role(edit self, id: RoleId?, role: Role) {
 }
 
 pub fn Play.save_scene(edit self, scene: Scene) {
+  claim never panics
   claim every other in old @scenes { other.id == scene.id or @scenes.has(other) }
   claim any saved in @scenes {
     has_terms_given(saved, scene, old @scenes)
@@ -167,6 +202,8 @@ pub fn Play.save_scene(edit self, scene: Scene) {
 
 // The actor's roles stay in the play, with nobody cast in them.
 pub fn Play.remove_actor(edit self, id: ActorId) {
+  claim never panics
+
   @actors.retain((other, _) => other != id)
   for _, edit role in @roles {
     if role.usual_actor == id { role.usual_actor = none }
@@ -174,11 +211,14 @@ pub fn Play.remove_actor(edit self, id: ActorId) {
 }
 
 pub fn Play.remove_role(edit self, id: RoleId) {
+  claim never panics
+
   @roles.retain((other, _) => other != id)
   @scenes = @scenes.map(scene => with_roles_in(scene, @roles))
 }
 
 pub fn Play.remove_scene(edit self, id: SceneId) {
+  claim never panics
   claim not has_scene(@scenes, id)
 
   // The other scenes lose their need of this one, and nothing else.
@@ -196,6 +236,8 @@ pub fn Play.remove_scene(edit self, id: SceneId) {
 
 // Moves a scene to just before another, or to the end.
 pub fn Play.move_scene(edit self, id: SceneId, before: SceneId?) {
+  claim never panics
+
   scene = @scenes.remove(@scenes.find_where(it => it.id == id) else return)
   @scenes.insert(@scenes.find_where(it => it.id == before) else @scenes.size, scene)
 }

@@ -72,3 +72,13 @@ test "a scene is saved without its need of one that has gone" {
   play.add_scene(Scene { ..play.scenes[0], needs })
   expect play.scenes.map(it => it.needs.map(id => Int(id))) == [[4], [], [4]]
 }
+
+test "a play that has run out of ids gives out the lowest that are free" {
+  var play = Play { ..two_hander(), next_id: Int.max_value() }
+  play.remove_scene(SceneId(3))
+  actor = play.add_actor("Bo")
+  role = play.add_role(Role { name: "Fool", usual_actor: actor, change: 0 })
+  scene = play.add_scene(play.scenes[0])
+  expect [Int(actor), Int(role), Int(scene)] == [3, 5, 6]
+  expect json.try_decode<Play>(json.encode(play)) == play
+}
