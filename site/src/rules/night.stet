@@ -1,6 +1,6 @@
 // What's different about tonight: who is out, and what the stage manager has said so far.
 import json { Json }
-import ./play { ActorId, Play, RoleId, SceneId }
+import ./play { ActorId, Play, RoleId, SceneId, has_scene }
 
 // How much of somebody else's role an actor knows.
 pub type Knowledge = whole_part | nothing | only(List<SceneId>)
@@ -92,7 +92,7 @@ pub fn Night.take_back(edit self, decision: Decision) {
 
 // Who knows what is still true tomorrow, but an approval was only for the night that it was given.
 pub fn Night.start_another(edit self) {
-  claim @out.is_empty() and @splits.is_empty() and @knows == old @knows
+  claim @out.is_empty() and @splits.is_empty() and @kept.is_empty() and @knows == old @knows
 
   self = Night { knows: @knows }
 }
@@ -102,16 +102,82 @@ pub fn Night.mark_well(edit self, actor: ActorId) {
   if @out.is_empty() { @start_another() }
 }
 
+// Nothing that has been said names an actor, a role or a scene from outside the play.
+pub spec fn is_about(night: Night, play: Play) -> Bool {
+  (every actor in night.out { play.actors.has(actor) })
+    and (every role, _ in night.splits { play.roles.has(role) })
+    and (every id in night.kept {
+      any scene in play.scenes { scene.id == id }
+    })
+    and every cover, said in night.knows {
+      play.actors.has(cover.actor)
+        and play.roles.has(cover.role)
+        and if said is :only(ids) {
+          every id in ids {
+            any scene in play.scenes { scene.id == id }
+          }
+        }
+    }
+}
+
+// The actor is said to know the role in this scene.
+pub spec fn vouches_for(night: Night, cover: Cover, scene: SceneId) -> Bool {
+  said = night.knows.get(cover)
+  said is some(:whole_part) or (said is some(:only(scenes)) and scenes.has(scene))
+}
+
 // Forgets whatever is about an actor, a role or a scene that's no longer in the play.
 pub fn Night.tidy(edit self, play: Play) {
-  @knows.retain((cover, knowledge) => {
-    has_scenes = knowledge is not :only(_)
-      or play.scenes_with(cover.role).any(scene => knowledge.covers(scene))
-    play.actors.has(cover.actor) and play.roles.has(cover.role) and has_scenes
-  })
+  claim is_about(self, play)
+  claim if @out.is_empty() { @splits.is_empty() and @kept.is_empty() }
 
+  // It makes nothing up, and forgets nothing else.
+  claim every actor: ActorId {
+    @out.has(actor) == (old @out.has(actor) and play.actors.has(actor))
+  }
+
+  claim every role: RoleId {
+    @splits.get(role)
+      == if @out.is_empty() or not play.roles.has(role) { none } else { old @splits.get(role) }
+  }
+
+  claim every id: SceneId {
+    @kept.has(id) == (old @kept.has(id) and has_scene(play.scenes, id) and not @out.is_empty())
+  }
+
+  claim every cover, _ in @knows { (old @knows).has(cover) }
+  claim every cover, said in old @knows {
+    if play.actors.has(cover.actor) and play.roles.has(cover.role) {
+      (said is :only(_) or @knows.get(cover) == said) and every scene in play.scenes {
+        if scene.has(cover.role) {
+          vouches_for(self, cover, scene.id) == vouches_for(old self, cover, scene.id)
+        }
+      }
+    }
+  }
+
+  @knows = still_known(@knows, play)
   @splits.retain((role, _) => play.roles.has(role))
-  @kept.retain(scene => play.scene(scene) is not none)
+  @kept.retain(scene => has_scene(play.scenes, scene))
   @out.retain(actor => play.actors.has(actor))
   if @out.is_empty() { @start_another() }
+}
+
+fn still_known(knows: Map<Cover, Knowledge>, play: Play) -> Map<Cover, Knowledge> {
+  claim every cover: Cover {
+    result.get(cover)
+      == if knows.get(cover) is some(said) { said.within(play, cover) } else { none }
+  }
+
+  var kept = Map<Cover, Knowledge>()
+  for cover, said in knows { kept[cover] = said.within(play, cover) else continue }
+  kept
+}
+
+// What's left of an answer, in the play as it now is.
+fn Knowledge.within(self, play: Play, cover: Cover) -> Knowledge? {
+  if not play.actors.has(cover.actor) or not play.roles.has(cover.role) { return none }
+  :only(ids) = self else return self
+  if not play.scenes.any(scene => scene.has(cover.role) and ids.has(scene.id)) { return none }
+  :only(ids.filter(id => has_scene(play.scenes, id)))
 }

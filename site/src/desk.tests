@@ -1,0 +1,40 @@
+import json
+import test_tabs { BrowserTab, css, open_tab }
+import ./rules/sketch { actor, role, scene }
+import ./steps { headline }
+
+with test_tabs
+
+fn open_with(said: Str) -> BrowserTab {
+  tab = open_tab("/")
+  tab.store(:local, "prompt-book", "\{\"play\":{json.encode(sample.play())},\"night\":{said}}")
+  tab.reload()
+  tab
+}
+
+test "a stored answer that isn't about the play is dropped, and all else is kept" {
+  script = sample.play()
+  (tom, wen) = (Int(actor(script, "Tom")), Int(actor(script, "Wen")))
+  (doyle, dot) = (Int(role(script, "Sergeant Doyle")), Int(role(script, "Dot")))
+  (out, knows, rest) = each(
+    (",99", "", ""),
+    ("", ",[\{\"actor\":99,\"role\":{dot}},\"whole_part\"]", ""),
+    ("", ",[\{\"actor\":{wen},\"role\":99},\"nothing\"]", ""),
+    ("", ",[\{\"actor\":{wen},\"role\":{dot}},\{\"only\":[99]}]", ""),
+    ("", "", `,"splits":[[99,true]]`),
+    ("", "", `,"kept":[99]`),
+  )
+
+  sound = "[\{\"actor\":{wen},\"role\":{doyle}},\"whole_part\"]"
+  said = "\{\"out\":[{tom}{out}],\"knows\":[{sound}{knows}]{rest}}"
+  tab = open_with(said)
+  expect tab.texts(css(".patient")) == ["Tom"]
+  expect tab.texts(css(".answers li")) == ["Wen knows Sergeant Doyle"]
+  expect headline(tab) == "Does Wen know the part of Swagman?"
+}
+
+test "a stored sick list of nobody in the company is an ordinary night" {
+  billabong = Int(scene(sample.play(), "The Billabong"))
+  tab = open_with(json.fill(`{"out":[99],"kept":[?]}`, billabong))
+  expect headline(tab) == "Who can't go on tonight?" and tab.count(css(".answers")) == 0
+}

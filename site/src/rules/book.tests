@@ -1,0 +1,30 @@
+import ./night { Cover }
+import ./sample
+import ./sketch { actor, role, scene }
+
+test "a book keeps all that was said about its own play" {
+  play = sample.play()
+  cover = Cover { actor: actor(play, "Wen"), role: role(play, "Dot") }
+  night = Night {
+    out: Set.of([actor(play, "Kirra")]),
+    knows: Map.of_pairs([(cover, :only([scene(play, "Dot's Proposal")]))]),
+    splits: Map.of_pairs([(cover.role, true)]),
+    kept: Set.of([scene(play, "The Billabong")]),
+    is_settled: true,
+  }
+
+  expect Book(play, night).night == night
+}
+
+test "a stored answer doesn't come to be about a scene that's added later" {
+  var play = sample.play()
+  cover = Cover { actor: actor(play, "Wen"), role: role(play, "Dot") }
+  proposal = scene(play, "Dot's Proposal")
+  var later = copy play
+  encore = later.add_scene(play.scene(proposal) else panic("no such scene"))
+  night = Night { knows: Map.of_pairs([(cover, :only([proposal, encore]))]) }
+
+  var book = Book(play, night)
+  book.change_play(it => it = copy later)
+  expect book.night.knows[cover] == :only([proposal])
+}
