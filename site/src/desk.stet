@@ -6,6 +6,7 @@ import extra/undo
 import ./rules/book { Book }
 import ./rules/night { Night }
 import ./rules/play { Play }
+import ./rules/remark { Remark }
 import ./rules/sample
 import ./search/interview
 
@@ -40,8 +41,8 @@ fn change(make_change: pure fn(edit Book)) {
 }
 
 // The focus goes to the heading of whatever comes next, so that it's in sight and is read out.
-pub fn decide(make_change: pure fn(edit Night)) {
-  change(it => it.decide(make_change))
+pub fn say(remark: Remark) {
+  change(it => it.hear(remark))
   Window.focus("now")
 }
 

@@ -23,6 +23,6 @@ pub fn run(chosen: Action) {
   match chosen {
     :undo => desk.undo()
     :redo => desk.redo()
-    :answer(question, is_yes) => desk.decide(night => night.answer(question, is_yes))
+    :answer(question, is_yes) => desk.say(:answer(question, is_yes))
   }
 }

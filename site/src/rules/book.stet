@@ -1,26 +1,69 @@
 // The prompt book: a play, along with what has been said about it.
-import ./night { Night, is_about }
-import ./play { Play }
+import ./night { Cover, Night, has_no_empty_answer, is_about, vouches_for }
+import ./play { Play, RoleId, SceneId }
+import ./remark {
+  Remark, after, records_tonights_choices, records_who_is_out, records_who_knows_what,
+}
 
 pub type Book { pub readonly play: Play, pub readonly night: Night }
   // The answers name only actors, roles and scenes of this play.
-  claim is_about(@night, @play)
+  claim is_about(@night, @play) and has_no_empty_answer(@night, @play)
   // An approval lasts only until everyone is back.
   claim if @night.out.is_empty() { @night.splits.is_empty() and @night.kept.is_empty() }
+  // Only a remark can approve anything. No edit to the play does, nor a method that's added later.
+  claim every method except [hear] { approves_no_more(@night, old @night) }
+
+spec fn approves_no_more(now: Night, was: Night) -> Bool {
+  (every role: RoleId {
+    if now.splits.get(role) == true { was.splits.get(role) == true }
+  })
+    and every cover: Cover {
+      every scene: SceneId {
+        if vouches_for(now, cover, scene) { vouches_for(was, cover, scene) }
+      }
+    }
+}
 
 // Drops whatever was said about something that isn't in the play.
 pub fn Book.new(take play: Play, take night: Night) -> Book {
+  claim approves_no_more(result.night, old night)
+
   night.tidy(play)
   Book { play, night }
 }
 
-// A decision to settle was about things as they stood, so any other change reopens the interview.
-pub fn Book.decide(edit self, make_change: pure fn(edit Night)) {
-  var night = Night { ..@night, is_settled: false }
-  make_change(edit night)
-  self = Book(@play, night)
+pub fn Book.hear(edit self, remark: Remark) {
+  claim never panics
+  claim identical(@play, old @play)
+
+  // The remark is recorded as it was given, and all else stands.
+  spec was = old @night
+  claim records_who_is_out(@play, was, remark, @night)
+  claim records_who_knows_what(@play, was, remark, @night)
+  claim if not @night.out.is_empty() { records_tonights_choices(@play, was, remark, @night) }
+
+  // Nothing but a yes to that very question approves a split or a cover.
+  claim every role: RoleId {
+    if @night.splits.get(role) == true and was.splits.get(role) != true {
+      remark == :answer(:may_split(role), true)
+    }
+  }
+
+  claim every cover: Cover {
+    every scene in @play.scenes {
+      if scene.has(cover.role)
+          and vouches_for(@night, cover, scene.id)
+          and not vouches_for(was, cover, scene.id) {
+        remark == :answer(:knows(cover), true)
+          or (remark is :only_scenes(which, ticked) and which == cover and ticked.has(scene.id))
+      }
+    }
+  }
+
+  self = Book(@play, after(@play, @night, remark))
 }
 
+// A decision to settle was about the play as it stood, so an edit reopens the interview.
 pub fn Book.change_play(edit self, make_change: pure fn(edit Play)) {
   var play = copy @play
   make_change(edit play)

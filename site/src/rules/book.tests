@@ -28,3 +28,18 @@ test "a stored answer doesn't come to be about a scene that's added later" {
   book.change_play(it => it = copy later)
   expect book.night.knows[cover] == :only([proposal])
 }
+
+test "a remark about something that another tab has removed is dropped" {
+  var book = Book(sample.play(), Night {})
+  (wen, dot) = (actor(book.play, "Wen"), role(book.play, "Dot"))
+  book.hear(:is_out(actor(book.play, "Kirra")))
+  book.change_play(play => play.remove_actor(wen))
+  book.change_play(play => play.remove_role(dot))
+
+  before = copy book
+  book.hear(:is_out(wen))
+  book.hear(:answer(:knows(Cover { actor: wen, role: dot }), true))
+  book.hear(:answer(:may_split(dot), true))
+  book.hear(:nobody_else(dot))
+  expect book == before
+}

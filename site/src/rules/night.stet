@@ -45,6 +45,10 @@ pub fn Night.answer(edit self, question: Question, is_yes: Bool) {
 
 // Records that only these scenes of a role are known. That may come to all of it, or to none.
 pub fn Night.answer_scenes(edit self, play: Play, cover: Cover, known: [SceneId]) {
+  claim every scene in play.scenes {
+    if scene.has(cover.role) { vouches_for(self, cover, scene.id) == known.has(scene.id) }
+  }
+
   all = play.scenes_with(cover.role)
   some_of = all.filter(scene => known.has(scene))
   @knows[cover] = if some_of.is_empty() {
@@ -58,10 +62,33 @@ pub fn Night.answer_scenes(edit self, play: Play, cover: Cover, known: [SceneId]
 
 // Answers no for everybody who is here and hasn't been asked about this role.
 pub fn Night.rule_out_the_rest(edit self, play: Play, role: RoleId) {
+  claim identical(self, Night { ..old self, knows: @knows })
+  claim every cover, said in old @knows { @knows.get(cover) == said }
+  claim every cover: Cover {
+    if not (old @knows).has(cover) {
+      @knows.get(cover)
+        == if could_be_asked(self, play, role, cover) { some(Knowledge.nothing) } else { none }
+    }
+  }
+
   for actor, _ in play.actors {
-    if @out.has(actor) or actor == play.roles[role].usual_actor { continue }
+    invariant every cover: Cover {
+      if not (old @knows).has(cover) {
+        is_done = could_be_asked(self, play, role, cover) and not _rest.has(cover.actor)
+        @knows.get(cover) == if is_done { some(Knowledge.nothing) } else { none }
+      }
+    }
+
+    if @out.has(actor) or actor == play.roles.get(role)?.usual_actor { continue }
     _ = @knows.get_or_insert(Cover { actor, role }, :nothing)
   }
+}
+
+spec fn could_be_asked(night: Night, play: Play, role: RoleId, cover: Cover) -> Bool {
+  cover.role == role
+    and play.actors.has(cover.actor)
+    and not night.out.has(cover.actor)
+    and cover.actor != play.roles.get(role)?.usual_actor
 }
 
 // Something that the stage manager has said, and can take back.
@@ -106,18 +133,21 @@ pub fn Night.mark_well(edit self, actor: ActorId) {
 pub spec fn is_about(night: Night, play: Play) -> Bool {
   (every actor in night.out { play.actors.has(actor) })
     and (every role, _ in night.splits { play.roles.has(role) })
-    and (every id in night.kept {
-      any scene in play.scenes { scene.id == id }
-    })
+    and (every id in night.kept { play.scenes.any(scene => scene.id == id) })
     and every cover, said in night.knows {
       play.actors.has(cover.actor)
         and play.roles.has(cover.role)
-        and if said is :only(ids) {
-          every id in ids {
-            any scene in play.scenes { scene.id == id }
-          }
-        }
+        and if said is :only(ids) { ids.all(id => play.scenes.any(scene => scene.id == id)) }
     }
+}
+
+// Whoever knows only some scenes of a role knows at least one.
+pub spec fn has_no_empty_answer(night: Night, play: Play) -> Bool {
+  every cover, said in night.knows {
+    if said is :only(ids) {
+      play.scenes.any(scene => ids.has(scene.id) and scene.has(cover.role))
+    }
+  }
 }
 
 // The actor is said to know the role in this scene.
@@ -128,7 +158,7 @@ pub spec fn vouches_for(night: Night, cover: Cover, scene: SceneId) -> Bool {
 
 // Forgets whatever is about an actor, a role or a scene that's no longer in the play.
 pub fn Night.tidy(edit self, play: Play) {
-  claim is_about(self, play)
+  claim is_about(self, play) and has_no_empty_answer(self, play)
   claim if @out.is_empty() { @splits.is_empty() and @kept.is_empty() }
 
   // It makes nothing up, and forgets nothing else.

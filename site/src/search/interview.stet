@@ -24,6 +24,9 @@ pub fn next_step(play: Play, night: Night, steps: Int = usual_steps) -> Progress
   // Tonight's casting is judged by the real answers, and never by the hoped-for ones.
   claim if result.step is :ready(plan) { plan.play == play and plan.night == night }
   claim if result.step is :asking(asking) { not night.has_answered(asking.question) }
+  claim if result.step is :asking(asking) and asking.fallback is some(plan) {
+    plan.play == play and plan.night == night
+  }
 
   (confirmed, is_rough) = search(play, night, :confirmed_only, steps)
   fallback = confirmed.map(casting => checked(play, night, casting))

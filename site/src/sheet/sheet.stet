@@ -50,7 +50,7 @@ view Summary(plan: Plan) {
         </button>
         <button on.click={Window.print()}><Icon name={icons.printer}/>"Print"</button>
         if plan.night.is_settled {
-          <button on.click={desk.decide(night => night.is_settled = false)}>"Keep asking"</button>
+          <button on.click={desk.say(:keep_asking)}>"Keep asking"</button>
         }
       </div>
     </div>
@@ -81,11 +81,6 @@ view Cuts(plan: Plan) {
 view Cut(plan: Plan, scene: Scene) {
   live lost_needs = scene.needs.filter(needed => plan.casting.cuts.has(needed))
 
-  fn keep() {
-    id = copy scene.id
-    desk.decide(night => night.kept.add(id))
-  }
-
   <li>
     <div>
       {words.heading(plan.play, scene.id)}
@@ -94,7 +89,11 @@ view Cut(plan: Plan, scene: Scene) {
         if not @lost_needs.is_empty() { ". It depends on {words.scenes(plan.play, @lost_needs)}." }
       </small>
     </div>
-    <button class="small screen-only" aria-label="Try to keep {scene.title}" on.click={keep()}>
+    <button
+      class="small screen-only"
+      aria-label="Try to keep {scene.title}"
+      on.click={desk.say(:keep(scene.id))}
+    >
       "Try to keep it"
     </button>
   </li>

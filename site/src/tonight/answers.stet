@@ -12,12 +12,7 @@ pub view Answers() {
     <section class="panel answers screen-only">
       <header>
         <h3>"What you've said"</h3>
-        <button
-          class="ghost small"
-          on.click={desk.decide(night => night = Night { out: night.out })}
-        >
-          "Forget it all"
-        </button>
+        <button class="ghost small" on.click={desk.say(:forget_all)}>"Forget it all"</button>
       </header>
       <DecisionList decisions={@decisions}/>
     </section>
@@ -34,7 +29,7 @@ pub view DecisionList(decisions: List<Decision>) {
           class="ghost icon small"
           aria-label="Take back: {said}"
           data-tip="Take this back"
-          on.click={take_back(decision)}
+          on.click={desk.say(:take_back(decision))}
         >
           <Icon name={icons.x}/>
         </button>
@@ -42,8 +37,6 @@ pub view DecisionList(decisions: List<Decision>) {
     }
   </ul>
 }
-
-fn take_back(decision: Decision) { desk.decide(night => night.take_back(decision)) }
 
 fn sentence(play: Play, night: Night, decision: Decision) -> Text {
   match decision {

@@ -39,3 +39,51 @@ test "knowing some scenes is recorded as just that" {
   tab.click("Just those")
   expect tab.texts(css(".answers li")) == ["Wen knows Sergeant Doyle only in scenes 2 and 7"]
 }
+
+test "each way to answer about a cover records what it says, and nothing else" {
+  (control, said) = each(
+    ("Yes, all of it", "Wen knows Sergeant Doyle"),
+    ("y", "Wen knows Sergeant Doyle"),
+    ("No", "Wen doesn't know Sergeant Doyle"),
+    ("n", "Wen doesn't know Sergeant Doyle"),
+  )
+
+  tab = without("Tom")
+  if control.size == 1 { tab.press(control) } else { tab.click(control) }
+  tab.reload()
+  expect tab.texts(css(".answers li")) == [said]
+}
+
+test "each way to answer about a split records what it says, and nothing else" {
+  (control, said) = each(
+    ("Yes, split it", "Squatter Crane may be split"),
+    ("y", "Squatter Crane may be split"),
+    ("No, one actor only", "Squatter Crane keeps one actor"),
+    ("n", "Squatter Crane keeps one actor"),
+  )
+
+  tab = without("Marg")
+  say_yes(tab, 1)
+  if control.size == 1 { tab.press(control) } else { tab.click(control) }
+  tab.reload()
+  expect tab.texts(css(".answers li")) == ["Lachie knows Nell Quill", said]
+}
+
+test "a scene that's ticked and then unticked isn't recorded as known" {
+  tab = without("Tom")
+  tab.click("Only some scenes")
+  for scene in ["7. The Lock-Up", "2. The Railway Hotel", "7. The Lock-Up"] {
+    tab.click(css("label", text: scene))
+  }
+
+  tab.click("Just those")
+  expect tab.texts(css(".answers li")) == ["Wen knows Sergeant Doyle only in scene 2"]
+}
+
+test "settling records no answer to the questions that were left" {
+  tab = without("Tom")
+  say_yes(tab, 1)
+  tab.click("Settle for that")
+  expect headline(tab) == "The show goes on."
+  expect tab.texts(css(".answers li")) == ["Wen knows Sergeant Doyle"]
+}

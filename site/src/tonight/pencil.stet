@@ -46,6 +46,6 @@ view Settle(plan: Plan) {
 
   <footer>
     <p>"You could already go on, with {@covers} and {@cuts}."</p>
-    <button on.click={desk.decide(night => night.is_settled = true)}>"Settle for that"</button>
+    <button on.click={desk.say(:settle)}>"Settle for that"</button>
   </footer>
 }

@@ -7,17 +7,7 @@ import ../search/interview { Asking }
 import ../words
 import ./reasons
 
-fn answer(question: Question, is_yes: Bool) { desk.decide(night => night.answer(question, is_yes)) }
-
-fn answer_scenes(cover: Cover, known: List<SceneId>) {
-  play = copy desk.play
-  desk.decide(night => night.answer_scenes(play, cover, known))
-}
-
-fn rule_out_the_rest(cover: Cover) {
-  play = copy desk.play
-  desk.decide(night => night.rule_out_the_rest(play, cover.role))
-}
+fn answer(question: Question, is_yes: Bool) { desk.say(:answer(question, is_yes)) }
 
 pub view QuestionCard(asking: Asking) {
   live play = asking.draft.play
@@ -71,7 +61,7 @@ view CoverReplies(cover: Cover) {
       if desk.play.scenes_with(cover.role).size > 1 {
         <button on.click={@is_picking_scenes = true}>"Only some scenes"</button>
       }
-      <button on.click={rule_out_the_rest(cover)}>"No, nor anyone else"</button>
+      <button on.click={desk.say(:nobody_else(cover.role))}>"No, nor anyone else"</button>
     </div>
   }
 }
@@ -80,7 +70,10 @@ view ScenePicker(cover: Cover, on.cancel) {
   var known = Set<SceneId>()
 
   // Y would say that the whole part is known, so keys stop here.
-  <form on.submit={answer_scenes(cover, @known.keys())} on.keydown={event.stop_propagation()}>
+  <form
+    on.submit={desk.say(:only_scenes(cover, @known.keys()))}
+    on.keydown={event.stop_propagation()}
+  >
     <fieldset>
       <legend>"Which scenes does {desk.play.actors[cover.actor]} know?"</legend>
       for at, scene in desk.play.scenes_with(cover.role) key scene {

@@ -8,7 +8,7 @@ import ../rules/sample
 import ../words
 import ./skyline { Skyline }
 
-fn mark_out(actor: ActorId) { desk.decide(night => night.out.add(actor)) }
+fn mark_out(actor: ActorId) { desk.say(:is_out(actor)) }
 
 // The first screen, for while everybody is well.
 pub view RollCall() {
@@ -54,7 +54,7 @@ pub view WhoIsOut() {
         class="patient"
         aria-label="{name} is back"
         data-tip="{name} can go on after all"
-        on.click={desk.decide(night => night.mark_well(actor))}
+        on.click={desk.say(:is_back(actor))}
       >
         {name}<Icon name={icons.x}/>
       </button>
@@ -70,7 +70,7 @@ pub view WhoIsOut() {
     <button
       class="ghost end"
       data-tip="Everyone is well again. Who knows what is remembered."
-      on.click={desk.decide(night => night.start_another())}
+      on.click={desk.say(:new_night)}
     >
       <Icon name={icons.sunrise}/>"Start a new night"
     </button>
