@@ -1,7 +1,9 @@
 import ../rules/night { Cover }
 import ../rules/plan { Plan }
+import ../rules/play { Role }
 import ../rules/sketch { actor, add_scene, role, scene }
-import ./worlds { every_choice, small_world }
+import ./plain_search
+import ./worlds { every_choice, serial_world, small_world }
 
 fn with_every_yes(play: Play, night: Night) -> Night {
   var hoped = copy night
@@ -65,10 +67,55 @@ test "the search finds as cheap a night as trying everything does" (seed: u32, o
   found = search(play, night, outlook)
   lowest = every_valid_casting(play, assumed).map(it => total_price(play, night, it)).min()
   expect found.map(it => total_price(play, night, it)) == lowest
+  expect lowest_price(play, night, assumed) == lowest
   if found is some(casting) { expect Plan.check(play, assumed, casting) is not none }
   if outlook is :hopeful and found is not none {
     expect unavoidable_bottleneck(play, night) is none
   }
+}
+
+fn lowest_price(play: Play, night: Night, assumed: Night) -> Int? {
+  plain_search.lowest_price(play, assumed, casting => total_price(play, night, casting))
+}
+
+fn expect_cheapest(play: Play, night: Night, outlook: Outlook) {
+  assumed = if outlook is :hopeful { with_every_yes(play, night) } else { night }
+  found = search(play, night, outlook)
+  expect found.map(it => total_price(play, night, it)) == lowest_price(play, night, assumed)
+  expect found is none or found.map(it => Plan.check(play, assumed, it) is not none) == true
+  expect found is none or unavoidable_bottleneck(play, night) is none
+}
+
+test "it does so too with close changes and chains of cuts" (seed: u32, outlook: Outlook) {
+  (play, night) = serial_world(seed)
+  expect_cheapest(play, night, outlook)
+}
+
+// The play with a second more, or less, for every change.
+fn eased(play: Play, seconds: Int) -> Play {
+  var changed = copy play
+  for id, it in play.roles {
+    changed.save_role(id, Role { ..it, change: max(it.change - seconds, 0) })
+  }
+
+  changed
+}
+
+test "these plays include some that turn on one second, and some that lose a long chain" {
+  set_time_limit(120s)
+  var one_short = 0, exact = 0, long_chains = 0
+  for seed in 0..800 {
+    (play, night) = serial_world(u32(seed))
+    for outlook in Outlook.all { expect_cheapest(play, night, outlook) }
+
+    found = search(play, night, :hopeful)
+    if search(eased(play, 1), night, :hopeful) != found { one_short += 1 }
+    if search(eased(play, -1), night, :hopeful) != found { exact += 1 }
+    cuts = found?.cuts else continue
+    if cuts.any(cut => with_dependents(play, cut).size >= 5) { long_chains += 1 }
+  }
+
+  expect min(one_short, exact) >= 100 and long_chains >= 20
 }
 
 fn serial() -> Play {
@@ -101,4 +148,23 @@ test "a scene isn't cut if somebody needs its length to change in" {
   add_scene(edit play, "Song", "1", ["Singer"], is_optional: true)
   add_scene(edit play, "Crypt", "2", ["Ghost"])
   expect search(play, Night { out: Set.of([actor(play, "Ann")]) }, :confirmed_only) is none
+}
+
+test "a chain of thirty scenes is cut from the missing role onward, in whichever order it runs" {
+  var play = sketch.company("Saga", [("Ann", [("Spy", 0)]), ("Bo", [("King", 0)])])
+  for at in 0..30 {
+    needs: List<Text> = if at == 0 { [] } else { ["Part {at - 1}"] }
+    cast: List<Str> = if at == 3 { ["Spy", "King"] } else { ["King"] }
+    add_scene(edit play, "Part {at}", "1", cast, is_optional: true, needs: needs.map(it => it[..]))
+  }
+
+  lost = play.scenes[3..].map(it => it.id)
+  if each(false, true) {
+    for it in play.scenes[1..].list() { play.move_scene(it.id, play.scenes[0].id) }
+  }
+
+  var night = Night { out: Set.of([actor(play, "Ann")]) }
+  expect search(play, night, :hopeful)?.cuts == Set.of(lost)
+  night.kept.add(scene(play, "Part 29"))
+  expect search(play, night, :hopeful) is none
 }

@@ -2,7 +2,7 @@ import random
 import ../rules/casting { Part }
 import ../rules/sample
 import ../rules/sketch { actor, add_scene, role, scene }
-import ./worlds { small_world, some_knowledge }
+import ./worlds { serial_world, small_world, some_knowledge }
 
 // What the stage manager would say to every question.
 fn whole_truth(play: Play, seed: u32) -> Night {
@@ -31,8 +31,9 @@ fn interview(play: Play, edit night: Night, truth: Night) -> Progress {
 test "the interview finds a casting exactly when the whole truth allows one" (
   world: u32,
   seed: u32,
+  is_serial: Bool,
 ) {
-  (play, given) = small_world(world)
+  (play, given) = if is_serial { serial_world(world) } else { small_world(world) }
   truth = Night { ..whole_truth(play, seed), out: given.out, kept: given.kept }
   var night = Night { out: given.out, kept: given.kept }
   match interview(play, edit night, truth).step {

@@ -1,7 +1,8 @@
 // Random plays and nights that are small enough to try every casting of.
 import random
+import ../rules/casting { appearances }
 import ../rules/night { Cover, Knowledge, Night }
-import ../rules/play { Entrance, Play, Role, Scene, SceneId }
+import ../rules/play { Entrance, Play, Role, RoleId, Scene, SceneId }
 
 pub fn small_world(seed: u32) -> (Play, Night) {
   var rng = random.new(seed)
@@ -36,6 +37,64 @@ fn small_play(edit rng: random.Rng) -> Play {
   }
 
   play
+}
+
+// Eight scenes, timed to the second, of which several hang on one another in a chain.
+pub fn serial_world(seed: u32) -> (Play, Night) {
+  var rng = random.new(seed), play = Play("Serial")
+  actors = ["Ann", "Bo", "Cy", "Di"].map(name => play.add_actor(name))
+  for at in 0..5 {
+    play.add_role(Role { name: "Role {at}", usual_actor: actors[at % 4], change: 0 })
+  }
+
+  for at in 0..8 { play.add_scene(some_scene(play, "Scene {at}", edit rng)) }
+  add_chain(edit play, edit rng)
+  for role in play.roles.keys() { make_close(edit play, role, edit rng) }
+
+  // A night with many noes is mostly a dead end, which says little about the search.
+  var night = some_night(play, edit rng)
+  if rng.below(4) > 0 { night.out = Set.of([night.out.key_at(0)]) }
+  if rng.below(4) > 0 { night.kept.clear() }
+  (play, night)
+}
+
+// It may be an interval, and a role may come on in it more than once.
+fn some_scene(play: Play, title: Str, edit rng: random.Rng) -> Scene {
+  length = 20 + rng.below(180)
+  entrances = List.filled_by(rng.below(4), _ => {
+    on = rng.below(length)
+    role = play.roles.key_at(rng.below(play.roles.size))
+    Entrance { role, on, off: on + 1 + rng.below(length - on) }
+  })
+
+  Scene { id: SceneId(0), title, length, is_optional: rng.below(8) > 0, entrances }
+}
+
+// The chain may run in any order, and one more need may branch off it or close it into a ring.
+fn add_chain(edit play: Play, edit rng: random.Rng) {
+  var order = List.filled_by(play.scenes.size, at => at)
+  if rng.below(2) == 0 { rng.shuffle(edit order) }
+  var links = List.filled_by(2 + rng.below(order.size - 2), at => (order[at + 1], order[at]))
+  if rng.below(2) == 0 { links.push((rng.below(order.size), rng.below(order.size))) }
+  for (from, to) in links {
+    scene = play.scenes[from]
+    play.save_scene(Scene { ..scene, needs: scene.needs + [play.scenes[to].id] })
+  }
+}
+
+// Sets a role's change time so that one of the gaps before it, with or without a cut, is a second
+// too short, or just long enough, or on either side of being tight.
+fn make_close(edit play: Play, role: RoleId, edit rng: random.Rng) {
+  cuts = Set.of(play.scenes.filter(_ => rng.below(8) == 0).map(scene => scene.id))
+  all = appearances(play, cuts)
+  gaps = all
+    .filter(to => to.part.role == role)
+    .flat_map(to => all.filter(from => from.part.role != role).map(from => to.on - from.off))
+    .filter(gap => gap >= 0)
+    .sorted()
+  gap = gaps.get(rng.below(3)) else return
+  spare = [-1, -1, 0, 0, 59, 60][rng.below(6)]
+  play.save_role(role, Role { ..play.roles[role], change: max(gap - spare, 0) })
 }
 
 fn some_night(play: Play, edit rng: random.Rng) -> Night {

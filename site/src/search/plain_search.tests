@@ -1,0 +1,105 @@
+// Tries every set of cuts with every casting, and drops one only when it already breaks a rule or
+// costs too much. It's written from the brief, and calls none of the code that it's compared with.
+import ../rules/casting { Casting, Part }
+import ../rules/night { Cover, Night }
+import ../rules/play { ActorId, Play }
+import ./worlds { every_choice }
+
+data Stay { part: Part, on: Int, off: Int }
+
+// `price` mustn't fall as a casting is filled in.
+pub fn lowest_price(play: Play, night: Night, price: fn(Casting) -> Int) -> Int? {
+  var lowest: Int? = none
+  for flags in every_choice(play.scenes.size, 2) {
+    var casting = Casting {}
+    for at, scene in play.scenes {
+      if flags[at] == 1 { casting.cuts.add(scene.id) }
+    }
+
+    if may_cut(play, night, casting) {
+      fill(play, night, stays(play, casting), 0, edit casting, edit lowest, price)
+    }
+  }
+
+  lowest
+}
+
+fn may_cut(play: Play, night: Night, casting: Casting) -> Bool {
+  play.scenes.all(scene => if casting.cuts.has(scene.id) {
+    scene.is_optional and not night.kept.has(scene.id)
+  } else {
+    scene.needs.all(needed => not casting.cuts.has(needed))
+  })
+}
+
+fn stays(play: Play, casting: Casting) -> List<Stay> {
+  var found = List<Stay>(), clock = 0
+  for scene in play.scenes {
+    if casting.cuts.has(scene.id) { continue }
+    for it in scene.entrances {
+      part = Part { scene: scene.id, role: it.role }
+      found.push(Stay { part, on: clock + it.on, off: clock + it.off })
+    }
+
+    clock += scene.length
+  }
+
+  found
+}
+
+fn fill(
+  play: Play,
+  night: Night,
+  all: [Stay],
+  done: Int,
+  edit casting: Casting,
+  edit lowest: Int?,
+  price: fn(Casting) -> Int,
+) {
+  so_far = price(casting)
+  if lowest is some(best) and so_far >= best { return }
+  next = all.get(done) else {
+    lowest = so_far
+    return
+  }
+
+  given = casting.cast.get(next.part)
+  for actor, _ in play.actors {
+    if (given is not none and given != actor) or not can_play(play, night, actor, next.part) {
+      continue
+    }
+
+    if all[..done].any(it => conflict(play, night, it, casting.cast[it.part], next, actor)) {
+      continue
+    }
+
+    casting.cast[next.part] = actor
+    fill(play, night, all, done + 1, edit casting, edit lowest, price)
+  }
+
+  if given is none { casting.cast.swap_remove(next.part) }
+}
+
+fn can_play(play: Play, night: Night, actor: ActorId, part: Part) -> Bool {
+  said = night.knows.get(Cover { actor, role: part.role })
+  not night.out.has(actor)
+    and (play.roles[part.role].usual_actor == actor
+      or said is some(:whole_part)
+      or (said is some(:only(scenes)) and scenes.has(part.scene)))
+}
+
+fn conflict(
+  play: Play,
+  night: Night,
+  one: Stay,
+  who: ActorId,
+  other: Stay,
+  actor: ActorId,
+) -> Bool {
+  if one.part.role == other.part.role {
+    return who != actor and night.splits.get(one.part.role) != true
+  }
+
+  (first, second) = if one.on <= other.on { (one, other) } else { (other, one) }
+  who == actor and second.on - first.off < play.roles[second.part.role].change
+}
