@@ -1,5 +1,8 @@
 // Steps that several page tests take.
+import json
 import test_tabs { BrowserTab, css, open_tab, wait }
+import ./rules/night { Night }
+import ./rules/play { Play }
 
 pub fn without(name: Str) -> BrowserTab {
   tab = open_tab("/")
@@ -28,5 +31,13 @@ pub fn rows(tab: BrowserTab, table: Str) -> List<Text> {
 pub fn open_editor() -> BrowserTab {
   tab = open_tab("/")
   tab.click("The play")
+  tab
+}
+
+// Opens the page on a play and answers that were left in the browser.
+pub fn open_stored(play: Play, night: Night) -> BrowserTab {
+  tab = open_tab("/")
+  tab.store(:local, "prompt-book", "\{\"play\":{json.encode(play)},\"night\":{json.encode(night)}}")
+  tab.reload()
   tab
 }

@@ -44,7 +44,7 @@ pub view Chart(title: Str, play: Play, casting: Casting, question: Question? = n
           <div class="lane" class.out={desk.night.out.has(actor)} data-actor={name}>
             <span class="name">{name}</span>
             <div class="track">
-              for change in @all_changes if change.actor == actor key change.to {
+              for at, change in @all_changes if change.actor == actor key at {
                 <Changing play={play} ruler={@ruler} change={change}/>
               }
               for at, appearance in shown_for(play, casting, actor) key at {

@@ -1,4 +1,7 @@
 import test_tabs { BrowserTab, css, open_tab }
+import ../rules/night { Night }
+import ../rules/sketch
+import ../steps { open_stored }
 
 with test_tabs
 
@@ -28,4 +31,11 @@ test "a change is drawn as long as it takes, ending at its entrance" {
   change = tab.bounding_box(css(`.change[data-tip^="Into Ghost"]`))
   expect (change.x + change.width - ghost.x).abs() < 1.0
   expect (change.width - ghost.width * 120.0 / 210.0).abs() < 1.0
+}
+
+test "a usual casting that clashes with an entrance written down twice is still drawn" {
+  var play = sketch.company("Twice", [("Ann", [("King", 10), ("Ghost", 10)])])
+  sketch.add_scene(edit play, "Crypt", "1", ["King", "Ghost 0:10-0:20", "Ghost 0:10-0:20"])
+  tab = open_stored(play, Night {})
+  expect tab.texts(css(".bar")) == ["King", "Ghost", "Ghost"]
 }

@@ -20,22 +20,30 @@ pub fn track(play: Play, casting: Casting, actor: ActorId) -> List<Appearance> {
   appearances(play, casting.cuts).filter(it => casting.cast.get(it.part) == actor)
 }
 
-// Everybody's changes, in the order that they begin. The first costume of the night goes on before
-// the curtain, so it isn't one.
-pub fn all(play: Play, casting: Casting) -> List<Change> {
-  found = play.actors.keys().flat_map(actor => along(actor, track(play, casting, actor)))
-  found.sorted_by(change => change.from.off)
+// An entrance, along with the change that has to be made for it.
+pub data Cue { change: Change?, entrance: Appearance }
+
+// An actor's whole evening. The first costume goes on before the curtain, so it isn't a change.
+pub fn cues(play: Play, casting: Casting, actor: ActorId) -> List<Cue> {
+  entrances = track(play, casting, actor)
+  List.filled_by(entrances.size, at => Cue {
+    change: before(actor, entrances, at),
+    entrance: entrances[at],
+  })
 }
 
-fn along(actor: ActorId, entrances: [Appearance]) -> List<Change> {
-  var found = List<Change>()
-  for at, to in entrances {
-    // Entrances can overlap, so the last to begin needn't be the last to end.
-    from = entrances[..at].max_by(it => (it.off, it.on)) else continue
-    if from.part.role != to.part.role { found.push(Change { actor, from, to }) }
-  }
+fn before(actor: ActorId, entrances: [Appearance], at: Int) -> Change? {
+  // Entrances can overlap, so the last to begin needn't be the last to end.
+  from = try entrances[..at].max_by(it => (it.off, it.on))
+  to = entrances[at]
+  if from.part.role != to.part.role { Change { actor, from, to } } else { none }
+}
 
-  found
+// Everybody's changes, in the order that they begin.
+pub fn all(play: Play, casting: Casting) -> List<Change> {
+  found =
+    play.actors.keys().flat_map(actor => cues(play, casting, actor).filter_map(cue => cue.change))
+  found.sorted_by(change => change.from.off)
 }
 
 // Whether the same actor makes this change on an ordinary night, with no more time for it.

@@ -1,38 +1,31 @@
 // A card for each actor who is covering, with their whole evening in order, to tape up in the
 // wings.
 import icons { Icon }
-import ../rules/changes
 import ../rules/changes { Change }
 import ../rules/clock { in_words, stopwatch }
-import ../rules/plan { Plan }
-import ../rules/play { ActorId }
+import ../rules/play { Play }
 import ../words
+import ./report { Card }
 
-pub view CueCards(plan: Plan) {
-  live covering = Set.of(plan.casting.covers(plan.play).map(share => share.actor)).keys()
-
-  if not @covering.is_empty() {
+pub view CueCards(play: Play, cards: List<Card>) {
+  if not cards.is_empty() {
     <div class="cue-cards">
-      for actor in @covering key actor { <CueCard plan={plan} actor={actor}/> }
+      for card in cards key card.actor { <CueCard play={play} card={card}/> }
     </div>
   }
 }
 
-view CueCard(plan: Plan, actor: ActorId) {
-  live play = plan.play
-  live own_changes = changes.all(@play, plan.casting).filter(change => change.actor == actor)
-
+view CueCard(play: Play, card: Card) {
   <section class="panel cue-card">
-    <h3>"{@play.actors[actor]}'s evening"</h3>
+    <h3>"{play.actors[card.actor]}'s evening"</h3>
     <ol>
-      for at, entrance in changes.track(@play, plan.casting, actor) key at {
-        role = @play.roles[entrance.part.role]
-        if @own_changes.first_where(change => change.to == entrance) is some(change) {
-          <ChangeLine change={change}/>
-        }
-        <li class.cover={role.usual_actor != actor}>
+      for at, cue in card.cues key at {
+        entrance = cue.entrance
+        role = play.roles[entrance.part.role]
+        if cue.change is some(change) { <ChangeLine change={change}/> }
+        <li class.cover={role.usual_actor != card.actor}>
           <span class="times">"{stopwatch(entrance.on)} – {stopwatch(entrance.off)}"</span>
-          <span><b>{role.name}</b><small>{words.heading(@play, entrance.part.scene)}</small></span>
+          <span><b>{role.name}</b><small>{words.heading(play, entrance.part.scene)}</small></span>
         </li>
       }
     </ol>

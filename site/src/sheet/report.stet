@@ -2,10 +2,10 @@
 import fields
 import ../rules/casting { Casting, running_time }
 import ../rules/changes
-import ../rules/changes { Change }
+import ../rules/changes { Change, Cue }
 import ../rules/clock { in_words, stopwatch }
 import ../rules/plan { Plan }
-import ../rules/play { Play, RoleId }
+import ../rules/play { ActorId, Play, RoleId }
 import ../words
 
 // A split role has a row for each of its actors.
@@ -66,6 +66,15 @@ pub fn tight_changes(plan: Plan) -> List<TightRow> {
     is_new: not change.is_rehearsed(usual),
     id: "{Int(change.actor)}/{change.to.on}",
   })
+}
+
+// `cues` is the actor's whole evening, their own roles included.
+pub data Card { actor: ActorId, cues: List<Cue> }
+
+// There's a card for each actor who is covering.
+pub fn cards(plan: Plan) -> List<Card> {
+  covering = Set.of(plan.casting.covers(plan.play).map(share => share.actor))
+  covering.keys().map(actor => Card { actor, cues: changes.cues(plan.play, plan.casting, actor) })
 }
 
 pub fn length(plan: Plan) -> Text { stopwatch(running_time(plan.play.scenes, plan.casting.cuts)) }

@@ -23,7 +23,7 @@ pub view CallSheet(plan: Plan) {
         <h3>"Tight changes"</h3><TightTable rows={report.tight_changes(plan)}/>
       </section>
       <Cuts plan={plan}/>
-      <CueCards plan={plan}/>
+      <CueCards play={plan.play} cards={report.cards(plan)}/>
     </div>
   </div>
 }

@@ -28,7 +28,7 @@ pub view Pencil(asking: Asking) {
           </span>
         </li>
       }
-      for heading in words.cuts(@play, @casting) key heading {
+      for at, heading in words.cuts(@play, @casting) key at {
         <li class="cut"><Icon name={icons.scissors}/><span>"Cut {heading}"</span></li>
       }
     </ul>

@@ -1,5 +1,7 @@
 import test_tabs { css }
-import ../steps { headline, say_yes, without }
+import ../rules/night { Night }
+import ../rules/sketch
+import ../steps { headline, open_stored, say_yes, without }
 
 with test_tabs
 
@@ -88,4 +90,16 @@ test "a double click doesn't answer two questions about splitting" {
   expect headline(tab) == "May Squatter Crane be split between actors?"
   tab.double_click("No, one actor only")
   expect headline(tab) == "May Captain Midnight be split between actors?"
+}
+
+test "two intervals of one name can both be pencilled in for cutting" {
+  var play = sketch.company("Gaps", [("Ann", [("Spy", 0), ("Cook", 0)]), ("Bo", [("King", 0)])])
+  sketch.add_scene(edit play, "Theft", "1", ["Spy", "King"], is_optional: true)
+  for _ in 0..2 {
+    sketch.add_scene(edit play, "Reset", "1", [], is_optional: true, needs: ["Theft"])
+  }
+
+  sketch.add_scene(edit play, "Kitchen", "1", ["Cook"])
+  tab = open_stored(play, Night { out: Set.of([sketch.actor(play, "Ann")]) })
+  expect tab.texts(css(".pencil .cut")) == ["Cut 1. Theft", "Cut Reset", "Cut Reset"]
 }

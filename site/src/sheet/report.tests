@@ -1,0 +1,122 @@
+import test_tabs { css }
+import ../rules/book { Book }
+import ../rules/night { Night }
+import ../rules/sketch
+import ../search/interview { next_step }
+import ../search/worlds { serial_world, small_world }
+import ../steps
+import ./prompter
+
+// Where the interview ends if every question that's left gets a yes.
+fn finished(play: Play, take night: Night) -> Plan? {
+  loop {
+    match next_step(play, night).step {
+      :asking(asking) => night.answer(asking.question, true)
+      :ready(plan) => return plan
+      :stuck(_) => return none
+    }
+  }
+}
+
+fn some_plan(seed: u32) -> Plan? {
+  (play, night) = if seed % 4 == 0 { small_world(seed) } else { serial_world(seed) }
+  finished(play, Book(play, night).night)
+}
+
+fn expect_prompters_sheet(plan: Plan) {
+  expect cast(plan).map(it => (it.role, it.actor, it.usually, it.scenes, it.is_cover, it.is_split))
+    == prompter.table_rows(plan)
+      .map(it => (it.role, it.actor, it.usually, it.scenes.join(", "), it.is_cover, it.is_split))
+  expect tight_changes(plan).map(it => (it.at, it.actor, it.change, it.needs, it.has))
+    == prompter.tight(plan).map(it => {
+      (
+        it.off,
+        plan.play.actors[it.actor],
+        prompter.name_of(plan.play, it),
+        it.needs,
+        it.on - it.off,
+      )
+    })
+
+  expect announcement(plan) == prompter.speech(plan)
+  expect as_text(plan) == prompter.message(plan)
+}
+
+test "the sheet says what a prompter would see" (seed: u32) {
+  expect_prompters_sheet(some_plan(seed) else return)
+}
+
+test "it does so with splits, with cuts, and with 0, 59 and 60 seconds to spare" {
+  set_time_limit(120s)
+  plans = List.filled_by(500, seed => some_plan(u32(seed))).filter_map(plan => plan)
+  for plan in plans { expect_prompters_sheet(plan) }
+
+  spares = plans.flat_map(prompter.changes).map(it => it.on - it.off - it.needs)
+  for spare in [0, 59, 60] { expect spares.count(it => it == spare) >= 10 }
+  expect plans.count(plan => cast(plan).any(row => row.is_split)) >= 10
+  expect plans.count(plan => plan.casting.cuts.size > 0 and tight_changes(plan).size > 0) >= 10
+}
+
+test "a tight change is new unless it's made on an ordinary night, in no more time" {
+  set_time_limit(120s)
+  var answers = List<Bool>()
+  for seed in 0..1000 {
+    plan = some_plan(u32(seed)) else continue
+    ordinary = Plan.check(plan.play, Night {}, Casting.usual(plan.play)) else continue
+    expected = prompter.tight(plan).map(it => prompter.changes(ordinary).all(usual => {
+      (usual.actor, usual.from, usual.to) != (it.actor, it.from, it.to)
+        or usual.on - usual.off > it.on - it.off
+    }))
+
+    expect tight_changes(plan).map(row => row.is_new) == expected
+    answers.append(expected)
+  }
+
+  expect answers.has(true) and answers.has(false)
+}
+
+fn expect_prompters_page(plan: Plan) {
+  tab = steps.open_stored(plan.play, plan.night)
+  expect tab.texts(css(".summary dd")) == prompter.figures(plan)
+  expect tab.texts(css("blockquote")).first() == prompter.speech(plan).map(it => "“{it}”")
+  expect tab.texts(css(".cue-card h3, .cue-card li")) == prompter.cards(plan)
+
+  cuts = tab.texts(css(".cuts li div"))
+  expect cuts.size == prompter.cuts(plan).size
+  for at, heading in prompter.cuts(plan) { expect cuts[at].starts_with("{heading} ") }
+
+  if prompter.credits(plan).size > 0 {
+    expect steps.rows(tab, ".cast") == prompter.table_rows(plan).map(it => {
+      role = if it.is_split { "{it.role} Split" } else { it.role }
+      actor = if it.is_cover { "{it.actor} for {it.usually}" } else { it.actor }
+      "{role} | {actor} | {it.scenes.join(", ")}"
+    })
+  }
+
+  hurried = if tab.count(css(".tight-changes")) > 0 {
+    steps.rows(tab, ".tight-changes")
+  } else {
+    []
+  }
+
+  expect hurried.map(row => row.replace(" New |", " |")) == prompter.tight(plan).map(it => {
+    (actor, change) = (plan.play.actors[it.actor], prompter.name_of(plan.play, it))
+    "{actor} | {stopwatch(it.off)} | {change} | {stopwatch(it.needs)} | {stopwatch(it.on - it.off)}"
+  })
+
+  tab.click("Copy for the company")
+  expect tab.copied() == prompter.message(plan)
+}
+
+test "the page shows and copies what a prompter would see" with test_tabs {
+  set_time_limit(120s)
+  expect_prompters_page(some_plan(u32(each(0..60))) else return)
+}
+
+test "an entrance that's written down twice has one change before it" with test_tabs {
+  var play = sketch.company("Twice", [("Ann", [("Ghost", 10)]), ("Bo", [("King", 0)])])
+  sketch.add_scene(edit play, "Court", "1", ["King"])
+  sketch.add_scene(edit play, "Crypt", "1", ["Ghost 0:30-1:00", "Ghost 0:30-1:00"])
+  night = Night { out: Set.of([sketch.actor(play, "Ann")]) }
+  expect_prompters_page(finished(play, night) else panic("no plan"))
+}
