@@ -1,5 +1,6 @@
 // Who plays what, and where that puts everyone on the evening's clock. A Casting is only a
 // suggestion. It's a Plan that is known to keep the rules.
+import ./evening { counts_what_is_made, is_made, is_timing, times_made }
 import ./play { ActorId, Play, RoleId, Scene, SceneId }
 
 // One role in one scene, which is the least that can be handed to another actor.
@@ -50,11 +51,30 @@ pub fn running_time(scenes: [Scene], cuts: Set<SceneId>) -> Int {
 
 // Every entrance that's left after these cuts, in the order that they're made.
 pub fn appearances(play: Play, cuts: Set<SceneId>) -> List<Appearance> {
+  claim every it: Appearance {
+    result.count(other => other == it) == times_made(play, cuts, play.scenes.size, it)
+  }
+
+  claim every it: Appearance { result.has(it) == is_made(play, cuts, it) }
+  claim every j in 0..result.size {
+    every i in 0..j { result[i].on <= result[j].on }
+  }
+
   var found = List<Appearance>()
   for at, scene in play.scenes {
+    invariant every it: Appearance {
+      found.count(other => other == it) == times_made(play, cuts, at, it)
+    }
+
     if cuts.has(scene.id) { continue }
     top = running_time(play.scenes[..at], cuts)
-    for entrance in scene.entrances {
+    for done, entrance in scene.entrances {
+      invariant every it: Appearance {
+        found.count(other => other == it)
+          == times_made(play, cuts, at, it)
+            + scene.entrances[..done].count(each => is_timing(play, cuts, at, each, it))
+      }
+
       found.push(Appearance {
         part: Part { scene: scene.id, role: entrance.role },
         on: top + entrance.on,
@@ -62,6 +82,10 @@ pub fn appearances(play: Play, cuts: Set<SceneId>) -> List<Appearance> {
         change: play.roles[entrance.role].change,
       })
     }
+  }
+
+  prove every it: Appearance { found.has(it) == is_made(play, cuts, it) } by {
+    counts_what_is_made(play, cuts, play.scenes.size, it)
   }
 
   found.sorted_by(appearance => appearance.on)
