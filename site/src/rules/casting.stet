@@ -1,6 +1,6 @@
 // Who plays what, and where that puts everyone on the evening's clock. A Casting is only a
 // suggestion. It's a Plan that is known to keep the rules.
-import ./evening { counts_what_is_made, is_made, is_timing, times_made }
+import ./evening { counts_what_is_made, is_in_order, is_made, is_timing, times_made }
 import ./play { ActorId, Play, RoleId, Scene, SceneId }
 
 // One role in one scene, which is the least that can be handed to another actor.
@@ -56,9 +56,7 @@ pub fn appearances(play: Play, cuts: Set<SceneId>) -> List<Appearance> {
   }
 
   claim every it: Appearance { result.has(it) == is_made(play, cuts, it) }
-  claim every j in 0..result.size {
-    every i in 0..j { result[i].on <= result[j].on }
-  }
+  claim is_in_order(result)
 
   var found = List<Appearance>()
   for at, scene in play.scenes {

@@ -1,7 +1,9 @@
 // What happens on stage under a casting, stated for the prover. The call sheet is judged by this,
 // so nothing here runs, and nothing here calls the code that makes it.
-import ./casting { Appearance, Part }
-import ./play { Entrance, Play, SceneId }
+import ./casting { Appearance, Casting, Part }
+import ./changes { Change }
+import ./play { ActorId, Entrance, Play, SceneId }
+import ./promises { leaves_time_to_change }
 
 // `it` is this entrance of the scene at `at`, which is played, timed on tonight's clock.
 pub spec fn is_timing(
@@ -45,4 +47,73 @@ pub proof fn counts_what_is_made(play: Play, cuts: Set<SceneId>, scenes: Int, it
   }
 
   if scenes > 0 { counts_what_is_made(play, cuts, scenes - 1, it) }
+}
+
+pub spec fn is_in_order(entrances: [Appearance]) -> Bool {
+  every j in 0..entrances.size {
+    every i in 0..j { entrances[i].on <= entrances[j].on }
+  }
+}
+
+pub spec fn makes(play: Play, casting: Casting, actor: ActorId, it: Appearance) -> Bool {
+  casting.cast.get(it.part) == actor and is_made(play, casting.cuts, it)
+}
+
+// The actor goes off in one role and comes on in another, and isn't on stage in between.
+pub spec fn is_change(play: Play, casting: Casting, change: Change) -> Bool {
+  makes(play, casting, change.actor, change.from)
+    and makes(play, casting, change.actor, change.to)
+    and change.from.part.role != change.to.part.role
+    and change.from.off <= change.to.on
+    and every other: Appearance {
+      if makes(play, casting, change.actor, other) {
+        other.off <= change.from.off or change.to.on <= other.on
+      }
+    }
+}
+
+pub spec fn is_tight_change(play: Play, casting: Casting, change: Change) -> Bool {
+  is_change(play, casting, change)
+    and play.roles.get(change.to.part.role) is some(role)
+    and change.to.on - change.from.off < role.change + 60
+}
+
+// Entrances in one role may overlap, so two pairs of them can be the same trip to the wings.
+pub spec fn is_same_change(one: Change, other: Change) -> Bool {
+  one.actor == other.actor
+    and (one.from.part.role, one.from.off) == (other.from.part.role, other.from.off)
+    and (one.to.part.role, one.to.on) == (other.to.part.role, other.to.on)
+}
+
+pub spec fn has_every_change(
+  play: Play,
+  casting: Casting,
+  actor: ActorId,
+  listed: [Change],
+) -> Bool {
+  every change: Change {
+    if change.actor == actor and is_change(play, casting, change) {
+      any it in listed { is_same_change(it, change) }
+    }
+  }
+}
+
+// Nobody has two changes for one entrance.
+pub spec fn has_no_repeats(changes: [Change]) -> Bool {
+  changes.all_distinct(change => (change.actor, change.to.on))
+}
+
+pub proof fn is_in_one_role_at_a_time(
+  play: Play,
+  casting: Casting,
+  actor: ActorId,
+  first: Appearance,
+  second: Appearance,
+) {
+  require leaves_time_to_change(play, casting)
+  require makes(play, casting, actor, first) and makes(play, casting, actor, second)
+  claim first.on < first.off
+  claim if first.part.role != second.part.role and first.on <= second.on {
+    first.off + second.change <= second.on and second.change >= 0
+  }
 }

@@ -54,10 +54,21 @@ pub data TightRow {
 
 pub TightRow is fields.Fields
 
+spec fn tells_of(row: TightRow, play: Play, change: Change) -> Bool {
+  play.roles.get(change.from.part.role) is some(from)
+    and play.roles.get(change.to.part.role) is some(to)
+    and play.actors.get(change.actor) == row.actor
+    and row.change == "{from.name} into {to.name}"
+    and (row.at, row.needs, row.has) == (change.from.off, to.change, change.to.on - change.from.off)
+}
+
 pub fn tight_changes(plan: Plan) -> List<TightRow> {
+  claim result.size == changes.tight(plan).size
+  claim every at, change in changes.tight(plan) { tells_of(result[at], plan.play, change) }
+
   play = plan.play
   usual = changes.all(play, Casting.usual(play))
-  changes.all(play, plan.casting).filter(Change.is_tight).map(change => TightRow {
+  changes.tight(plan).map(change => TightRow {
     at: change.from.off,
     actor: play.actors[change.actor],
     change: "{play.roles[change.from.part.role].name} into {play.roles[change.to.part.role].name}",
