@@ -17,11 +17,30 @@ pub fn roles(play: Play, ids: [RoleId]) -> Text { listed(ids.map(id => play.role
 
 // Scenes are numbered from 1. An interval has no number, and a cut changes nobody's.
 pub fn number_of(play: Play, id: SceneId) -> Int? {
-  (try play.scenes.filter(scene => not scene.is_interval()).find_where(scene => scene.id == id)) + 1
+  claim every at, scene in play.scenes {
+    if scene.id == id and scene.entrances.size > 0 {
+      result == 1 + play.scenes[..at].count(earlier => earlier.entrances.size > 0)
+    }
+  }
+
+  claim (result is none) == play.scenes.all(scene => scene.id != id or scene.entrances.size == 0)
+
+  at = try play.scenes.find_where(scene => scene.id == id and not scene.is_interval())
+  play.scenes[..at].count(scene => not scene.is_interval()) + 1
 }
 
 pub fn numbers(play: Play, ids: [SceneId]) -> List<Text> {
-  Set.of(ids.filter_map(id => number_of(play, id))).keys().sorted().map(number => "{number}")
+  numbers_of(play, ids).map(number => "{number}")
+}
+
+fn numbers_of(play: Play, ids: [SceneId]) -> List<Int> {
+  claim every number: Int {
+    result.has(number) == any id in ids { number_of(play, id) == number }
+  }
+
+  claim every at in 1..result.size { result[at - 1] < result[at] }
+
+  Set.of(ids.filter_map(id => number_of(play, id))).keys().sorted()
 }
 
 // Names scenes by their numbers, as in "scenes 2, 4 and 9".

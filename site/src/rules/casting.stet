@@ -1,6 +1,9 @@
 // Who plays what, and where that puts everyone on the evening's clock. A Casting is only a
 // suggestion. It's a Plan that is known to keep the rules.
-import ./evening { counts_what_is_made, is_in_order, is_made, is_timing, times_made }
+import ./evening {
+  are_shares, has_share, plays, plays_in, counts_what_is_made, is_in_order, is_made, is_share,
+  is_timing, times_made,
+}
 import ./play { ActorId, Play, RoleId, Scene, SceneId }
 
 // One role in one scene, which is the least that can be handed to another actor.
@@ -30,15 +33,77 @@ pub data Share { actor: ActorId, role: RoleId, scenes: List<SceneId> }
 
 // Who plays a role tonight, in the order that they come on. It's empty if all its scenes are cut.
 pub fn Casting.shares(self, play: Play, role: RoleId) -> List<Share> {
-  played = play.scenes_with(role).filter(scene => not @cuts.has(scene))
-  by_actor = played.group_by(scene => @actor(scene, role))
-  by_actor.filter_map((actor, scenes) => Share { actor: try actor, role, scenes })
+  claim are_shares(play, self, result) and every share in result { share.role == role }
+  claim every actor: ActorId {
+    has_share(result, actor, role) == plays(play, self, actor, role)
+  }
+
+  @players(play, role).keys().map(actor => @share(play, actor, role))
+}
+
+fn Casting.players(self, play: Play, role: RoleId) -> Set<ActorId> {
+  claim every actor: ActorId { result.has(actor) == plays(play, self, actor, role) }
+
+  var found = Set<ActorId>()
+  for at, scene in play.scenes {
+    invariant every actor: ActorId {
+      found.has(actor) == any done in play.scenes[..at] { plays_in(self, actor, role, done) }
+    }
+
+    if scene.has(role) and not @cuts.has(scene.id) {
+      found.add(@actor(scene.id, role) else continue)
+    }
+  }
+
+  found
+}
+
+fn Casting.share(self, play: Play, actor: ActorId, role: RoleId) -> Share {
+  claim result.actor == actor and result.role == role
+  claim if plays(play, self, actor, role) { is_share(play, self, result) }
+
+  own = play.scenes.filter(
+    scene => scene.has(role) and not @cuts.has(scene.id) and @actor(scene.id, role) == actor
+  )
+  Share { actor, role, scenes: own.map(scene => scene.id) }
+}
+
+// The shares of these roles, a role at a time.
+pub fn Casting.shares_of(self, play: Play, roles: [RoleId]) -> List<Share> {
+  proved require roles.all_distinct(role => role)
+  claim are_shares(play, self, result)
+  claim every actor: ActorId {
+    every role: RoleId {
+      has_share(result, actor, role) == (roles.has(role) and plays(play, self, actor, role))
+    }
+  }
+
+  var found = List<Share>()
+  for at, next in roles {
+    invariant are_shares(play, self, found)
+    invariant every actor: ActorId {
+      every role: RoleId {
+        has_share(found, actor, role) == (roles[..at].has(role) and plays(play, self, actor, role))
+      }
+    }
+
+    found.append(@shares(play, next))
+  }
+
+  found
 }
 
 // Every share that has gone to somebody other than the role's usual actor.
 pub fn Casting.covers(self, play: Play) -> List<Share> {
-  play.roles.keys()
-    .flat_map(role => @shares(play, role).filter(it => it.actor != play.roles[role].usual_actor))
+  claim are_shares(play, self, result) and every share in result { play.roles.has(share.role) }
+  claim every actor: ActorId {
+    every role, details in play.roles {
+      has_share(result, actor, role)
+        == (plays(play, self, actor, role) and details.usual_actor != actor)
+    }
+  }
+
+  @shares_of(play, play.roles.keys()).filter(it => it.actor != play.roles[it.role].usual_actor)
 }
 
 // An entrance that's played tonight, timed from the top of the show. `change` is its role's.

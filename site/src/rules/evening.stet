@@ -1,8 +1,8 @@
 // What happens on stage under a casting, stated for the prover. The call sheet is judged by this,
 // so nothing here runs, and nothing here calls the code that makes it.
-import ./casting { Appearance, Casting, Part }
+import ./casting { Appearance, Casting, Part, Share }
 import ./changes { Change }
-import ./play { ActorId, Entrance, Play, SceneId }
+import ./play { ActorId, Entrance, Play, RoleId, Scene, SceneId }
 import ./promises { leaves_time_to_change }
 
 // `it` is this entrance of the scene at `at`, which is played, timed on tonight's clock.
@@ -57,6 +57,35 @@ pub spec fn is_in_order(entrances: [Appearance]) -> Bool {
 
 pub spec fn makes(play: Play, casting: Casting, actor: ActorId, it: Appearance) -> Bool {
   casting.cast.get(it.part) == actor and is_made(play, casting.cuts, it)
+}
+
+pub spec fn plays_in(casting: Casting, actor: ActorId, role: RoleId, scene: Scene) -> Bool {
+  not casting.cuts.has(scene.id)
+    and scene.entrances.any(entrance => entrance.role == role)
+    and casting.cast.get(Part { scene: scene.id, role }) == actor
+}
+
+pub spec fn plays(play: Play, casting: Casting, actor: ActorId, role: RoleId) -> Bool {
+  any scene in play.scenes { plays_in(casting, actor, role, scene) }
+}
+
+// It has just the scenes in which its actor plays its role, and there are some.
+pub spec fn is_share(play: Play, casting: Casting, share: Share) -> Bool {
+  share.scenes.size > 0 and every id: SceneId {
+    share.scenes.has(id) == any scene in play.scenes {
+      scene.id == id and plays_in(casting, share.actor, share.role, scene)
+    }
+  }
+}
+
+// Each is right, and none is there twice.
+pub spec fn are_shares(play: Play, casting: Casting, shares: [Share]) -> Bool {
+  shares.all_distinct(share => (share.actor, share.role))
+    and every share in shares { is_share(play, casting, share) }
+}
+
+pub spec fn has_share(shares: [Share], actor: ActorId, role: RoleId) -> Bool {
+  any share in shares { share.actor == actor and share.role == role }
 }
 
 // The actor goes off in one role and comes on in another, and isn't on stage in between.

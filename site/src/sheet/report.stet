@@ -1,12 +1,15 @@
 // What the call sheet says about a finished plan, for both the screen and the clipboard.
 import fields
-import ../rules/casting { Casting, running_time }
+import ../rules/casting { Casting, Part, Share, running_time }
 import ../rules/changes
 import ../rules/changes { Change, Cue }
 import ../rules/clock { in_words, stopwatch }
+import ../rules/evening { are_shares, has_share, is_share, plays, plays_in }
 import ../rules/plan { Plan }
-import ../rules/play { ActorId, Play, RoleId }
+import ../rules/play { ActorId, Entrance, Play, Scene }
 import ../words
+
+part proofs/report
 
 // A split role has a row for each of its actors.
 pub data CastRow {
@@ -21,24 +24,69 @@ pub data CastRow {
 
 pub CastRow is fields.Fields
 
-// The roles that have changed hands come first. One whose scenes are all cut has no row.
-pub fn cast(plan: Plan) -> List<CastRow> {
-  by_role = plan.play.roles.keys().map(role => cast_of(plan.play, plan.casting, role))
-  by_role.sorted_by(rows => not rows.any(row => row.is_cover)).flatten()
+// Who plays what tonight. The roles that have changed hands come first.
+fn lineup(plan: Plan) -> List<Share> {
+  claim are_shares(plan.play, plan.casting, result)
+
+  // Every entrance that's made is listed once, and under the actor who makes it.
+  claim every scene in plan.play.scenes {
+    every entrance in scene.entrances {
+      plan.casting.cuts.has(scene.id)
+        or is_listed_once(result, plan.casting, Part { scene: scene.id, role: entrance.role })
+    }
+  }
+
+  recast = plan.casting.covers(plan.play).map(share => share.role)
+  roles = plan.play.roles.keys().sorted_by(role => not recast.has(role))
+  shares = plan.casting.shares_of(plan.play, roles)
+  prove every scene in plan.play.scenes {
+    every entrance in scene.entrances {
+      if not plan.casting.cuts.has(scene.id) {
+        is_listed_once(shares, plan.casting, Part { scene: scene.id, role: entrance.role })
+      }
+    }
+  } by {
+    prove roles.has(entrance.role)
+    lists_it_once(plan, shares, scene, entrance)
+  }
+
+  shares
 }
 
-fn cast_of(play: Play, casting: Casting, role: RoleId) -> List<CastRow> {
-  usual = play.roles[role].usual_actor
-  shares = casting.shares(play, role)
-  shares.map(share => CastRow {
-    id: "{Int(role)}/{Int(share.actor)}",
-    role: play.roles[role].name,
-    actor: play.actors[share.actor],
-    usually: usual.map(actor => play.actors[actor]) else "Nobody",
-    scenes: words.numbers(play, share.scenes).join(", "),
-    is_cover: share.actor != usual,
-    is_split: shares.size > 1,
+spec fn is_listed_once(shares: [Share], casting: Casting, part: Part) -> Bool {
+  any at, share in shares {
+    share.actor == casting.cast.get(part) and every other in 0..shares.size {
+      (shares[other].role == part.role and shares[other].scenes.has(part.scene)) == (other == at)
+    }
+  }
+}
+
+// A role whose scenes are all cut has no row.
+pub fn cast(plan: Plan) -> List<CastRow> {
+  claim result.size == lineup(plan).size
+  claim every at, share in lineup(plan) { credits(result[at], plan.play, share) }
+
+  (play, shares) = (plan.play, lineup(plan))
+  shares.map(share => {
+    role = play.roles[share.role]
+    CastRow {
+      id: "{Int(share.role)}/{Int(share.actor)}",
+      role: role.name,
+      actor: play.actors[share.actor],
+      usually: role.usual_actor.map(actor => play.actors[actor]) else "Nobody",
+      scenes: words.numbers(play, share.scenes).join(", "),
+      is_cover: share.actor != role.usual_actor,
+      is_split: shares.count(other => other.role == share.role) > 1,
+    }
   })
+}
+
+spec fn credits(row: CastRow, play: Play, share: Share) -> Bool {
+  play.roles.get(share.role) is some(role)
+    and row.role == role.name
+    and row.actor == play.actors.get(share.actor)
+    and row.is_cover == (role.usual_actor != share.actor)
+    and row.scenes == words.numbers(play, share.scenes).join(", ")
 }
 
 // All the times are in seconds, and `at` is the exit that starts the change.
@@ -84,8 +132,41 @@ pub data Card { actor: ActorId, cues: List<Cue> }
 
 // There's a card for each actor who is covering.
 pub fn cards(plan: Plan) -> List<Card> {
-  covering = Set.of(plan.casting.covers(plan.play).map(share => share.actor))
-  covering.keys().map(actor => Card { actor, cues: changes.cues(plan.play, plan.casting, actor) })
+  claim result.all_distinct(card => card.actor)
+  claim every actor: ActorId {
+    result.any(card => card.actor == actor) == is_covering(plan, actor)
+  }
+
+  claim every card in result {
+    card.cues == changes.cues(plan.play, plan.casting, card.actor)
+  }
+
+  covering(plan)
+    .keys()
+    .map(actor => Card { actor, cues: changes.cues(plan.play, plan.casting, actor) })
+}
+
+fn covering(plan: Plan) -> Set<ActorId> {
+  claim every actor: ActorId { result.has(actor) == is_covering(plan, actor) }
+
+  covers = plan.casting.covers(plan.play)
+  prove every share in covers { is_covering(plan, share.actor) } by {
+    prove has_share(covers, share.actor, share.role)
+  }
+
+  prove every actor: ActorId {
+    if is_covering(plan, actor) {
+      any share in covers { share.actor == actor }
+    }
+  }
+
+  Set.of(covers.map(share => share.actor))
+}
+
+spec fn is_covering(plan: Plan, actor: ActorId) -> Bool {
+  any role, details in plan.play.roles {
+    details.usual_actor != actor and plays(plan.play, plan.casting, actor, role)
+  }
 }
 
 pub fn length(plan: Plan) -> Text { stopwatch(running_time(plan.play.scenes, plan.casting.cuts)) }
