@@ -133,9 +133,6 @@ pub fn all(play: Play, casting: Casting) -> List<Change> {
 
     own = of_actor(play, casting, actor)
     prove every change in found { change.actor != actor }
-    prove if leaves_time_to_change(play, casting) { has_no_repeats(found + own) } by {
-      join_without_repeats(found, own)
-    }
 
     found.append(own)
   }

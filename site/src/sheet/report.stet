@@ -150,15 +150,7 @@ fn covering(plan: Plan) -> Set<ActorId> {
   claim every actor: ActorId { result.has(actor) == is_covering(plan, actor) }
 
   covers = plan.casting.covers(plan.play)
-  prove every share in covers { is_covering(plan, share.actor) } by {
-    prove has_share(covers, share.actor, share.role)
-  }
-
-  prove every actor: ActorId {
-    if is_covering(plan, actor) {
-      any share in covers { share.actor == actor }
-    }
-  }
+  prove every share in covers { is_covering(plan, share.actor) }
 
   Set.of(covers.map(share => share.actor))
 }

@@ -66,15 +66,6 @@ spec fn looks_back(actor: ActorId, entrances: [Appearance], at: Int, found: Chan
   }
 }
 
-proof fn join_without_repeats(first: [Change], second: [Change]) {
-  require has_no_repeats(first) and has_no_repeats(second)
-  require every one in first {
-    every other in second { one.actor != other.actor }
-  }
-
-  claim has_no_repeats(first + second)
-}
-
 proof fn a_tight_change_is_among(plan: Plan, found: [Change], change: Change) {
   require every it in found { is_change(plan.play, plan.casting, it) }
   require every actor, _ in plan.play.actors {
@@ -88,6 +79,4 @@ proof fn a_tight_change_is_among(plan: Plan, found: [Change], change: Change) {
 
   prove plan.play.actors.has(change.actor)
   prove has_every_change(plan.play, plan.casting, change.actor, found)
-  prove every it in found { it.to.change == plan.play.roles.get(it.to.part.role)?.change }
-  prove any it in found { is_same_change(it, change) }
 }

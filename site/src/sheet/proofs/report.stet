@@ -15,10 +15,6 @@ proof fn lists_it_once(plan: Plan, shares: [Share], scene: Scene, entrance: Entr
 
   actor = plan.casting.cast.get(Part { scene: scene.id, role: entrance.role }) else return
   prove plays_in(plan.casting, actor, entrance.role, scene)
-  prove has_share(shares, actor, entrance.role)
-  at = shares.find_where(share => share.actor == actor and share.role == entrance.role) else return
-  prove is_share(plan.play, plan.casting, shares[at])
-  prove shares[at].scenes.has(scene.id)
   prove every share in shares {
     if share.role == entrance.role and share.scenes.has(scene.id) { share.actor == actor }
   }
