@@ -13,6 +13,9 @@ import ./tonight/tonight { Tonight }
 
 const config = site.Config { base: "./" }
 
+// No screen can store an answer or an edit without going through the desk.
+claim never uses Storage.set except [desk.change, desk.undo, desk.redo]
+
 table Screen | label: Str {
   tonight    | "Tonight"
   play       | "The play"

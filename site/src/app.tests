@@ -1,5 +1,7 @@
 import test_tabs { css, open_tab }
-import ./steps { say_yes, without }
+import ./rules/night { Night }
+import ./rules/play { Play }
+import ./steps { open_stored, say_yes, without }
 
 with test_tabs
 
@@ -76,4 +78,15 @@ test "nothing panics, whatever is pressed" {
   tab = without(each("Marg", "Tom", "Wen"))
   tab.run_random_steps(80)
   expect tab.is_visible("Going On One Actor Short")
+}
+
+test "any play that can be read is drawn, with any answers" (play: Play, night: Night) {
+  set_time_limit(120s)
+
+  // Generated answers would seldom name anybody in the play.
+  out = night.out.union(Set.of(play.actors.keys().first_items(1)))
+  tab = open_stored(play, Night { ..night, out })
+  expect tab.count(css("#now")) == 1
+  tab.click("The play")
+  expect tab.count(css(".scene-row")) == play.scenes.size
 }

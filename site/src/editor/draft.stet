@@ -2,7 +2,7 @@
 import unicode
 import ../rules/clock
 import ../rules/clock { Seconds, stopwatch }
-import ../rules/play { Entrance, Play, RoleId, Scene, SceneId }
+import ../rules/play { Entrance, Play, Scene, SceneId }
 
 // A blank `on` is the top of the scene, and a blank `off` is its end, however long it becomes.
 // `role` is a plain number, since a select is tied to it.
@@ -71,9 +71,9 @@ pub fn Draft.read(self, play: Play) -> Scene {
 fn Line.is_blank(self) -> Bool { @role is none and @on.is_blank() and @off.is_blank() }
 
 fn Line.read(self, play: Play, length: Seconds) -> Entrance {
-  role = RoleId(@role else 0)
-  name = play.roles.get(role)?.name
+  role = play.roles.keys().first_where(id => Int(id) == @role)
     else fail Problem { message: "Choose a role for each entrance." }
+  name = play.roles[role].name
   (on, off) = (time_or(@on, 0, name), time_or(@off, length, name))
   if max(on, off) > length {
     fail Problem { message: "{name} is timed past the end of the scene, at {stopwatch(length)}." }

@@ -1,3 +1,4 @@
+import json
 import ../rules/sample
 import ../rules/sketch { role }
 
@@ -33,4 +34,13 @@ test "a time with no role isn't dropped silently" {
   expect Draft { title: "Solo", length: "5", lines: [Line { key: 1, on: "1" }] }.read(
     sample.play()
   ) fails Problem { .. }
+}
+
+test "a line with no role isn't given the one that a copy has numbered 0" {
+  play = json.decode<Play>(
+    `{"title":"","actors":[],"roles":[[0,{"name":"Ghost","change":0}]],"scenes":[],"next_id":1}`
+  )
+
+  draft = Draft { title: "Solo", length: "5", lines: [Line { key: 1, on: "1" }] }
+  expect draft.read(play) fails Problem { message: "Choose a role for each entrance." }
 }

@@ -65,6 +65,25 @@ pub fn Book.hear(edit self, remark: Remark) {
 
 // A decision to settle was about the play as it stood, so an edit reopens the interview.
 pub fn Book.change_play(edit self, make_change: pure fn(edit Play)) {
+  claim @play == old @play or not @night.is_settled
+
+  // An edit forgets nothing about what's still in the play.
+  claim every actor, _ in @play.actors { @night.out.has(actor) == old @night.out.has(actor) }
+  claim every cover, said in old @night.knows {
+    if @play.actors.has(cover.actor) and @play.roles.has(cover.role) {
+      (said is :only(_) or @night.knows.get(cover) == said) and every scene in @play.scenes {
+        if scene.has(cover.role) {
+          vouches_for(@night, cover, scene.id) == vouches_for(old @night, cover, scene.id)
+        }
+      }
+    }
+  }
+
+  claim if not @night.out.is_empty() {
+    (every role, _ in @play.roles { @night.splits.get(role) == old @night.splits.get(role) })
+      and every scene in @play.scenes { @night.kept.has(scene.id) == old @night.kept.has(scene.id) }
+  }
+
   var play = copy @play
   make_change(edit play)
   if play != @play { self = Book(play, Night { ..@night, is_settled: false }) }
