@@ -33,7 +33,7 @@ pub fn numbers(play: Play, ids: [SceneId]) -> List<Text> {
   numbers_of(play, ids).map(number => "{number}")
 }
 
-fn numbers_of(play: Play, ids: [SceneId]) -> List<Int> {
+pub fn numbers_of(play: Play, ids: [SceneId]) -> List<Int> {
   claim every number: Int {
     result.has(number) == any id in ids { number_of(play, id) == number }
   }

@@ -86,7 +86,7 @@ spec fn credits(row: CastRow, play: Play, share: Share) -> Bool {
     and row.role == role.name
     and row.actor == play.actors.get(share.actor)
     and row.is_cover == (role.usual_actor != share.actor)
-    and row.scenes == words.numbers(play, share.scenes).join(", ")
+    and row.scenes == words.numbers_of(play, share.scenes).map(number => "{number}").join(", ")
 }
 
 // All the times are in seconds, and `at` is the exit that starts the change.
