@@ -2,6 +2,7 @@
 import random
 import ../rules/night { Night }
 import ../rules/play { Entrance, Play, Role, Scene, SceneId }
+import ../rules/sketch
 import ./interview { next_step }
 
 // Sixteen actors share 40 roles over 30 scenes, of which 10 are optional. Nobody has two roles in a
@@ -58,4 +59,29 @@ test "with too little effort to finish, it still suggests something and says tha
   play = epic(4)
   progress = next_step(play, Night { out: Set.of([play.actors.key_at(4)]) }, steps: 2000)
   expect progress.was_cut_short and progress.step is :asking(_)
+}
+
+// Six actors have three roles each. A different one of them sits out each scene, and could go on in
+// it for the first.
+fn ensemble() -> Play {
+  var play = Play("Ensemble")
+  for actor in 0..6 {
+    usual_actor = play.add_actor("Actor {actor}")
+    for role in 0..3 {
+      play.add_role(Role { name: "Role {actor}/{role}", usual_actor, change: 0 })
+    }
+  }
+
+  for at in 0..15 {
+    on_stage = [0, 1, 2, 3, 4, 5].filter(actor => actor != 1 + at % 5)
+    roles = on_stage.map(actor => "Role {actor}/{(at + at / 3 * actor) % 3}")
+    sketch.add_scene(edit play, "Scene {at}", "5", roles.map(it => it[..]))
+  }
+
+  play
+}
+
+test "a heavily doubled play isn't given up on, when somebody is free in every scene" {
+  play = ensemble()
+  expect next_step(play, Night { out: Set.of([play.actors.key_at(0)]) }).step is :asking(_)
 }
