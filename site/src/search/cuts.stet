@@ -100,12 +100,7 @@ fn Search.improve(edit self, puzzle: Puzzle, cuts: Set<SceneId>, extra: Int) -> 
   if limit <= 0 { return none }
 
   // No one running order gets all the effort, or a hard one would hide an easy one with a cut.
-  allowed = @effort.steps_left / 2
-  var share = Effort { steps_left: allowed }
-  found = recast.cheapest(puzzle, limit, edit share)
-  @effort.steps_left -= allowed - share.steps_left
-  if share.has_run_out { @effort.has_run_out = true }
-  found
+  @effort.lend(2, share => recast.cheapest(puzzle, limit, edit share))
 }
 
 fn Search.price_of(self, cuts: Set<SceneId>) -> Int {

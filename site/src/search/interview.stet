@@ -38,7 +38,11 @@ pub fn next_step(play: Play, night: Night, steps: Int = usual_steps) -> Progress
   step: Step = match (hoped, fallback) {
     (some(casting), _) => ask_about(play, night, casting, fallback)
     (none, some(plan)) => :ready(plan)
-    (none, none) => :stuck(cuts.unavoidable_bottleneck(play, night))
+    (none, none) => if was_cut_short and any_casting(play, night, steps) is some(casting) {
+      ask_about(play, night, casting, none)
+    } else {
+      :stuck(cuts.unavoidable_bottleneck(play, night))
+    }
   }
 
   Progress { step, was_cut_short }
@@ -48,6 +52,13 @@ fn search(play: Play, night: Night, outlook: Outlook, steps: Int) -> (Casting?, 
   var effort = Effort { steps_left: steps }
   casting = cuts.best_casting(play, night, outlook, edit effort)
   (casting, effort.has_run_out)
+}
+
+// Looking for the best casting can use up the effort before it has found any. A poor one is better
+// than no show.
+fn any_casting(play: Play, night: Night, steps: Int) -> Casting? {
+  var effort = Effort { steps_left: steps, is_hasty: true }
+  cuts.best_casting(play, night, :hopeful, edit effort)
 }
 
 fn checked(play: Play, night: Night, casting: Casting) -> Plan {

@@ -5,13 +5,24 @@ import ./bottleneck
 import ./puzzle { Puzzle }
 
 // How many more steps the search may take. Casting is as hard as coloring a graph, so without a
-// limit an unlucky play could freeze the page.
-pub data Effort { steps_left: Int, has_run_out: Bool = false }
+// limit an unlucky play could freeze the page. A search that `is_hasty` moves on to dearer castings
+// without first ruling out all the cheaper ones.
+pub data Effort { steps_left: Int, is_hasty: Bool = false, has_run_out: Bool = false }
 
 fn Effort.spend(edit self, steps: Int) -> Bool {
   @steps_left -= steps
   if @steps_left < 0 { @has_run_out = true }
   not @has_run_out
+}
+
+// Lets `work` have one of this many equal parts of what's left, and takes back what it doesn't use.
+pub fn Effort.lend<R>(edit self, parts: Int, work: fn(edit Effort) -> R) -> R {
+  allowed = @steps_left / parts
+  var share = Effort { steps_left: allowed, is_hasty: @is_hasty }
+  outcome = work(edit share)
+  @steps_left -= allowed - share.steps_left
+  if share.has_run_out { @has_run_out = true }
+  outcome
 }
 
 const first_ceiling = 100
@@ -30,8 +41,8 @@ pub fn cheapest(puzzle: Puzzle, limit: Int, edit effort: Effort) -> Solution? {
   var ceiling = first_ceiling
   loop {
     var search = Search(puzzle, min(ceiling, limit))
-    search.explore(puzzle, 0, edit effort)
-    could_go_higher = search.has_hit_ceiling and ceiling < limit and not effort.has_run_out
+    effort.lend(if effort.is_hasty { 4 } else { 1 }, share => search.explore(puzzle, 0, edit share))
+    could_go_higher = search.has_hit_ceiling and ceiling < limit and effort.steps_left >= 0
     if search.best is not none or not could_go_higher { return search.best }
     ceiling += ceiling / 2
   }
