@@ -37,3 +37,13 @@ test "a stray Y while ticking scenes doesn't vouch for the whole part" {
   tab.press("y")
   expect tab.is_visible("Which scenes does Wen know?") and tab.count(css(".answers li")) == 0
 }
+
+test "nor does it after a click beside the ticks" {
+  tab = without("Tom")
+  tab.click("Only some scenes")
+  tab.click(css("label", text: "7. The Lock-Up"))
+  tab.click(css("legend"))
+  tab.press("y")
+  expect tab.texts(css(".answers li")) == []
+  expect tab.count(css("fieldset :checked")) == 1
+}
