@@ -1,4 +1,4 @@
-import test_tabs { css }
+import test_tabs { css, wait }
 import ./steps { headline, without }
 
 with test_tabs
@@ -46,4 +46,27 @@ test "nor does it after a click beside the ticks" {
   tab.press("y")
   expect tab.texts(css(".answers li")) == []
   expect tab.count(css("fieldset :checked")) == 1
+}
+
+test "wherever the focus is, a key answers just when its button is showing" {
+  set_time_limit(120s)
+  tab = without("Tom")
+  for control in each<List<Str>>(
+    [],
+    ["Only some scenes"],
+    ["Only some scenes", "Back"],
+    ["Only some scenes", "The play", "Tonight"],
+    ["The play"],
+    ["Tom is back"],
+  ) {
+    tab.click(control)
+    wait(1s)
+  }
+
+  tab.focus(css(each("[role=tab][aria-selected=true]", ".history button:first-child")))
+  (key, button) = each(("y", "Yes, all of it"), ("n", "No"))
+  is_offered = tab.is_visible(button)
+  tab.press(key)
+  tab.reload()
+  expect tab.count(css(".answers li")) == if is_offered { 1 } else { 0 }
 }
