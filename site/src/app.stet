@@ -28,7 +28,7 @@ view Page() {
   // A key that's held down would answer questions that nobody had read.
   fn press(key: KeyEvent) {
     if key.repeat { return }
-    keys.run(@listener.press(key, keys.commands(is_tonight: @screen is :tonight)) else return)
+    keys.run(@listener.press(key, keys.commands()) else return)
   }
 
   <div class="frame" on.keydown={press(event)}>

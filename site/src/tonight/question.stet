@@ -69,11 +69,7 @@ view CoverReplies(cover: Cover) {
 view ScenePicker(cover: Cover, on.cancel) {
   var known = Set<SceneId>()
 
-  // Y would say that the whole part is known, so keys stop here.
-  <form
-    on.submit={desk.say(:only_scenes(cover, @known.keys()))}
-    on.keydown={event.stop_propagation()}
-  >
+  <form on.submit={desk.say(:only_scenes(cover, @known.keys()))}>
     <fieldset>
       <legend>"Which scenes does {desk.play.actors[cover.actor]} know?"</legend>
       for at, scene in desk.play.scenes_with(cover.role) key scene {
