@@ -79,3 +79,18 @@ test "what a scene depends on outlasts its own renaming, and that of the scene i
   expect tab.is_visible("Edit The Trial, Revised")
   expect tab.texts(css(".depends")) == before and before[3] == "Depends on scenes 4 and 7"
 }
+
+test "a scene that's typed under Depends on, but not chosen, isn't dropped in silence" {
+  tab = open_editor()
+  tab.click("Edit The Trial")
+  tab.type("Depends on", "The Woolshed Dance")
+  tab.focus("Save")
+  tab.click("Save")
+  expect tab.texts(css("dialog [role=alert]"))
+    == ["Under “Depends on”, choose a scene from the list, or clear “The Woolshed Dance”."]
+
+  tab.type("Depends on", "Woolshed")
+  tab.click(role(:option, "5. The Woolshed Dance"))
+  tab.click("Save")
+  expect tab.texts(css(".depends"))[3] == "Depends on scenes 4, 5 and 7"
+}
