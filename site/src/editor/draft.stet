@@ -8,13 +8,15 @@ import ../rules/play { Entrance, Play, Scene, SceneId }
 // `role` is a plain number, since a select is tied to it.
 pub data Line { key key: Int, role: Int? = none, on: Text = "", off: Text = "" }
 
-// A new scene has the id 0, which the play never gives out.
+// A new scene has the id 0, which the play never gives out. `sought` is what has been typed to find
+// a scene for `needs`, until one is chosen.
 pub data Draft {
   id: SceneId = SceneId(0),
   title: Text = "",
   length: Text = "",
   is_optional: Bool = false,
   needs: List<SceneId> = [],
+  sought: Text = "",
   lines: List<Line> = [],
 }
 
@@ -61,6 +63,12 @@ pub fn Draft.read(self, play: Play) -> Scene {
   }
 
   entrances = @lines.filter(line => not line.is_blank()).map(line => line.read(play, length))
+
+  if not @sought.is_blank() {
+    fail Problem {
+      message: "Under “Depends on”, choose a scene from the list, or clear “{@sought.trim()}”.",
+    }
+  }
 
   needs = @needs.filter(needed => play.scene(needed) is not none)
 

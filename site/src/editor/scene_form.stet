@@ -61,7 +61,7 @@ pub view SceneForm(initial: Draft, on.close) {
         <Icon name={icons.plus}/>"Add an entrance"
       </button>
     </fieldset>
-    <Needs own_id={initial.id} needs={edit @draft.needs}/>
+    <Needs own_id={initial.id} needs={edit @draft.needs} sought={edit @draft.sought}/>
     <label>
       <input type="checkbox" checked={edit @draft.is_optional}/>"Optional: it may be cut"
     </label>
@@ -89,8 +89,7 @@ view EntranceLine(number: Int, edit line: Line, on.remove) {
   </div>
 }
 
-view Needs(own_id: SceneId, edit needs: List<SceneId>) {
-  var typed = ""
+view Needs(own_id: SceneId, edit needs: List<SceneId>, edit sought: Text) {
   live others = desk.play.scenes.map(scene => scene.id).filter(id => id != own_id)
 
   <div class="needs">
@@ -98,8 +97,9 @@ view Needs(own_id: SceneId, edit needs: List<SceneId>) {
     <MultiSelect
       id="needs"
       chosen={@others.filter(id => @needs.has(id)).map(option_for)}
-      options={@others.map(option_for).filter(option => text_search.contains(option.label, @typed))}
-      on.search={@typed = value}
+      options={@others.map(option_for)
+        .filter(option => text_search.contains(option.label, @sought))}
+      on.search={@sought = value}
       on.change={@needs = value.filter_map(option => SceneId(try option.value.to_int()))}
     />
     <small class="muted">"Those scenes are never cut while this one is played."</small>

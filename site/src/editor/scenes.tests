@@ -94,3 +94,17 @@ test "a scene that's typed under Depends on, but not chosen, isn't dropped in si
   tab.click("Save")
   expect tab.texts(css(".depends"))[3] == "Depends on scenes 4, 5 and 7"
 }
+
+test "a search that has been cleared doesn't hold up Save" {
+  tab = open_editor()
+  tab.click("Edit The Trial")
+  tab.type("Depends on", "Wool")
+  match each("chosen", "deleted") {
+    "chosen" => tab.press("enter")
+    else => tab.type("Depends on", "")
+  }
+
+  tab.focus("Save")
+  tab.click("Save")
+  expect tab.count(css("dialog")) == 0
+}
