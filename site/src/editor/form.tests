@@ -1,5 +1,5 @@
 // What holds of all three forms.
-import test_tabs { css }
+import test_tabs { css, wait }
 import ../steps { open_editor }
 
 with test_tabs
@@ -29,4 +29,46 @@ test "whatever is typed in a field, Save either stores a change or says what's w
   is_refused = tab.count(css("dialog [role=alert]")) == 1
   expect tab.is_disabled("Undo") == is_refused
     and tab.count(css("dialog")) == if is_refused { 1 } else { 0 }
+}
+
+// The button that opens each form, and the field that names what it's about.
+fn each_form() -> (Str, Str) {
+  each(("Edit Tom", "Name"), ("Edit Ghost", "Name"), ("Edit The Trial", "Title"))
+}
+
+test "a form says so before it overrides any change from another tab, and then may" {
+  set_time_limit(120s)
+  (form, field) = each_field()
+  (first, second) = (open_editor(), open_editor())
+  for tab in [first, second] { tab.click(form) }
+  second.type(field, if field == "Length" { "11" } else { "3" })
+  if field == "Depends on" { second.press("enter") }
+  second.focus("Save")
+  second.click("Save")
+  theirs = second.stored(:local, "prompt-book")
+
+  button = each("Save", "Remove")
+  first.click(button)
+  expect first.stored(:local, "prompt-book") == theirs
+  expect first.has_text(css("dialog [role=alert]"), "Another tab has changed this")
+  wait(1s)
+  first.click(button)
+  expect first.stored(:local, "prompt-book") != theirs and first.count(css("dialog")) == 0
+}
+
+test "what's typed in a form outlasts whatever else another tab does" {
+  set_time_limit(120s)
+  (form, field) = each_form()
+  (first, second) = (open_editor(), open_editor())
+  first.click(form)
+  first.type(field, "Spectre")
+  for control in each<List<Str>>(
+    [form, "Remove"],
+    ["Edit Marg", "Remove"],
+    ["Start over", "With a blank play", "Replace it"],
+  ) {
+    second.click(control)
+  }
+
+  expect first.count(css("dialog")) == 1 and first.value(field) == "Spectre"
 }
