@@ -2,3 +2,4 @@
 form { max-width: none }
 footer { display: flex; justify-content: end; gap: 0.5rem }
 .remove { margin-inline-end: auto }
+.warning { align-items: center; justify-content: space-between }

@@ -2,9 +2,11 @@
 import unicode
 import widgets/dialog
 
-// A click outside doesn't close it, so a half-filled form isn't lost by accident.
-pub view FormDialog(
+// A click outside doesn't close it, so a half-filled form isn't lost by accident. `stored` is what
+// the play now has under the form's id, which another tab may change while the form is open.
+pub view FormDialog<T: Copy + Equal + Owned>(
   title: Str,
+  stored: T?,
   problem: Str?,
   can_remove: Bool,
   is_wide: Bool = false,
@@ -13,19 +15,34 @@ pub view FormDialog(
   on.close,
   children: view(),
 ) {
+  var seen = stored
+  live is_stale = stored is not none and stored != @seen
+
   <dialog.AlertDialog
     class="form-dialog"
     class.wide={is_wide}
     aria-label={title}
     on.close={on.close()}
   >
-    <form on.submit={on.save()}>
+    <form on.submit={if @is_stale { Window.focus("stale") } else { on.save() }}>
       <h2>{title}</h2>
       children()
+      if @is_stale {
+        <div id="stale" class="alert warning" role="alert" tabindex="-1">
+          <p>"Another tab has changed this since you opened it. Cancel to keep that change."</p>
+          <button type="button" on.click={@seen = stored}>"Go on with mine"</button>
+        </div>
+      }
       if problem is some(message) { <p class="alert danger" role="alert">{message}</p> }
       <footer>
         if can_remove {
-          <button type="button" class="ghost danger remove" on.click={on.remove()}>"Remove"</button>
+          <button
+            type="button"
+            class="ghost danger remove"
+            on.click={if @is_stale { Window.focus("stale") } else { on.remove() }}
+          >
+            "Remove"
+          </button>
         }
         <button type="button" on.click={on.close()}>"Cancel"</button>
         <button class="primary">"Save"</button>

@@ -48,9 +48,10 @@ test "a form says so before it overrides any change from another tab, and then m
   theirs = second.stored(:local, "prompt-book")
 
   button = each("Save", "Remove")
-  first.click(button)
+  for _ in 0..2 { first.click(button) }
   expect first.stored(:local, "prompt-book") == theirs
   expect first.has_text(css("dialog [role=alert]"), "Another tab has changed this")
+  first.click("Go on with mine")
   wait(1s)
   first.click(button)
   expect first.stored(:local, "prompt-book") != theirs and first.count(css("dialog")) == 0

@@ -12,7 +12,7 @@ import ./form { FormDialog, problem_with_name }
 data Row { id: Int, name: Text, actor: Text, change: Int }
 Row is fields.Fields
 
-type Editing = nothing | new_role | role(RoleId)
+type Editing = nothing | new_role | role(RoleId, Role)
 
 pub view Roles() {
   var editing = Editing.nothing
@@ -49,7 +49,7 @@ pub view Roles() {
           "name" => <button
             class="link"
             aria-label="Edit {row.name}"
-            on.click={@editing = :role(RoleId(row.id))}
+            on.click={@editing = :role(RoleId(row.id), desk.play.roles[RoleId(row.id)])}
           >
             {row.name}
           </button>
@@ -65,9 +65,7 @@ pub view Roles() {
         role={Role { name: "", usual_actor: none, change: 60 }}
         on.close={@editing = :nothing}
       />
-      :role(id) => if desk.play.roles.get(id) is some(role) {
-        <RoleForm id={id} role={role} on.close={@editing = :nothing}/>
-      }
+      :role(id, role) => <RoleForm id={id} role={role} on.close={@editing = :nothing}/>
     }
   </section>
 }
@@ -107,6 +105,7 @@ view RoleForm(id: RoleId?, role: Role, on.close) {
 
   <FormDialog
     title={if id is none { "New role" } else { "Edit role" }}
+    stored={if id is some(known) { desk.play.roles.get(known) } else { none }}
     problem={@problem}
     can_remove={id is not none}
     on.save={save()}

@@ -3,7 +3,7 @@ import icons { Icon }
 import text_search
 import widgets/combobox { MultiSelect, Option }
 import ../desk
-import ../rules/play { SceneId }
+import ../rules/play { Scene, SceneId }
 import ../words
 import ./draft { Draft, Line }
 import ./form { FormDialog }
@@ -11,6 +11,7 @@ import ./form { FormDialog }
 pub view SceneForm(initial: Draft, on.close) {
   var draft = initial
   var problem: Text? = none
+  live stored: Scene? = desk.play.scene(initial.id)
 
   fn save() {
     scene = @draft.read(desk.play) catch found {
@@ -30,6 +31,7 @@ pub view SceneForm(initial: Draft, on.close) {
 
   <FormDialog
     title={if initial.is_new() { "New scene" } else { "Edit scene" }}
+    stored={@stored}
     problem={@problem}
     can_remove={not initial.is_new()}
     is_wide={true}

@@ -29,8 +29,8 @@ pub fn Scene.is_interval(self) -> Bool { @entrances.is_empty() }
 
 pub fn Scene.has(self, role: RoleId) -> Bool { @entrances.any(entrance => entrance.role == role) }
 
-// An id isn't used again while there are numbers left, so that a form which was left open can't
-// come to be about somebody else.
+// An id isn't used again while there are numbers left, so that nothing which was said about one
+// thing comes to be about another.
 pub type Play {
   pub readonly title: Text,
   pub readonly actors: Map<ActorId, Text>,
