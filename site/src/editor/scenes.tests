@@ -108,3 +108,12 @@ test "a search that has been cleared doesn't hold up Save" {
   tab.click("Save")
   expect tab.count(css("dialog")) == 0
 }
+
+test "one Escape too many doesn't throw away a scene that's being typed" {
+  tab = open_editor()
+  tab.click("Add a scene")
+  tab.type("Title", "Epilogue")
+  tab.type("Depends on", "trial")
+  for _ in 0..2 { tab.press("escape") }
+  expect tab.count(css(".form-dialog")) == 1 and tab.value("Title") == "Epilogue"
+}
