@@ -1,5 +1,5 @@
 // What holds of all three forms.
-import test_tabs { css, wait }
+import test_tabs { BrowserTab, css, wait }
 import ../steps { open_editor }
 
 with test_tabs
@@ -72,4 +72,62 @@ test "what's typed in a form outlasts whatever else another tab does" {
   }
 
   expect first.count(css("dialog")) == 1 and first.value(field) == "Spectre"
+}
+
+// Opens a form, and changes one of its controls or none. Returns whether it changed any.
+fn begin_editing(tab: BrowserTab) -> Bool {
+  match each("nothing", "field", "other") {
+    "nothing" => {
+      tab.click(each("Edit Tom", "Edit Ghost", "Edit The Trial", "Add a role", "Add a scene"))
+      return false
+    }
+    "field" => {
+      (form, field) = each_field()
+      tab.click(form)
+      tab.type(field, "3")
+    }
+    else => if each(false, true) {
+      tab.click("Edit Ghost")
+      tab.type("Usually played by", "Wen")
+    } else {
+      tab.click("Edit The Trial")
+      tab.click(each("Optional: it may be cut", "Remove entrance 1"))
+    }
+  }
+
+  tab.focus("Save")
+  true
+}
+
+test "Escape asks first just when a form has changes, and does as it's told" {
+  set_time_limit(120s)
+  tab = open_editor()
+  is_changed = begin_editing(tab)
+  tab.press("escape")
+  expect tab.is_visible("Discard your changes?") == is_changed
+  if is_changed {
+    tab.click("Keep editing")
+    expect tab.count(css("dialog")) == 1
+    tab.press("escape")
+    tab.click("Discard")
+  }
+
+  expect tab.count(css("dialog")) == 0 and tab.is_disabled("Undo")
+}
+
+test "the browser asks before a reload just when a form has changes" {
+  set_time_limit(120s)
+  tab = open_editor()
+  is_changed = begin_editing(tab)
+  tab.reload()
+  expect tab.browser_messages().has("Leave site?") == is_changed
+}
+
+test "it also asks while the play's title is half typed" {
+  tab = open_editor()
+  tab.type("Title of the play", "Hamlet")
+  is_entered = each(false, true)
+  if is_entered { tab.press("enter") }
+  tab.reload()
+  expect tab.browser_messages().has("Leave site?") != is_entered
 }
