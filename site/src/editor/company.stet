@@ -56,6 +56,7 @@ view ActorForm(id: ActorId?, on.close) {
 
   <FormDialog
     title={if id is none { "New actor" } else { "Edit actor" }}
+    typed={@name}
     stored={if id is some(actor) { desk.play.actors.get(actor) } else { none }}
     problem={@problem}
     can_remove={id is not none}

@@ -1,4 +1,5 @@
 // The screen where the play is written down.
+import router
 import ../desk
 import ./company { Company }
 import ./files { FileButtons }
@@ -9,12 +10,7 @@ import ./snags { Snags }
 pub view Editor() {
   <div class="editor">
     <div class="top">
-      <input
-        class="title"
-        aria-label="Title of the play"
-        value={desk.play.title}
-        on.change={rename(value)}
-      />
+      <Title/>
       <FileButtons/>
     </div>
     <Snags play={desk.play}/>
@@ -23,6 +19,28 @@ pub view Editor() {
       <div class="side"><Company/><Roles/></div>
     </div>
   </div>
+}
+
+view Title() {
+  var typed: Text? = none
+
+  task guard_typing {
+    run while @typed is not none
+
+    await router.ask_before_leaving("Leave without saving?")
+  }
+
+  <input
+    class="title"
+    aria-label="Title of the play"
+    value={@typed else desk.play.title}
+    on.input={@typed = value}
+    on.blur={@typed = none}
+    on.change={
+      @typed = none
+      rename(value)
+    }
+  />
 }
 
 fn rename(title: Str) {

@@ -1,11 +1,14 @@
 // The dialog that an actor, a role or a scene is edited in.
+import router
 import unicode
 import widgets/dialog
 
-// A click outside doesn't close it, so a half-filled form isn't lost by accident. `stored` is what
-// the play now has under the form's id, which another tab may change while the form is open.
-pub view FormDialog<T: Copy + Equal + Owned>(
+// `typed` is all that its fields hold. So that this isn't lost by accident, a click outside does
+// nothing, and Escape or a reload asks first. `stored` is what the play now has under the form's
+// id, which another tab may change while the form is open.
+pub view FormDialog<F: Copy + Equal + Owned, T: Copy + Equal + Owned>(
   title: Str,
+  typed: F,
   stored: T?,
   problem: Str?,
   can_remove: Bool,
@@ -16,13 +19,34 @@ pub view FormDialog<T: Copy + Equal + Owned>(
   children: view(),
 ) {
   var seen = stored
+  var at_first = typed
   live is_stale = stored is not none and stored != @seen
+  live is_changed = typed != @at_first
+
+  task guard_changes {
+    run while @is_changed
+
+    await router.ask_before_leaving("Leave without saving?")
+  }
+
+  action escape() {
+    skip if running
+
+    is_sure = not @is_changed
+      or await dialog.confirm(
+        "Discard your changes?",
+        accept: "Discard",
+        decline: "Keep editing",
+        is_destructive: true,
+      )
+    if is_sure { await on.close() }
+  }
 
   <dialog.AlertDialog
     class="form-dialog"
     class.wide={is_wide}
     aria-label={title}
-    on.close={on.close()}
+    on.close={escape()}
   >
     <form on.submit={if @is_stale { Window.focus("stale") } else { on.save() }}>
       <h2>{title}</h2>

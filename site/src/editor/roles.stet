@@ -105,6 +105,7 @@ view RoleForm(id: RoleId?, role: Role, on.close) {
 
   <FormDialog
     title={if id is none { "New role" } else { "Edit role" }}
+    typed={(@name, @actor, @change)}
     stored={if id is some(known) { desk.play.roles.get(known) } else { none }}
     problem={@problem}
     can_remove={id is not none}

@@ -31,6 +31,7 @@ pub view SceneForm(initial: Draft, on.close) {
 
   <FormDialog
     title={if initial.is_new() { "New scene" } else { "Edit scene" }}
+    typed={@draft}
     stored={@stored}
     problem={@problem}
     can_remove={not initial.is_new()}

@@ -114,6 +114,6 @@ test "one Escape too many doesn't throw away a scene that's being typed" {
   tab.click("Add a scene")
   tab.type("Title", "Epilogue")
   tab.type("Depends on", "trial")
-  for _ in 0..2 { tab.press("escape") }
+  for _ in 0..each(2, 3, 6) { tab.press("escape") }
   expect tab.count(css(".form-dialog")) == 1 and tab.value("Title") == "Epilogue"
 }
