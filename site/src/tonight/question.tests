@@ -103,3 +103,16 @@ test "two intervals of one name can both be pencilled in for cutting" {
   tab = open_stored(play, Night { out: Set.of([sketch.actor(play, "Ann")]) })
   expect tab.texts(css(".pencil .cut")) == ["Cut 1. Theft", "Cut Reset", "Cut Reset"]
 }
+
+test "the offer to settle owns up to cutting a scene that has nobody in it" {
+  var play = sketch.company("Film", [("Ann", [("Spy", 0)]), ("Bo", [("King", 0)]), ("Cy", [])])
+  sketch.add_scene(edit play, "Theft", "1", ["Spy", "King"], is_optional: true)
+  sketch.add_scene(edit play, "Newsreel", "1", [], is_optional: true, needs: ["Theft"])
+  sketch.add_scene(edit play, "Court", "1", ["King"])
+  tab = open_stored(play, Night { out: Set.of([sketch.actor(play, "Ann")]) })
+  expect tab.texts(css(".pencil footer p"))
+    == ["You could already go on, with 0 covers and scene 1 and “Newsreel” cut."]
+
+  tab.click("Settle for that")
+  expect tab.texts(css(".chart .scene.cut")) == ["1", ""]
+}
