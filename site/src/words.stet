@@ -43,12 +43,15 @@ pub fn numbers_of(play: Play, ids: [SceneId]) -> List<Int> {
   Set.of(ids.filter_map(id => number_of(play, id))).keys().sorted()
 }
 
-// Names scenes by their numbers, as in "scenes 2, 4 and 9".
+// Names scenes by their numbers, or else by their titles, as in "scenes 2, 4 and “Interval”".
 pub fn scenes(play: Play, ids: [SceneId]) -> Text {
-  match numbers(play, ids) {
-    [] => "the interval"
-    [only] => "scene {only}"
-    several => "scenes {listed(several)}"
+  numbered = numbers(play, ids)
+  titled = play.scenes.filter(it => it.is_interval() and ids.has(it.id)).map(it => "“{it.title}”")
+  all = listed(numbered + titled)
+  match numbered.size {
+    0 => all
+    1 => "scene {all}"
+    else => "scenes {all}"
   }
 }
 

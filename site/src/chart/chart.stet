@@ -104,7 +104,7 @@ view SceneHead(play: Play, ruler: Ruler, column: Column) {
   >
     <span data-tip="{@heading}, {@when}">
       if column.is_cut {
-        "{words.number_of(play, column.scene.id) else 0}"
+        if words.number_of(play, column.scene.id) is some(number) { "{number}" }
         <Icon name={icons.scissors} aria-label="cut"/>
       } else {
         {@heading}
