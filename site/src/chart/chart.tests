@@ -1,4 +1,4 @@
-import test_tabs { BrowserTab, css, open_tab }
+import test_tabs { BrowserTab, css, open_tab, role, wait }
 import ../rules/night { Night }
 import ../rules/sketch
 import ../steps { open_stored }
@@ -38,4 +38,12 @@ test "a usual casting that clashes with an entrance written down twice is still 
   sketch.add_scene(edit play, "Crypt", "1", ["King", "Ghost 0:10-0:20", "Ghost 0:10-0:20"])
   tab = open_stored(play, Night {})
   expect tab.texts(css(".bar")) == ["King", "Ghost", "Ghost"]
+}
+
+test "an entrance's times can be read without a mouse" {
+  tab = open_tab("/")
+  tab.focus(css(".scroller"))
+  for key in ["down", "down", "right"] { tab.press(key) }
+  wait(1s)
+  expect tab.texts(role(:tooltip)) == ["Nell Quill in scene 2, 8:30 to 16:00"]
 }
