@@ -1,7 +1,7 @@
 import test_tabs { BrowserTab, css, open_tab, role, wait }
 import ../rules/night { Night }
 import ../rules/sketch
-import ../steps { open_stored }
+import ../steps { open_stored, without }
 
 with test_tabs
 
@@ -46,4 +46,22 @@ test "an entrance's times can be read without a mouse" {
   for key in ["down", "down", "right"] { tab.press(key) }
   wait(1s)
   expect tab.texts(role(:tooltip)) == ["Nell Quill in scene 2, 8:30 to 16:00"]
+}
+
+test "the keys bring up every tip in the chart, even where it has to scroll" {
+  set_time_limit(120s)
+  tab = without("Tom")
+  tab.resize(each(1280, 390), 800)
+  tab.focus(css(".scroller"))
+  count = tab.count(css(".chart [data-tip]"))
+  var read = Set<Text>()
+  for _ in 0..count {
+    tab.press("right")
+    wait(1s)
+    expect tab.count(css(".chart [data-tip]:focus")) == 1
+    expect tab.texts(role(:tooltip)) == [tip(tab, ":focus")]
+    read.add("{tip(tab, ":focus")} for {tab.texts(css(".lane:focus-within .name")).join("")}")
+  }
+
+  expect read.size == count
 }
