@@ -1,8 +1,8 @@
 .chart { --hatch: var(--input); print-color-adjust: exact }
 h3 small { margin-inline-start: 0.3rem; font: 0.85rem var(--font-sans); color: var(--muted-foreground) }
 
-.scroller { overflow-x: auto }
-.lanes { --name-width: 4.75rem; position: relative; min-width: calc(var(--minutes) * 0.9rem + var(--name-width)) }
+.scroller { --name-width: 4.75rem; overflow-x: auto; scroll-padding-left: var(--name-width) }
+.lanes { position: relative; min-width: calc(var(--minutes) * 0.9rem + var(--name-width)) }
 .lane { display: flex; height: 2.3rem; border-top: 1px solid var(--border) }
 .lane.scenes { height: 3.1rem; border-top: 0 }
 .track { position: relative; flex: 1 }
@@ -65,6 +65,9 @@ h3 small { margin-inline-start: 0.3rem; font: 0.85rem var(--font-sans); color: v
 .change { inset-block: 0.7rem; min-width: 3px }
 .change, .changing { background: repeating-linear-gradient(135deg, var(--hatch) 0 1.5px, transparent 1.5px 4px) }
 .tight { background: var(--chart-1) }
+
+.track :focus-visible { z-index: 1; outline: 2px solid var(--foreground); outline-offset: -2px }
+.chart:not(:has(:focus-visible)) .hint { display: none }
 
 .legend { display: flex; flex-wrap: wrap; gap: 0.25rem 0.9rem; margin: 0; padding: 0; list-style: none }
 .legend li { display: flex; align-items: center; gap: 0.35rem; margin: 0; font-size: 0.75rem; color: var(--muted-foreground) }

@@ -3,12 +3,13 @@ import icons { Icon }
 import ../desk
 import ../rules/casting { Appearance, Casting, running_time }
 import ../rules/changes
-import ../rules/changes { Change }
+import ../rules/changes { Change, Cue }
 import ../rules/clock { in_words, stopwatch }
 import ../rules/night { Cover, Question }
 import ../rules/play { ActorId, Play }
 import ../words
 import ./ruler { Column, Ruler }
+import ./stops
 
 table Kind  | label: Str {
   own       | "Own role"
@@ -21,15 +22,19 @@ table Kind  | label: Str {
 // `question` is the one that's being asked, whose entrances stand out.
 pub view Chart(title: Str, play: Play, casting: Casting, question: Question? = none) {
   live ruler = Ruler(play, casting.cuts)
-  live all_changes =
-    changes.all(play, casting).filter(it => it.to.change > 0 and not desk.night.out.has(it.actor))
 
   <section class="panel chart">
     <header>
       <h3>"{title} " <small>{stopwatch(running_time(play.scenes, casting.cuts))}</small></h3>
       <Legend has_covers={not desk.night.out.is_empty()} is_asking={question is not none}/>
     </header>
-    <div class="scroller" tabindex="0" role="group" aria-label="Who is on stage when">
+    <div
+      class="scroller"
+      tabindex="0"
+      role="group"
+      aria-label="Who is on stage when"
+      on.keydown={stops.press(event)}
+    >
       <div class="lanes" style.--minutes={@ruler.width / 60}>
         <div class="lane scenes">
           <span class="name"></span>
@@ -44,15 +49,21 @@ pub view Chart(title: Str, play: Play, casting: Casting, question: Question? = n
           <div class="lane" class.out={desk.night.out.has(actor)} data-actor={name}>
             <span class="name">{name}</span>
             <div class="track">
-              for at, change in @all_changes if change.actor == actor key at {
-                <Changing play={play} ruler={@ruler} change={change}/>
-              }
-              for at, appearance in shown_for(play, casting, actor) key at {
+              for at, cue in shown_for(play, casting, actor) key at {
+                if cue.change is some(change) and change.to.change > 0 {
+                  <Changing
+                    id="actor{Int(actor)}-change{at}"
+                    play={play}
+                    ruler={@ruler}
+                    change={change}
+                  />
+                }
                 <Bar
+                  id="actor{Int(actor)}-entrance{at}"
                   play={play}
                   ruler={@ruler}
-                  appearance={appearance}
-                  kind={kind_of(play, actor, appearance, question)}
+                  appearance={cue.entrance}
+                  kind={kind_of(play, actor, cue.entrance, question)}
                 />
               }
             </div>
@@ -60,6 +71,9 @@ pub view Chart(title: Str, play: Play, casting: Casting, question: Question? = n
         }
       </div>
     </div>
+    <small class="hint muted screen-only">
+      "The arrow keys show each entrance's and change's times."
+    </small>
   </section>
 }
 
@@ -70,9 +84,10 @@ fn affected_first(play: Play, casting: Casting) -> List<ActorId> {
 }
 
 // A missing actor's row shows what they would have played.
-fn shown_for(play: Play, casting: Casting, actor: ActorId) -> List<Appearance> {
-  if not desk.night.out.has(actor) { return changes.track(play, casting, actor) }
+fn shown_for(play: Play, casting: Casting, actor: ActorId) -> List<Cue> {
+  if not desk.night.out.has(actor) { return changes.cues(play, casting, actor) }
   changes.track(play, Casting { ..Casting.usual(play), cuts: casting.cuts }, actor)
+    .map(entrance => Cue { change: none, entrance })
 }
 
 fn kind_of(play: Play, actor: ActorId, appearance: Appearance, question: Question?) -> Kind {
@@ -102,7 +117,7 @@ view SceneHead(play: Play, ruler: Ruler, column: Column) {
     style.left="{@span.left}%"
     style.width="{@span.width}%"
   >
-    <span data-tip="{@heading}, {@when}">
+    <span tabindex="-1" id="scenes-{Int(column.scene.id)}" data-tip="{@heading}, {@when}">
       if column.is_cut {
         if words.number_of(play, column.scene.id) is some(number) { "{number}" }
         <Icon name={icons.scissors} aria-label="cut"/>
@@ -113,7 +128,7 @@ view SceneHead(play: Play, ruler: Ruler, column: Column) {
   </div>
 }
 
-view Bar(play: Play, ruler: Ruler, appearance: Appearance, kind: Kind) {
+view Bar(id: HtmlName, play: Play, ruler: Ruler, appearance: Appearance, kind: Kind) {
   live span = ruler.span(appearance.on, appearance.off)
   live role = play.roles[appearance.part.role].name
 
@@ -121,6 +136,8 @@ view Bar(play: Play, ruler: Ruler, appearance: Appearance, kind: Kind) {
     class="bar is-{kind.name}"
     style.left="{@span.left}%"
     style.width="{@span.width}%"
+    tabindex="-1"
+    id={id}
     data-tip="{@role} in {words.scenes(play, [appearance.part.scene])}, {stopwatch(appearance.on)} to {stopwatch(appearance.off)}"
   >
     <span>{@role}</span>
@@ -128,7 +145,7 @@ view Bar(play: Play, ruler: Ruler, appearance: Appearance, kind: Kind) {
 }
 
 // A change is drawn at the last moment that it could be made.
-view Changing(play: Play, ruler: Ruler, change: Change) {
+view Changing(id: HtmlName, play: Play, ruler: Ruler, change: Change) {
   live span = ruler.span(change.to.on - change.to.change, change.to.on)
 
   <div
@@ -136,6 +153,8 @@ view Changing(play: Play, ruler: Ruler, change: Change) {
     class.tight={change.is_tight()}
     style.left="{@span.left}%"
     style.width="{@span.width}%"
+    tabindex="-1"
+    id={id}
     data-tip="Into {play.roles[change.to.part.role].name}: needs {in_words(change.to.change)}, has {in_words(max(change.available(), 0))}"
   ></div>
 }

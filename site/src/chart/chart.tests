@@ -52,6 +52,9 @@ test "the keys bring up every tip in the chart, even where it has to scroll" {
   set_time_limit(120s)
   tab = without("Tom")
   tab.resize(each(1280, 390), 800)
+
+  // This also moves the test to Chromium, since the simulated browser never scrolls.
+  expect not tab.overflows_horizontally(css("html"))
   tab.focus(css(".scroller"))
   count = tab.count(css(".chart [data-tip]"))
   var read = Set<Text>()
