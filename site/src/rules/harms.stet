@@ -30,6 +30,19 @@ pub proof fn nobody_changes_by_magic(
   claim then - now > plan.play.roles[roles.1].change
 }
 
+// Nor are two people seen as one role in seconds that are closer than its costume takes.
+pub proof fn no_costume_is_on_two_people(
+  plan: Plan,
+  role: RoleId,
+  actors: (ActorId, ActorId),
+  now: Int,
+  then: Int,
+) {
+  require actors.0 != actors.1 and now <= then
+  require is_on_stage(plan, actors.0, role, now) and is_on_stage(plan, actors.1, role, then)
+  claim then - now > plan.play.roles[role].change
+}
+
 pub proof fn the_sick_stay_in_bed(plan: Plan, actor: ActorId, role: RoleId, second: Int) {
   require plan.night.out.has(actor)
   claim not is_on_stage(plan, actor, role, second)

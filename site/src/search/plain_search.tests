@@ -96,10 +96,11 @@ fn conflict(
   other: Stay,
   actor: ActorId,
 ) -> Bool {
+  (first, second) = if one.on <= other.on { (one, other) } else { (other, one) }
+  is_too_soon = second.on - first.off < play.roles[second.part.role].change
   if one.part.role == other.part.role {
-    return who != actor and night.splits.get(one.part.role) != true
+    return who != actor and (night.splits.get(one.part.role) != true or is_too_soon)
   }
 
-  (first, second) = if one.on <= other.on { (one, other) } else { (other, one) }
-  who == actor and second.on - first.off < play.roles[second.part.role].change
+  who == actor and is_too_soon
 }
