@@ -1,4 +1,5 @@
-// A play with one role, which is Cy's and takes five minutes to change into, and a night without Cy.
+// A play with one role, which is Cy's and takes five minutes to change into, and a night without
+// Cy.
 import test_tabs { BrowserTab, css, wait }
 import ./rules/night { Night }
 import ./rules/play { Play }

@@ -4,13 +4,14 @@ import ./casting { Casting, Part, running_time }
 import ./night { Cover, Night }
 import ./play { Play }
 import ./promises {
-  cuts_only_what_can_go, is_fully_cast, leaves_time_between, leaves_time_to_change,
-  splits_only_if_approved,
+  cuts_only_what_can_go, hands_over_in_time, is_fully_cast, leaves_time_between,
+  leaves_time_to_change, leaves_time_to_hand_over, splits_only_if_approved,
 }
 
 pub type Plan { pub readonly play: Play, pub readonly night: Night, pub readonly casting: Casting }
   claim is_fully_cast(@play, @night, @casting)
   claim leaves_time_to_change(@play, @casting)
+  claim leaves_time_to_hand_over(@play, @casting)
   claim splits_only_if_approved(@play, @night, @casting)
   claim cuts_only_what_can_go(@play, @night, @casting)
 
@@ -19,6 +20,7 @@ pub fn Plan.check(play: Play, night: Night, casting: Casting) -> Plan? {
   claim (result is not none)
     == (is_fully_cast(play, night, casting)
       and leaves_time_to_change(play, casting)
+      and leaves_time_to_hand_over(play, casting)
       and splits_only_if_approved(play, night, casting)
       and cuts_only_what_can_go(play, night, casting))
   claim if result is some(plan) {
@@ -60,8 +62,10 @@ fn has_actor(play: Play, night: Night, casting: Casting, part: Part) -> Bool {
   knowledge.covers(part.scene)
 }
 
+// Two entrances clash if they're too close, and share an actor or a costume but not both.
 fn has_clash(play: Play, casting: Casting) -> Bool {
-  claim result == not leaves_time_to_change(play, casting)
+  claim result
+    == not (leaves_time_to_change(play, casting) and leaves_time_to_hand_over(play, casting))
 
   for i in 0..play.scenes.size {
     for j in 0..play.scenes.size {
@@ -74,7 +78,8 @@ fn has_clash(play: Play, casting: Casting) -> Bool {
 
 fn has_clash_between(play: Play, casting: Casting, i: Size, j: Size) -> Bool {
   require i < play.scenes.size and j < play.scenes.size
-  claim result == not leaves_time_between(play, casting, i, j)
+  claim result
+    == not (leaves_time_between(play, casting, i, j) and hands_over_in_time(play, casting, i, j))
 
   (earlier, later) = (play.scenes[i], play.scenes[j])
   if casting.cuts.has(earlier.id) or casting.cuts.has(later.id) { return false }
@@ -82,10 +87,10 @@ fn has_clash_between(play: Play, casting: Casting, i: Size, j: Size) -> Bool {
   later_top = running_time(play.scenes[..j], casting.cuts)
   earlier.entrances.any(first => later.entrances.any(second => {
     comes_on = later_top + second.on
-    first.role != second.role
-      and earlier_top + first.on <= comes_on
+    earlier_top + first.on <= comes_on
       and comes_on < earlier_top + first.off + play.roles[second.role].change
-      and casting.actor(earlier.id, first.role) == casting.actor(later.id, second.role)
+      and (first.role == second.role)
+        != (casting.actor(earlier.id, first.role) == casting.actor(later.id, second.role))
   }))
 }
 

@@ -82,3 +82,21 @@ test "a role is split only with approval" {
   night.splits[role(play, "Fool")] = true
   expect passes(play, night, casting)
 }
+
+// Cy has the King until the Song, and Ann takes him over after it.
+fn handing_over(change: Int, cuts: [Str]) -> Bool {
+  var play = sketch.company("Relay", [("Ann", [("King", change)]), ("Cy", [])])
+  add_scene(edit play, "Court", "2", ["King 0:00-1:50", "King 0:10-0:20"])
+  add_scene(edit play, "Song", "1", [], is_optional: true)
+  add_scene(edit play, "Crypt", "2", ["King 0:05-2:00"])
+  var night = Night {}, casting = cutting(play, cuts)
+  recast(edit casting, play, "Court", "King", "Cy")
+  teach(edit night, play, "Cy", "King", :whole_part)
+  night.splits[role(play, "King")] = true
+  passes(play, night, casting)
+}
+
+test "a handover may take exactly the time there is tonight, and not a second more" {
+  expect handing_over(75, []) and not handing_over(76, [])
+  expect handing_over(15, ["Song"]) and not handing_over(16, ["Song"])
+}

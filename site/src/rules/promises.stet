@@ -66,6 +66,33 @@ pub spec fn leaves_time_between(play: Play, casting: Casting, i: Int, j: Int) ->
   }
 }
 
+// A role has one costume. Whenever one actor comes on in it, and then or later another does, it's
+// off stage for at least its change time in between.
+pub spec fn leaves_time_to_hand_over(play: Play, casting: Casting) -> Bool {
+  every i in 0..play.scenes.size {
+    every j in 0..play.scenes.size { hands_over_in_time(play, casting, i, j) }
+  }
+}
+
+// The same for a costume that's worn in the scene at `i`, and then in the one at `j`.
+pub spec fn hands_over_in_time(play: Play, casting: Casting, i: Int, j: Int) -> Bool {
+  require 0 <= i < play.scenes.size and 0 <= j < play.scenes.size
+
+  (earlier, later) = (play.scenes[i], play.scenes[j])
+  every first in earlier.entrances {
+    every second in later.entrances {
+      if is_played(casting, earlier)
+          and is_played(casting, later)
+          and first.role == second.role
+          and actor_of(casting, earlier, first) != actor_of(casting, later, second)
+          and top_of(play, casting, i) + first.on <= top_of(play, casting, j) + second.on {
+        (top_of(play, casting, j) + second.on) - (top_of(play, casting, i) + first.off)
+          >= play.roles[second.role].change
+      }
+    }
+  }
+}
+
 // A role keeps one actor all evening, unless splitting it was approved.
 pub spec fn splits_only_if_approved(play: Play, night: Night, casting: Casting) -> Bool {
   every one in play.scenes {

@@ -8,7 +8,7 @@ import ./prices
 // What the search makes of a question that hasn't been answered.
 pub type Outlook = hopeful | confirmed_only
 
-// What goes to one actor as a piece: a whole role, or one scene of a role that may be split.
+// What goes to one actor as a piece: a whole role, or a stretch of one that may be split.
 // `prices` has what it costs to bring each actor into the role, or none if they can't take this.
 pub data Slot {
   role: Size,
@@ -54,11 +54,7 @@ fn Puzzle.add_role(
 ) {
   approval = night.splits.get(role)
   may_split = approval else (outlook is :hopeful)
-  pieces = if may_split {
-    appearances.group_by(it => it.part.scene).values()
-  } else {
-    [appearances]
-  }
+  pieces = if may_split { stretches(appearances) } else { [appearances] }
 
   usual = play.roles[role].usual_actor
   price = prices.cover(play, role)
@@ -78,6 +74,20 @@ fn Puzzle.add_role(
   }
 
   @split_prices.push(if approval is none { prices.split + prices.question } else { prices.split })
+}
+
+// Divides a role's entrances between scenes, wherever its costume has time to change hands.
+fn stretches(appearances: [Appearance]) -> List<List<Appearance>> {
+  var found = List<List<Appearance>>()
+  for _, scene in appearances.group_by(it => it.part.scene) {
+    if edit found.last() is some(last) and last.any(it => scene[0].on - it.off < it.change) {
+      last.extend(scene)
+    } else {
+      found.push(scene)
+    }
+  }
+
+  found
 }
 
 fn Slot.clashes_with(self, other: Slot) -> Bool {

@@ -2,7 +2,7 @@ import ../rules/casting { appearances }
 import ../rules/sketch { actor, add_scene, role, scene }
 import ./bottleneck { Bottleneck }
 
-fn duel() -> Play {
+fn duel(interval: Str = "0:30") -> Play {
   var play = sketch.company("Duel", [
     ("Ann", [("Hero", 30)]),
     ("Bo", [("Rival", 30)]),
@@ -10,6 +10,7 @@ fn duel() -> Play {
   ])
 
   add_scene(edit play, "Insult", "2", ["Hero", "Rival"])
+  add_scene(edit play, "Interval", interval, [])
   add_scene(edit play, "Duel", "4", ["Hero 0:00-3:00", "Rival 0:00-2:00", "Priest 3:30-4:00"])
   play
 }
@@ -28,6 +29,12 @@ test "a role is one slot, unless it may be split" {
 
   refused = Night { splits: Map.of_pairs([(role(duel(), "Hero"), false)]) }
   expect puzzle_for(refused, :hopeful).slots.map(it => it.role) == [0, 1, 1, 2]
+}
+
+test "scenes stay in one slot if the costume couldn't change hands between them" {
+  play = duel(interval: "0:29")
+  slots = Puzzle(play, Night {}, :hopeful, appearances(play, Set())).slots
+  expect slots.map(it => it.appearances.size) == [2, 2, 1]
 }
 
 test "a cover costs less once it's confirmed, and is ruled out by a no" {
