@@ -2,23 +2,32 @@
 // isn't always a help, since it also shortens the changes that ran through that scene.
 import ../rules/casting { Casting, appearances }
 import ../rules/night { Night }
-import ../rules/play { Play, Scene, SceneId }
+import ../rules/play { Play, RoleId, Scene, SceneId }
 import ./bottleneck { Bottleneck }
 import ./prices
 import ./puzzle { Outlook, Puzzle }
 import ./recast { Effort, Solution }
 
-// Returns none if there's no way, or if the effort ran out before one was found.
-pub fn best_casting(play: Play, night: Night, outlook: Outlook, edit effort: Effort) -> Casting? {
-  var search = Search { play, night, outlook, effort }
+// Returns none if there's no way, or if the effort ran out before one was found. It allows no time
+// for handing over the costumes of `spares`.
+pub fn best_casting(
+  play: Play,
+  night: Night,
+  outlook: Outlook,
+  edit effort: Effort,
+  spares: [RoleId] = [],
+) -> Casting? {
+  var search = Search { play, night, outlook, spares, effort }
   search.explore(Set(), cuttable(play, night))
   effort = search.effort
   search.best
 }
 
-// Looks for a bottleneck that no cut could clear.
+// Looks for a bottleneck that no cut or spare costume could clear.
 pub fn unavoidable_bottleneck(play: Play, night: Night) -> Bottleneck? {
-  bottleneck.find(puzzle_without(play, night, :hopeful, Set(), cuttable(play, night)))
+  bottleneck.find(
+    puzzle_without(play, night, :hopeful, play.roles.keys(), Set(), cuttable(play, night))
+  )
 }
 
 // The scenes that could go, longest first. That leaves out an optional one that another needs, if
@@ -54,16 +63,19 @@ fn puzzle_without(
   play: Play,
   night: Night,
   outlook: Outlook,
+  spares: [RoleId],
   cuts: Set<SceneId>,
   emptied: [SceneId],
 ) -> Puzzle {
-  Puzzle(play, night, outlook, appearances(play, cuts).filter(it => not emptied.has(it.part.scene)))
+  tonight = appearances(play, cuts).filter(it => not emptied.has(it.part.scene))
+  Puzzle(play, night, outlook, tonight, spares: spares)
 }
 
 type Search {
   play: read Play,
   night: read Night,
   outlook: Outlook,
+  spares: [RoleId],
   effort: Effort,
   best: Casting? = none,
   lowest_price: Int = Int.max_value(),
@@ -71,7 +83,7 @@ type Search {
 
 // Tries these cuts, and then these along with some of the `undecided` scenes.
 fn Search.explore(edit self, cuts: Set<SceneId>, undecided: [SceneId]) {
-  puzzle = puzzle_without(@play, @night, @outlook, cuts, [])
+  puzzle = puzzle_without(@play, @night, @outlook, @spares, cuts, [])
   if @improve(puzzle, cuts, 0) is some(found) {
     @best = Casting { cuts, cast: puzzle.cast(found.holders) }
     @lowest_price = @price_of(cuts) + found.price
@@ -84,7 +96,8 @@ fn Search.explore(edit self, cuts: Set<SceneId>, undecided: [SceneId]) {
 fn Search.cut_more(edit self, cuts: Set<SceneId>, undecided: [SceneId]) {
   scene = undecided.first() else return
   one_more = undecided.map(id => @price_of(Set.of([id]))).min() else 0
-  if @improve(puzzle_without(@play, @night, @outlook, cuts, undecided), cuts, one_more) is none {
+  if @improve(puzzle_without(@play, @night, @outlook, @spares, cuts, undecided), cuts, one_more)
+      is none {
     return
   }
 

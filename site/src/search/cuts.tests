@@ -3,19 +3,7 @@ import ../rules/plan { Plan }
 import ../rules/play { Role }
 import ../rules/sketch { actor, add_scene, role, scene }
 import ./plain_search
-import ./worlds { every_choice, serial_world, small_world }
-
-fn with_every_yes(play: Play, night: Night) -> Night {
-  var hoped = copy night
-  for role, _ in play.roles {
-    _ = hoped.splits.get_or_insert(role, true)
-    for actor, _ in play.actors {
-      _ = hoped.knows.get_or_insert(Cover { actor, role }, :whole_part)
-    }
-  }
-
-  hoped
-}
+import ./worlds { every_choice, serial_world, shared_world, small_world, with_every_yes }
 
 // Adds up a casting's price from its finished form, which the search never does.
 fn total_price(play: Play, night: Night, casting: Casting) -> Int {
@@ -88,6 +76,11 @@ fn expect_cheapest(play: Play, night: Night, outlook: Outlook) {
 
 test "it does so too with close changes and chains of cuts" (seed: u32, outlook: Outlook) {
   (play, night) = serial_world(seed)
+  expect_cheapest(play, night, outlook)
+}
+
+test "and with costumes that have to change hands" (seed: u32, outlook: Outlook) {
+  (play, night) = shared_world(seed)
   expect_cheapest(play, night, outlook)
 }
 

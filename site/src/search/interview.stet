@@ -4,8 +4,8 @@ import ../rules/casting { Casting, appearances }
 import ../rules/night { Cover, Night, Question }
 import ../rules/plan { Plan }
 import ../rules/play { ActorId, Play, RoleId }
-import ./bottleneck { Bottleneck }
 import ./cuts
+import ./impasse { Impasse }
 import ./puzzle { Outlook }
 import ./recast { Effort }
 
@@ -13,7 +13,7 @@ import ./recast { Effort }
 // best that could go on without asking anything more.
 pub data Asking { question: Question, later: List<Question>, draft: Plan, fallback: Plan? }
 
-pub type Step = asking(Asking) | ready(Plan) | stuck(Bottleneck?)
+pub type Step = asking(Asking) | ready(Plan) | stuck(Impasse)
 
 // If the search `was_cut_short`, it may have missed a better casting, or the only one.
 pub data Progress { step: Step, was_cut_short: Bool }
@@ -41,7 +41,7 @@ pub fn next_step(play: Play, night: Night, steps: Int = usual_steps) -> Progress
     (none, none) => if was_cut_short and any_casting(play, night, steps) is some(casting) {
       ask_about(play, night, casting, none)
     } else {
-      :stuck(cuts.unavoidable_bottleneck(play, night))
+      :stuck(impasse.explain(play, night, was_cut_short, steps))
     }
   }
 

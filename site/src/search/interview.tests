@@ -97,5 +97,5 @@ test "settling takes what's confirmed, and is ignored if that isn't enough" {
 test "a search that was cut short doesn't pass for a dead end" {
   play = ward()
   progress = next_step(play, Night { out: Set.of([actor(play, "Ann")]) }, steps: 0)
-  expect progress == Progress { step: :stuck(none), was_cut_short: true }
+  expect progress == Progress { step: :stuck(Impasse {}), was_cut_short: true }
 }

@@ -2,13 +2,19 @@
 // costs too much. It's written from the brief, and calls none of the code that it's compared with.
 import ../rules/casting { Casting, Part }
 import ../rules/night { Cover, Night }
-import ../rules/play { ActorId, Play }
+import ../rules/play { ActorId, Play, RoleId }
 import ./worlds { every_choice }
 
-data Stay { part: Part, on: Int, off: Int }
+data Stay { part: Part, on: Int, off: Int, has_spare: Bool }
 
-// `price` mustn't fall as a casting is filled in.
-pub fn lowest_price(play: Play, night: Night, price: fn(Casting) -> Int) -> Int? {
+// `price` mustn't fall as a casting is filled in. The roles in `spares` have a costume for
+// everyone.
+pub fn lowest_price(
+  play: Play,
+  night: Night,
+  price: fn(Casting) -> Int,
+  spares: [RoleId] = [],
+) -> Int? {
   var lowest: Int? = none
   for flags in every_choice(play.scenes.size, 2) {
     var casting = Casting {}
@@ -17,7 +23,7 @@ pub fn lowest_price(play: Play, night: Night, price: fn(Casting) -> Int) -> Int?
     }
 
     if may_cut(play, night, casting) {
-      fill(play, night, stays(play, casting), 0, edit casting, edit lowest, price)
+      fill(play, night, stays(play, casting, spares), 0, edit casting, edit lowest, price)
     }
   }
 
@@ -32,13 +38,18 @@ fn may_cut(play: Play, night: Night, casting: Casting) -> Bool {
   })
 }
 
-fn stays(play: Play, casting: Casting) -> List<Stay> {
+fn stays(play: Play, casting: Casting, spares: [RoleId]) -> List<Stay> {
   var found = List<Stay>(), clock = 0
   for scene in play.scenes {
     if casting.cuts.has(scene.id) { continue }
     for it in scene.entrances {
       part = Part { scene: scene.id, role: it.role }
-      found.push(Stay { part, on: clock + it.on, off: clock + it.off })
+      found.push(Stay {
+        part,
+        on: clock + it.on,
+        off: clock + it.off,
+        has_spare: spares.has(it.role),
+      })
     }
 
     clock += scene.length
@@ -99,7 +110,8 @@ fn conflict(
   (first, second) = if one.on <= other.on { (one, other) } else { (other, one) }
   is_too_soon = second.on - first.off < play.roles[second.part.role].change
   if one.part.role == other.part.role {
-    return who != actor and (night.splits.get(one.part.role) != true or is_too_soon)
+    return who != actor
+      and (night.splits.get(one.part.role) != true or (is_too_soon and not one.has_spare))
   }
 
   who == actor and is_too_soon

@@ -21,10 +21,18 @@ pub data Slot {
 // `split_prices` has what each role costs for every actor after its first.
 pub data Puzzle { actors: List<ActorId>, split_prices: List<Int> = [], slots: List<Slot> = [] }
 
-pub fn Puzzle.new(play: Play, night: Night, outlook: Outlook, tonight: [Appearance]) -> Puzzle {
+// The roles in `spares` are treated as if each actor had a costume for them. That's only for
+// working out what's in the way of a show.
+pub fn Puzzle.new(
+  play: Play,
+  night: Night,
+  outlook: Outlook,
+  tonight: [Appearance],
+  spares: [RoleId] = [],
+) -> Puzzle {
   var puzzle = Puzzle { actors: least_busy_first(play, night) }
   for role, appearances in tonight.group_by(it => it.part.role) {
-    puzzle.add_role(play, night, outlook, role, appearances)
+    puzzle.add_role(play, night, outlook, role, appearances, spares.has(role))
   }
 
   for at in 0..puzzle.slots.size {
@@ -51,10 +59,11 @@ fn Puzzle.add_role(
   outlook: Outlook,
   role: RoleId,
   appearances: List<Appearance>,
+  has_spare: Bool,
 ) {
   approval = night.splits.get(role)
   may_split = approval else (outlook is :hopeful)
-  pieces = if may_split { stretches(appearances) } else { [appearances] }
+  pieces = if may_split { stretches(appearances, has_spare) } else { [appearances] }
 
   usual = play.roles[role].usual_actor
   price = prices.cover(play, role)
@@ -77,10 +86,12 @@ fn Puzzle.add_role(
 }
 
 // Divides a role's entrances between scenes, wherever its costume has time to change hands.
-fn stretches(appearances: [Appearance]) -> List<List<Appearance>> {
+fn stretches(appearances: [Appearance], has_spare: Bool) -> List<List<Appearance>> {
   var found = List<List<Appearance>>()
   for _, scene in appearances.group_by(it => it.part.scene) {
-    if edit found.last() is some(last) and last.any(it => scene[0].on - it.off < it.change) {
+    if not has_spare
+        and edit found.last() is some(last)
+        and last.any(it => scene[0].on - it.off < it.change) {
       last.extend(scene)
     } else {
       found.push(scene)

@@ -58,6 +58,31 @@ pub fn serial_world(seed: u32) -> (Play, Night) {
   (play, night)
 }
 
+// Nobody knows all of the missing actor's two roles, so their costumes have to change hands.
+pub fn shared_world(seed: u32) -> (Play, Night) {
+  var rng = random.new(seed), play = Play("Shared")
+  actors = ["Ann", "Bo", "Cy", "Di"].map(name => play.add_actor(name))
+  for at in 0..3 {
+    play.add_role(Role { name: "Role {at}", usual_actor: actors[at / 2], change: 0 })
+  }
+
+  for at in 0..6 {
+    play.add_scene(Scene { ..some_scene(play, "Scene {at}", edit rng), is_optional: rng.below(4) == 0 })
+  }
+
+  var night = Night { out: Set.of([actors[0]]) }
+  for role in play.roles.keys() {
+    make_close(edit play, role, edit rng, from_same_role: true)
+    surest = play.scenes.map(scene => (scene.id, actors[1 + rng.below(3)]))
+    for actor in actors[1..] {
+      known = surest.filter(it => it.1 == actor or rng.below(4) == 0).map(it => it.0)
+      night.answer_scenes(play, Cover { actor, role }, known)
+    }
+  }
+
+  (play, night)
+}
+
 // It may be an interval, and a role may come on in it more than once.
 fn some_scene(play: Play, title: Str, edit rng: random.Rng) -> Scene {
   length = 20 + rng.below(180)
@@ -84,12 +109,13 @@ fn add_chain(edit play: Play, edit rng: random.Rng) {
 
 // Sets a role's change time so that one of the gaps before it, with or without a cut, is a second
 // too short, or just long enough, or on either side of being tight.
-fn make_close(edit play: Play, role: RoleId, edit rng: random.Rng) {
+fn make_close(edit play: Play, role: RoleId, edit rng: random.Rng, from_same_role: Bool = false) {
   cuts = Set.of(play.scenes.filter(_ => rng.below(8) == 0).map(scene => scene.id))
   all = appearances(play, cuts)
+  exits = all.filter(from => (from.part.role == role) == from_same_role)
   gaps = all
     .filter(to => to.part.role == role)
-    .flat_map(to => all.filter(from => from.part.role != role).map(from => to.on - from.off))
+    .flat_map(to => exits.map(from => to.on - from.off))
     .filter(gap => gap >= 0)
     .sorted()
   gap = gaps.get(rng.below(3)) else return
@@ -122,6 +148,18 @@ pub fn some_knowledge(play: Play, edit rng: random.Rng) -> Knowledge {
     1 => :nothing
     else => :only(play.scenes.filter(_ => rng.below(2) == 0).map(scene => scene.id))
   }
+}
+
+pub fn with_every_yes(play: Play, night: Night) -> Night {
+  var hoped = copy night
+  for role, _ in play.roles {
+    _ = hoped.splits.get_or_insert(role, true)
+    for actor, _ in play.actors {
+      _ = hoped.knows.get_or_insert(Cover { actor, role }, :whole_part)
+    }
+  }
+
+  hoped
 }
 
 // Every way to choose one of `choices` things for each of `places`.

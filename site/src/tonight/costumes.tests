@@ -1,5 +1,5 @@
 // A role has one costume, however many actors share it.
-import test_tabs { BrowserTab }
+import test_tabs { BrowserTab, css }
 import ../ghost
 import ../steps { headline, say_yes }
 
@@ -15,6 +15,17 @@ fn shared(interval: Str?) -> BrowserTab {
 }
 
 test "a role can't be shared if its costume has too little time to change hands" {
-  tab = shared(each<Str?>(none, "4:59"))
+  (interval, has) = each<(Str?, Str)>((none, "0 s"), ("4:59", "4 min 59 s"))
+  tab = shared(interval)
   expect headline(tab) == "There's no way through yet."
+  expect tab.texts(css(".why")) == [
+    "All that's in the way is a costume handover. Ghost's costume needs 5 min to go from Ann in scene 1 to Bob in scene 2, and has {has}.",
+  ]
+}
+
+test "the costume isn't blamed for a scene that nobody knows" {
+  tab = ghost.without_cy(ghost.play())
+  ghost.reply(tab, "Ann", "1. One")
+  ghost.reply(tab, "Bob", "1. One")
+  expect tab.texts(css(".why")) == ["Nobody is left to play Ghost, who is needed in scene 2."]
 }

@@ -1,22 +1,25 @@
 // For when no casting is left: why, and which answers stand in the way.
 import ../desk
+import ../rules/clock { in_words }
+import ../rules/handovers { Handover }
 import ../rules/night { Decision }
 import ../rules/play { Play }
 import ../search/bottleneck { Bottleneck }
+import ../search/impasse { Impasse }
 import ../words
 import ./answers { DecisionList }
 
-pub view DeadEnd(bottleneck: Bottleneck?) {
-  live obstacles =
-    desk.night.decisions().filter(it => desk.night.is_refusal(it) and bears_on(it, bottleneck))
-  live has_given_up = bottleneck is none and desk.progress.was_cut_short
+pub view DeadEnd(impasse: Impasse) {
+  live obstacles = desk.night.decisions()
+    .filter(it => desk.night.is_refusal(it) and bears_on(it, impasse.bottleneck))
+  live has_given_up = impasse.bottleneck is none and desk.progress.was_cut_short
 
   <section class="stage dark dead-end">
     <p class="eyebrow">"Hold the curtain"</p>
     <h2 id="now" tabindex="-1">
       if @has_given_up { "No way through has turned up." } else { "There's no way through yet." }
     </h2>
-    if not @has_given_up { <p class="why">{explain(desk.play, bottleneck)}</p> }
+    if not @has_given_up { <p class="why">{explain(desk.play, impasse)}</p> }
     <p>
       "Could one of the crew go on with the book? Add them to the company under “The play”. "
       "You can also make more scenes optional there, or allow less time for a change."
@@ -41,10 +44,24 @@ fn bears_on(decision: Decision, bottleneck: Bottleneck?) -> Bool {
   }
 }
 
-fn explain(play: Play, bottleneck: Bottleneck?) -> Text {
-  found = bottleneck
-    else return "However the roles are shared out, somebody would be in two places at once or short of time to change."
+fn explain(play: Play, impasse: Impasse) -> Text {
+  if impasse.bottleneck is some(found) { return shortage(play, found) }
+  if impasse.handovers.is_empty() {
+    return "However the roles are shared out, somebody would be in two places at once or short of time to change."
+  }
 
+  "All that's in the way is a costume handover. {impasse.handovers.map(it => rush(play, it)).join(" ")}"
+}
+
+fn rush(play: Play, handover: Handover) -> Text {
+  role = play.roles[handover.to.part.role].name
+  from = "{play.actors[handover.giver]} in {words.scenes(play, [handover.from.part.scene])}"
+  to = "{play.actors[handover.taker]} in {words.scenes(play, [handover.to.part.scene])}"
+  (needs, has) = (in_words(handover.to.change), in_words(handover.available()))
+  "{role}'s costume needs {needs} to go from {from} to {to}, and has {has}."
+}
+
+fn shortage(play: Play, found: Bottleneck) -> Text {
   (roles, scene) = (words.roles(play, found.roles), words.scenes(play, [found.scene]))
   if found.actors.is_empty() {
     return "Nobody is left to play {roles}, who is needed in {scene}."

@@ -41,8 +41,8 @@ view Step() {
       />
     }
     :ready(plan) => <CallSheet plan={plan}/>
-    :stuck(bottleneck) => {
-      <div class="interview"><DeadEnd bottleneck={bottleneck}/></div>
+    :stuck(impasse) => {
+      <div class="interview"><DeadEnd impasse={impasse}/></div>
       <Chart title="The gaps to fill" play={desk.play} casting={Casting.usual(desk.play)}/>
     }
   }

@@ -1,0 +1,64 @@
+import ../rules/night { Cover }
+import ../rules/sketch { actor, add_scene, role, scene }
+import ./interview { next_step }
+import ./plain_search
+import ./worlds { shared_world, with_every_yes }
+
+fn could_go_on(play: Play, night: Night, spares: [RoleId]) -> Bool {
+  plain_search.lowest_price(play, with_every_yes(play, night), _ => 0, spares: spares) is not none
+}
+
+test "a dead end blames costumes just when spares would do it, and blames none that it needn't" {
+  set_time_limit(120s)
+  var blamed = 0
+  for seed in 0..1500 {
+    (play, night) = shared_world(u32(seed))
+    :stuck(impasse) = next_step(play, night).step else continue
+    roles = roles_in(impasse.handovers)
+    expect roles.is_empty() == not could_go_on(play, night, play.roles.keys())
+    if roles.is_empty() { continue }
+    blamed += 1
+    expect could_go_on(play, night, roles)
+    for one in roles {
+      expect not could_go_on(play, night, roles.filter(it => it != one))
+    }
+  }
+
+  expect blamed >= 100
+}
+
+// Both roles could be shared with no time between. Only the Maid could go to one actor instead, who
+// would have to hand the Cook on.
+test "a costume that's only rushed to save trouble isn't blamed" {
+  var play = sketch.company("Two costumes", [
+    ("Ann", [("Ghost", 10), ("Maid", 10)]),
+    ("Bo", []),
+    ("Cy", []),
+    ("Di", []),
+    ("Ed", []),
+    ("Flo", [("Cook", 0)]),
+    ("Gus", []),
+  ])
+
+  add_scene(edit play, "One", "1", ["Ghost", "Maid"])
+  add_scene(edit play, "Two", "1", ["Ghost", "Maid"])
+  add_scene(edit play, "Three", "1", ["Maid 0:30-1:00", "Cook"])
+  add_scene(edit play, "Kitchen", "90", ["Cook"])
+  var night = Night { out: Set.of([actor(play, "Ann")]) }
+  for (name, part, titles) in [
+    ("Bo", "Ghost", ["One"].list()),
+    ("Cy", "Ghost", ["Two"].list()),
+    ("Di", "Maid", ["One"].list()),
+    ("Ed", "Maid", ["Two", "Three"].list()),
+    ("Flo", "Maid", ["One", "Two", "Three"].list()),
+  ] {
+    cover = Cover { actor: actor(play, name), role: role(play, part) }
+    night.answer_scenes(play, cover, titles.map(title => scene(play, title)))
+  }
+
+  for part in ["Ghost", "Maid"] { night.rule_out_the_rest(play, role(play, part)) }
+
+  var effort = Effort { steps_left: 10_000 }
+  expect rushed(play, night, play.roles.keys(), edit effort)?.size == 2
+  expect roles_in(explain(play, night, false, 10_000).handovers) == [role(play, "Ghost")]
+}
