@@ -92,7 +92,7 @@ test "nothing is cut off on a phone" {
   tab.resize(360, 740)
   expect not tab.overflows_horizontally(css("html"))
   say_yes(tab, 4)
-  for part in ["html", ".cast", ".tight-changes"] {
+  for part in ["html", ".cast", ".tight-changes", ".handovers"] {
     expect not tab.overflows_horizontally(css(part))
   }
 

@@ -20,8 +20,9 @@ pub fn say_yes(tab: BrowserTab, times: Int) {
   }
 }
 
-// The text of each row of a table, with its cells separated by bars.
+// The text of each row of a table, with its cells separated by bars. An empty one may not be drawn.
 pub fn rows(tab: BrowserTab, table: Str) -> List<Text> {
+  if tab.count(css(table)) == 0 { return [] }
   tab.texts(css("{table} tbody td"))
     .chunks(tab.count(css("{table} thead th")))
     .list()

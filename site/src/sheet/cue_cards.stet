@@ -3,9 +3,10 @@
 import icons { Icon }
 import ../rules/changes { Change }
 import ../rules/clock { in_words, stopwatch }
+import ../rules/handovers { Handover }
 import ../rules/play { Play }
 import ../words
-import ./report { Card }
+import ./report { Card, handover_line }
 
 pub view CueCards(play: Play, cards: List<Card>) {
   if not cards.is_empty() {
@@ -22,11 +23,13 @@ view CueCard(play: Play, card: Card) {
       for at, cue in card.cues key at {
         entrance = cue.entrance
         role = play.roles[entrance.part.role]
+        <HandoverLines play={play} handovers={card.taken_before(at)}/>
         if cue.change is some(change) { <ChangeLine change={change}/> }
         <li class.cover={role.usual_actor != card.actor}>
           <span class="times">"{stopwatch(entrance.on)} – {stopwatch(entrance.off)}"</span>
           <span><b>{role.name}</b><small>{words.heading(play, entrance.part.scene)}</small></span>
         </li>
+        <HandoverLines play={play} handovers={card.given_after(at)}/>
       }
     </ol>
   </section>
@@ -37,4 +40,12 @@ view ChangeLine(change: Change) {
     <Icon name={icons.shirt}/>
     "{if change.is_tight() { "Tight change" } else { "Change" }}: needs {in_words(change.to.change)}, has {in_words(change.available())}"
   </li>
+}
+
+view HandoverLines(play: Play, handovers: List<Handover>) {
+  for at, handover in handovers key at {
+    <li class="change" class.tight={handover.is_tight()}>
+      <Icon name={icons.arrow_right_left}/>"Handover of {handover_line(play, handover)}"
+    </li>
+  }
 }

@@ -61,6 +61,35 @@ pub fn name_of(play: Play, it: Seen) -> Text {
   "{play.roles[it.from.role].name} into {play.roles[it.to.role].name}"
 }
 
+// The role is seen on `giver` until `off`, and is next seen at `on`, on `taker`.
+pub data Passed { role: Text, giver: Text, taker: Text, off: Int, on: Int, needs: Int }
+
+pub fn Passed.is_tight(self) -> Bool { @on - @off < @needs + 60 }
+
+// Costumes that come free together are in the order that they're next seen.
+pub fn handovers(plan: Plan) -> List<Passed> {
+  (play, all) = (plan.play, stays(plan))
+  var found = List<Passed>(), last_seen = Map<RoleId, (ActorId, Int)>()
+  for second in 0..length(plan) {
+    for now in all {
+      if not (now.on <= second < now.off) { continue }
+      if last_seen.get(now.role) is some((wearer, off)) and wearer != now.actor {
+        (role, giver, taker) = (play.roles[now.role], play.actors[wearer], play.actors[now.actor])
+        found.push(Passed { role: role.name, giver, taker, off, on: second, needs: role.change })
+      }
+
+      last_seen[now.role] = (now.actor, second + 1)
+    }
+  }
+
+  found.sorted_by(it => it.off)
+}
+
+fn note(it: Passed) -> Text {
+  times = "free at {stopwatch(it.off)}, needs {in_words(it.needs)}, has {in_words(it.on - it.off)}"
+  "{it.role}, {it.giver} to {it.taker}: {times}{if it.is_tight() { " (tight)" } else { "" }}"
+}
+
 fn number(play: Play, scene: Scene) -> Int {
   at = play.scenes.find(scene) else panic("no such scene")
   play.scenes[..at + 1].count(it => it.entrances.size > 0)
@@ -119,7 +148,14 @@ pub fn cards(plan: Plan) -> List<Text> {
   for name in Set.of(credits(plan).filter(it => it.is_cover).map(it => it.actor)) {
     lines.push("{name}'s evening")
     var to_come = changes(plan).filter(it => plan.play.actors[it.actor] == name)
+    var costumes = handovers(plan).filter(it => it.giver == name or it.taker == name)
+    costumes.sort_by(it => if it.giver == name { (it.off, 0) } else { (it.on, 1) })
     for it in stays(plan).filter(it => plan.play.actors[it.actor] == name) {
+      while costumes.first() is some(next)
+          and (if next.giver == name { next.off } else { next.on }) <= it.on {
+        lines.push("Handover of {note(costumes.remove(0))}")
+      }
+
       if to_come.first()?.on == it.on {
         change = to_come.remove(0)
         kind = if change.is_tight() { "Tight change" } else { "Change" }
@@ -129,6 +165,8 @@ pub fn cards(plan: Plan) -> List<Text> {
       role = plan.play.roles[it.role].name
       lines.push("{stopwatch(it.on)} – {stopwatch(it.off)} {role} {heading(plan.play, it.scene)}")
     }
+
+    lines.append(costumes.map(it => "Handover of {note(it)}"))
   }
 
   lines
@@ -175,7 +213,7 @@ pub fn message(plan: Plan) -> Text {
   })
 
   var text = "{play.title}, without {with_and(out)}\nRunning time {stopwatch(length(plan))}"
-  for (title, lines) in [("Covers", covers), ("Cuts", cuts(plan)), ("Tight changes", hurried)] {
+  for (title, lines) in [("Covers", covers), ("Cuts", cuts(plan)), ("Tight changes", hurried), ("Handovers", handovers(plan).map(note))] {
     text += "\n\n{title}:{if lines.is_empty() { " none" } else { "" }}"
     for line in lines { text += "\n- {line}" }
   }

@@ -5,6 +5,8 @@ import ../rules/changes
 import ../rules/changes { Change, Cue }
 import ../rules/clock { in_words, stopwatch }
 import ../rules/evening { are_shares, has_share, is_share, plays, plays_in }
+import ../rules/handovers
+import ../rules/handovers { Handover }
 import ../rules/plan { Plan }
 import ../rules/play { ActorId, Entrance, Play, Scene }
 import ../words
@@ -127,8 +129,47 @@ pub fn tight_changes(plan: Plan) -> List<TightRow> {
   })
 }
 
-// `cues` is the actor's whole evening, their own roles included.
-pub data Card { actor: ActorId, cues: List<Cue> }
+// All the times are in seconds, and `at` is when the costume is free.
+pub data HandoverRow {
+  at: Int,
+  role: Text,
+  from: Text,
+  to: Text,
+  needs: Int,
+  has: Int,
+  is_tight: Bool,
+  id: Text,
+}
+
+pub HandoverRow is fields.Fields
+
+pub fn handover_rows(plan: Plan) -> List<HandoverRow> {
+  play = plan.play
+  handovers.all(play, plan.casting).map(handover => HandoverRow {
+    at: handover.from.off,
+    role: play.roles[handover.to.part.role].name,
+    from: play.actors[handover.giver],
+    to: play.actors[handover.taker],
+    needs: handover.to.change,
+    has: handover.available(),
+    is_tight: handover.is_tight(),
+    id: "{Int(handover.to.part.role)}/{handover.to.on}",
+  })
+}
+
+// `cues` is the actor's whole evening, their own roles included. `handovers` has the costumes that
+// they give or take.
+pub data Card { actor: ActorId, cues: List<Cue>, handovers: List<Handover> }
+
+// The costume that has to be collected for the cue at this position.
+pub fn Card.taken_before(self, at: Int) -> List<Handover> {
+  @handovers.filter(it => @cues.find_where(cue => cue.entrance.part == it.to.part) == at)
+}
+
+// The costume that has to be passed on after it.
+pub fn Card.given_after(self, at: Int) -> List<Handover> {
+  @handovers.filter(it => @cues.find_last_where(cue => cue.entrance.part == it.from.part) == at)
+}
 
 // There's a card for each actor who is covering.
 pub fn cards(plan: Plan) -> List<Card> {
@@ -141,9 +182,12 @@ pub fn cards(plan: Plan) -> List<Card> {
     card.cues == changes.cues(plan.play, plan.casting, card.actor)
   }
 
-  covering(plan)
-    .keys()
-    .map(actor => Card { actor, cues: changes.cues(plan.play, plan.casting, actor) })
+  all = handovers.all(plan.play, plan.casting)
+  covering(plan).keys().map(actor => Card {
+    actor,
+    cues: changes.cues(plan.play, plan.casting, actor),
+    handovers: all.filter(it => it.giver == actor or it.taker == actor),
+  })
 }
 
 fn covering(plan: Plan) -> Set<ActorId> {
@@ -193,7 +237,15 @@ pub fn as_text(plan: Plan) -> Text {
     section("Covers", covers),
     section("Cuts", words.cuts(play, plan.casting)),
     section("Tight changes", tight),
+    section("Handovers", handovers.all(play, plan.casting).map(it => handover_line(play, it))),
   ].join("\n\n")
+}
+
+// A handover as the message and the cue cards put it.
+pub fn handover_line(play: Play, it: Handover) -> Text {
+  who = "{play.roles[it.to.part.role].name}, {play.actors[it.giver]} to {play.actors[it.taker]}"
+  times = "needs {in_words(it.to.change)}, has {in_words(it.available())}"
+  "{who}: free at {stopwatch(it.from.off)}, {times}{if it.is_tight() { " (tight)" } else { "" }}"
 }
 
 fn section(title: Str, lines: [Text]) -> Text {

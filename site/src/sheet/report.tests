@@ -3,7 +3,7 @@ import ../rules/book { Book }
 import ../rules/night { Night }
 import ../rules/sketch
 import ../search/interview { next_step }
-import ../search/worlds { serial_world, small_world }
+import ../search/worlds { serial_world, shared_world, small_world }
 import ../steps
 import ./prompter
 
@@ -23,6 +23,11 @@ fn some_plan(seed: u32) -> Plan? {
   finished(play, Book(play, night).night)
 }
 
+fn shared_plan(seed: u32) -> Plan? {
+  (play, night) = shared_world(seed)
+  finished(play, Book(play, night).night)
+}
+
 fn expect_prompters_sheet(plan: Plan) {
   expect cast(plan).map(it => (it.role, it.actor, it.usually, it.scenes, it.is_cover, it.is_split))
     == prompter.table_rows(plan)
@@ -38,6 +43,10 @@ fn expect_prompters_sheet(plan: Plan) {
       )
     })
 
+  expect handover_rows(plan)
+      .map(it => (it.role, it.from, it.to, it.at, it.needs, it.has, it.is_tight))
+    == prompter.handovers(plan)
+      .map(it => (it.role, it.giver, it.taker, it.off, it.needs, it.on - it.off, it.is_tight()))
   expect announcement(plan) == prompter.speech(plan)
   expect as_text(plan) == prompter.message(plan)
 }
@@ -55,6 +64,15 @@ test "it does so with splits, with cuts, and with 0, 59 and 60 seconds to spare"
   for spare in [0, 59, 60] { expect spares.count(it => it == spare) >= 10 }
   expect plans.count(plan => cast(plan).any(row => row.is_split)) >= 10
   expect plans.count(plan => plan.casting.cuts.size > 0 and tight_changes(plan).size > 0) >= 10
+}
+
+test "it does so with handovers that have 0, 59 and 60 seconds to spare" {
+  set_time_limit(120s)
+  plans = List.filled_by(1000, seed => shared_plan(u32(seed))).filter_map(plan => plan)
+  for plan in plans { expect_prompters_sheet(plan) }
+
+  spares = plans.flat_map(prompter.handovers).map(it => it.on - it.off - it.needs)
+  for spare in [0, 59, 60] { expect spares.count(it => it == spare) >= 10 }
 }
 
 test "a tight change is new unless it's made on an ordinary night, in no more time" {
@@ -93,12 +111,13 @@ fn expect_prompters_page(plan: Plan) {
     })
   }
 
-  hurried = if tab.count(css(".tight-changes")) > 0 {
-    steps.rows(tab, ".tight-changes")
-  } else {
-    []
-  }
+  expect steps.rows(tab, ".handovers") == prompter.handovers(plan).map(it => {
+    role = if it.is_tight() { "{it.role} Tight" } else { it.role }
+    times = [it.off, it.needs, it.on - it.off].map(stopwatch).join(" | ")
+    "{role} | {it.giver} | {it.taker} | {times}"
+  })
 
+  hurried = steps.rows(tab, ".tight-changes")
   expect hurried.map(row => row.replace(" New |", " |")) == prompter.tight(plan).map(it => {
     (actor, change) = (plan.play.actors[it.actor], prompter.name_of(plan.play, it))
     "{actor} | {stopwatch(it.off)} | {change} | {stopwatch(it.needs)} | {stopwatch(it.on - it.off)}"
@@ -111,6 +130,12 @@ fn expect_prompters_page(plan: Plan) {
 test "the page shows and copies what a prompter would see" with test_tabs {
   set_time_limit(120s)
   expect_prompters_page(some_plan(u32(each(0..60))) else return)
+}
+
+test "it does so too when costumes change hands" with test_tabs {
+  set_time_limit(120s)
+  plans = List.filled_by(150, seed => shared_plan(u32(seed))).filter_map(plan => plan)
+  expect_prompters_page(plans.filter(plan => prompter.handovers(plan).size > 1)[each(0..12)])
 }
 
 test "an entrance that's written down twice has one change before it" with test_tabs {

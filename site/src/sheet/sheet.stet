@@ -1,4 +1,4 @@
-// The end of the interview: tonight's casting, tight changes and cuts.
+// The end of the interview: tonight's casting, tight changes, handovers and cuts.
 import icons { Icon }
 import widgets/toasts
 import ../chart/chart { Chart }
@@ -9,7 +9,7 @@ import ../rules/play { Scene }
 import ../words
 import ./cue_cards { CueCards }
 import ./report
-import ./tables { CastTable, TightTable }
+import ./tables { CastTable, HandoverTable, TightTable }
 
 pub view CallSheet(plan: Plan) {
   <Summary plan={plan}/>
@@ -21,6 +21,9 @@ pub view CallSheet(plan: Plan) {
     <div class="beside">
       <section class="panel">
         <h3>"Tight changes"</h3><TightTable rows={report.tight_changes(plan)}/>
+      </section>
+      <section class="panel">
+        <h3>"Handovers"</h3><HandoverTable rows={report.handover_rows(plan)}/>
       </section>
       <Cuts plan={plan}/>
       <CueCards play={plan.play} cards={report.cards(plan)}/>

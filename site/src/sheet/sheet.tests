@@ -84,6 +84,9 @@ test "the changes are copied as a message" {
     - 15:00 Tom, Sergeant Doyle into Swagman: needs 45 s, has 1 min
     - 27:00 Lachie, Squatter Crane into Nell Quill: needs 1 min, has 1 min
     - 1:04:00 Priya, Ghost into Squatter Crane: needs 1 min 15 s, has 2 min
+
+    Handovers:
+    - Squatter Crane, Lachie to Priya: free at 27:00, needs 1 min 15 s, has 39 min
     """
 }
 

@@ -1,9 +1,9 @@
-// The call sheet's two tables.
+// The call sheet's tables.
 import extra/data_table
 import extra/data_table { Query, column }
 import ../rules/changes { tight_margin }
 import ../rules/clock { in_words, stopwatch }
-import ./report { CastRow, TightRow }
+import ./report { CastRow, HandoverRow, TightRow }
 
 // Every row is drawn, so that a printout has them all.
 const one_page = Query { page_size: 100_000 }
@@ -65,6 +65,38 @@ pub view TightTable(rows: List<TightRow>) {
           "needs" => "{stopwatch(row.needs)}"
           "has" => <b>{stopwatch(row.has)}</b>
           else => "{row.actor}"
+        }
+      }
+    </data_table.Table>
+  }
+}
+
+pub view HandoverTable(rows: List<HandoverRow>) {
+  var query = one_page
+  live columns = [
+    column("role", "Role", cell_class: "wrap"),
+    column("from", "From"),
+    column("to", "To"),
+    column("at", "Free at"),
+    column("needs", "Needs"),
+    column("has", "Has"),
+  ]
+  live table = data_table.table(rows, row => row.id, @columns, @query, on.query: @query = value)
+
+  if rows.is_empty() {
+    <p class="muted">"None. No costume changes hands."</p>
+  } else {
+    <p class="muted">"Each role has one costume, which wardrobe has to get to its next actor."</p>
+    <data_table.Table table={@table} label="Handovers" class="handovers">
+      view cell(row, field) {
+        match field {
+          "role" => {
+            "{row.role} " if row.is_tight { <span class="badge warning">"Tight"</span> }
+          }
+          "at" => "{stopwatch(row.at)}"
+          "needs" => "{stopwatch(row.needs)}"
+          "has" => <b>{stopwatch(row.has)}</b>
+          else => "{@table.cell_text(row, field)}"
         }
       }
     </data_table.Table>

@@ -1,7 +1,7 @@
 // A role has one costume, however many actors share it.
 import test_tabs { BrowserTab, css }
 import ../ghost
-import ../steps { headline, say_yes }
+import ../steps { headline, rows, say_yes }
 
 with test_tabs
 
@@ -28,4 +28,36 @@ test "the costume isn't blamed for a scene that nobody knows" {
   ghost.reply(tab, "Ann", "1. One")
   ghost.reply(tab, "Bob", "1. One")
   expect tab.texts(css(".why")) == ["Nobody is left to play Ghost, who is needed in scene 2."]
+}
+
+test "with time enough, the handover is on the sheet, in the message and on both cards" {
+  (interval, length, row, has) = each(
+    ("5:00", "9:00", "Ghost Tight | Ann | Bob | 2:00 | 5:00 | 5:00", "5 min (tight)"),
+    ("5:59", "9:59", "Ghost Tight | Ann | Bob | 2:00 | 5:00 | 5:59", "5 min 59 s (tight)"),
+    ("6:00", "10:00", "Ghost | Ann | Bob | 2:00 | 5:00 | 6:00", "6 min"),
+  )
+
+  tab = shared(interval)
+  expect headline(tab) == "The show goes on."
+  expect tab.texts(css(".summary dd")) == [length, "2", "0", "0"]
+  expect rows(tab, ".handovers") == [row] and rows(tab, ".tight-changes") == []
+
+  line = "Ghost, Ann to Bob: free at 2:00, needs 5 min, has {has}"
+  expect tab.texts(css(".cue-card h3, .cue-card .change, .cue-card small")) == [
+    "Ann's evening",
+    "1. One",
+    "Handover of {line}",
+    "Bob's evening",
+    "Handover of {line}",
+    "2. Two",
+  ]
+  tab.click("Copy for the company")
+  expect tab.copied()?.ends_with("Tight changes: none\n\nHandovers:\n- {line}") == true
+}
+
+test "a role with one actor has no handovers" {
+  tab = ghost.without_cy(ghost.play())
+  ghost.reply(tab, "Ann", "No")
+  ghost.reply(tab, "Bob", "Yes, all of it")
+  expect tab.is_visible("None. No costume changes hands.") and rows(tab, ".handovers") == []
 }
