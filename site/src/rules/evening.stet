@@ -2,8 +2,9 @@
 // so nothing here runs, and nothing here calls the code that makes it.
 import ./casting { Appearance, Casting, Part, Share }
 import ./changes { Change }
+import ./handovers { Handover }
 import ./play { ActorId, Entrance, Play, RoleId, Scene, SceneId }
-import ./promises { leaves_time_to_change }
+import ./promises { leaves_time_to_change, leaves_time_to_hand_over }
 
 // `it` is this entrance of the scene at `at`, which is played, timed on tonight's clock.
 pub spec fn is_timing(
@@ -132,6 +133,26 @@ pub spec fn has_no_repeats(changes: [Change]) -> Bool {
   changes.all_distinct(change => (change.actor, change.to.on))
 }
 
+// One actor goes off in a role and another comes on in it, and it isn't on stage in between.
+pub spec fn is_handover(play: Play, casting: Casting, it: Handover) -> Bool {
+  makes(play, casting, it.giver, it.from)
+    and makes(play, casting, it.taker, it.to)
+    and it.giver != it.taker
+    and it.from.part.role == it.to.part.role
+    and it.from.off <= it.to.on
+    and every other: Appearance {
+      if is_made(play, casting.cuts, other) and other.part.role == it.to.part.role {
+        other.off <= it.from.off or it.to.on <= other.on
+      }
+    }
+}
+
+// As with a change, two pairs of entrances can be the same handover.
+pub spec fn is_same_handover(one: Handover, other: Handover) -> Bool {
+  (one.giver, one.taker, one.to.part.role) == (other.giver, other.taker, other.to.part.role)
+    and (one.from.off, one.to.on) == (other.from.off, other.to.on)
+}
+
 pub proof fn is_in_one_role_at_a_time(
   play: Play,
   casting: Casting,
@@ -143,6 +164,22 @@ pub proof fn is_in_one_role_at_a_time(
   require makes(play, casting, actor, first) and makes(play, casting, actor, second)
   claim first.on < first.off
   claim if first.part.role != second.part.role and first.on <= second.on {
+    first.off + second.change <= second.on and second.change >= 0
+  }
+}
+
+pub proof fn has_one_wearer_at_a_time(
+  play: Play,
+  casting: Casting,
+  first: Appearance,
+  second: Appearance,
+) {
+  require leaves_time_to_hand_over(play, casting)
+  require is_made(play, casting.cuts, first) and is_made(play, casting.cuts, second)
+  claim first.on < first.off
+  claim if first.part.role == second.part.role
+      and casting.cast.get(first.part) != casting.cast.get(second.part)
+      and first.on <= second.on {
     first.off + second.change <= second.on and second.change >= 0
   }
 }

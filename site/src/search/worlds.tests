@@ -67,7 +67,10 @@ pub fn shared_world(seed: u32) -> (Play, Night) {
   }
 
   for at in 0..6 {
-    play.add_scene(Scene { ..some_scene(play, "Scene {at}", edit rng), is_optional: rng.below(4) == 0 })
+    play.add_scene(Scene {
+      ..some_scene(play, "Scene {at}", edit rng),
+      is_optional: rng.below(4) == 0,
+    })
   }
 
   var night = Night { out: Set.of([actors[0]]) }

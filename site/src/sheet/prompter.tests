@@ -213,7 +213,12 @@ pub fn message(plan: Plan) -> Text {
   })
 
   var text = "{play.title}, without {with_and(out)}\nRunning time {stopwatch(length(plan))}"
-  for (title, lines) in [("Covers", covers), ("Cuts", cuts(plan)), ("Tight changes", hurried), ("Handovers", handovers(plan).map(note))] {
+  for (title, lines) in [
+    ("Covers", covers),
+    ("Cuts", cuts(plan)),
+    ("Tight changes", hurried),
+    ("Handovers", handovers(plan).map(note)),
+  ] {
     text += "\n\n{title}:{if lines.is_empty() { " none" } else { "" }}"
     for line in lines { text += "\n- {line}" }
   }

@@ -143,7 +143,19 @@ pub data HandoverRow {
 
 pub HandoverRow is fields.Fields
 
+spec fn describes(row: HandoverRow, play: Play, it: Handover) -> Bool {
+  play.roles.get(it.to.part.role) is some(role)
+    and (row.role, row.at, row.needs, row.has)
+      == (role.name, it.from.off, role.change, it.to.on - it.from.off)
+    and row.from == play.actors.get(it.giver)
+    and row.to == play.actors.get(it.taker)
+    and row.is_tight == (row.has < row.needs + 60)
+}
+
 pub fn handover_rows(plan: Plan) -> List<HandoverRow> {
+  spec all = handovers.all(plan.play, plan.casting)
+  claim result.size == all.size and every at, it in all { describes(result[at], plan.play, it) }
+
   play = plan.play
   handovers.all(play, plan.casting).map(handover => HandoverRow {
     at: handover.from.off,
@@ -180,6 +192,11 @@ pub fn cards(plan: Plan) -> List<Card> {
 
   claim every card in result {
     card.cues == changes.cues(plan.play, plan.casting, card.actor)
+  }
+
+  claim every card in result {
+    card.handovers == handovers.all(plan.play, plan.casting)
+      .filter(it => card.actor == it.giver or card.actor == it.taker)
   }
 
   all = handovers.all(plan.play, plan.casting)
