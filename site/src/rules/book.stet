@@ -1,6 +1,6 @@
 // The prompt book: a play, along with what has been said about it.
 import ./night { Cover, Night, has_no_empty_answer, is_about, vouches_for }
-import ./play { Play, RoleId, SceneId }
+import ./play { Play, RoleId, SceneId, has_scene }
 import ./remark {
   Remark, after, records_tonights_choices, records_who_is_out, records_who_knows_what,
 }
@@ -8,6 +8,10 @@ import ./remark {
 pub type Book { pub readonly play: Play, pub readonly night: Night }
   // The answers name only actors, roles and scenes of this play.
   claim is_about(@night, @play) and has_no_empty_answer(@night, @play)
+  // Nobody is said to know a scene that hasn't been written.
+  claim every cover: Cover {
+    every scene: SceneId { if vouches_for(@night, cover, scene) { has_scene(@play.scenes, scene) } }
+  }
   // An approval lasts only until everyone is back.
   claim if @night.out.is_empty() { @night.splits.is_empty() and @night.kept.is_empty() }
   // Only a remark can approve anything. No edit to the play does, nor a method that's added later.
@@ -56,6 +60,15 @@ pub fn Book.hear(edit self, remark: Remark) {
           and not vouches_for(was, cover, scene.id) {
         remark == :answer(:knows(cover), true)
           or (remark is :only_scenes(which, ticked) and which == cover and ticked.has(scene.id))
+      }
+    }
+  }
+
+  // Nor does a yes reach any scene that the role isn't in when it's given.
+  claim every cover: Cover {
+    every id: SceneId {
+      if vouches_for(@night, cover, id) and not vouches_for(was, cover, id) {
+        @play.scenes.any(scene => scene.id == id and scene.has(cover.role))
       }
     }
   }
