@@ -5,6 +5,7 @@ import storage
 import extra/undo
 import ./rules/book { Book }
 import ./rules/night { Night }
+import ./rules/night_v1 { NightV1 }
 import ./rules/play { Play }
 import ./rules/remark { Remark }
 import ./rules/sample
@@ -12,8 +13,12 @@ import ./search/interview
 
 // What's stored may have been changed by hand, so the page only ever uses the Book that's made of
 // it. That loses a stray answer, where refusing to read it would lose the play too.
-data Stored { play: Play, night: Night = Night {} }
+// Earlier releases wrote `night`. `answers` has a name of its own, so that they can still read the
+// play.
+data Stored { play: Play, answers: Night? = none, night: NightV1 = NightV1 {} }
 Stored is Json { is_saved = true }
+
+fn Stored.book(self) -> Book { Book(@play, @answers else @night.upgraded(@play)) }
 
 var history = undo.History<Stored>.new(max_steps: 200)
 
@@ -21,7 +26,7 @@ var history = undo.History<Stored>.new(max_steps: 200)
 live store =
   storage.slot("prompt-book", Stored { play: sample.play() }, on.outside_change: @history.clear())
 
-live book = Book(@store.value.play, @store.value.night)
+live book = @store.value.book()
 pub live play = @book.play
 pub live night = @book.night
 pub live progress = interview.next_step(@play, @night)
@@ -32,9 +37,9 @@ pub live can_redo = @history.can_redo()
 fn change(make_change: pure fn(edit Book)) {
   before = copy @store.value
   @store.change(stored => {
-    var changed = Book(stored.play, stored.night)
+    var changed = stored.book()
     make_change(edit changed)
-    stored = Stored { play: changed.play, night: changed.night }
+    stored = Stored { play: changed.play, answers: changed.night }
   })
 
   if @store.value != before { @history.record(before) }

@@ -38,7 +38,11 @@ pub fn open_editor() -> BrowserTab {
 // Opens the page on a play and answers that were left in the browser.
 pub fn open_stored(play: Play, night: Night) -> BrowserTab {
   tab = open_tab("/")
-  tab.store(:local, "prompt-book", "\{\"play\":{json.encode(play)},\"night\":{json.encode(night)}}")
+  tab.store(
+    :local,
+    "prompt-book",
+    "\{\"play\":{json.encode(play)},\"answers\":{json.encode(night)}}",
+  )
   tab.reload()
   tab
 }

@@ -55,6 +55,12 @@ pub fn scenes(play: Play, ids: [SceneId]) -> Text {
   }
 }
 
+// Names acted scenes by number and title, as in "scenes 2 and 3, “Crypt” and “Tower”".
+pub fn titled_scenes(play: Play, ids: [SceneId]) -> Text {
+  titles = play.scenes.filter(it => ids.has(it.id)).map(it => "“{it.title}”")
+  "{scenes(play, ids)}, {listed(titles)}"
+}
+
 // Names one scene in full, as in "5. The Woolshed Dance".
 pub fn heading(play: Play, id: SceneId) -> Text {
   title = play.scene(id)?.title else panic("no such scene")

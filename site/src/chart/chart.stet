@@ -97,8 +97,13 @@ fn kind_of(play: Play, actor: ActorId, appearance: Appearance, question: Questio
     return :asked
   }
 
+  scene = appearance.part.scene
+  if question is some(:knows_scenes(which, asked)) and which == cover and asked.has(scene) {
+    return :asked
+  }
+
   if play.roles[cover.role].usual_actor == actor { return :own }
-  if desk.night.knows.has(cover) { :cover } else { :pencilled }
+  if desk.night.knows_scene(cover, scene) == true { :cover } else { :pencilled }
 }
 
 view SceneHead(play: Play, ruler: Ruler, column: Column) {

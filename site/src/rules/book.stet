@@ -1,5 +1,7 @@
 // The prompt book: a play, along with what has been said about it.
-import ./night { Cover, Night, has_no_empty_answer, is_about, vouches_for }
+import ./night {
+  Cover, Night, has_no_empty_answer, is_about, remembers_who_knows_what, vouches_for,
+}
 import ./play { Play, RoleId, SceneId, has_scene }
 import ./remark {
   Remark, after, records_tonights_choices, records_who_is_out, records_who_knows_what,
@@ -10,7 +12,9 @@ pub type Book { pub readonly play: Play, pub readonly night: Night }
   claim is_about(@night, @play) and has_no_empty_answer(@night, @play)
   // Nobody is said to know a scene that hasn't been written.
   claim every cover: Cover {
-    every scene: SceneId { if vouches_for(@night, cover, scene) { has_scene(@play.scenes, scene) } }
+    every scene: SceneId {
+      if vouches_for(@night, cover, scene) { has_scene(@play.scenes, scene) }
+    }
   }
   // An approval lasts only until everyone is back.
   claim if @night.out.is_empty() { @night.splits.is_empty() and @night.kept.is_empty() }
@@ -55,11 +59,12 @@ pub fn Book.hear(edit self, remark: Remark) {
 
   claim every cover: Cover {
     every scene in @play.scenes {
-      if scene.has(cover.role)
-          and vouches_for(@night, cover, scene.id)
-          and not vouches_for(was, cover, scene.id) {
+      if vouches_for(@night, cover, scene.id) and not vouches_for(was, cover, scene.id) {
         remark == :answer(:knows(cover), true)
-          or (remark is :only_scenes(which, ticked) and which == cover and ticked.has(scene.id))
+          or (remark is :answer(:knows_scenes(which, asked), true)
+            and which == cover
+            and asked.has(scene.id))
+          or (remark is :only_scenes(which, _, ticked) and which == cover and ticked.has(scene.id))
       }
     }
   }
@@ -82,16 +87,7 @@ pub fn Book.change_play(edit self, make_change: pure fn(edit Play)) {
 
   // An edit forgets nothing about what's still in the play.
   claim every actor, _ in @play.actors { @night.out.has(actor) == old @night.out.has(actor) }
-  claim every cover, said in old @night.knows {
-    if @play.actors.has(cover.actor) and @play.roles.has(cover.role) {
-      (said is :only(_) or @night.knows.get(cover) == said) and every scene in @play.scenes {
-        if scene.has(cover.role) {
-          vouches_for(@night, cover, scene.id) == vouches_for(old @night, cover, scene.id)
-        }
-      }
-    }
-  }
-
+  claim remembers_who_knows_what(@play, old @night, @night)
   claim if not @night.out.is_empty() {
     (every role, _ in @play.roles { @night.splits.get(role) == old @night.splits.get(role) })
       and every scene in @play.scenes { @night.kept.has(scene.id) == old @night.kept.has(scene.id) }

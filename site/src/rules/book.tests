@@ -1,13 +1,15 @@
-import ./night { Cover }
+import ./night { Cover, Knowledge }
 import ./sample
 import ./sketch { actor, role, scene }
+
+fn yes_to(scenes: [SceneId]) -> Knowledge { :by_scene(Map.of(scenes, scene => (scene, true))) }
 
 test "a book keeps all that was said about its own play" {
   play = sample.play()
   cover = Cover { actor: actor(play, "Wen"), role: role(play, "Dot") }
   night = Night {
     out: Set.of([actor(play, "Kirra")]),
-    knows: Map.of_pairs([(cover, :only([scene(play, "Dot's Proposal")]))]),
+    knows: Map.of_pairs([(cover, yes_to([scene(play, "Dot's Proposal")]))]),
     splits: Map.of_pairs([(cover.role, true)]),
     kept: Set.of([scene(play, "The Billabong")]),
     is_settled: true,
@@ -22,11 +24,11 @@ test "a stored answer doesn't come to be about a scene that's added later" {
   proposal = scene(play, "Dot's Proposal")
   var later = copy play
   encore = later.add_scene(play.scene(proposal) else panic("no such scene"))
-  night = Night { knows: Map.of_pairs([(cover, :only([proposal, encore]))]) }
+  night = Night { knows: Map.of_pairs([(cover, yes_to([proposal, encore]))]) }
 
   var book = Book(play, night)
   book.change_play(it => it = copy later)
-  expect book.night.knows[cover] == :only([proposal])
+  expect book.night.knows[cover] == yes_to([proposal])
 }
 
 test "a remark about something that another tab has removed is dropped" {

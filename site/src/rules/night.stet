@@ -2,13 +2,14 @@
 import json { Json }
 import ./play { ActorId, Play, RoleId, SceneId, has_scene }
 
-// How much of somebody else's role an actor knows.
-pub type Knowledge = whole_part | nothing | only(List<SceneId>)
+// How much of somebody else's role an actor knows. A no to the whole part stands for any scene that
+// the role gains. Every other answer is about just the scenes that it lists.
+pub type Knowledge = nothing | by_scene(Map<SceneId, Bool>)
 
-pub table Knowledge.covers(self, scene: SceneId) -> Bool {
-  :whole_part   | _ => true
-  :nothing      | _ => false
-  :only(scenes) | _ => scenes.has(scene)
+// Whether the actor knows this scene, or none if they haven't been asked.
+pub table Knowledge.of_scene(self, scene: SceneId) -> Bool? {
+  :nothing        | _ => false
+  :by_scene(said) | _ => said.get(scene)
 }
 
 // An actor in a role that isn't their own.
@@ -27,37 +28,93 @@ pub data Night {
 
 pub Night is Json
 
-pub type Question = knows(Cover) | may_split(RoleId)
+// `knows` is about the whole part as it now is. Once that's been answered, `knows_scenes` asks
+// about scenes that the answer didn't reach.
+pub type Question = knows(Cover) | knows_scenes(Cover, List<SceneId>) | may_split(RoleId)
+
+pub table Question.cover(self) -> Cover? {
+  :knows(cover) or :knows_scenes(cover, _) => cover
+  :may_split(_)                            => none
+}
+
+pub fn Night.knows_scene(self, cover: Cover, scene: SceneId) -> Bool? {
+  (try @knows.get(cover)).of_scene(scene)
+}
+
+pub fn Night.unasked(self, cover: Cover, scenes: [SceneId]) -> List<SceneId> {
+  scenes.filter(scene => @knows_scene(cover, scene) is none)
+}
 
 pub fn Night.has_answered(self, question: Question) -> Bool {
   match question {
     :knows(cover) => @knows.has(cover)
+    :knows_scenes(cover, scenes) => @unasked(cover, scenes).is_empty()
     :may_split(role) => @splits.has(role)
   }
 }
 
-pub fn Night.answer(edit self, question: Question, is_yes: Bool) {
+pub fn Night.answer(edit self, play: Play, question: Question, is_yes: Bool) {
   match question {
-    :knows(cover) => @knows[cover] = if is_yes { :whole_part } else { :nothing }
+    :knows(cover) if is_yes => {
+      all = play.scenes_with(cover.role)
+      @answer_scenes(play, cover, all, all)
+    }
+    :knows(cover) => @knows[cover] = :nothing
+    :knows_scenes(cover, asked) =>
+      @answer_scenes(play, cover, asked, if is_yes { asked } else { [] })
     :may_split(role) => @splits[role] = is_yes
   }
 }
 
-// Records that only these scenes of a role are known. That may come to all of it, or to none.
-pub fn Night.answer_scenes(edit self, play: Play, cover: Cover, known: [SceneId]) {
-  claim every scene in play.scenes {
-    if scene.has(cover.role) { vouches_for(self, cover, scene.id) == known.has(scene.id) }
+// Records which of the `asked` scenes of a role are known. What was said of the others stands.
+pub fn Night.answer_scenes(
+  edit self,
+  play: Play,
+  cover: Cover,
+  asked: [SceneId],
+  known: [SceneId],
+) {
+  claim identical(self, Night { ..old self, knows: @knows })
+  claim every other: Cover {
+    other == cover or identical(@knows.get(other), (old @knows).get(other))
   }
 
-  all = play.scenes_with(cover.role)
-  some_of = all.filter(scene => known.has(scene))
-  @knows[cover] = if some_of.is_empty() {
-    :nothing
-  } else if some_of == all {
-    :whole_part
-  } else {
-    :only(some_of)
+  claim if has_no_empty_answer(old self, play) { has_no_empty_answer(self, play) }
+  claim every scene in play.scenes {
+    said_of(self, cover, scene.id)
+      == if scene.has(cover.role) and asked.has(scene.id) {
+        some(known.has(scene.id))
+      } else {
+        said_of(old self, cover, scene.id)
+      }
   }
+
+  claim is_ruled_out(self, cover)
+    == (is_ruled_out(old self, cover) and not is_in_any(play, cover.role, asked))
+
+  answered = play.scenes_with(cover.role).filter(scene => asked.has(scene))
+  if answered.is_empty() { return }
+  var said = Map<SceneId, Bool>()
+  for at, scene in play.scenes {
+    invariant every id: SceneId {
+      said.get(id)
+        == if not has_scene(play.scenes[..at], id) {
+          none
+        } else if answered.has(id) {
+          some(known.has(id))
+        } else {
+          said_of(self, cover, id)
+        }
+    }
+
+    said[scene.id] = if answered.has(scene.id) {
+      known.has(scene.id)
+    } else {
+      @knows_scene(cover, scene.id) else continue
+    }
+  }
+
+  @knows[cover] = :by_scene(said)
 }
 
 // Answers no for everybody who is here and hasn't been asked about this role.
@@ -84,7 +141,45 @@ pub fn Night.rule_out_the_rest(edit self, play: Play, role: RoleId) {
   }
 }
 
-spec fn could_be_asked(night: Night, play: Play, role: RoleId, cover: Cover) -> Bool {
+// The same for these scenes alone.
+pub fn Night.rule_out_the_rest_in(edit self, play: Play, role: RoleId, scenes: [SceneId]) {
+  claim identical(self, Night { ..old self, knows: @knows })
+  claim if has_no_empty_answer(old self, play) { has_no_empty_answer(self, play) }
+  claim every cover: Cover {
+    has_noes_added(play, old self, self, cover, scenes, could_be_asked(self, play, role, cover))
+  }
+
+  for actor, _ in play.actors {
+    invariant identical(self, Night { ..old self, knows: @knows })
+    invariant if has_no_empty_answer(old self, play) { has_no_empty_answer(self, play) }
+    invariant every cover: Cover {
+      is_done = could_be_asked(self, play, role, cover) and not _rest.has(cover.actor)
+      has_noes_added(play, old self, self, cover, scenes, is_done)
+    }
+
+    if @out.has(actor) or actor == play.roles.get(role)?.usual_actor { continue }
+    cover = Cover { actor, role }
+    @answer_scenes(play, cover, @unasked(cover, scenes), [])
+  }
+}
+
+// If the cover `is_meant`, each of these scenes that had no answer now has a no. All else stands.
+spec fn has_noes_added(
+  play: Play,
+  was: Night,
+  now: Night,
+  cover: Cover,
+  scenes: [SceneId],
+  is_meant: Bool,
+) -> Bool {
+  is_ruled_out(now, cover) == is_ruled_out(was, cover) and every scene in play.scenes {
+    before = said_of(was, cover, scene.id)
+    is_added = is_meant and before is none and scene.has(cover.role) and scenes.has(scene.id)
+    said_of(now, cover, scene.id) == if is_added { some(false) } else { before }
+  }
+}
+
+pub spec fn could_be_asked(night: Night, play: Play, role: RoleId, cover: Cover) -> Bool {
   cover.role == role
     and play.actors.has(cover.actor)
     and not night.out.has(cover.actor)
@@ -92,27 +187,28 @@ spec fn could_be_asked(night: Night, play: Play, role: RoleId, cover: Cover) -> 
 }
 
 // Something that the stage manager has said, and can take back.
-pub type Decision = answer(Question) | keep(SceneId)
+pub type Decision = knowledge(Cover) | split(RoleId) | keep(SceneId)
 
 pub fn Night.decisions(self) -> List<Decision> {
-  @knows.map((cover, _) => Decision.answer(:knows(cover)))
-    + @splits.map((role, _) => Decision.answer(:may_split(role)))
+  @knows.map((cover, _) => Decision.knowledge(cover))
+    + @splits.map((role, _) => Decision.split(role))
     + @kept.map(scene => Decision.keep(scene))
 }
 
 // Whether a decision rules something out.
-pub fn Night.is_refusal(self, decision: Decision) -> Bool {
+pub fn Night.is_refusal(self, play: Play, decision: Decision) -> Bool {
   match decision {
-    :answer(:knows(cover)) => @knows[cover] is not :whole_part
-    :answer(:may_split(role)) => not @splits[role]
+    :knowledge(cover) => @knows[cover] is :nothing
+      or play.scenes_with(cover.role).any(scene => @knows_scene(cover, scene) == false)
+    :split(role) => not @splits[role]
     :keep(_) => true
   }
 }
 
 pub fn Night.take_back(edit self, decision: Decision) {
   match decision {
-    :answer(:knows(cover)) => @knows.retain((other, _) => other != cover)
-    :answer(:may_split(role)) => @splits.retain((other, _) => other != role)
+    :knowledge(cover) => @knows.retain((other, _) => other != cover)
+    :split(role) => @splits.retain((other, _) => other != role)
     :keep(scene) => @kept.retain(other => other != scene)
   }
 }
@@ -137,23 +233,56 @@ pub spec fn is_about(night: Night, play: Play) -> Bool {
     and every cover, said in night.knows {
       play.actors.has(cover.actor)
         and play.roles.has(cover.role)
-        and if said is :only(ids) { ids.all(id => play.scenes.any(scene => scene.id == id)) }
+        and if said is :by_scene(scenes) {
+          every id, _ in scenes { play.scenes.any(scene => scene.id == id) }
+        }
     }
 }
 
-// Whoever knows only some scenes of a role knows at least one.
+// An answer that lists scenes has one of the play's. If it has any yes, it has a yes to one.
 pub spec fn has_no_empty_answer(night: Night, play: Play) -> Bool {
-  every cover, said in night.knows {
-    if said is :only(ids) {
-      play.scenes.any(scene => ids.has(scene.id) and scene.has(cover.role))
-    }
+  every _, said in night.knows { not has_lapsed(said, play) }
+}
+
+pub spec fn has_lapsed(knowledge: Knowledge, play: Play) -> Bool {
+  :by_scene(said) = knowledge else return false
+  (every scene in play.scenes { not said.has(scene.id) })
+    or ((any _, is_known in said { is_known })
+      and every scene in play.scenes { said.get(scene.id) != true })
+}
+
+pub spec fn is_in_any(play: Play, role: RoleId, scenes: [SceneId]) -> Bool {
+  any scene in play.scenes { scene.has(role) and scenes.has(scene.id) }
+}
+
+// The answer was no to the whole part.
+pub spec fn is_ruled_out(night: Night, cover: Cover) -> Bool {
+  night.knows.get(cover) is some(:nothing)
+}
+
+// Whether the actor is said to know the role in this scene, or none if nothing has been said.
+pub spec fn said_of(night: Night, cover: Cover, scene: SceneId) -> Bool? {
+  match night.knows.get(cover) {
+    some(:by_scene(said)) => said.get(scene)
+    some(:nothing) => false
+    none => none
   }
 }
 
-// The actor is said to know the role in this scene.
 pub spec fn vouches_for(night: Night, cover: Cover, scene: SceneId) -> Bool {
-  said = night.knows.get(cover)
-  said is some(:whole_part) or (said is some(:only(scenes)) and scenes.has(scene))
+  said_of(night, cover, scene) == true
+}
+
+// No yes to a scene of the play is lost. Nor is a no, unless the whole answer has lapsed.
+pub spec fn remembers_who_knows_what(play: Play, was: Night, now: Night) -> Bool {
+  every cover, said in was.knows {
+    if play.actors.has(cover.actor) and play.roles.has(cover.role) {
+      is_ruled_out(now, cover) == is_ruled_out(was, cover) and every scene in play.scenes {
+        said_of(now, cover, scene.id)
+          == if has_lapsed(said, play) { none } else { said_of(was, cover, scene.id) }
+      }
+    }
+  }
 }
 
 // Forgets whatever is about an actor, a role or a scene that's no longer in the play.
@@ -176,15 +305,7 @@ pub fn Night.tidy(edit self, play: Play) {
   }
 
   claim every cover, _ in @knows { (old @knows).has(cover) }
-  claim every cover, said in old @knows {
-    if play.actors.has(cover.actor) and play.roles.has(cover.role) {
-      (said is :only(_) or @knows.get(cover) == said) and every scene in play.scenes {
-        if scene.has(cover.role) {
-          vouches_for(self, cover, scene.id) == vouches_for(old self, cover, scene.id)
-        }
-      }
-    }
-  }
+  claim remembers_who_knows_what(play, old self, self)
 
   @knows = still_known(@knows, play)
   @splits.retain((role, _) => play.roles.has(role))
@@ -195,8 +316,10 @@ pub fn Night.tidy(edit self, play: Play) {
 
 fn still_known(knows: Map<Cover, Knowledge>, play: Play) -> Map<Cover, Knowledge> {
   claim every cover: Cover {
-    result.get(cover)
-      == if knows.get(cover) is some(said) { said.within(play, cover) } else { none }
+    identical(
+      result.get(cover),
+      if knows.get(cover) is some(said) { said.within(play, cover) } else { none },
+    )
   }
 
   var kept = Map<Cover, Knowledge>()
@@ -206,8 +329,25 @@ fn still_known(knows: Map<Cover, Knowledge>, play: Play) -> Map<Cover, Knowledge
 
 // What's left of an answer, in the play as it now is.
 fn Knowledge.within(self, play: Play, cover: Cover) -> Knowledge? {
+  claim (result is none)
+    == (not play.actors.has(cover.actor)
+      or not play.roles.has(cover.role)
+      or has_lapsed(self, play))
+  claim if result is some(left) {
+    (left is :nothing) == (self is :nothing) and not has_lapsed(left, play)
+  }
+
+  claim if result is some(:by_scene(left)) and self is :by_scene(said) {
+    every id: SceneId {
+      left.get(id) == if has_scene(play.scenes, id) { said.get(id) } else { none }
+    }
+  }
+
   if not play.actors.has(cover.actor) or not play.roles.has(cover.role) { return none }
-  :only(ids) = self else return self
-  if not play.scenes.any(scene => scene.has(cover.role) and ids.has(scene.id)) { return none }
-  :only(ids.filter(id => has_scene(play.scenes, id)))
+  :by_scene(said) = self else return self
+
+  // It goes with the last scene that was known, or if none was, with the last that it's about.
+  has_yes = said.any((_, is_known) => is_known)
+  if not play.scenes.any(scene => said.get(scene.id) == has_yes) { return none }
+  :by_scene(said.filter((id, _) => has_scene(play.scenes, id)))
 }

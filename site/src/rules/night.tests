@@ -1,24 +1,25 @@
 import ./sample
 import ./sketch { actor, role, scene }
 
-test "ticking every scene of a role is the whole part, and ticking none is a no" {
+test "ticking every scene of a role is the whole part, and ticking none is a no to each" {
   play = sample.play()
   cover = Cover { actor: actor(play, "Wen"), role: role(play, "Swagman") }
   (yarn, billabong) = (scene(play, "The Swagman's Yarn"), scene(play, "The Billabong"))
-  var night = Night {}
-  night.answer_scenes(play, cover, [billabong])
-  expect night.knows[cover] == :only([billabong])
-  night.answer_scenes(play, cover, [billabong, yarn])
-  expect night.knows[cover] == :whole_part
-  night.answer_scenes(play, cover, [scene(play, "The Trial")])
-  expect night.knows[cover] == :nothing
+  var night = Night {}, whole = Night {}
+  night.answer_scenes(play, cover, [yarn, billabong], [billabong])
+  expect night.knows[cover] == :by_scene(Map.of_pairs([(yarn, false), (billabong, true)]))
+  night.answer_scenes(play, cover, [yarn, billabong], [billabong, yarn])
+  whole.answer(play, :knows(cover), true)
+  expect night == whole
+  night.answer_scenes(play, cover, [yarn, billabong], [scene(play, "The Trial")])
+  expect night.knows[cover] == :by_scene(Map.of_pairs([(yarn, false), (billabong, false)]))
 }
 
 test "ruling out the rest leaves alone the sick, the role's own actor and anyone who said yes" {
   play = sample.play()
   dot = role(play, "Dot")
   var night = Night { out: Set.of([actor(play, "Tom")]) }
-  night.answer(:knows(Cover { actor: actor(play, "Wen"), role: dot }), true)
+  night.answer(play, :knows(Cover { actor: actor(play, "Wen"), role: dot }), true)
   night.rule_out_the_rest(play, dot)
   expect night.knows
       .filter((_, said) => said is :nothing)
@@ -31,15 +32,15 @@ test "tidying forgets what was said about anything that has been removed" {
   (wen, dev, dot) = (actor(play, "Wen"), actor(play, "Dev"), role(play, "Dot"))
   (ghost, dance) = (role(play, "Ghost"), scene(play, "The Woolshed Dance"))
   var night = Night { out: Set.of([wen, actor(play, "Tom")]), kept: Set.of([dance]) }
-  night.answer(:knows(Cover { actor: wen, role: dot }), true)
-  night.answer(:knows(Cover { actor: dev, role: ghost }), true)
-  night.answer_scenes(play, Cover { actor: dev, role: dot }, [dance])
-  night.answer(:may_split(ghost), true)
-  night.answer(:may_split(dot), true)
+  night.answer(play, :knows(Cover { actor: wen, role: dot }), true)
+  night.answer(play, :knows(Cover { actor: dev, role: ghost }), true)
+  night.answer_scenes(play, Cover { actor: dev, role: dot }, play.scenes_with(dot), [dance])
+  night.answer(play, :may_split(ghost), true)
+  night.answer(play, :may_split(dot), true)
 
   play.remove_actor(wen)
   play.remove_role(ghost)
   play.remove_scene(dance)
   night.tidy(play)
-  expect night.decisions() == [:answer(:may_split(dot))] and night.out.size == 1
+  expect night.decisions() == [:split(dot)] and night.out.size == 1
 }

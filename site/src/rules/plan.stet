@@ -58,8 +58,7 @@ fn has_actor(play: Play, night: Night, casting: Casting, part: Part) -> Bool {
   actor = casting.cast.get(part) else return false
   if night.out.has(actor) or not play.actors.has(actor) { return false }
   if play.roles[part.role].usual_actor == actor { return true }
-  knowledge = night.knows.get(Cover { actor, role: part.role }) else return false
-  knowledge.covers(part.scene)
+  night.knows_scene(Cover { actor, role: part.role }, part.scene) == true
 }
 
 // Two entrances clash if they're too close, and share an actor or a costume but not both.

@@ -1,4 +1,3 @@
-import ./night { Knowledge }
 import ./sketch { actor, add_scene, role, scene }
 
 // Ann has just the 60 seconds of Song to get from the King into the Ghost.
@@ -29,8 +28,16 @@ fn recast(edit casting: Casting, play: Play, title: Str, role_name: Str, name: S
   casting.cast[Part { scene: scene(play, title), role: role(play, role_name) }] = actor(play, name)
 }
 
-fn teach(edit night: Night, play: Play, name: Str, role_name: Str, knowledge: Knowledge) {
-  night.knows[Cover { actor: actor(play, name), role: role(play, role_name) }] = knowledge
+// The actor knows the role in just the scene of this title, or else in all of them.
+fn teach(edit night: Night, play: Play, name: Str, role_name: Str, only: Str? = none) {
+  cover = Cover { actor: actor(play, name), role: role(play, role_name) }
+  all = play.scenes_with(cover.role)
+  night.answer_scenes(
+    play,
+    cover,
+    all,
+    all.filter(id => only is none or play.scene(id)?.title == only),
+  )
 }
 
 test "a change may take exactly the time there is, and not a second more" {
@@ -59,15 +66,15 @@ test "a cover has to be here, know the scene and be offstage" {
 
   recast(edit casting, play, "Court", "King", "Cy")
   recast(edit casting, play, "Crypt", "Ghost", "Cy")
-  teach(edit night, play, "Cy", "King", :whole_part)
+  teach(edit night, play, "Cy", "King")
   expect not passes(play, night, casting)
-  teach(edit night, play, "Cy", "Ghost", :only([scene(play, "Court")]))
+  teach(edit night, play, "Cy", "Ghost", only: "Court")
   expect not passes(play, night, casting)
-  teach(edit night, play, "Cy", "Ghost", :only([scene(play, "Crypt")]))
+  teach(edit night, play, "Cy", "Ghost", only: "Crypt")
   expect passes(play, night, casting)
 
   recast(edit casting, play, "Court", "King", "Bo")
-  teach(edit night, play, "Bo", "King", :whole_part)
+  teach(edit night, play, "Bo", "King")
   expect not passes(play, night, casting)
 }
 
@@ -75,7 +82,7 @@ test "a role is split only with approval" {
   play = haunting()
   var night = Night {}, casting = Casting.usual(play)
   recast(edit casting, play, "Song", "Fool", "Cy")
-  teach(edit night, play, "Cy", "Fool", :whole_part)
+  teach(edit night, play, "Cy", "Fool")
   expect not passes(play, night, casting)
   night.splits[role(play, "Fool")] = false
   expect not passes(play, night, casting)
@@ -91,7 +98,7 @@ fn handing_over(change: Int, cuts: [Str]) -> Bool {
   add_scene(edit play, "Crypt", "2", ["King 0:05-2:00"])
   var night = Night {}, casting = cutting(play, cuts)
   recast(edit casting, play, "Court", "King", "Cy")
-  teach(edit night, play, "Cy", "King", :whole_part)
+  teach(edit night, play, "Cy", "King")
   night.splits[role(play, "King")] = true
   passes(play, night, casting)
 }

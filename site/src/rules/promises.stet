@@ -35,8 +35,7 @@ pub spec fn is_fully_cast(play: Play, night: Night, casting: Casting) -> Bool {
 spec fn knows(play: Play, night: Night, actor: ActorId, scene: Scene, entrance: Entrance) -> Bool {
   said = night.knows.get(Cover { actor, role: entrance.role })
   play.roles.get(entrance.role)?.usual_actor == actor
-    or said is some(:whole_part)
-    or (said is some(:only(scenes)) and scenes.has(scene.id))
+    or (said is some(:by_scene(scenes)) and scenes.get(scene.id) == true)
 }
 
 // Whenever an actor comes on in one role, and then or later in another, they're off for at least

@@ -1,14 +1,18 @@
 // All that the stage manager can tell the page about tonight, and what each remark means.
-import ./night { Cover, Decision, Night, Question, has_no_empty_answer, vouches_for }
-import ./play { ActorId, Play, RoleId, SceneId }
+import ./night {
+  Cover, Decision, Night, Question, could_be_asked, has_no_empty_answer, is_in_any, is_ruled_out,
+  said_of,
+}
+import ./play { ActorId, Play, RoleId, Scene, SceneId }
 
 pub type Remark =
   | is_out(ActorId)
   | is_back(ActorId)
   | new_night
   | answer(Question, is_yes: Bool)
-  | only_scenes(Cover, List<SceneId>)
+  | only_scenes(Cover, asked: List<SceneId>, ticked: List<SceneId>)
   | nobody_else(RoleId)
+  | nobody_else_in(RoleId, List<SceneId>)
   | keep(SceneId)
   | take_back(Decision)
   | forget_all
@@ -27,9 +31,10 @@ pub fn after(play: Play, was: Night, remark: Remark) -> Night {
     :is_out(actor) => _ = night.out.add(actor)
     :is_back(actor) => night.mark_well(actor)
     :new_night => night.start_another()
-    :answer(question, is_yes) => night.answer(question, is_yes)
-    :only_scenes(cover, ticked) => night.answer_scenes(play, cover, ticked)
+    :answer(question, is_yes) => night.answer(play, question, is_yes)
+    :only_scenes(cover, asked, ticked) => night.answer_scenes(play, cover, asked, ticked)
     :nobody_else(role) => night.rule_out_the_rest(play, role)
+    :nobody_else_in(role, scenes) => night.rule_out_the_rest_in(play, role, scenes)
     :keep(scene) => _ = night.kept.add(scene)
     :take_back(decision) => night.take_back(decision)
     :forget_all => night = Night { out: night.out }
@@ -49,11 +54,9 @@ pub spec fn records_who_is_out(play: Play, was: Night, remark: Remark, now: Nigh
 pub spec fn records_who_knows_what(play: Play, was: Night, remark: Remark, now: Night) -> Bool {
   every cover: Cover {
     if play.actors.has(cover.actor) and play.roles.has(cover.role) {
-      now.knows.has(cover) == is_answered_after(play, was, remark, cover)
+      is_ruled_out(now, cover) == is_ruled_out_after(play, was, remark, cover)
         and every scene in play.scenes {
-          if scene.has(cover.role) {
-            vouches_for(now, cover, scene.id) == is_known_after(was, remark, cover, scene.id)
-          }
+          said_of(now, cover, scene.id) == said_after(play, was, remark, cover, scene)
         }
     }
   }
@@ -79,7 +82,7 @@ spec fn is_out_after(was: Night, remark: Remark, actor: ActorId) -> Bool {
 spec fn split_after(was: Night, remark: Remark, role: RoleId) -> Bool? {
   match remark {
     :answer(:may_split(which), is_yes) if which == role => is_yes
-    :take_back(:answer(:may_split(which))) if which == role => none
+    :take_back(:split(which)) if which == role => none
     :forget_all => none
     else => was.splits.get(role)
   }
@@ -94,23 +97,37 @@ spec fn is_kept_after(was: Night, remark: Remark, scene: SceneId) -> Bool {
   }
 }
 
-spec fn is_answered_after(play: Play, was: Night, remark: Remark, cover: Cover) -> Bool {
+spec fn is_ruled_out_after(play: Play, was: Night, remark: Remark, cover: Cover) -> Bool {
   match remark {
-    :answer(:knows(which), _) | :only_scenes(which, _) if which == cover => true
-    :nobody_else(role) if role == cover.role => was.knows.has(cover)
-      or not (was.out.has(cover.actor) or play.roles.get(role)?.usual_actor == cover.actor)
-    :take_back(:answer(:knows(which))) if which == cover => false
+    :answer(:knows(which), false) if which == cover => true
+    :answer(:knows(which), true) if which == cover and play.scenes.any(it => it.has(cover.role)) =>
+      false
+    :answer(:knows_scenes(which, asked), _) | :only_scenes(which, asked, _)
+      if which == cover and is_in_any(play, cover.role, asked) => false
+    :nobody_else(role) if could_be_asked(was, play, role, cover) and not was.knows.has(cover) =>
+      true
+    :take_back(:knowledge(which)) if which == cover => false
     :forget_all => false
-    else => was.knows.has(cover)
+    else => is_ruled_out(was, cover)
   }
 }
 
-spec fn is_known_after(was: Night, remark: Remark, cover: Cover, scene: SceneId) -> Bool {
+spec fn said_after(play: Play, was: Night, remark: Remark, cover: Cover, scene: Scene) -> Bool? {
+  (before, is_in_it) = (said_of(was, cover, scene.id), scene.has(cover.role))
   match remark {
-    :answer(:knows(which), is_yes) if which == cover => is_yes
-    :only_scenes(which, ticked) if which == cover => ticked.has(scene)
-    :take_back(:answer(:knows(which))) if which == cover => false
-    :forget_all => false
-    else => vouches_for(was, cover, scene)
+    :answer(:knows(which), false) if which == cover => false
+    :answer(:knows(which), true) if which == cover and is_in_it => true
+    :answer(:knows_scenes(which, asked), is_yes)
+      if which == cover and is_in_it and asked.has(scene.id) => is_yes
+    :only_scenes(which, asked, ticked) if which == cover and is_in_it and asked.has(scene.id) =>
+      ticked.has(scene.id)
+    :nobody_else(role) if could_be_asked(was, play, role, cover) and not was.knows.has(cover) =>
+      false
+    :nobody_else_in(role, asked)
+      if could_be_asked(was, play, role, cover) and is_in_it and asked.has(scene.id) =>
+        before else false
+    :take_back(:knowledge(which)) if which == cover => none
+    :forget_all => none
+    else => before
   }
 }

@@ -17,6 +17,14 @@ fn total_price(play: Play, night: Night, casting: Casting) -> Int {
     }
   }
 
+  for part, player in casting.cast {
+    if player != play.roles[part.role].usual_actor
+        and night.knows.get(Cover { actor: player, role: part.role }) is some(:by_scene(said))
+        and not said.has(part.scene) {
+      total += prices.new_scene
+    }
+  }
+
   total
 }
 
@@ -97,7 +105,7 @@ fn eased(play: Play, seconds: Int) -> Play {
 test "these plays include some that turn on one second, and some that lose a long chain" {
   set_time_limit(120s)
   var one_short = 0, exact = 0, long_chains = 0
-  for seed in 0..800 {
+  for seed in 0..1000 {
     (play, night) = serial_world(u32(seed))
     for outlook in Outlook.all { expect_cheapest(play, night, outlook) }
 

@@ -53,7 +53,12 @@ test "a costume that's only rushed to save trouble isn't blamed" {
     ("Flo", "Maid", ["One", "Two", "Three"].list()),
   ] {
     cover = Cover { actor: actor(play, name), role: role(play, part) }
-    night.answer_scenes(play, cover, titles.map(title => scene(play, title)))
+    night.answer_scenes(
+      play,
+      cover,
+      play.scenes_with(cover.role),
+      titles.map(title => scene(play, title)),
+    )
   }
 
   for part in ["Ghost", "Maid"] { night.rule_out_the_rest(play, role(play, part)) }

@@ -1,6 +1,6 @@
 // Decides what to ask next. It finds the best casting that the answers so far leave possible, and
 // asks about one thing that this takes on trust. Once it takes nothing on trust, it's tonight's.
-import ../rules/casting { Casting, appearances }
+import ../rules/casting { Casting, Share, appearances }
 import ../rules/night { Cover, Night, Question }
 import ../rules/plan { Plan }
 import ../rules/play { ActorId, Play, RoleId }
@@ -70,7 +70,7 @@ fn ask_about(play: Play, night: Night, casting: Casting, fallback: Plan?) -> Ste
   question = open.first() else return :ready(checked(play, night, casting))
 
   var hoped = copy night
-  for each in open { hoped.answer(each, true) }
+  for each in open { hoped.answer(play, each, true) }
   :asking(Asking {
     question,
     later: open[1..].list(),
@@ -82,16 +82,24 @@ fn ask_about(play: Play, night: Night, casting: Casting, fallback: Plan?) -> Ste
 // All that has to be true for this casting to work. The roles that have lost their actor come
 // first, the largest of them foremost, since a no there makes the rest pointless.
 fn assumptions(play: Play, night: Night, casting: Casting) -> List<Question> {
-  by_role = appearances(play, casting.cuts).group_by(it => it.part.role)
-  roles =
-    by_role.keys().sorted_by(role => (has_usual_actor(play, night, role), -play.stage_time(role)))
+  roles = Set.of(appearances(play, casting.cuts).map(it => it.part.role))
+    .keys()
+    .sorted_by(role => (has_usual_actor(play, night, role), -play.stage_time(role)))
 
   var found = List<Question>()
   for role in roles {
-    actors = Set.of(by_role[role].map(it => casting.cast[it.part]))
-    if actors.size > 1 { found.push(:may_split(role)) }
-    for actor in actors {
-      if actor != play.roles[role].usual_actor { found.push(:knows(Cover { actor, role })) }
+    shares = casting.shares(play, role)
+    if shares.size > 1 { found.push(:may_split(role)) }
+    for Share { actor, scenes, .. } in shares {
+      if actor == play.roles[role].usual_actor { continue }
+      cover = Cover { actor, role }
+      found.push(
+        if night.knows.has(cover) {
+          :knows_scenes(cover, night.unasked(cover, scenes))
+        } else {
+          :knows(cover)
+        }
+      )
     }
   }
 

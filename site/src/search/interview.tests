@@ -23,6 +23,7 @@ fn interview(play: Play, edit night: Night, truth: Night) -> Progress {
     :asking(asking) = progress.step else return progress
     match asking.question {
       :knows(cover) => night.knows[cover] = truth.knows[cover]
+      :knows_scenes(..) => panic("an answer left a scene out")
       :may_split(id) => night.splits[id] = truth.splits[id]
     }
   }
@@ -78,8 +79,8 @@ test "the missing actor's role is asked about before the ones that it displaces"
     and first.later == [knows(play, "Cy", "Doctor")]
   expect first.draft.casting.cuts.is_empty()
 
-  night.answer(first.question, true)
-  night.answer(first.later[0], true)
+  night.answer(play, first.question, true)
+  night.answer(play, first.later[0], true)
   :ready(plan) = next_step(play, night).step else panic("it isn't over")
   doctor = Part { scene: scene(play, "Rounds"), role: role(play, "Doctor") }
   expect plan.casting.cast[doctor] == actor(play, "Cy")

@@ -51,7 +51,7 @@ test "a large play is recast without running out of effort, when half the answer
     progress = next_step(play, night)
     expect not progress.was_cut_short and progress.step is not :stuck(_)
     :asking(asking) = progress.step else break
-    night.answer(asking.question, rng.below(10) < 5)
+    night.answer(play, asking.question, rng.below(10) < 5)
   }
 }
 

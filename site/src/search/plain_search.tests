@@ -95,8 +95,7 @@ fn can_play(play: Play, night: Night, actor: ActorId, part: Part) -> Bool {
   said = night.knows.get(Cover { actor, role: part.role })
   not night.out.has(actor)
     and (play.roles[part.role].usual_actor == actor
-      or said is some(:whole_part)
-      or (said is some(:only(scenes)) and scenes.has(part.scene)))
+      or (said is some(:by_scene(scenes)) and scenes.get(part.scene) == true))
 }
 
 fn conflict(

@@ -62,8 +62,8 @@ fn anyone_but_the_first(play: Play, edit rng: random.Rng) -> Map<RoleId, ActorId
 fn yeses(play: Play, planted: Casting) -> Night {
   var night = Night { out: Set.of([play.actors.key_at(0)]) }
   for part, actor in planted.cast {
-    night.answer(:knows(Cover { actor, role: part.role }), true)
-    if planted.shares(play, part.role).size > 1 { night.answer(:may_split(part.role), true) }
+    night.answer(play, :knows(Cover { actor, role: part.role }), true)
+    if planted.shares(play, part.role).size > 1 { night.answer(play, :may_split(part.role), true) }
   }
 
   expect Plan.check(play, night, planted) is not none
@@ -91,7 +91,7 @@ test "the interview ends in a call sheet, though half the answers that aren't ne
   needed = yeses(play, planted)
   var night = Night { out: needed.out }
   while next_step(play, night).step is :asking(asking) {
-    night.answer(asking.question, needed.has_answered(asking.question) or rng.below(2) == 0)
+    night.answer(play, asking.question, needed.has_answered(asking.question) or rng.below(2) == 0)
   }
 
   expect next_step(play, night).step is :ready(_)

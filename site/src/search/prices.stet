@@ -11,5 +11,9 @@ pub const split = 30
 // What has been confirmed is preferred to what would have to be asked.
 pub const question = 6
 
+// This is for each scene that a cover's earlier answer didn't reach. Somebody who knows the rest of
+// a part is worth asking before somebody new.
+pub const new_scene = 1
+
 // A cut is worth two or three covers. It's better than turning the whole company upside down.
 pub fn cut(scene: Scene) -> Int { 60 + scene.length / 10 }

@@ -10,11 +10,13 @@ pub type Outlook = hopeful | confirmed_only
 
 // What goes to one actor as a piece: a whole role, or a stretch of one that may be split.
 // `prices` has what it costs to bring each actor into the role, or none if they can't take this.
+// `extras` has what this slot costs each of them on top of that.
 pub data Slot {
   role: Size,
   appearances: List<Appearance>,
   usual_actor: Size?,
   prices: List<Int?>,
+  extras: List<Int>,
   rivals: List<Size> = [],
 }
 
@@ -68,18 +70,31 @@ fn Puzzle.add_role(
   usual = play.roles[role].usual_actor
   price = prices.cover(play, role)
   for piece in pieces {
+    scenes = Set.of(piece.map(it => it.part.scene)).keys()
     to_join = @actors.map(actor => {
       if actor == usual { return some(0) }
       knowledge: read Knowledge? = night.knows.get(Cover { actor, role })
       match knowledge {
-        some(said) if piece.all(it => said.covers(it.part.scene)) => price
+        some(said) if scenes.all(scene => said.of_scene(scene) else (outlook is :hopeful)) => price
         none if outlook is :hopeful => price + prices.question
         else => none
       }
     })
 
+    extras = @actors.map(actor => {
+      cover = Cover { actor, role }
+      if actor == usual or not night.knows.has(cover) { return 0 }
+      prices.new_scene * night.unasked(cover, scenes).size
+    })
+
     usual_actor = @actors.find_where(actor => actor == usual)
-    @slots.push(Slot { role: @split_prices.size, appearances: piece, usual_actor, prices: to_join })
+    @slots.push(Slot {
+      role: @split_prices.size,
+      appearances: piece,
+      usual_actor,
+      prices: to_join,
+      extras,
+    })
   }
 
   @split_prices.push(if approval is none { prices.split + prices.question } else { prices.split })

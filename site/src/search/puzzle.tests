@@ -42,7 +42,7 @@ test "a cover costs less once it's confirmed, and is ruled out by a no" {
   var night = without(["Bo"])
   expect puzzle_for(night, :hopeful).slots[0].prices == [some(41), some(0)]
   expect puzzle_for(night, :confirmed_only).slots[0].prices == [none, some(0)]
-  night.knows[cover] = :whole_part
+  night.answer(duel(), :knows(cover), true)
   expect puzzle_for(night, :confirmed_only).slots[0].prices == [some(35), some(0)]
   night.knows[cover] = :nothing
   expect puzzle_for(night, :hopeful).slots[0].prices == [none, some(0)]

@@ -154,8 +154,9 @@ fn Search.price(self, puzzle: Puzzle, at: Size, actor: Size) -> Int? {
   slot = puzzle.slots[at]
   to_join = try slot.prices[actor]
   players = @players[slot.role]
-  if players.is_empty() { return to_join }
-  if players.has(actor) { 0 } else { to_join + puzzle.split_prices[slot.role] }
+  extra = slot.extras[actor]
+  if players.is_empty() { return extra + to_join }
+  if players.has(actor) { extra } else { extra + to_join + puzzle.split_prices[slot.role] }
 }
 
 // The actors who could take a slot, with their prices. Those who would have to give up nothing come

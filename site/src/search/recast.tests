@@ -10,6 +10,7 @@ fn total_price(puzzle: Puzzle, holders: [Size]) -> Int? {
   for at, slot in puzzle.slots {
     price = try slot.prices[holders[at]]
     if slot.rivals.any(rival => holders[rival] == holders[at]) { return none }
+    total += slot.extras[holders[at]]
     if seen.has((slot.role, holders[at])) { continue }
     if seen.any(it => it.0 == slot.role) { total += puzzle.split_prices[slot.role] }
     total += price
@@ -51,7 +52,7 @@ test "the usual actor of a split role gives up only the scenes that they have to
   }
 
   for (name, part) in [("Bo", "Queen"), ("Cy", "Page")] {
-    night.knows[Cover { actor: actor(play, name), role: role(play, part) }] = :whole_part
+    night.answer(play, :knows(Cover { actor: actor(play, name), role: role(play, part) }), true)
   }
 
   puzzle = Puzzle(play, night, :confirmed_only, appearances(play, Set()))

@@ -41,8 +41,17 @@ test "however the play is rewritten, a cover goes on only in scenes that they sa
       :asking(asking) => {
         if asking.fallback is some(plan) { expect_only_known_scenes(plan, notes) }
         is_yes = rng.below(4) > 0
-        if asking.question is :knows(cover) {
-          for scene in book.play.scenes_with(cover.role) { notes[(cover, scene)] = is_yes }
+        match asking.question {
+          :knows(cover) => for scene in book.play.scenes_with(cover.role) {
+            notes[(cover, scene)] = is_yes
+          }
+          :knows_scenes(cover, scenes) => for scene in scenes {
+            // It's new to them, and the draft has them in it.
+            expect notes.get((cover, scene)) != true
+            expect asking.draft.casting.actor(scene, cover.role) == cover.actor
+            notes[(cover, scene)] = is_yes
+          }
+          :may_split(_) => {}
         }
 
         book.hear(:answer(asking.question, is_yes))

@@ -79,7 +79,7 @@ pub fn shared_world(seed: u32) -> (Play, Night) {
     surest = play.scenes.map(scene => (scene.id, actors[1 + rng.below(3)]))
     for actor in actors[1..] {
       known = surest.filter(it => it.1 == actor or rng.below(4) == 0).map(it => it.0)
-      night.answer_scenes(play, Cover { actor, role }, known)
+      night.answer_scenes(play, Cover { actor, role }, play.scenes_with(role), known)
     }
   }
 
@@ -142,14 +142,21 @@ fn some_night(play: Play, edit rng: random.Rng) -> Night {
     if rng.below(8) == 0 { night.kept.add(scene.id) }
   }
 
+  // Some of the answers were given before their role had all its scenes.
+  for _, edit knowledge in night.knows {
+    if edit knowledge is :by_scene(said) and rng.below(3) == 0 {
+      said.retain((_, _) => rng.below(3) > 0)
+    }
+  }
+
   night
 }
 
 pub fn some_knowledge(play: Play, edit rng: random.Rng) -> Knowledge {
   match rng.below(3) {
-    0 => :whole_part
+    0 => :by_scene(Map.of(play.scenes, scene => (scene.id, true)))
     1 => :nothing
-    else => :only(play.scenes.filter(_ => rng.below(2) == 0).map(scene => scene.id))
+    else => :by_scene(Map.of(play.scenes, scene => (scene.id, rng.below(2) == 0)))
   }
 }
 
@@ -158,7 +165,10 @@ pub fn with_every_yes(play: Play, night: Night) -> Night {
   for role, _ in play.roles {
     _ = hoped.splits.get_or_insert(role, true)
     for actor, _ in play.actors {
-      _ = hoped.knows.get_or_insert(Cover { actor, role }, :whole_part)
+      if edit hoped.knows.get_or_insert(Cover { actor, role }, :by_scene(Map()))
+          is :by_scene(said) {
+        for scene in play.scenes { _ = said.get_or_insert(scene.id, true) }
+      }
     }
   }
 

@@ -11,7 +11,7 @@ import ./prompter
 fn finished(play: Play, take night: Night) -> Plan? {
   loop {
     match next_step(play, night).step {
-      :asking(asking) => night.answer(asking.question, true)
+      :asking(asking) => night.answer(play, asking.question, true)
       :ready(plan) => return plan
       :stuck(_) => return none
     }

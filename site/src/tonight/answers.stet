@@ -1,7 +1,7 @@
 // Everything that has been said so far, any of which can be taken back.
 import icons { Icon }
 import ../desk
-import ../rules/night { Decision, Night }
+import ../rules/night { Cover, Decision, Night }
 import ../rules/play { Play }
 import ../words
 
@@ -23,7 +23,7 @@ pub view DecisionList(decisions: List<Decision>) {
   <ul>
     for decision in decisions key decision {
       said = sentence(desk.play, desk.night, decision)
-      <li class.refusal={desk.night.is_refusal(decision)}>
+      <li class.refusal={desk.night.is_refusal(desk.play, decision)}>
         {said}
         <button
           class="ghost icon small"
@@ -40,15 +40,27 @@ pub view DecisionList(decisions: List<Decision>) {
 
 fn sentence(play: Play, night: Night, decision: Decision) -> Text {
   match decision {
-    :answer(:knows(cover)) => {
-      (actor, role) = (play.actors[cover.actor], play.roles[cover.role].name)
-      match night.knows[cover] {
-        :whole_part => "{actor} knows {role}"
-        :nothing => "{actor} doesn't know {role}"
-        :only(scenes) => "{actor} knows {role} only in {words.scenes(play, scenes)}"
-      }
-    }
-    :answer(:may_split(role)) => "{play.roles[role].name} {if night.splits[role] { "may be split" } else { "keeps one actor" }}"
+    :knowledge(cover) => knowledge(play, night, cover)
+    :split(role) => "{play.roles[role].name} {if night.splits[role] { "may be split" } else { "keeps one actor" }}"
     :keep(scene) => "Keep {words.heading(play, scene)}"
+  }
+}
+
+fn knowledge(play: Play, night: Night, cover: Cover) -> Text {
+  (actor, role) = (play.actors[cover.actor], play.roles[cover.role].name)
+  if night.knows[cover] is :nothing { return "{actor} doesn't know {role}" }
+
+  all = play.scenes_with(cover.role)
+  known = all.filter(scene => night.knows_scene(cover, scene) == true)
+  unknown = all.filter(scene => night.knows_scene(cover, scene) == false)
+  (yes, no) = (words.scenes(play, known), words.scenes(play, unknown))
+  is_complete = known.size + unknown.size == all.size
+  match (known.size, unknown.size) {
+    (0, 0) => "{actor} has been asked only about scenes that {role} is no longer in"
+    (0, _) => "{actor} doesn't know {role} in {no}"
+    (_, 0) if is_complete => "{actor} knows {role}"
+    (_, 0) => "{actor} knows {role} in {yes}"
+    _ if is_complete => "{actor} knows {role} only in {yes}"
+    else => "{actor} knows {role} in {yes}, but not in {no}"
   }
 }

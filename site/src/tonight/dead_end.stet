@@ -11,7 +11,7 @@ import ./answers { DecisionList }
 
 pub view DeadEnd(impasse: Impasse) {
   live obstacles = desk.night.decisions()
-    .filter(it => desk.night.is_refusal(it) and bears_on(it, impasse.bottleneck))
+    .filter(it => desk.night.is_refusal(desk.play, it) and bears_on(it, impasse.bottleneck))
   live has_given_up = impasse.bottleneck is none and desk.progress.was_cut_short
 
   <section class="stage dark dead-end">
@@ -38,8 +38,8 @@ pub view DeadEnd(impasse: Impasse) {
 fn bears_on(decision: Decision, bottleneck: Bottleneck?) -> Bool {
   found = bottleneck else return true
   match decision {
-    :answer(:knows(cover)) => found.roles.has(cover.role)
-    :answer(:may_split(role)) => found.roles.has(role)
+    :knowledge(cover) => found.roles.has(cover.role)
+    :split(role) => found.roles.has(role)
     :keep(_) => true
   }
 }

@@ -1,7 +1,9 @@
 // What's asked once a role has gained a scene.
-import test_tabs { BrowserTab, css }
+import json
+import test_tabs { BrowserTab, css, open_tab, wait }
 import ../ghost
-import ../steps { headline }
+import ../rules/sketch { add_scene }
+import ../steps { headline, rows, say_yes }
 
 with test_tabs
 
@@ -24,10 +26,140 @@ fn write_in(tab: BrowserTab, title: Str, is_optional: Bool = false) {
   tab.click("Tonight")
 }
 
+fn said(tab: BrowserTab) -> List<Text> { tab.texts(css(".answers li")) }
+
 test "a cover is asked about a new scene, also after a reload" {
   tab = with_bob_covering()
   write_in(tab, "Three")
   if each(false, true) { tab.reload() }
   expect headline(tab) == "Does Bob know the part of Ghost in scene 3, “Three”?"
   expect tab.count(css(".pencil .confirmed")) == 0
+  expect tab.count(css(".bar.is-cover")) == 2 and tab.count(css(".bar.is-asked")) == 1
+  expect said(tab) == ["Ann doesn't know Ghost", "Bob knows Ghost in scenes 1 and 2"]
+}
+
+test "after a yes they play it" {
+  tab = with_bob_covering()
+  write_in(tab, "Three")
+  if each(false, true) { tab.press("y") } else { say_yes(tab, 1) }
+  expect rows(tab, ".cast") == ["Ghost | Bob for Cy | 1, 2, 3"]
+    and said(tab)[1] == "Bob knows Ghost"
+}
+
+test "a no is a dead end if the scene is required" {
+  tab = with_bob_covering()
+  write_in(tab, "Three")
+  tab.click("No")
+  expect tab.texts(css(".why")) == ["Nobody is left to play Ghost, who is needed in scene 3."]
+  expect tab.texts(css(".obstacles li"))
+    == ["Ann doesn't know Ghost", "Bob knows Ghost only in scenes 1 and 2"]
+}
+
+test "if it's optional it's cut, and the old scenes are still known" {
+  tab = with_bob_covering()
+  write_in(tab, "Three", is_optional: true)
+  match each("No", "No, nor anyone else", "n") {
+    "n" => tab.press("n")
+    button => tab.click(button)
+  }
+
+  expect rows(tab, ".cast") == ["Ghost | Bob for Cy | 1, 2"]
+  expect tab.texts(css(".summary dd")) == ["4:00", "1", "0", "1"]
+
+  write_in(tab, "Four")
+  expect headline(tab) == "Does Bob know the part of Ghost in scene 4, “Four”?"
+  expect said(tab)[1] == "Bob knows Ghost in scenes 1 and 2, but not in scene 3"
+}
+
+test "several new scenes are one question, and can be ticked one by one" {
+  tab = with_bob_covering()
+  for title in ["Three", "Four"] { write_in(tab, title, is_optional: true) }
+  expect headline(tab) == "Does Bob know the part of Ghost in scenes 3 and 4, “Three” and “Four”?"
+  tab.click("Only some scenes")
+  expect tab.texts(css("fieldset label")) == ["3. Three", "4. Four"]
+  tab.click(css("label", text: "4. Four"))
+  tab.click("Just those")
+  expect rows(tab, ".cast") == ["Ghost | Bob for Cy | 1, 2, 4"]
+}
+
+test "a yes to a new scene doesn't undo a no to an old one" {
+  tab = ghost.without_cy(ghost.play(is_optional: true))
+  ghost.reply(tab, "Ann", "1. One")
+  ghost.reply(tab, "Bob", "No")
+  write_in(tab, "Three")
+  expect headline(tab) == "Does Ann know the part of Ghost in scene 3, “Three”?"
+  say_yes(tab, 1)
+  expect rows(tab, ".cast") == ["Ghost | Ann for Cy | 1, 3"]
+}
+
+test "that nobody else knows a new scene says nothing of the rest of the part" {
+  tab = ghost.without_cy(ghost.play())
+  ghost.reply(tab, "Ann", "Yes, all of it")
+  write_in(tab, "Three", is_optional: true)
+  tab.click("No, nor anyone else")
+  wait(1s)
+  expect said(tab)
+    == ["Ann knows Ghost only in scenes 1 and 2", "Bob doesn't know Ghost in scene 3"]
+  expect headline(tab) == "The show goes on."
+
+  tab.click("Someone else too")
+  tab.click(css("[role=menuitem]", text: "Ann"))
+  expect headline(tab) == "Does Bob know the part of Ghost in scenes 1 and 2, “One” and “Two”?"
+}
+
+test "a role that's written into an old scene is asked about there, and only the first time" {
+  var play = ghost.play()
+  add_scene(edit play, "Storm", "1", [])
+  tab = ghost.without_cy(play)
+  ghost.reply(tab, "Ann", "Yes, all of it")
+  for time in 0..2 {
+    for control in ["The play", "Edit Storm", "Add an entrance"] { tab.click(control) }
+    tab.type("Role 1", "Ghost")
+    for control in ["Save", "Tonight"] { tab.click(control) }
+    if time == 0 {
+      expect headline(tab) == "Does Ann know the part of Ghost in scene 3, “Storm”?"
+      say_yes(tab, 1)
+    }
+
+    expect rows(tab, ".cast") == ["Ghost | Ann for Cy | 1, 2, 3"]
+    for control in ["The play", "Edit Storm", "Remove entrance 1", "Save"] { tab.click(control) }
+  }
+}
+
+test "renaming, retiming and reordering ask nothing again" {
+  tab = with_bob_covering()
+  tab.click("The play")
+  for (form, field, text) in [
+    ("Edit Bob", "Name", "Rob"),
+    ("Edit Ghost", "Name", "Spectre"),
+    ("Edit Two", "Length", "3:00"),
+  ] {
+    tab.click(form)
+    tab.type(field, text)
+    tab.click("Save")
+  }
+
+  tab.focus(css(".scene-list li:first-child > button"))
+  for key in ["space", "down", "space"] { tab.press(key) }
+  tab.click("Tonight")
+  expect tab.texts(css(".cue-card li"))
+    == ["0:00 – 3:00 Spectre 1. Two", "3:00 – 5:00 Spectre 2. One"]
+  expect rows(tab, ".cast") == ["Spectre | Rob for Cy | 1, 2"] and rows(tab, ".handovers") == []
+}
+
+test "an answer that an earlier release stored counts for the scenes that the role had then" {
+  play = ghost.play(is_optional: true)
+  (stored, scenes) = each((`"whole_part"`, "1, 2"), (`{"only":[5]}`, "1"))
+  knows = `[[{"actor":1,"role":4},"nothing"],[{"actor":2,"role":4},?]]`.replace("?", stored)
+  tab = open_tab("/")
+  night = "\{\"out\":[3],\"knows\":{knows}}"
+  tab.store(:local, "prompt-book", "\{\"play\":{json.encode(play)},\"night\":{night}}")
+  tab.reload()
+  expect rows(tab, ".cast") == ["Ghost | Bob for Cy | {scenes}"]
+
+  write_in(tab, "Three")
+  tab.reload()
+  expect headline(tab) == "Does Bob know the part of Ghost in scene 3, “Three”?"
+  tab.click("Yes, all of it")
+  expect rows(tab, ".cast") == ["Ghost | Bob for Cy | {scenes}, 3"]
 }

@@ -16,7 +16,8 @@ pub view Pencil(asking: Asking) {
     </header>
     <ul>
       for share in @casting.covers(@play) key (share.actor, share.role) {
-        is_confirmed = desk.night.knows.has(Cover { actor: share.actor, role: share.role })
+        cover = Cover { actor: share.actor, role: share.role }
+        is_confirmed = desk.night.unasked(cover, share.scenes).is_empty()
         <li class.confirmed={is_confirmed}>
           if is_confirmed {
             <Icon name={icons.check} aria-label="Confirmed"/>

@@ -3,6 +3,7 @@ import icons { Icon }
 import ../desk
 import ../rules/night { Cover, Question }
 import ../rules/play { SceneId }
+import ../rules/remark { Remark }
 import ../search/interview { Asking }
 import ../words
 import ./reasons
@@ -14,13 +15,21 @@ pub view QuestionCard(asking: Asking) {
 
   <section class="stage dark question">
     <p class="eyebrow">
-      if asking.question is :knows(cover) { "Ask {@play.actors[cover.actor]}" } else { "Your call" }
+      if asking.question.cover() is some(cover) {
+        "Ask {@play.actors[cover.actor]}"
+      } else {
+        "Your call"
+      }
     </p>
     <h2 id="now" tabindex="-1">
       match asking.question {
-        :knows(cover) => {
+        :knows(cover) | :knows_scenes(cover, _) => {
           "Does {@play.actors[cover.actor]} know the part of "
-          <em>{@play.roles[cover.role].name}</em> "?"
+          <em>{@play.roles[cover.role].name}</em>
+          if asking.question is :knows_scenes(_, scenes) {
+            " in {words.titled_scenes(@play, scenes)}"
+          }
+          "?"
         }
         :may_split(role) => {
           "May " <em>{@play.roles[role].name}</em> " be split between actors?"
@@ -32,7 +41,20 @@ pub view QuestionCard(asking: Asking) {
     </ul>
     // Each question gets new buttons, so that the second half of a double click is ignored.
     match asking.question {
-      :knows(cover) => <CoverReplies key={cover} cover={cover}/>
+      :knows(cover) => <CoverReplies
+        key={cover}
+        question={asking.question}
+        cover={cover}
+        scenes={@play.scenes_with(cover.role)}
+        nobody_else={:nobody_else(cover.role)}
+      />
+      :knows_scenes(cover, scenes) => <CoverReplies
+        key={asking.question}
+        question={asking.question}
+        cover={cover}
+        scenes={scenes}
+        nobody_else={:nobody_else_in(cover.role, scenes)}
+      />
       :may_split(role) => <div class="replies" key={role}>
         <button class="primary" aria-keyshortcuts="Y" on.click={answer(asking.question, true)}>
           "Yes, split it"
@@ -45,34 +67,35 @@ pub view QuestionCard(asking: Asking) {
   </section>
 }
 
-view CoverReplies(cover: Cover) {
+// `scenes` are the ones that the question is about.
+view CoverReplies(question: Question, cover: Cover, scenes: List<SceneId>, nobody_else: Remark) {
   var is_picking_scenes = false
 
   if @is_picking_scenes {
-    <ScenePicker cover={cover} on.cancel={@is_picking_scenes = false}/>
+    <ScenePicker cover={cover} scenes={scenes} on.cancel={@is_picking_scenes = false}/>
   } else {
     <div class="replies">
-      <button class="primary" aria-keyshortcuts="Y" on.click={answer(:knows(cover), true)}>
+      <button class="primary" aria-keyshortcuts="Y" on.click={answer(question, true)}>
         <Icon name={icons.check}/>"Yes, all of it"
       </button>
-      <button aria-keyshortcuts="N" on.click={answer(:knows(cover), false)}>
+      <button aria-keyshortcuts="N" on.click={answer(question, false)}>
         <Icon name={icons.x}/>"No"
       </button>
-      if desk.play.scenes_with(cover.role).size > 1 {
+      if scenes.size > 1 {
         <button on.click={@is_picking_scenes = true}>"Only some scenes"</button>
       }
-      <button on.click={desk.say(:nobody_else(cover.role))}>"No, nor anyone else"</button>
+      <button on.click={desk.say(nobody_else)}>"No, nor anyone else"</button>
     </div>
   }
 }
 
-view ScenePicker(cover: Cover, on.cancel) {
+view ScenePicker(cover: Cover, scenes: List<SceneId>, on.cancel) {
   var known = Set<SceneId>()
 
-  <form on.submit={desk.say(:only_scenes(cover, @known.keys()))}>
+  <form on.submit={desk.say(:only_scenes(cover, scenes, @known.keys()))}>
     <fieldset>
       <legend>"Which scenes does {desk.play.actors[cover.actor]} know?"</legend>
-      for at, scene in desk.play.scenes_with(cover.role) key scene {
+      for at, scene in scenes key scene {
         <label>
           <input
             type="checkbox"

@@ -9,7 +9,7 @@ import ../words
 
 pub fn behind(question: Question, draft: Plan) -> List<Text> {
   match question {
-    :knows(cover) => [
+    :knows(cover) | :knows_scenes(cover, _) => [
       "{vacancy(draft, cover.role)} {workload(draft.play, draft.casting, cover)}",
       availability(draft.play, draft.casting, cover.actor),
     ] + closest_change(draft.play, draft.casting, cover)
