@@ -48,6 +48,15 @@ pub proof fn the_sick_stay_in_bed(plan: Plan, actor: ActorId, role: RoleId, seco
   claim not is_on_stage(plan, actor, role, second)
 }
 
+// An audience that has paid sees somebody.
+pub proof fn somebody_comes_on(plan: Plan) {
+  claim any scene in plan.play.scenes {
+    is_played(plan.casting, scene) and any entrance in scene.entrances {
+      entrance.on < entrance.off and plan.casting.cast.has(Part { scene: scene.id, role: entrance.role })
+    }
+  }
+}
+
 // However long a chain of scenes that each need the next, if the first is played then so is the
 // last.
 pub proof fn no_thread_is_lost(plan: Plan, chain: [Scene]) {

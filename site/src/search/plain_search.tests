@@ -31,6 +31,7 @@ pub fn lowest_price(
 }
 
 fn may_cut(play: Play, night: Night, casting: Casting) -> Bool {
+  if stays(play, casting, []).is_empty() { return false }
   play.scenes.all(scene => if casting.cuts.has(scene.id) {
     scene.is_optional and not night.kept.has(scene.id)
   } else {
