@@ -4,7 +4,7 @@ import ./casting { Casting, Part, running_time }
 import ./night { Cover, Night }
 import ./play { Play }
 import ./promises {
-  cuts_only_what_can_go, hands_over_in_time, is_fully_cast, leaves_time_between,
+  cuts_only_what_can_go, hands_over_in_time, is_fully_cast, leaves_something_to_play, leaves_time_between,
   leaves_time_to_change, leaves_time_to_hand_over, splits_only_if_approved,
 }
 
@@ -14,6 +14,7 @@ pub type Plan { pub readonly play: Play, pub readonly night: Night, pub readonly
   claim leaves_time_to_hand_over(@play, @casting)
   claim splits_only_if_approved(@play, @night, @casting)
   claim cuts_only_what_can_go(@play, @night, @casting)
+  claim leaves_something_to_play(@play, @casting)
 
 pub fn Plan.check(play: Play, night: Night, casting: Casting) -> Plan? {
   // It refuses nothing that keeps the rules.
@@ -22,12 +23,14 @@ pub fn Plan.check(play: Play, night: Night, casting: Casting) -> Plan? {
       and leaves_time_to_change(play, casting)
       and leaves_time_to_hand_over(play, casting)
       and splits_only_if_approved(play, night, casting)
-      and cuts_only_what_can_go(play, night, casting))
+      and cuts_only_what_can_go(play, night, casting)
+      and leaves_something_to_play(play, casting))
   claim if result is some(plan) {
     plan.play == play and plan.night == night and plan.casting == casting
   }
 
   is_sound = are_cuts_allowed(play, night, casting)
+    and play.scenes.any(scene => not scene.is_interval() and not casting.cuts.has(scene.id))
     and is_cast(play, night, casting)
     and not has_clash(play, casting)
     and not has_unapproved_split(play, night, casting)

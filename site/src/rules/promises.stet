@@ -118,3 +118,8 @@ pub spec fn cuts_only_what_can_go(play: Play, night: Night, casting: Casting) ->
     }
   }
 }
+
+// At least one scene with somebody in it is played.
+pub spec fn leaves_something_to_play(play: Play, casting: Casting) -> Bool {
+  any scene in play.scenes { is_played(casting, scene) and scene.entrances.size > 0 }
+}

@@ -18,7 +18,9 @@ pub fn best_casting(
   spares: [RoleId] = [],
 ) -> Casting? {
   var search = Search { play, night, outlook, spares, effort }
-  search.explore(Set(), cuttable(play, night))
+
+  // Cutting an interval never helps, so one goes only along with a scene that it depends on.
+  search.explore(Set(), cuttable(play, night).filter(id => play.scene(id)?.is_interval() == false))
   effort = search.effort
   search.best
 }
@@ -84,6 +86,7 @@ type Search {
 // Tries these cuts, and then these along with some of the `undecided` scenes.
 fn Search.explore(edit self, cuts: Set<SceneId>, undecided: [SceneId]) {
   puzzle = puzzle_without(@play, @night, @outlook, @spares, cuts, [])
+  if puzzle.slots.is_empty() { return }  // Nothing is left to play.
   if @improve(puzzle, cuts, 0) is some(found) {
     @best = Casting { cuts, cast: puzzle.cast(found.holders) }
     @lowest_price = @price_of(cuts) + found.price

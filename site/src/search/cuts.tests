@@ -105,7 +105,7 @@ fn eased(play: Play, seconds: Int) -> Play {
 test "these plays include some that turn on one second, and some that lose a long chain" {
   set_time_limit(120s)
   var one_short = 0, exact = 0, long_chains = 0
-  for seed in 0..1000 {
+  for seed in 0..1600 {
     (play, night) = serial_world(u32(seed))
     for outlook in Outlook.all { expect_cheapest(play, night, outlook) }
 

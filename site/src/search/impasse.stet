@@ -7,15 +7,24 @@ import ./bottleneck { Bottleneck }
 import ./cuts
 import ./recast { Effort }
 
-// The show could go on if the `handovers` had more time. There may be no simple reason at all.
-pub data Impasse { bottleneck: Bottleneck? = none, handovers: List<Handover> = [] }
+// The show could go on if the `handovers` had more time. If it `would_be_empty`, the only way left
+// is to cut every scene that has somebody in it. There may be no simple reason at all.
+pub data Impasse {
+  bottleneck: Bottleneck? = none,
+  handovers: List<Handover> = [],
+  would_be_empty: Bool = false,
+}
 
 // A search that `was_cut_short` may have missed a casting, so then only a bottleneck is certain.
 pub fn explain(play: Play, night: Night, was_cut_short: Bool, steps: Int) -> Impasse {
   bottleneck = cuts.unavoidable_bottleneck(play, night)
   if bottleneck is not none or was_cut_short { return Impasse { bottleneck } }
   var effort = Effort { steps_left: steps, is_hasty: true }
-  Impasse { handovers: in_the_way(play, night, edit effort) }
+  cuttable = cuts.cuttable(play, night)
+  Impasse {
+    handovers: in_the_way(play, night, edit effort),
+    would_be_empty: play.scenes.all(scene => scene.is_interval() or cuttable.has(scene.id)),
+  }
 }
 
 fn in_the_way(play: Play, night: Night, edit effort: Effort) -> List<Handover> {

@@ -67,3 +67,15 @@ test "a costume that's only rushed to save trouble isn't blamed" {
   expect rushed(play, night, play.roles.keys(), edit effort)?.size == 2
   expect roles_in(explain(play, night, false, 10_000).handovers) == [role(play, "Ghost")]
 }
+
+test "a long play with many optional pauses is found to have nothing left, and isn't given up on" {
+  var play = sketch.company("Revue", [("Ann", [("Host", 0)]), ("Bo", [])])
+  for at in 0..20 {
+    add_scene(edit play, "Sketch {at}", "2", ["Host"], is_optional: true)
+    add_scene(edit play, "Pause {at}", "3", [], is_optional: true)
+  }
+
+  var night = Night { out: Set.of([actor(play, "Ann")]) }
+  night.rule_out_the_rest(play, role(play, "Host"))
+  expect next_step(play, night).step == :stuck(Impasse { would_be_empty: true })
+}

@@ -46,11 +46,27 @@ fn bears_on(decision: Decision, bottleneck: Bottleneck?) -> Bool {
 
 fn explain(play: Play, impasse: Impasse) -> Text {
   if impasse.bottleneck is some(found) { return shortage(play, found) }
-  if impasse.handovers.is_empty() {
+  var reasons = List<Text>()
+  if impasse.would_be_empty {
+    reasons.push(
+      if play.scenes.all(scene => scene.is_interval()) {
+        "No scene has anybody in it, so nothing would be left to play."
+      } else {
+        "Every scene with somebody in it would have to be cut, so nothing would be left to play."
+      }
+    )
+  }
+
+  if not impasse.handovers.is_empty() {
+    reasons.push("All that's in the way is a costume handover.")
+    reasons.append(impasse.handovers.map(it => rush(play, it)))
+  }
+
+  if reasons.is_empty() {
     return "However the roles are shared out, somebody would be in two places at once or short of time to change."
   }
 
-  "All that's in the way is a costume handover. {impasse.handovers.map(it => rush(play, it)).join(" ")}"
+  reasons.join(" ")
 }
 
 fn rush(play: Play, handover: Handover) -> Text {

@@ -1,6 +1,8 @@
 // Cuts have to leave something to play.
 import test_tabs { css }
 import ../ghost
+import ../rules/play { Scene }
+import ../rules/sketch { add_scene }
 import ../steps { headline }
 
 with test_tabs
@@ -24,4 +26,24 @@ test "one scene is enough" {
   ghost.reply(tab, "Bob", "No")
   expect tab.texts(css(".cuts li div")) == ["2. Two 2 min"]
   expect tab.texts(css(".summary dd")) == ["2:00", "1", "0", "1"]
+}
+
+test "a play with nobody in any scene doesn't go on either" {
+  var play = sketch.company("Blank", [("Ann", []), ("Cy", [])])
+  if each(false, true) { add_scene(edit play, "Interval", "15", []) }
+  expect ghost.without_cy(play).texts(css(".why"))
+    == ["No scene has anybody in it, so nothing would be left to play."]
+}
+
+test "if it's for want of time for a handover, the dead end says both" {
+  var play = ghost.play(is_optional: true)
+  for at in 0..2 {
+    play.save_scene(Scene { ..play.scenes[at], needs: [play.scenes[1 - at].id] })
+  }
+
+  tab = ghost.without_cy(play)
+  ghost.reply(tab, "Ann", "1. One")
+  ghost.reply(tab, "Bob", "2. Two")
+  expect tab.has_text(css(".why"), "nothing would be left to play")
+  expect tab.has_text(css(".why"), "Ghost's costume needs 5 min")
 }
