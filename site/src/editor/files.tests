@@ -57,6 +57,19 @@ test "such a copy that an earlier version let in is kept, with its other depende
   expect tab.texts(css(".depends")) == [5, 1, 3, 4, 9].map(number => "Depends on scene {number}")
 }
 
+test "a copy with two actors or two roles of one name is refused, and the name is given" {
+  (name, twin, kind) = each(("Dev", "Marg", "actors"), ("Dot", "Ghost", "roles"))
+  tab = without("Tom")
+  say_yes(tab, 1)
+  tab.click("The play")
+  tab.click("Save a copy")
+  before = tab.stored(:local, "prompt-book")
+  open_file(tab, tab.downloads()[0].text().replace("\"{name}\"", "\"{twin}\""))
+  expect not tab.is_visible("Replace it")
+  expect tab.is_visible("That copy wasn't opened, since it has two {kind} called “{twin}”.")
+  expect tab.stored(:local, "prompt-book") == before
+}
+
 test "a copy that has run out of ids can still be added to, and outlasts a reload" {
   tab = open_editor()
   next_id = Int.max_value() - each(0, 1)
