@@ -70,6 +70,42 @@ test "a copy with two actors or two roles of one name is refused, and the name i
   expect tab.stored(:local, "prompt-book") == before
 }
 
+test "a copy opens just when the forms would have taken its names" {
+  set_time_limit(120s)
+  (was, name) = each(
+    ("Wen", "marg"),
+    ("Marg", " WEN "),
+    ("Dev", "Zoe\u{308}"),
+    ("Dev", "Zoe"),
+    ("Dev", "Ghost"),
+    ("Telegraph Boy", "nell quill"),
+    ("Dot", "Ghost\u{a0}"),
+    ("Dot", "Ghosts"),
+    ("Dot", "Marg"),
+  )
+
+  text = json.encode(sample.play()).replace(`"Tom"`, `"Zoë"`)
+  tab = open_editor()
+  open_file(tab, text)
+  tab.click("Replace it")
+  tab.click("Edit {was}")
+  tab.type("Name", name)
+  tab.click("Save")
+  is_taken = tab.count(css("dialog")) == 0
+  if not is_taken { tab.click("Cancel") }
+
+  open_file(tab, text.replace("\"{was}\"", "\"{name}\""))
+  expect tab.is_visible("Replace it") == is_taken
+}
+
+test "a play with two of one name that's already in the browser still loads" {
+  tab = open_tab("/")
+  play = json.encode(sample.play()).replace(`"Dev"`, `"Marg"`)
+  tab.store(:local, "prompt-book", "\{\"play\":{play}}")
+  tab.reload()
+  expect tab.texts(css(".roll-call li strong"))[..3] == ["Marg", "Marg", "Priya"]
+}
+
 test "a copy that has run out of ids can still be added to, and outlasts a reload" {
   tab = open_editor()
   next_id = Int.max_value() - each(0, 1)
