@@ -9,6 +9,7 @@ import widgets/toasts
 import ../desk
 import ../rules/play { Play }
 import ../rules/sample
+import ./form { twin_of }
 
 pub view FileButtons() {
   <button on.click={download()}><Icon name={icons.download}/>"Save a copy"</button>
@@ -33,11 +34,28 @@ fn download() {
 action open(file: File) {
   queue if running
 
-  if json.try_decode<Play>(await Files.read_text(file) else "") is some(play) {
-    offer(play)
-  } else {
+  play = json.try_decode<Play>(await Files.read_text(file) else "") else {
     toasts.show("That file isn't a play that was saved from this page.", kind: :error)
+    return
   }
+
+  if twins_in(play) is some(twins) {
+    toasts.show("That copy wasn't opened, since it has {twins}.", kind: :error)
+  } else {
+    offer(play)
+  }
+}
+
+// Only editing the file can give two actors, or two roles, one name.
+fn twins_in(play: Play) -> Text? {
+  roles = play.roles.map((_, role) => role.name)
+  for (kind, names) in [("actors", play.actors.values()), ("roles", roles)] {
+    for at, name in names {
+      if twin_of(name, names[..at]) is some(twin) { return "two {kind} called “{twin}”" }
+    }
+  }
+
+  none
 }
 
 action offer(play: Play) {

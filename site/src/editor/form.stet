@@ -78,6 +78,11 @@ pub view FormDialog<F: Copy + Equal + Owned, T: Copy + Equal + Owned>(
 // A question has to make clear who it's about, so no two names may look alike.
 pub fn problem_with_name(name: Str, others: [Text]) -> Text? {
   if unicode.trim(name).is_empty() { return "Give a name." }
-  twin = try others.first_where(other => unicode.name_key(other) == unicode.name_key(name))
+  twin = try twin_of(name, others)
   "There's already a {twin}. Give a name that tells them apart."
+}
+
+pub fn twin_of(name: Str, others: [Text]) -> Text? {
+  key = unicode.name_key(name)
+  others.first_where(other => unicode.name_key(other) == key)
 }
