@@ -60,6 +60,8 @@ test "a role isn't split without asking" {
   say_yes(tab, 1)
   expect headline(tab) == "May Squatter Crane be split between actors?"
   expect tab.is_visible("The audience would see Lachie in scene 4, and Priya in scene 9.")
+  expect tab.texts(css(".reasons li")).last()
+    == "These names may change. A yes approves the split, whoever ends up sharing the role."
   tab.click("No, one actor only")
   expect not tab.has_text(css(".pencil"), "Squatter Crane in")
 }
