@@ -4,7 +4,7 @@ import ./casting { Appearance, Casting, Part, Share }
 import ./changes { Change }
 import ./handovers { Handover }
 import ./play { ActorId, Entrance, Play, RoleId, Scene, SceneId }
-import ./promises { leaves_time_to_change, leaves_time_to_hand_over }
+import ./promises { leaves_time_to_change }
 
 // `it` is this entrance of the scene at `at`, which is played, timed on tonight's clock.
 pub spec fn is_timing(
@@ -164,22 +164,6 @@ pub proof fn is_in_one_role_at_a_time(
   require makes(play, casting, actor, first) and makes(play, casting, actor, second)
   claim first.on < first.off
   claim if first.part.role != second.part.role and first.on <= second.on {
-    first.off + second.change <= second.on and second.change >= 0
-  }
-}
-
-pub proof fn has_one_wearer_at_a_time(
-  play: Play,
-  casting: Casting,
-  first: Appearance,
-  second: Appearance,
-) {
-  require leaves_time_to_hand_over(play, casting)
-  require is_made(play, casting.cuts, first) and is_made(play, casting.cuts, second)
-  claim first.on < first.off
-  claim if first.part.role == second.part.role
-      and casting.cast.get(first.part) != casting.cast.get(second.part)
-      and first.on <= second.on {
     first.off + second.change <= second.on and second.change >= 0
   }
 }

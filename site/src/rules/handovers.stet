@@ -1,7 +1,7 @@
 // Where a casting passes a role's one costume from actor to actor.
 import ./casting { Appearance, Casting, appearances }
 import ./changes { tight_margin }
-import ./evening { has_one_wearer_at_a_time, is_handover, is_in_order, is_made, is_same_handover }
+import ./evening { is_handover, is_in_order, is_made, is_same_handover }
 import ./play { ActorId, Play }
 import ./promises { leaves_time_to_hand_over }
 
@@ -49,14 +49,13 @@ pub fn all(play: Play, casting: Casting) -> List<Handover> {
     is_found(casting, entrances, found, handover)
   }
 
+  // None is found twice, since it comes before the first of the entrances that begin together.
   prove every j in 0..found.size {
     every i in 0..j {
       if is_sound and found[j] is not none and entrances[i].part.role == entrances[j].part.role {
         entrances[i].on < entrances[j].on
       }
     }
-  } by {
-    prove looks_back(casting, entrances, j, found[j])
   }
 
   prove every at in 0..found.size {

@@ -52,7 +52,8 @@ pub proof fn the_sick_stay_in_bed(plan: Plan, actor: ActorId, role: RoleId, seco
 pub proof fn somebody_comes_on(plan: Plan) {
   claim any scene in plan.play.scenes {
     is_played(plan.casting, scene) and any entrance in scene.entrances {
-      entrance.on < entrance.off and plan.casting.cast.has(Part { scene: scene.id, role: entrance.role })
+      entrance.on < entrance.off
+        and plan.casting.cast.has(Part { scene: scene.id, role: entrance.role })
     }
   }
 }

@@ -4,8 +4,8 @@ import ./casting { Casting, Part, running_time }
 import ./night { Cover, Night }
 import ./play { Play }
 import ./promises {
-  cuts_only_what_can_go, hands_over_in_time, is_fully_cast, leaves_something_to_play, leaves_time_between,
-  leaves_time_to_change, leaves_time_to_hand_over, splits_only_if_approved,
+  cuts_only_what_can_go, hands_over_in_time, is_fully_cast, leaves_something_to_play,
+  leaves_time_between, leaves_time_to_change, leaves_time_to_hand_over, splits_only_if_approved,
 }
 
 pub type Plan { pub readonly play: Play, pub readonly night: Night, pub readonly casting: Casting }

@@ -13,7 +13,11 @@ pub fn behind(question: Question, draft: Plan) -> List<Text> {
       "{vacancy(draft, cover.role)} {workload(draft.play, draft.casting, cover)}",
       availability(draft.play, draft.casting, cover.actor),
     ] + closest_change(draft.play, draft.casting, cover)
-    :may_split(role) => [vacancy(draft, role), division(draft.play, draft.casting, role), "These names may change. A yes approves the split, whoever ends up sharing the role."]
+    :may_split(role) => [
+      vacancy(draft, role),
+      division(draft.play, draft.casting, role),
+      "These names may change. A yes approves the split, whoever ends up sharing the role.",
+    ]
   }
 }
 

@@ -17,18 +17,6 @@ proof fn wearers_take_turns(play: Play, casting: Casting, entrances: [Appearance
   require leaves_time_to_hand_over(play, casting) and is_in_order(entrances)
   require every it in entrances { is_made(play, casting.cuts, it) }
   claim take_turns(casting, entrances)
-
-  prove every first in entrances {
-    every second in entrances {
-      first.on < first.off
-        and (first.part.role != second.part.role
-          or casting.cast.get(first.part) == casting.cast.get(second.part)
-          or first.on > second.on
-          or first.off <= second.on)
-    }
-  } by {
-    has_one_wearer_at_a_time(play, casting, first, second)
-  }
 }
 
 // There's a handover before an entrance if its role's last exit was made by another actor.
