@@ -1,6 +1,8 @@
 import test_tabs { css, open_tab }
+import ./rules/book { Book }
 import ./rules/night { Night }
 import ./rules/play { Play }
+import ./search/worlds { serial_world }
 import ./steps { open_editor, open_stored, say_yes, without }
 
 with test_tabs
@@ -116,4 +118,13 @@ test "any play that can be read is drawn, with any answers" (play: Play, night: 
   expect tab.count(css("#now")) == 1
   tab.click("The play")
   expect tab.count(css(".scene-row")) == play.scenes.size
+}
+
+// A generated Play seldom has a scene.
+test "so is a play with scenes, whose roles have been half answered for" {
+  set_time_limit(120s)
+  (play, night) = serial_world(u32(each(0..30)))
+  tab = open_stored(play, night)
+  expect tab.count(css("#now")) == 1
+  expect tab.count(css(".answers li")) == Book(play, night).night.decisions().size
 }
