@@ -15,6 +15,7 @@ pub data Draft {
   title: Text = "",
   length: Text = "",
   is_optional: Bool = false,
+  bans_books: Bool = false,
   needs: List<SceneId> = [],
   sought: Text = "",
   lines: List<Line> = [],
@@ -24,7 +25,7 @@ pub data Problem { message: Text }
 
 pub fn Draft.of(scene: Scene) -> Draft {
   claim result.id == scene.id and result.needs == scene.needs
-  claim result.is_optional == scene.is_optional
+  claim result.is_optional == scene.is_optional and result.bans_books == scene.bans_books
 
   lines = List.filled_by(scene.entrances.size, at => {
     entrance = scene.entrances[at]
@@ -38,6 +39,7 @@ pub fn Draft.of(scene: Scene) -> Draft {
     title: scene.title,
     length: stopwatch(scene.length),
     is_optional: scene.is_optional,
+    bans_books: scene.bans_books,
     needs: scene.needs,
     lines,
   }
@@ -51,6 +53,7 @@ pub fn Draft.add_line(edit self) {
 
 pub fn Draft.read(self, play: Play) -> Scene {
   claim if succeeds { result.id == @id and result.is_optional == @is_optional }
+  claim if succeeds { result.bans_books == @bans_books }
   claim if succeeds {
     every scene in play.scenes { result.needs.has(scene.id) == @needs.has(scene.id) }
   }
@@ -73,7 +76,7 @@ pub fn Draft.read(self, play: Play) -> Scene {
   needs = @needs.filter(needed => play.scene(needed) is not none)
 
   // allow(slow-guard): A scene has only a few entrances.
-  Scene { id: @id, title, length, is_optional: @is_optional, needs, entrances }
+  Scene { id: @id, title, length, is_optional: @is_optional, bans_books: @bans_books, needs, entrances }
 }
 
 fn Line.is_blank(self) -> Bool { @role is none and @on.is_blank() and @off.is_blank() }

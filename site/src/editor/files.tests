@@ -27,6 +27,29 @@ test "a saved copy brings the play back" {
   expect tab.count(css(".scene-row")) == 11
 }
 
+test "a scene's tick against books is listed, outlasts a reload and is kept in a copy" {
+  tab = open_editor()
+  expect tab.count(css(".badge", text: "No books")) == 0
+  for control in ["Edit The Lock-Up", "No books in this scene", "Save"] { tab.click(control) }
+  tab.reload()
+  for control in ["The play", "Save a copy"] { tab.click(control) }
+  start_blank(tab)
+  open_file(tab, tab.downloads()[0].text())
+  tab.click("Replace it")
+  expect tab.texts(css(".scene-row p")).filter(it => it.contains("No books"))
+    == ["7. The Lock-UpNo books"]
+
+  tab.click("Edit The Lock-Up")
+  expect tab.is_checked("No books in this scene")
+  for control in ["No books in this scene", "Save"] { tab.click(control) }
+  expect tab.count(css(".badge", text: "No books")) == 0
+}
+
+test "a copy from before scenes had that tick opens with none ticked" {
+  older = json.encode(sample.play()).replace(`"bans_books":false,`, "")
+  expect not older.contains("bans_books") and json.decode<Play>(older) == sample.play()
+}
+
 test "a file that isn't a play changes nothing" {
   tab = open_editor()
   open_file(

@@ -68,6 +68,9 @@ pub view SceneForm(initial: Draft, on.close) {
     <label>
       <input type="checkbox" checked={edit @draft.is_optional}/>"Optional: it may be cut"
     </label>
+    <label>
+      <input type="checkbox" checked={edit @draft.bans_books}/>"No books in this scene"
+    </label>
   </FormDialog>
 }
 

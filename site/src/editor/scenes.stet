@@ -48,6 +48,7 @@ view SceneRow(scene: Scene, on.edit) {
       <p>
         <b>{words.heading(desk.play, scene.id)}</b>
         if scene.is_optional { <span class="badge">"Optional"</span> }
+        if scene.bans_books { <span class="badge">"No books"</span> }
       </p>
       if not @roles.is_empty() { <small>{words.roles(desk.play, @roles)}</small> }
       if not scene.needs.is_empty() {

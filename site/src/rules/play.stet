@@ -14,12 +14,14 @@ pub data Role { name: Text, usual_actor: ActorId?, change: Seconds }
 // A role's stay on stage, timed from the top of its scene.
 pub data Entrance { role: RoleId, on: Seconds, off: Seconds } where on < off
 
-// `needs` has the scenes without which this one makes no sense.
+// `needs` has the scenes without which this one makes no sense. One that `bans_books`, such as a
+// fight or a dance, can't be played with a script in hand.
 pub data Scene {
   key id: SceneId,
   title: Text,
   length: Seconds,
   is_optional: Bool = false,
+  bans_books: Bool = false,
   needs: List<SceneId> = [],
   entrances: List<Entrance> = [],
 } where length > 0 and entrances.all(entrance => entrance.off <= length)
@@ -70,16 +72,20 @@ pub Play is Json {
   fn upgrade(take old: PlayV1) -> Play { old.mended() }
 }
 
-// The scene is still there, with what it depended on, and is no more or less optional.
+// The scene is still there, with what it depended on, and with the same ticks.
 spec fn keeps_terms(scenes: [Scene], was: Scene) -> Bool {
   any scene in scenes {
-    scene.id == was.id and scene.needs == was.needs and scene.is_optional == was.is_optional
+    scene.id == was.id and scene.needs == was.needs and has_same_ticks(scene, was)
   }
+}
+
+spec fn has_same_ticks(one: Scene, other: Scene) -> Bool {
+  one.is_optional == other.is_optional and one.bans_books == other.bans_books
 }
 
 // The scene is as it was given, apart from depending on what isn't among `scenes`.
 spec fn has_terms_given(scene: Scene, given: Scene, scenes: [Scene]) -> Bool {
-  scene.is_optional == given.is_optional and every needed: SceneId {
+  has_same_ticks(scene, given) and every needed: SceneId {
     scene.needs.has(needed) == (given.needs.has(needed) and scenes.any(it => it.id == needed))
   }
 }
@@ -224,7 +230,7 @@ pub fn Play.remove_scene(edit self, id: SceneId) {
   // The other scenes lose their need of this one, and nothing else.
   claim every was in old @scenes {
     was.id == id or any scene in @scenes {
-      scene.id == was.id and scene.is_optional == was.is_optional and every needed: SceneId {
+      scene.id == was.id and has_same_ticks(scene, was) and every needed: SceneId {
         scene.needs.has(needed) == (was.needs.has(needed) and needed != id)
       }
     }

@@ -22,6 +22,7 @@ pub fn add_scene(
   time: Str,
   entrances: [Str],
   is_optional: Bool = false,
+  bans_books: Bool = false,
   needs: List<Str> = [],
 ) {
   length = seconds(time)
@@ -32,6 +33,7 @@ pub fn add_scene(
     title,
     length,
     is_optional,
+    bans_books,
     needs: needs.map(needed => scene(play, needed)),
     entrances: entrances.map(written => entrance(play, written, length)),
   })
