@@ -76,7 +76,15 @@ pub fn Draft.read(self, play: Play) -> Scene {
   needs = @needs.filter(needed => play.scene(needed) is not none)
 
   // allow(slow-guard): A scene has only a few entrances.
-  Scene { id: @id, title, length, is_optional: @is_optional, bans_books: @bans_books, needs, entrances }
+  Scene {
+    id: @id,
+    title,
+    length,
+    is_optional: @is_optional,
+    bans_books: @bans_books,
+    needs,
+    entrances,
+  }
 }
 
 fn Line.is_blank(self) -> Bool { @role is none and @on.is_blank() and @off.is_blank() }

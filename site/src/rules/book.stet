@@ -1,6 +1,7 @@
 // The prompt book: a play, along with what has been said about it.
 import ./night {
-  Cover, Night, has_no_empty_answer, is_about, remembers_who_knows_what, vouches_for,
+  Cover, Night, has_no_choices, has_no_empty_answer, is_about, remembers_who_knows_what,
+  vouches_for,
 }
 import ./play { Play, RoleId, SceneId, has_scene }
 import ./remark {
@@ -17,7 +18,7 @@ pub type Book { pub readonly play: Play, pub readonly night: Night }
     }
   }
   // An approval lasts only until everyone is back.
-  claim if @night.out.is_empty() { @night.splits.is_empty() and @night.kept.is_empty() }
+  claim if @night.out.is_empty() { has_no_choices(@night) }
   // Only a remark can approve anything. No edit to the play does, nor a method that's added later.
   claim every method except [hear] { approves_no_more(@night, old @night) }
 
@@ -25,6 +26,9 @@ spec fn approves_no_more(now: Night, was: Night) -> Bool {
   (every role: RoleId {
     if now.splits.get(role) == true { was.splits.get(role) == true }
   })
+    and (every cover: Cover {
+      if now.reads.get(cover) == true { was.reads.get(cover) == true }
+    })
     and every cover: Cover {
       every scene: SceneId {
         if vouches_for(now, cover, scene) { vouches_for(was, cover, scene) }
@@ -50,10 +54,16 @@ pub fn Book.hear(edit self, remark: Remark) {
   claim records_who_knows_what(@play, was, remark, @night)
   claim if not @night.out.is_empty() { records_tonights_choices(@play, was, remark, @night) }
 
-  // Nothing but a yes to that very question approves a split or a cover.
+  // Nothing but a yes to that very question approves a split, a reading or a cover.
   claim every role: RoleId {
     if @night.splits.get(role) == true and was.splits.get(role) != true {
       remark == :answer(:may_split(role), true)
+    }
+  }
+
+  claim every cover: Cover {
+    if @night.reads.get(cover) == true and was.reads.get(cover) != true {
+      remark == :answer(:may_read(cover), true)
     }
   }
 
@@ -90,6 +100,11 @@ pub fn Book.change_play(edit self, make_change: pure fn(edit Play)) {
   claim remembers_who_knows_what(@play, old @night, @night)
   claim if not @night.out.is_empty() {
     (every role, _ in @play.roles { @night.splits.get(role) == old @night.splits.get(role) })
+      and (every cover: Cover {
+        if @play.actors.has(cover.actor) and @play.roles.has(cover.role) {
+          @night.reads.get(cover) == old @night.reads.get(cover)
+        }
+      })
       and every scene in @play.scenes { @night.kept.has(scene.id) == old @night.kept.has(scene.id) }
   }
 

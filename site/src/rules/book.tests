@@ -1,4 +1,4 @@
-import ./night { Cover, Knowledge }
+import ./night { Cover, Decision, Knowledge }
 import ./sample
 import ./sketch { actor, role, scene }
 
@@ -44,4 +44,24 @@ test "a remark about something that another tab has removed is dropped" {
   book.hear(:answer(:may_split(dot), true))
   book.hear(:nobody_else(dot))
   expect book == before
+}
+
+test "an answer about reading is taken back by itself, and lasts until everyone is back" {
+  var book = Book(sample.play(), Night {})
+  (tom, doyle) = (actor(book.play, "Tom"), role(book.play, "Sergeant Doyle"))
+  cover = Cover { actor: actor(book.play, "Wen"), role: doyle }
+  book.hear(:is_out(tom))
+  book.hear(:answer(:knows(cover), false))
+  book.hear(:answer(:may_read(cover), true))
+  expect book.night.decisions() == [:knowledge(cover), :reading(cover)]
+
+  (remark, left) = each<(Remark, Decision)>(
+    (:take_back(:knowledge(cover)), :reading(cover)),
+    (:take_back(:reading(cover)), :knowledge(cover)),
+    (:is_back(tom), :knowledge(cover)),
+    (:new_night, :knowledge(cover)),
+  )
+
+  book.hear(remark)
+  expect book.night.decisions() == [left]
 }

@@ -1,6 +1,8 @@
 // What must never happen in front of an audience, worded without looking at the rules. Each is
 // proved of every Plan.
 import ./casting { Part }
+import ./evening { plays_in }
+import ./night { Cover, vouches_for }
 import ./plan { Plan }
 import ./play { ActorId, RoleId, Scene }
 import ./promises { is_played, top_of }
@@ -46,6 +48,15 @@ pub proof fn no_costume_is_on_two_people(
 pub proof fn the_sick_stay_in_bed(plan: Plan, actor: ActorId, role: RoleId, second: Int) {
   require plan.night.out.has(actor)
   claim not is_on_stage(plan, actor, role, second)
+}
+
+// Nobody is pushed on in somebody else's part with neither the lines nor leave to carry them, and
+// nobody has to fight with a script in one hand.
+pub proof fn nobody_goes_on_cold(plan: Plan, cover: Cover, scene: Scene) {
+  require plan.play.scenes.has(scene) and plays_in(plan.casting, cover.actor, cover.role, scene)
+  require plan.play.roles.get(cover.role)?.usual_actor != cover.actor
+  require not vouches_for(plan.night, cover, scene.id)
+  claim plan.night.reads.get(cover) == true and not scene.bans_books
 }
 
 // An audience that has paid sees somebody.

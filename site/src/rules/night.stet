@@ -16,12 +16,14 @@ pub table Knowledge.of_scene(self, scene: SceneId) -> Bool? {
 pub data Cover { actor: ActorId, role: RoleId }
 
 // A question that hasn't been answered has no entry. `splits` says whether a role may be shared
-// between actors, and `kept` has the optional scenes that mustn't be cut after all. `is_settled`
-// says that the stage manager would rather go on with what's confirmed than answer any more.
+// between actors, `reads` whether a cover may go on with the book in scenes that they don't know,
+// and `kept` has the optional scenes that mustn't be cut after all. `is_settled` says that the
+// stage manager would rather go on with what's confirmed than answer any more.
 pub data Night {
   out: Set<ActorId> = Set(),
   knows: Map<Cover, Knowledge> = Map(),
   splits: Map<RoleId, Bool> = Map(),
+  reads: Map<Cover, Bool> = Map(),
   kept: Set<SceneId> = Set(),
   is_settled: Bool = false,
 }
@@ -30,11 +32,16 @@ pub Night is Json
 
 // `knows` is about the whole part as it now is. Once that's been answered, `knows_scenes` asks
 // about scenes that the answer didn't reach.
-pub type Question = knows(Cover) | knows_scenes(Cover, List<SceneId>) | may_split(RoleId)
+pub type Question =
+  | knows(Cover)
+  | knows_scenes(Cover, List<SceneId>)
+  | may_split(RoleId)
+  | may_read(Cover)
 
+// Who has to be asked, or none if it's the stage manager's call.
 pub table Question.cover(self) -> Cover? {
   :knows(cover) or :knows_scenes(cover, _) => cover
-  :may_split(_)                            => none
+  :may_split(_) or :may_read(_)            => none
 }
 
 pub fn Night.knows_scene(self, cover: Cover, scene: SceneId) -> Bool? {
@@ -50,6 +57,7 @@ pub fn Night.has_answered(self, question: Question) -> Bool {
     :knows(cover) => @knows.has(cover)
     :knows_scenes(cover, scenes) => @unasked(cover, scenes).is_empty()
     :may_split(role) => @splits.has(role)
+    :may_read(cover) => @reads.has(cover)
   }
 }
 
@@ -63,6 +71,7 @@ pub fn Night.answer(edit self, play: Play, question: Question, is_yes: Bool) {
     :knows_scenes(cover, asked) =>
       @answer_scenes(play, cover, asked, if is_yes { asked } else { [] })
     :may_split(role) => @splits[role] = is_yes
+    :may_read(cover) => @reads[cover] = is_yes
   }
 }
 
@@ -163,6 +172,26 @@ pub fn Night.rule_out_the_rest_in(edit self, play: Play, role: RoleId, scenes: [
   }
 }
 
+// Refuses the book to everybody who is here and hasn't been asked about reading this role.
+pub fn Night.rule_out_other_readers(edit self, play: Play, role: RoleId) {
+  claim identical(self, Night { ..old self, reads: @reads })
+  claim every cover: Cover {
+    is_added = could_be_asked(self, play, role, cover) and not (old @reads).has(cover)
+    @reads.get(cover) == if is_added { some(false) } else { (old @reads).get(cover) }
+  }
+
+  for actor, _ in play.actors {
+    invariant every cover: Cover {
+      is_done = could_be_asked(self, play, role, cover) and not _rest.has(cover.actor)
+      is_added = is_done and not (old @reads).has(cover)
+      @reads.get(cover) == if is_added { some(false) } else { (old @reads).get(cover) }
+    }
+
+    if @out.has(actor) or actor == play.roles.get(role)?.usual_actor { continue }
+    _ = @reads.get_or_insert(Cover { actor, role }, false)
+  }
+}
+
 // If the cover `is_meant`, each of these scenes that had no answer now has a no. All else stands.
 spec fn has_noes_added(
   play: Play,
@@ -187,11 +216,12 @@ pub spec fn could_be_asked(night: Night, play: Play, role: RoleId, cover: Cover)
 }
 
 // Something that the stage manager has said, and can take back.
-pub type Decision = knowledge(Cover) | split(RoleId) | keep(SceneId)
+pub type Decision = knowledge(Cover) | split(RoleId) | reading(Cover) | keep(SceneId)
 
 pub fn Night.decisions(self) -> List<Decision> {
   @knows.map((cover, _) => Decision.knowledge(cover))
     + @splits.map((role, _) => Decision.split(role))
+    + @reads.map((cover, _) => Decision.reading(cover))
     + @kept.map(scene => Decision.keep(scene))
 }
 
@@ -201,6 +231,7 @@ pub fn Night.is_refusal(self, play: Play, decision: Decision) -> Bool {
     :knowledge(cover) => @knows[cover] is :nothing
       or play.scenes_with(cover.role).any(scene => @knows_scene(cover, scene) == false)
     :split(role) => not @splits[role]
+    :reading(cover) => not @reads[cover]
     :keep(_) => true
   }
 }
@@ -209,15 +240,16 @@ pub fn Night.take_back(edit self, decision: Decision) {
   match decision {
     :knowledge(cover) => @knows.retain((other, _) => other != cover)
     :split(role) => @splits.retain((other, _) => other != role)
+    :reading(cover) => @reads.retain((other, _) => other != cover)
     :keep(scene) => @kept.retain(other => other != scene)
   }
 }
 
 // Who knows what is still true tomorrow, but an approval was only for the night that it was given.
 pub fn Night.start_another(edit self) {
-  claim @out.is_empty() and @splits.is_empty() and @kept.is_empty() and @knows == old @knows
+  claim @out.is_empty() and has_no_choices(self) and @knows == old @knows
 
-  self = Night { knows: @knows }
+  self = Night { knows: @knows, reads: Map() }
 }
 
 pub fn Night.mark_well(edit self, actor: ActorId) {
@@ -225,10 +257,18 @@ pub fn Night.mark_well(edit self, actor: ActorId) {
   if @out.is_empty() { @start_another() }
 }
 
+// Nothing has been decided that's only for tonight.
+pub spec fn has_no_choices(night: Night) -> Bool {
+  night.splits.is_empty() and night.reads.is_empty() and night.kept.is_empty()
+}
+
 // Nothing that has been said names an actor, a role or a scene from outside the play.
 pub spec fn is_about(night: Night, play: Play) -> Bool {
   (every actor in night.out { play.actors.has(actor) })
     and (every role, _ in night.splits { play.roles.has(role) })
+    and (every cover, _ in night.reads {
+      play.actors.has(cover.actor) and play.roles.has(cover.role)
+    })
     and (every id in night.kept { play.scenes.any(scene => scene.id == id) })
     and every cover, said in night.knows {
       play.actors.has(cover.actor)
@@ -288,7 +328,7 @@ pub spec fn remembers_who_knows_what(play: Play, was: Night, now: Night) -> Bool
 // Forgets whatever is about an actor, a role or a scene that's no longer in the play.
 pub fn Night.tidy(edit self, play: Play) {
   claim is_about(self, play) and has_no_empty_answer(self, play)
-  claim if @out.is_empty() { @splits.is_empty() and @kept.is_empty() }
+  claim if @out.is_empty() { has_no_choices(self) }
 
   // It makes nothing up, and forgets nothing else.
   claim every actor: ActorId {
@@ -300,6 +340,12 @@ pub fn Night.tidy(edit self, play: Play) {
       == if @out.is_empty() or not play.roles.has(role) { none } else { old @splits.get(role) }
   }
 
+  claim every cover: Cover {
+    is_in_play = play.actors.has(cover.actor) and play.roles.has(cover.role)
+    @reads.get(cover)
+      == if @out.is_empty() or not is_in_play { none } else { old @reads.get(cover) }
+  }
+
   claim every id: SceneId {
     @kept.has(id) == (old @kept.has(id) and has_scene(play.scenes, id) and not @out.is_empty())
   }
@@ -309,6 +355,7 @@ pub fn Night.tidy(edit self, play: Play) {
 
   @knows = still_known(@knows, play)
   @splits.retain((role, _) => play.roles.has(role))
+  @reads.retain((cover, _) => play.actors.has(cover.actor) and play.roles.has(cover.role))
   @kept.retain(scene => has_scene(play.scenes, scene))
   @out.retain(actor => play.actors.has(actor))
   if @out.is_empty() { @start_another() }

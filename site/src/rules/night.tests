@@ -27,6 +27,17 @@ test "ruling out the rest leaves alone the sick, the role's own actor and anyone
     == ["Marg", "Dev", "Priya", "Lachie"]
 }
 
+test "ruling out other readers leaves an approval alone, and says nothing of who knows what" {
+  play = sample.play()
+  dot = role(play, "Dot")
+  var night = Night { out: Set.of([actor(play, "Tom")]) }
+  night.answer(play, :may_read(Cover { actor: actor(play, "Wen"), role: dot }), true)
+  night.rule_out_other_readers(play, dot)
+  expect night.reads.map((cover, may) => (play.actors[cover.actor], may))
+    == [("Wen", true), ("Marg", false), ("Dev", false), ("Priya", false), ("Lachie", false)]
+  expect night.knows.is_empty()
+}
+
 test "tidying forgets what was said about anything that has been removed" {
   var play = sample.play()
   (wen, dev, dot) = (actor(play, "Wen"), actor(play, "Dev"), role(play, "Dot"))
@@ -35,6 +46,8 @@ test "tidying forgets what was said about anything that has been removed" {
   night.answer(play, :knows(Cover { actor: wen, role: dot }), true)
   night.answer(play, :knows(Cover { actor: dev, role: ghost }), true)
   night.answer_scenes(play, Cover { actor: dev, role: dot }, play.scenes_with(dot), [dance])
+  night.answer(play, :may_read(Cover { actor: wen, role: dot }), true)
+  night.answer(play, :may_read(Cover { actor: dev, role: ghost }), false)
   night.answer(play, :may_split(ghost), true)
   night.answer(play, :may_split(dot), true)
 

@@ -1,8 +1,8 @@
 // A casting that keeps every rule. The search only makes suggestions, and `Plan.check` is the one
 // way to turn a suggestion into something that the page will show as tonight's casting.
-import ./casting { Casting, Part, running_time }
+import ./casting { Casting, running_time }
 import ./night { Cover, Night }
-import ./play { Play }
+import ./play { Play, RoleId, Scene }
 import ./promises {
   cuts_only_what_can_go, hands_over_in_time, is_fully_cast, leaves_something_to_play,
   leaves_time_between, leaves_time_to_change, leaves_time_to_hand_over, splits_only_if_approved,
@@ -51,17 +51,18 @@ fn is_cast(play: Play, night: Night, casting: Casting) -> Bool {
   claim result == is_fully_cast(play, night, casting)
 
   play.scenes.all(scene => {
-    casting.cuts.has(scene.id) or scene.entrances.all(entrance => {
-      has_actor(play, night, casting, Part { scene: scene.id, role: entrance.role })
-    })
+    casting.cuts.has(scene.id)
+      or scene.entrances.all(entrance => { has_actor(play, night, casting, scene, entrance.role) })
   })
 }
 
-fn has_actor(play: Play, night: Night, casting: Casting, part: Part) -> Bool {
-  actor = casting.cast.get(part) else return false
+fn has_actor(play: Play, night: Night, casting: Casting, scene: Scene, role: RoleId) -> Bool {
+  actor = casting.actor(scene.id, role) else return false
   if night.out.has(actor) or not play.actors.has(actor) { return false }
-  if play.roles[part.role].usual_actor == actor { return true }
-  night.knows_scene(Cover { actor, role: part.role }, part.scene) == true
+  if play.roles[role].usual_actor == actor { return true }
+  cover = Cover { actor, role }
+  is_known = night.knows_scene(cover, scene.id) else return false
+  is_known or (night.reads.get(cover) == true and not scene.bans_books)
 }
 
 // Two entrances clash if they're too close, and share an actor or a costume but not both.

@@ -1,3 +1,4 @@
+import ./casting { Part }
 import ./sketch { actor, add_scene, role, scene }
 
 // Ann has just the 60 seconds of Song to get from the King into the Ghost.
@@ -75,6 +76,27 @@ test "a cover has to be here, know the scene and be offstage" {
 
   recast(edit casting, play, "Court", "King", "Bo")
   teach(edit night, play, "Bo", "King")
+  expect not passes(play, night, casting)
+}
+
+test "a reader has to be approved, and said not to know a scene that allows books" {
+  var play = haunting()
+  var night = Night { out: Set.of([actor(play, "Bo")]) }, casting = Casting.usual(play)
+  for title in ["Court", "Song", "Letter", "Reply"] {
+    recast(edit casting, play, title, "Fool", "Cy")
+  }
+
+  cover = Cover { actor: actor(play, "Cy"), role: role(play, "Fool") }
+  night.reads[cover] = true
+  expect not passes(play, night, casting)
+  teach(edit night, play, "Cy", "Fool", only: "Court")
+  expect passes(play, night, casting)
+  expect not passes(play, Night { ..night, reads: Map() }, casting)
+  expect not passes(play, Night { ..night, reads: Map.of_pairs([(cover, false)]) }, casting)
+
+  play.save_scene(Scene { ..play.scenes[0], bans_books: true })
+  expect passes(play, night, casting)
+  play.save_scene(Scene { ..play.scenes[1], bans_books: true })
   expect not passes(play, night, casting)
 }
 

@@ -17,8 +17,8 @@ pub spec fn top_of(play: Play, casting: Casting, at: Int) -> Int {
   play.scenes[..at].sum(scene => if casting.cuts.has(scene.id) { 0 } else { Int(scene.length) })
 }
 
-// Every entrance is made by a member of the company who is here, in their own role or in a scene
-// that they're said to know.
+// Every entrance is made by a member of the company who is here, in their own role, in a scene
+// that they're said to know, or with a book that they've been allowed.
 pub spec fn is_fully_cast(play: Play, night: Night, casting: Casting) -> Bool {
   every scene in play.scenes {
     every entrance in scene.entrances {
@@ -26,7 +26,8 @@ pub spec fn is_fully_cast(play: Play, night: Night, casting: Casting) -> Bool {
         actor_of(casting, scene, entrance) is some(actor)
           and play.actors.has(actor)
           and not night.out.has(actor)
-          and knows(play, night, actor, scene, entrance)
+          and (knows(play, night, actor, scene, entrance)
+            or may_read(night, actor, scene, entrance))
       }
     }
   }
@@ -36,6 +37,16 @@ spec fn knows(play: Play, night: Night, actor: ActorId, scene: Scene, entrance: 
   said = night.knows.get(Cover { actor, role: entrance.role })
   play.roles.get(entrance.role)?.usual_actor == actor
     or (said is some(:by_scene(scenes)) and scenes.get(scene.id) == true)
+}
+
+// The book is for a scene that allows it, and that the actor is said not to know.
+spec fn may_read(night: Night, actor: ActorId, scene: Scene, entrance: Entrance) -> Bool {
+  cover = Cover { actor, role: entrance.role }
+  said = night.knows.get(cover)
+  night.reads.get(cover) == true
+    and not scene.bans_books
+    and (said is some(:nothing)
+      or (said is some(:by_scene(scenes)) and scenes.get(scene.id) == false))
 }
 
 // Whenever an actor comes on in one role, and then or later in another, they're off for at least

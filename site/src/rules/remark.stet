@@ -13,6 +13,7 @@ pub type Remark =
   | only_scenes(Cover, asked: List<SceneId>, ticked: List<SceneId>)
   | nobody_else(RoleId)
   | nobody_else_in(RoleId, List<SceneId>)
+  | nobody_else_reads(RoleId)
   | keep(SceneId)
   | take_back(Decision)
   | forget_all
@@ -35,6 +36,7 @@ pub fn after(play: Play, was: Night, remark: Remark) -> Night {
     :only_scenes(cover, asked, ticked) => night.answer_scenes(play, cover, asked, ticked)
     :nobody_else(role) => night.rule_out_the_rest(play, role)
     :nobody_else_in(role, scenes) => night.rule_out_the_rest_in(play, role, scenes)
+    :nobody_else_reads(role) => night.rule_out_other_readers(play, role)
     :keep(scene) => _ = night.kept.add(scene)
     :take_back(decision) => night.take_back(decision)
     :forget_all => night = Night { out: night.out }
@@ -65,6 +67,11 @@ pub spec fn records_who_knows_what(play: Play, was: Night, remark: Remark, now: 
 pub spec fn records_tonights_choices(play: Play, was: Night, remark: Remark, now: Night) -> Bool {
   now.is_settled == (remark is :settle)
     and (every role, _ in play.roles { now.splits.get(role) == split_after(was, remark, role) })
+    and (every cover: Cover {
+      if play.actors.has(cover.actor) and play.roles.has(cover.role) {
+        now.reads.get(cover) == reading_after(play, was, remark, cover)
+      }
+    })
     and every scene in play.scenes {
       now.kept.has(scene.id) == is_kept_after(was, remark, scene.id)
     }
@@ -85,6 +92,17 @@ spec fn split_after(was: Night, remark: Remark, role: RoleId) -> Bool? {
     :take_back(:split(which)) if which == role => none
     :forget_all => none
     else => was.splits.get(role)
+  }
+}
+
+spec fn reading_after(play: Play, was: Night, remark: Remark, cover: Cover) -> Bool? {
+  match remark {
+    :answer(:may_read(which), is_yes) if which == cover => is_yes
+    :nobody_else_reads(role) if could_be_asked(was, play, role, cover) =>
+      was.reads.get(cover) else false
+    :take_back(:reading(which)) if which == cover => none
+    :forget_all => none
+    else => was.reads.get(cover)
   }
 }
 

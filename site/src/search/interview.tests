@@ -24,6 +24,7 @@ fn interview(play: Play, edit night: Night, truth: Night) -> Progress {
     match asking.question {
       :knows(cover) => night.knows[cover] = truth.knows[cover]
       :knows_scenes(..) => panic("an answer left a scene out")
+      :may_read(cover) => night.reads[cover] = truth.reads.get(cover) == true
       :may_split(id) => night.splits[id] = truth.splits[id]
     }
   }

@@ -51,7 +51,7 @@ test "however the play is rewritten, a cover goes on only in scenes that they sa
             expect asking.draft.casting.actor(scene, cover.role) == cover.actor
             notes[(cover, scene)] = is_yes
           }
-          :may_split(_) => {}
+          :may_split(_) | :may_read(_) => {}
         }
 
         book.hear(:answer(asking.question, is_yes))

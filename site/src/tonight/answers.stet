@@ -42,6 +42,10 @@ fn sentence(play: Play, night: Night, decision: Decision) -> Text {
   match decision {
     :knowledge(cover) => knowledge(play, night, cover)
     :split(role) => "{play.roles[role].name} {if night.splits[role] { "may be split" } else { "keeps one actor" }}"
+    :reading(cover) => {
+      verb = if night.reads[cover] { "may" } else { "may not" }
+      "{play.actors[cover.actor]} {verb} read {play.roles[cover.role].name} from the book"
+    }
     :keep(scene) => "Keep {words.heading(play, scene)}"
   }
 }

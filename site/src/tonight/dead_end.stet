@@ -38,7 +38,7 @@ pub view DeadEnd(impasse: Impasse) {
 fn bears_on(decision: Decision, bottleneck: Bottleneck?) -> Bool {
   found = bottleneck else return true
   match decision {
-    :knowledge(cover) => found.roles.has(cover.role)
+    :knowledge(cover) | :reading(cover) => found.roles.has(cover.role)
     :split(role) => found.roles.has(role)
     :keep(_) => true
   }

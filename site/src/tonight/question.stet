@@ -34,6 +34,11 @@ pub view QuestionCard(asking: Asking) {
         :may_split(role) => {
           "May " <em>{@play.roles[role].name}</em> " be split between actors?"
         }
+        :may_read(cover) => {
+          "Could {@play.actors[cover.actor]} read "
+          <em>{@play.roles[cover.role].name}</em>
+          " from the book tonight?"
+        }
       }
     </h2>
     <ul class="reasons">
@@ -62,6 +67,15 @@ pub view QuestionCard(asking: Asking) {
         <button aria-keyshortcuts="N" on.click={answer(asking.question, false)}>
           "No, one actor only"
         </button>
+      </div>
+      :may_read(cover) => <div class="replies" key={cover}>
+        <button class="primary" aria-keyshortcuts="Y" on.click={answer(asking.question, true)}>
+          <Icon name={icons.book_open}/>"Yes"
+        </button>
+        <button aria-keyshortcuts="N" on.click={answer(asking.question, false)}>
+          <Icon name={icons.x}/>"No"
+        </button>
+        <button on.click={desk.say(:nobody_else_reads(cover.role))}>"No, nor anyone else"</button>
       </div>
     }
   </section>

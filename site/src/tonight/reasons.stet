@@ -5,6 +5,7 @@ import ../rules/clock { in_words }
 import ../rules/night { Cover, Question }
 import ../rules/plan { Plan }
 import ../rules/play { ActorId, Play, RoleId }
+import ../rules/readings
 import ../words
 
 pub fn behind(question: Question, draft: Plan) -> List<Text> {
@@ -18,6 +19,12 @@ pub fn behind(question: Question, draft: Plan) -> List<Text> {
       division(draft.play, draft.casting, role),
       "These names may change. A yes approves the split, whoever ends up sharing the role.",
     ]
+    :may_read(cover) => [
+      "{vacancy(draft, cover.role)} {reading_load(draft, cover)}",
+      availability(draft.play, draft.casting, cover.actor),
+    ]
+      + closest_change(draft.play, draft.casting, cover)
+      + ["These scenes may change. A yes is for tonight, in whichever scenes they end up reading."]
   }
 }
 
@@ -34,6 +41,16 @@ fn workload(play: Play, casting: Casting, cover: Cover) -> Text {
   entrances = changes.track(play, casting, cover.actor).filter(it => it.part.role == cover.role)
   scenes = words.scenes(play, entrances.map(it => it.part.scene))
   "That leaves {scenes} to cover, with {in_words(entrances.sum(it => it.off - it.on))} on stage."
+}
+
+fn reading_load(draft: Plan, cover: Cover) -> Text {
+  play = draft.play
+  entrances = changes.track(play, draft.casting, cover.actor).filter(
+    it => it.part.role == cover.role
+      and readings.needs_book(play, draft.night, cover, it.part.scene)
+  )
+  scenes = words.titled_scenes(play, entrances.map(it => it.part.scene))
+  "That leaves {scenes}, to read, with {in_words(entrances.sum(it => it.off - it.on))} on stage."
 }
 
 fn availability(play: Play, casting: Casting, actor: ActorId) -> Text {
