@@ -39,7 +39,7 @@ pub fn after(play: Play, was: Night, remark: Remark) -> Night {
     :nobody_else_reads(role) => night.rule_out_other_readers(play, role)
     :keep(scene) => _ = night.kept.add(scene)
     :take_back(decision) => night.take_back(decision)
-    :forget_all => night = Night { out: night.out }
+    :forget_all => night = Night { out: night.out, reads: Map() }
     :settle => night.is_settled = true
     :keep_asking => {}
   }

@@ -1,12 +1,15 @@
+import ../rules/casting { Part }
 import ../rules/night { Cover }
 import ../rules/plan { Plan }
 import ../rules/play { Role }
 import ../rules/sketch { actor, add_scene, role, scene }
-import ./plain_search
-import ./worlds { every_choice, serial_world, shared_world, small_world, with_every_yes }
+import ./plain_search { Price, would_read }
+import ./worlds {
+  every_choice, reading_world, serial_world, shared_world, small_world, with_every_yes,
+}
 
 // Adds up a casting's price from its finished form, which the search never does.
-fn total_price(play: Play, night: Night, casting: Casting) -> Int {
+fn total_price(play: Play, night: Night, casting: Casting) -> Price {
   var total = play.scenes.filter(it => casting.cuts.has(it.id)).sum(prices.cut)
   for id, details in play.roles {
     players = Set.of(casting.cast.filter((part, _) => part.role == id).values())
@@ -25,7 +28,18 @@ fn total_price(play: Play, night: Night, casting: Casting) -> Int {
     }
   }
 
-  total
+  read = casting.cast.filter((part, player) => would_read(play, night, player, part))
+  readers = Set.of(read.map((part, player) => Cover { actor: player, role: part.role }))
+  total += readers.keys().sum(cover => unless(night.reads.has(cover)))
+  read_time = play.scenes.sum(it => it.entrances.sum(entrance => {
+    if read.has(Part { scene: it.id, role: entrance.role }) {
+      Int(entrance.off) - entrance.on
+    } else {
+      0
+    }
+  }))
+
+  (readers.size, total, read_time)
 }
 
 fn unless(is_answered: Bool) -> Int {
@@ -55,6 +69,7 @@ fn every_valid_casting(play: Play, night: Night) -> List<Casting> {
 fn search(play: Play, night: Night, outlook: Outlook) -> Casting? {
   var effort = Effort { steps_left: 100_000 }
   best_casting(play, night, outlook, edit effort)
+    else best_with_books(play, night, outlook, any_number, edit effort)
 }
 
 test "the search finds as cheap a night as trying everything does" (seed: u32, outlook: Outlook) {
@@ -70,7 +85,7 @@ test "the search finds as cheap a night as trying everything does" (seed: u32, o
   }
 }
 
-fn lowest_price(play: Play, night: Night, assumed: Night) -> Int? {
+fn lowest_price(play: Play, night: Night, assumed: Night) -> Price? {
   plain_search.lowest_price(play, assumed, casting => total_price(play, night, casting))
 }
 
@@ -90,6 +105,31 @@ test "it does so too with close changes and chains of cuts" (seed: u32, outlook:
 test "and with costumes that have to change hands" (seed: u32, outlook: Outlook) {
   (play, night) = shared_world(seed)
   expect_cheapest(play, night, outlook)
+}
+
+test "and with readings, of which it takes the fewest and then the shortest" (
+  seed: u32,
+  outlook: Outlook,
+) {
+  (play, night) = reading_world(seed)
+  expect_cheapest(play, night, outlook)
+}
+
+test "those plays include some with several readings, and some with a cut as well" {
+  set_time_limit(120s)
+  var several = 0, with_cuts = 0, partly_known = 0
+  for seed in 0..900 {
+    (play, night) = reading_world(u32(seed))
+    for outlook in Outlook.all { expect_cheapest(play, night, outlook) }
+
+    found = search(play, night, :hopeful) else continue
+    read = readings.all(play, night, found)
+    if read.size > 1 { several += 1 }
+    if read.size > 0 and found.cuts.size > 0 { with_cuts += 1 }
+    if read.any(it => not found.covers(play).has(it)) { partly_known += 1 }
+  }
+
+  expect min(several, min(with_cuts, partly_known)) >= 20
 }
 
 // The play with a second more, or less, for every change.
@@ -134,6 +174,7 @@ test "a cut takes every scene that depends on it, unless one of those has to sta
   play = serial()
   var night = Night { out: Set.of([actor(play, "Ann")]) }
   night.knows[Cover { actor: actor(play, "Bo"), role: role(play, "Spy") }] = :nothing
+  night.rule_out_other_readers(play, role(play, "Spy"))
   expect search(play, night, :hopeful)?.cuts
     == Set.of(["Theft", "Chase", "Trial"].map(it => scene(play, it)))
 

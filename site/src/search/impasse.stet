@@ -17,7 +17,7 @@ pub data Impasse {
 
 // A search that `was_cut_short` may have missed a casting, so then only a bottleneck is certain.
 pub fn explain(play: Play, night: Night, was_cut_short: Bool, steps: Int) -> Impasse {
-  bottleneck = cuts.unavoidable_bottleneck(play, night)
+  bottleneck = cuts.unavoidable_bottleneck(play, night, most_readings: 0)
   if bottleneck is not none or was_cut_short { return Impasse { bottleneck } }
   var effort = Effort { steps_left: steps, is_hasty: true }
   cuttable = cuts.cuttable(play, night)

@@ -5,14 +5,16 @@ import ./plain_search
 import ./worlds { shared_world, with_every_yes }
 
 fn could_go_on(play: Play, night: Night, spares: [RoleId]) -> Bool {
-  plain_search.lowest_price(play, with_every_yes(play, night), _ => 0, spares: spares) is not none
+  plain_search.lowest_price(play, with_every_yes(play, night), _ => (0, 0, 0), spares: spares)
+    is not none
 }
 
 test "a dead end blames costumes just when spares would do it, and blames none that it needn't" {
   set_time_limit(120s)
   var blamed = 0
   for seed in 0..1500 {
-    (play, night) = shared_world(u32(seed))
+    var (play, night) = shared_world(u32(seed))
+    for role, _ in play.roles { night.rule_out_other_readers(play, role) }
     :stuck(impasse) = next_step(play, night).step else continue
     roles = roles_in(impasse.handovers)
     expect roles.is_empty() == not could_go_on(play, night, play.roles.keys())

@@ -7,15 +7,18 @@ import ./worlds { every_choice }
 
 data Stay { part: Part, on: Int, off: Int, has_spare: Bool }
 
+// The number of readings, then the upheaval, and then the time on stage with a book.
+pub type Price = (Int, Int, Int)
+
 // `price` mustn't fall as a casting is filled in. The roles in `spares` have a costume for
 // everyone.
 pub fn lowest_price(
   play: Play,
   night: Night,
-  price: fn(Casting) -> Int,
+  price: fn(Casting) -> Price,
   spares: [RoleId] = [],
-) -> Int? {
-  var lowest: Int? = none
+) -> Price? {
+  var lowest: Price? = none
   for flags in every_choice(play.scenes.size, 2) {
     var casting = Casting {}
     for at, scene in play.scenes {
@@ -65,8 +68,8 @@ fn fill(
   all: [Stay],
   done: Int,
   edit casting: Casting,
-  edit lowest: Int?,
-  price: fn(Casting) -> Int,
+  edit lowest: Price?,
+  price: fn(Casting) -> Price,
 ) {
   so_far = price(casting)
   if lowest is some(best) and so_far >= best { return }
@@ -96,7 +99,19 @@ fn can_play(play: Play, night: Night, actor: ActorId, part: Part) -> Bool {
   said = night.knows.get(Cover { actor, role: part.role })
   not night.out.has(actor)
     and (play.roles[part.role].usual_actor == actor
-      or (said is some(:by_scene(scenes)) and scenes.get(part.scene) == true))
+      or (said is some(:by_scene(scenes)) and scenes.get(part.scene) == true)
+      or (would_read(play, night, actor, part)
+        and night.reads.get(Cover { actor, role: part.role }) == true
+        and play.scenes.any(scene => scene.id == part.scene and not scene.bans_books)))
+}
+
+pub fn would_read(play: Play, night: Night, actor: ActorId, part: Part) -> Bool {
+  play.roles[part.role].usual_actor != actor
+    and match night.knows.get(Cover { actor, role: part.role }) {
+      some(:nothing) => true
+      some(:by_scene(scenes)) => scenes.get(part.scene) == false
+      none => false
+    }
 }
 
 fn conflict(

@@ -17,3 +17,7 @@ pub const new_scene = 1
 
 // A cut is worth two or three covers. It's better than turning the whole company upside down.
 pub fn cut(scene: Scene) -> Int { 60 + scene.length / 10 }
+
+// The number of readings is settled before any price is, so this decides nothing. It only steers
+// the search to the castings with few of them first.
+pub const reading = 150

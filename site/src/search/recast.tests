@@ -4,6 +4,8 @@ import ../rules/sketch { actor, add_scene, role }
 import ./puzzle { Outlook }
 import ./worlds { every_choice, small_world }
 
+const no_limit = Cost { price: Int.max_value() }
+
 // What these holders cost, or none if they break the puzzle's rules.
 fn total_price(puzzle: Puzzle, holders: [Size]) -> Int? {
   var total = 0, seen = List<(Size, Size)>()
@@ -27,8 +29,9 @@ test "the search finds as cheap a casting as trying them all does" (seed: u32, o
   lowest = all.filter_map(holders => total_price(puzzle, holders)).min()
 
   var effort = Effort { steps_left: 100_000 }
-  match cheapest(puzzle, Int.max_value(), edit effort) {
-    some(found) => expect found.price == lowest and total_price(puzzle, found.holders) == lowest
+  match cheapest(puzzle, no_limit, edit effort) {
+    some(found) =>
+      expect found.cost.price == lowest and total_price(puzzle, found.holders) == lowest
     none => expect lowest is none
   }
 }
@@ -37,7 +40,7 @@ test "a search that runs out of effort says so" {
   (play, _) = small_world(1)
   var effort = Effort { steps_left: 0 }
   puzzle = Puzzle(play, Night {}, :hopeful, appearances(play, Set()))
-  expect cheapest(puzzle, Int.max_value(), edit effort) is none and effort.has_run_out
+  expect cheapest(puzzle, no_limit, edit effort) is none and effort.has_run_out
 }
 
 test "the usual actor of a split role gives up only the scenes that they have to" {
@@ -57,6 +60,6 @@ test "the usual actor of a split role gives up only the scenes that they have to
 
   puzzle = Puzzle(play, night, :confirmed_only, appearances(play, Set()))
   var effort = Effort { steps_left: 1000 }
-  found = cheapest(puzzle, 1000, edit effort) else panic("no casting")
+  found = cheapest(puzzle, Cost { price: 1000 }, edit effort) else panic("no casting")
   expect found.holders.map(at => play.actors[puzzle.actors[at]]) == ["Bo", "Cy", "Bo", "Bo", "Cy"]
 }

@@ -86,6 +86,34 @@ pub fn shared_world(seed: u32) -> (Play, Night) {
   (play, night)
 }
 
+// A play of any of those kinds, which few of the covers know. Some have been asked about reading,
+// and some of its scenes allow no books.
+pub fn reading_world(seed: u32) -> (Play, Night) {
+  var (play, night) = match seed % 3 {
+    0 => small_world(seed)
+    1 => serial_world(seed)
+    else => shared_world(seed)
+  }
+
+  var rng = random.new(seed)
+  for scene in copy play.scenes {
+    is_optional = scene.is_optional and rng.below(2) == 0
+    play.save_scene(Scene { ..scene, is_optional, bans_books: rng.below(6) == 0 })
+  }
+
+  for role, _ in play.roles {
+    for actor, _ in play.actors {
+      cover = Cover { actor, role }
+      if rng.below(2) == 0 { night.reads[cover] = rng.below(3) > 0 }
+      if rng.below(2) == 0 { continue }
+      all = play.scenes_with(role)
+      night.answer_scenes(play, cover, all, all.filter(_ => rng.below(3) == 0))
+    }
+  }
+
+  (play, night)
+}
+
 // It may be an interval, and a role may come on in it more than once.
 fn some_scene(play: Play, title: Str, edit rng: random.Rng) -> Scene {
   length = 20 + rng.below(180)
@@ -165,6 +193,7 @@ pub fn with_every_yes(play: Play, night: Night) -> Night {
   for role, _ in play.roles {
     _ = hoped.splits.get_or_insert(role, true)
     for actor, _ in play.actors {
+      _ = hoped.reads.get_or_insert(Cover { actor, role }, true)
       if edit hoped.knows.get_or_insert(Cover { actor, role }, :by_scene(Map()))
           is :by_scene(said) {
         for scene in play.scenes { _ = said.get_or_insert(scene.id, true) }
