@@ -30,3 +30,10 @@ pub fn tick(tab: BrowserTab, scene: Str) {
   tab.click(css("label", text: scene))
   tab.click("Just those")
 }
+
+// Answers the question about this actor's reading the part.
+pub fn reply_on_reading(tab: BrowserTab, name: Str, answer: Str) {
+  expect headline(tab) == "Could {name} read Ghost from the book tonight?"
+  tab.click(answer)
+  wait(1s)
+}

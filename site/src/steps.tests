@@ -46,3 +46,11 @@ pub fn open_stored(play: Play, night: Night) -> BrowserTab {
   tab.reload()
   tab
 }
+
+// Refuses the question about reading that's showing, for everybody.
+pub fn refuse_the_book(tab: BrowserTab) {
+  expect headline(tab).ends_with("from the book tonight?")
+  wait(1s)
+  tab.click("No, nor anyone else")
+  wait(1s)
+}

@@ -41,7 +41,11 @@ pub fn best_with_books(
   if not has_a_reader(play, night, outlook) { return none }
   var best: Casting? = none, allowed = most_readings
   while allowed > 0 {
-    found = best_casting(play, night, outlook, edit effort, most_readings: allowed) else break
+    // Some effort is held back, since one reading fewer is worth more than any saving in price.
+    found = effort.lend(
+      2,
+      share => best_casting(play, night, outlook, edit share, most_readings: allowed),
+    ) else break
     allowed = readings.all(play, night, found).size - 1
     best = found
   }
@@ -57,16 +61,10 @@ fn has_a_reader(play: Play, night: Night, outlook: Outlook) -> Bool {
 }
 
 // Looks for a bottleneck that no cut or spare costume could clear.
-pub fn unavoidable_bottleneck(
-  play: Play,
-  night: Night,
-  most_readings: Int = any_number,
-) -> Bottleneck? {
+pub fn unavoidable_bottleneck(play: Play, night: Night) -> Bottleneck? {
   tonight = appearances_without(play, Set(), cuttable(play, night))
   spares = play.roles.keys()
-  bottleneck.find(
-    Puzzle(play, night, :hopeful, tonight, spares: spares, most_readings: most_readings)
-  )
+  bottleneck.find(Puzzle(play, night, :hopeful, tonight, spares: spares, most_readings: any_number))
 }
 
 // The scenes that could go, longest first. That leaves out an optional one that another needs, if

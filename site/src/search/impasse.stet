@@ -17,7 +17,7 @@ pub data Impasse {
 
 // A search that `was_cut_short` may have missed a casting, so then only a bottleneck is certain.
 pub fn explain(play: Play, night: Night, was_cut_short: Bool, steps: Int) -> Impasse {
-  bottleneck = cuts.unavoidable_bottleneck(play, night, most_readings: 0)
+  bottleneck = cuts.unavoidable_bottleneck(play, night)
   if bottleneck is not none or was_cut_short { return Impasse { bottleneck } }
   var effort = Effort { steps_left: steps, is_hasty: true }
   cuttable = cuts.cuttable(play, night)
@@ -43,7 +43,14 @@ fn in_the_way(play: Play, night: Night, edit effort: Effort) -> List<Handover> {
 
 // The handovers that are short of time, in a casting that would work with these spare costumes.
 fn rushed(play: Play, night: Night, spares: [RoleId], edit effort: Effort) -> List<Handover>? {
-  casting = try cuts.best_casting(play, night, :hopeful, edit effort, spares: spares)
+  casting = try cuts.best_casting(
+    play,
+    night,
+    :hopeful,
+    edit effort,
+    spares: spares,
+    most_readings: cuts.any_number,
+  )
   handovers.all(play, casting).filter(it => it.spare() < 0)
 }
 

@@ -63,7 +63,10 @@ test "a costume that's only rushed to save trouble isn't blamed" {
     )
   }
 
-  for part in ["Ghost", "Maid"] { night.rule_out_the_rest(play, role(play, part)) }
+  for part in ["Ghost", "Maid"] {
+    night.rule_out_the_rest(play, role(play, part))
+    night.rule_out_other_readers(play, role(play, part))
+  }
 
   var effort = Effort { steps_left: 10_000 }
   expect rushed(play, night, play.roles.keys(), edit effort)?.size == 2
@@ -79,5 +82,6 @@ test "a long play with many optional pauses is found to have nothing left, and i
 
   var night = Night { out: Set.of([actor(play, "Ann")]) }
   night.rule_out_the_rest(play, role(play, "Host"))
+  night.rule_out_other_readers(play, role(play, "Host"))
   expect next_step(play, night).step == :stuck(Impasse { would_be_empty: true })
 }

@@ -4,9 +4,9 @@ import ../rules/casting { Casting, Share, appearances }
 import ../rules/night { Cover, Night, Question }
 import ../rules/plan { Plan }
 import ../rules/play { ActorId, Play, RoleId }
+import ../rules/readings
 import ./cuts
 import ./impasse { Impasse }
-import ./puzzle { Outlook }
 import ./recast { Effort }
 
 // `draft` is how the evening goes if `question` and all of `later` get a yes. `fallback` is the
@@ -28,37 +28,48 @@ pub fn next_step(play: Play, night: Night, steps: Int = usual_steps) -> Progress
     plan.play == play and plan.night == night
   }
 
-  (confirmed, is_rough) = search(play, night, :confirmed_only, steps)
+  (confirmed, is_rough) = best_confirmed(play, night, steps)
   fallback = confirmed.map(casting => checked(play, night, casting))
   if night.is_settled and fallback is some(plan) {
     return Progress { step: :ready(plan), was_cut_short: is_rough }
   }
 
-  (hoped, was_cut_short) = search(play, night, :hopeful, steps)
+  (hoped, was_cut_short) = best_hoped(play, night, confirmed, steps)
   step: Step = match (hoped, fallback) {
     (some(casting), _) => ask_about(play, night, casting, fallback)
     (none, some(plan)) => :ready(plan)
-    (none, none) => if was_cut_short and any_casting(play, night, steps) is some(casting) {
-      ask_about(play, night, casting, none)
-    } else {
-      :stuck(impasse.explain(play, night, was_cut_short, steps))
-    }
+    (none, none) => :stuck(impasse.explain(play, night, was_cut_short, steps))
   }
 
   Progress { step, was_cut_short }
 }
 
-fn search(play: Play, night: Night, outlook: Outlook, steps: Int) -> (Casting?, Bool) {
+fn best_confirmed(play: Play, night: Night, steps: Int) -> (Casting?, Bool) {
   var effort = Effort { steps_left: steps }
-  casting = cuts.best_casting(play, night, outlook, edit effort)
+  casting = cuts.best_casting(play, night, :confirmed_only, edit effort)
+    else cuts.best_with_books(play, night, :confirmed_only, cuts.any_number, edit effort)
   (casting, effort.has_run_out)
 }
 
 // Looking for the best casting can use up the effort before it has found any. A poor one is better
-// than no show.
-fn any_casting(play: Play, night: Night, steps: Int) -> Casting? {
-  var effort = Effort { steps_left: steps, is_hasty: true }
-  cuts.best_casting(play, night, :hopeful, edit effort)
+// than a reading, or than no show, so it then looks again in haste.
+fn best_hoped(play: Play, night: Night, confirmed: Casting?, steps: Int) -> (Casting?, Bool) {
+  most_readings = confirmed.map(it => readings.all(play, night, it).size) else cuts.any_number
+  var effort = Effort { steps_left: steps }, haste = Effort { steps_left: steps, is_hasty: true }
+  var found = cuts.best_casting(play, night, :hopeful, edit effort)
+  if found is none and effort.has_run_out and most_readings > 0 {
+    found = cuts.best_casting(play, night, :hopeful, edit haste)
+  }
+
+  if found is none {
+    found = cuts.best_with_books(play, night, :hopeful, most_readings, edit effort)
+  }
+
+  if found is none and effort.has_run_out and confirmed is none {
+    found = cuts.best_with_books(play, night, :hopeful, most_readings, edit haste)
+  }
+
+  (found, effort.has_run_out)
 }
 
 fn checked(play: Play, night: Night, casting: Casting) -> Plan {
@@ -100,6 +111,10 @@ fn assumptions(play: Play, night: Night, casting: Casting) -> List<Question> {
           :knows(cover)
         }
       )
+
+      if scenes.any(scene => readings.needs_book(play, night, cover, scene)) {
+        found.push(:may_read(cover))
+      }
     }
   }
 

@@ -2,7 +2,8 @@ import random
 import ../rules/casting { Part }
 import ../rules/sample
 import ../rules/sketch { actor, add_scene, role, scene }
-import ./worlds { serial_world, small_world, some_knowledge }
+import ./plain_search
+import ./worlds { reading_world, serial_world, small_world, some_knowledge }
 
 // What the stage manager would say to every question.
 fn whole_truth(play: Play, seed: u32) -> Night {
@@ -11,6 +12,7 @@ fn whole_truth(play: Play, seed: u32) -> Night {
     truth.splits[id] = rng.below(2) == 0
     for who, _ in play.actors {
       truth.knows[Cover { actor: who, role: id }] = some_knowledge(play, edit rng)
+      truth.reads[Cover { actor: who, role: id }] = rng.below(3) == 0
     }
   }
 
@@ -24,7 +26,7 @@ fn interview(play: Play, edit night: Night, truth: Night) -> Progress {
     match asking.question {
       :knows(cover) => night.knows[cover] = truth.knows[cover]
       :knows_scenes(..) => panic("an answer left a scene out")
-      :may_read(cover) => night.reads[cover] = truth.reads.get(cover) == true
+      :may_read(cover) => night.reads[cover] = truth.reads[cover]
       :may_split(id) => night.splits[id] = truth.splits[id]
     }
   }
@@ -40,8 +42,30 @@ test "the interview finds a casting exactly when the whole truth allows one" (
   var night = Night { out: given.out, kept: given.kept }
   match interview(play, edit night, truth).step {
     :ready(plan) => expect Plan.check(play, truth, plan.casting) is not none
-    else => expect search(play, truth, :confirmed_only, usual_steps).0 is none
+    else => expect best_confirmed(play, truth, usual_steps).0 is none
   }
+}
+
+test "it ends with as few readings as the whole truth allows, and asks about one only when it must" (
+  world: u32,
+  seed: u32,
+) {
+  (play, given) = reading_world(world)
+  truth = Night { ..whole_truth(play, seed), out: given.out, kept: given.kept }
+  var night = Night { out: given.out, kept: given.kept }
+  found: Casting? = match interview(play, edit night, truth).step {
+    :ready(plan) => plan.casting
+    else => none
+  }
+
+  fewest = plain_search.lowest_price(play, truth, it => (count_readings(play, truth, it), 0, 0))
+  expect found.map(it => count_readings(play, truth, it)) == fewest?.0
+  expect night.reads.is_empty() or fewest?.0 != 0
+}
+
+fn count_readings(play: Play, night: Night, casting: Casting) -> Int {
+  read = casting.cast.filter((part, who) => plain_search.would_read(play, night, who, part))
+  Set.of(read.map((part, who) => (who, part.role))).size
 }
 
 test "whoever is out of the sample, the search never runs out of effort" {

@@ -55,6 +55,23 @@ test "a large play is recast without running out of effort, when half the answer
   }
 }
 
+test "so is one in which nobody knows the missing actor's roles, with a reading for no other" {
+  seed = each(0..4)
+  play = epic(u32(seed))
+  missing = play.actors.key_at(seed)
+  var rng = random.new(u32(seed)), night = Night { out: Set.of([missing]) }
+  for role in play.roles_of(missing) { night.rule_out_the_rest(play, role) }
+  loop {
+    progress = next_step(play, night)
+    expect not progress.was_cut_short and progress.step is not :stuck(_)
+    :asking(asking) = progress.step else break
+    night.answer(play, asking.question, rng.below(10) < 7)
+  }
+
+  expect night.reads.size > 0
+  expect night.reads.all((cover, _) => play.roles[cover.role].usual_actor == missing)
+}
+
 test "with too little effort to finish, it still suggests something and says that it was cut short" {
   play = epic(4)
   progress = next_step(play, Night { out: Set.of([play.actors.key_at(4)]) }, steps: 2000)

@@ -94,5 +94,27 @@ test "the interview ends in a call sheet, though half the answers that aren't ne
     night.answer(play, asking.question, needed.has_answered(asking.question) or rng.below(2) == 0)
   }
 
+  expect next_step(play, night).step is :ready(plan) and plan.night.reads.is_empty()
+}
+
+test "it does so too if the casting needs readers, and nobody else knows anything" {
+  set_time_limit(120s)
+  var rng = random.new(u32(each(0..10))), planted = Casting {}
+  var play = company(7, edit rng)
+  recast = anyone_but_the_first(play, edit rng)
+  for _ in 0..20 { add_scene(edit play, edit planted, recast, edit rng) }
+
+  needed = yeses(play, planted)
+  var night = Night { out: needed.out }
+  for cover, said in needed.knows {
+    if rng.below(4) > 0 { night.knows[cover] = said }
+  }
+
+  for role, _ in play.roles { night.rule_out_the_rest(play, role) }
+  while next_step(play, night).step is :asking(asking) {
+    is_needed = asking.question is :may_read(cover) and needed.knows.has(cover)
+    night.answer(play, asking.question, is_needed or rng.below(2) == 0)
+  }
+
   expect next_step(play, night).step is :ready(_)
 }

@@ -20,4 +20,4 @@ pub fn cut(scene: Scene) -> Int { 60 + scene.length / 10 }
 
 // The number of readings is settled before any price is, so this decides nothing. It only steers
 // the search to the castings with few of them first.
-pub const reading = 150
+pub const reading = 500

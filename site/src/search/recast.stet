@@ -146,29 +146,46 @@ type Survey = dead_end | complete | choose(slot: Size, least: Cost, least_for_ro
 
 fn Search.survey(self, puzzle: Puzzle) -> Survey {
   var least = List.filled(@players.size, 0), hardest: Size? = none, fewest = Int.max_value()
-  var read_time = 0, short_of_a_reader = List<Size>()
   for at, slot in puzzle.slots {
     if not @is_open(puzzle, at) { continue }
-    var count = 0, lowest = Int.max_value(), shortest = Int.max_value()
+    var count = 0, lowest = Int.max_value()
     for actor in 0..puzzle.actors.size {
       lowest = min(lowest, @price(puzzle, at, actor) else continue)
-      shortest = min(shortest, slot.read_time(actor))
       count += 1
     }
 
     if count == 0 { return :dead_end }
-    read_time += shortest
-    if shortest > 0 and @readers[slot.role].is_empty() and not short_of_a_reader.has(slot.role) {
-      short_of_a_reader.push(slot.role)
-    }
-
     least[slot.role] = max(least[slot.role], lowest)
     if count < fewest { (hardest, fewest) = (at, count) }
   }
 
-  if short_of_a_reader.size > @readings_left { return :dead_end }
   slot = hardest else return :complete
+  read_time = if puzzle.most_readings == 0 {
+    0
+  } else {
+    @least_to_read(puzzle) else return :dead_end
+  }
+
   :choose(slot, Cost { price: least.sum(), read_time }, least[puzzle.slots[slot].role])
+}
+
+// The least time that the open slots will have a book on stage. It's none if they'd take more
+// readings than are left.
+fn Search.least_to_read(self, puzzle: Puzzle) -> Int? {
+  var total = 0, short_of_a_reader = Set<Size>()
+  for at, slot in puzzle.slots {
+    if not @is_open(puzzle, at) { continue }
+    var shortest = Int.max_value()
+    for actor in 0..puzzle.actors.size {
+      if @price(puzzle, at, actor) is not none { shortest = min(shortest, slot.read_time(actor)) }
+      if shortest == 0 { break }
+    }
+
+    total += shortest
+    if shortest > 0 and @readers[slot.role].is_empty() { short_of_a_reader.add(slot.role) }
+  }
+
+  if short_of_a_reader.size > @readings_left { none } else { total }
 }
 
 // A slot that isn't open or given out stays with its usual actor.
@@ -185,7 +202,9 @@ fn Search.price(self, puzzle: Puzzle, at: Size, actor: Size) -> Int? {
   to_join = try slot.prices[actor]
   players = @players[slot.role]
   var extra = slot.extras[actor]
-  if slot.readings[actor] is some(reading) and not @readers[slot.role].has(actor) {
+  if puzzle.most_readings > 0
+      and slot.readings[actor] is some(reading)
+      and not @readers[slot.role].has(actor) {
     if @readings_left == 0 { return none }
     extra += reading.price
   }

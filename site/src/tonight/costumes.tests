@@ -1,7 +1,7 @@
 // A role has one costume, however many actors share it.
 import test_tabs { BrowserTab, css }
 import ../ghost
-import ../steps { headline, rows, say_yes }
+import ../steps { headline, refuse_the_book, rows, say_yes }
 
 with test_tabs
 
@@ -17,6 +17,7 @@ fn shared(interval: Str?) -> BrowserTab {
 test "a role can't be shared if its costume has too little time to change hands" {
   (interval, has) = each<(Str?, Str)>((none, "0 s"), ("4:59", "4 min 59 s"))
   tab = shared(interval)
+  refuse_the_book(tab)
   expect headline(tab) == "There's no way through yet."
   expect tab.texts(css(".why")) == [
     "All that's in the way is a costume handover. Ghost's costume needs 5 min to go from Ann in scene 1 to Bob in scene 2, and has {has}.",
@@ -27,6 +28,7 @@ test "the costume isn't blamed for a scene that nobody knows" {
   tab = ghost.without_cy(ghost.play())
   ghost.reply(tab, "Ann", "1. One")
   ghost.reply(tab, "Bob", "1. One")
+  refuse_the_book(tab)
   expect tab.texts(css(".why")) == ["Nobody is left to play Ghost, who is needed in scene 2."]
 }
 

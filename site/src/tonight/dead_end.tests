@@ -1,14 +1,15 @@
 import test_tabs { css, wait }
-import ../steps { headline, say_yes, without }
+import ../steps { headline, refuse_the_book, say_yes, without }
 
 with test_tabs
 
-test "a role that nobody knows is a dead end, until one of the noes is taken back" {
+test "a role that nobody knows or may read is a dead end, until one of the noes is taken back" {
   tab = without("Tom")
   tab.click("No, nor anyone else")
+  refuse_the_book(tab)
   expect headline(tab) == "There's no way through yet."
   expect tab.is_visible("Nobody is left to play Sergeant Doyle, who is needed in scene 2.")
-  expect tab.count(css(".obstacles li")) == 6
+  expect tab.count(css(".obstacles li")) == 12
 
   tab.click(css(`.obstacles [aria-label="Take back: Lachie doesn't know Sergeant Doyle"]`))
   expect headline(tab) == "Does Lachie know the part of Sergeant Doyle?"
@@ -23,6 +24,7 @@ test "a role that's only in optional scenes is cut, and insisting on them is wha
   expect tab.count(css(".cuts li")) == 2
 
   tab.click("Try to keep The Billabong")
+  refuse_the_book(tab)
   expect tab.is_visible("Nobody is left to play Swagman, who is needed in scene 3.")
   expect tab.texts(css(".obstacles li")).last() == "Keep 8. The Billabong"
   expect not tab.has_text(css(".obstacles"), "Sergeant Doyle")

@@ -3,7 +3,7 @@ import json
 import test_tabs { BrowserTab, css, open_tab, wait }
 import ../ghost
 import ../rules/sketch { add_scene }
-import ../steps { headline, rows, say_yes }
+import ../steps { headline, refuse_the_book, rows, say_yes }
 
 with test_tabs
 
@@ -50,9 +50,14 @@ test "a no is a dead end if the scene is required" {
   tab = with_bob_covering()
   write_in(tab, "Three")
   tab.click("No")
+  refuse_the_book(tab)
   expect tab.texts(css(".why")) == ["Nobody is left to play Ghost, who is needed in scene 3."]
-  expect tab.texts(css(".obstacles li"))
-    == ["Ann doesn't know Ghost", "Bob knows Ghost only in scenes 1 and 2"]
+  expect tab.texts(css(".obstacles li")) == [
+    "Ann doesn't know Ghost",
+    "Bob knows Ghost only in scenes 1 and 2",
+    "Ann may not read Ghost from the book",
+    "Bob may not read Ghost from the book",
+  ]
 }
 
 test "if it's optional it's cut, and the old scenes are still known" {

@@ -3,7 +3,7 @@ import test_tabs { css }
 import ../ghost
 import ../rules/play { Scene }
 import ../rules/sketch { add_scene }
-import ../steps { headline }
+import ../steps { headline, refuse_the_book }
 
 with test_tabs
 
@@ -14,6 +14,7 @@ test "a show isn't cut down to nothing, or to its interval" {
     ghost.reply(tab, name, "No")
   }
 
+  refuse_the_book(tab)
   expect headline(tab) == "There's no way through yet."
   expect tab.texts(css(".why"))
     == ["Every scene with somebody in it would have to be cut, so nothing would be left to play."]
@@ -44,6 +45,7 @@ test "if it's for want of time for a handover, the dead end says both" {
   tab = ghost.without_cy(play)
   ghost.reply(tab, "Ann", "1. One")
   ghost.reply(tab, "Bob", "2. Two")
+  refuse_the_book(tab)
   expect tab.has_text(css(".why"), "nothing would be left to play")
   expect tab.has_text(css(".why"), "Ghost's costume needs 5 min")
 }

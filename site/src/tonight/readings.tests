@@ -1,0 +1,137 @@
+// Going on with the book, from the question to the call sheet.
+import test_tabs { BrowserTab, css, wait }
+import ../ghost
+import ../rules/play { Scene }
+import ../steps { headline, say_yes, without }
+
+with test_tabs
+
+fn said(tab: BrowserTab) -> List<Text> { tab.texts(css(".answers li")) }
+
+fn figures(tab: BrowserTab) -> List<Text> { tab.texts(css(".summary dd")) }
+
+fn with_nobody_knowing() -> BrowserTab {
+  tab = ghost.without_cy(ghost.play())
+  for name in ["Ann", "Bob"] { ghost.reply(tab, name, "No") }
+  tab
+}
+
+fn with_bob_reading() -> BrowserTab {
+  tab = with_nobody_knowing()
+  ghost.reply_on_reading(tab, "Ann", "No")
+  ghost.reply_on_reading(tab, "Bob", "Yes")
+  tab
+}
+
+test "if nobody knows the part, somebody who may read it goes on" {
+  tab = with_bob_reading()
+  if each(false, true) { tab.reload() }
+  expect figures(tab) == ["4:00", "1", "0", "0"]
+  expect said(tab) == [
+    "Ann doesn't know Ghost",
+    "Bob doesn't know Ghost",
+    "Ann may not read Ghost from the book",
+    "Bob may read Ghost from the book",
+  ]
+}
+
+test "each way to answer about reading records what it says, and nothing else" {
+  (control, added) = each<(Str, List<Text>)>(
+    ("Yes", ["Ann may read"]),
+    ("y", ["Ann may read"]),
+    ("No", ["Ann may not read"]),
+    ("n", ["Ann may not read"]),
+    ("No, nor anyone else", ["Ann may not read", "Bob may not read"]),
+  )
+
+  tab = with_nobody_knowing()
+  if control.size == 1 { tab.press(control) } else { tab.click(control) }
+  tab.reload()
+  expect said(tab)
+    == ["Ann doesn't know Ghost", "Bob doesn't know Ghost"]
+      + added.map(it => "{it} Ghost from the book")
+}
+
+test "a double click doesn't refuse two readers" {
+  tab = with_nobody_knowing()
+  tab.double_click("No")
+  expect headline(tab) == "Could Bob read Ghost from the book tonight?"
+}
+
+test "another night has forgotten who may read, and nobody has come to know the part" {
+  tab = with_bob_reading()
+  for control in [each("Start a new night", "Cy is back"), "Cy is out"] { tab.click(control) }
+  expect said(tab) == ["Ann doesn't know Ghost", "Bob doesn't know Ghost"]
+  expect headline(tab) == "Could Ann read Ghost from the book tonight?"
+}
+
+test "taking back an approval asks about reading again, and not about knowing" {
+  tab = with_bob_reading()
+  tab.click("Take back: Bob may read Ghost from the book")
+  expect headline(tab) == "Could Bob read Ghost from the book tonight?" and said(tab).size == 3
+}
+
+test "whoever has less to read is asked first, and about just those scenes" {
+  (ann, bob, first) = each(("1. One", "No", "Ann"), ("No", "1. One", "Bob"))
+  tab = ghost.without_cy(ghost.play())
+  ghost.reply(tab, "Ann", ann)
+  ghost.reply(tab, "Bob", bob)
+  expect tab.texts(css(".reasons li")) == [
+    "Cy is out. That leaves scene 2, “Two”, to read, with 2 min on stage.",
+    "{first} is offstage at all the right moments.",
+    "These scenes may change. A yes is for tonight, in whichever scenes they end up reading.",
+  ]
+
+  ghost.reply_on_reading(tab, first, "Yes")
+  expect figures(tab) == ["4:00", "1", "0", "0"] and tab.count(css(".handovers")) == 0
+}
+
+test "a cut comes before a reading, unless the scene is to be kept" {
+  var play = ghost.play()
+  play.save_scene(Scene { ..play.scenes[1], is_optional: true })
+  tab = ghost.without_cy(play)
+  ghost.reply(tab, "Ann", "1. One")
+  ghost.reply(tab, "Bob", "No")
+  expect figures(tab) == ["2:00", "1", "0", "1"]
+
+  tab.click("Try to keep Two")
+  ghost.reply_on_reading(tab, "Ann", "Yes")
+  expect figures(tab) == ["4:00", "1", "0", "0"]
+}
+
+// Two allows no books, Ann knows only Two, only Bob may read, and a split is approved.
+fn sharing_with_a_reader(interval: Str) -> BrowserTab {
+  var play = ghost.play(interval: interval)
+  play.save_scene(Scene { ..play.scenes[2], bans_books: true })
+  tab = ghost.without_cy(play)
+  ghost.reply(tab, "Ann", "2. Two")
+  ghost.reply(tab, "Bob", "No")
+  ghost.reply_on_reading(tab, "Ann", "No")
+  tab
+}
+
+test "a reader can share a role, with a split and a handover like anybody else's" {
+  tab = sharing_with_a_reader("5:00")
+  expect headline(tab) == "May Ghost be split between actors?"
+  say_yes(tab, 1)
+  ghost.reply_on_reading(tab, "Bob", "Yes")
+  expect figures(tab) == ["9:00", "2", "0", "0"]
+  expect steps.rows(tab, ".handovers") == ["Ghost Tight | Bob | Ann | 2:00 | 5:00 | 5:00"]
+}
+
+test "but not if the costume is a second short" {
+  expect headline(sharing_with_a_reader("4:59")) == "There's no way through yet."
+}
+
+test "in the sample, Wen reads the Sergeant and nothing is cut" {
+  tab = without("Tom")
+  while tab.count(css(".replies")) > 0 {
+    question = headline(tab)
+    is_yes = question == "Could Wen read Sergeant Doyle from the book tonight?"
+      or (question.starts_with("Does") and not question.contains("Sergeant Doyle"))
+    tab.press(if is_yes { "y" } else { "n" })
+    wait(1s)
+  }
+
+  expect figures(tab)[0] == "1:20:00" and figures(tab)[3] == "0"
+}
