@@ -9,6 +9,7 @@
   --dusk: #241b33;
   --limelight: #f6c26b;
   --cover: light-dark(#1a5f59, #8fd8cf);
+  --reading: light-dark(#5b3a9e, #cdb8f7);
 }
 
 :root, body { background: var(--paper) }

@@ -1,6 +1,8 @@
 // How things are named in a sentence.
 import ./rules/casting { Casting, Share }
+import ./rules/plan { Plan }
 import ./rules/play { ActorId, Play, RoleId, SceneId }
+import ./rules/readings
 
 // Joins names as in "Ann, Bo and Cy".
 pub fn listed(names: [Text]) -> Text {
@@ -71,6 +73,20 @@ pub fn heading(play: Play, id: SceneId) -> Text {
 pub fn share(play: Play, casting: Casting, it: Share) -> Text {
   name = play.roles[it.role].name
   if casting.shares(play, it.role).size > 1 { "{name} in {scenes(play, it.scenes)}" } else { name }
+}
+
+// What a share asks of its actor, as in "plays Dot, and reads from the book in scene 5".
+pub fn duty(plan: Plan, it: Share) -> Text {
+  play = plan.play
+  read = readings.scenes_read(play, plan.night, it)
+  if read.size == it.scenes.size { return "reads {reading(play, it)}" }
+  part = "plays {share(play, plan.casting, it)}"
+  if read.is_empty() { part } else { "{part}, and reads from the book in {scenes(play, read)}" }
+}
+
+// Names a reading, as in "Dot from the book in scenes 2 and 5".
+pub fn reading(play: Play, it: Share) -> Text {
+  "{play.roles[it.role].name} from the book in {scenes(play, it.scenes)}"
 }
 
 // The headings of the scenes that are cut, in order.

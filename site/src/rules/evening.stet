@@ -3,6 +3,7 @@
 import ./casting { Appearance, Casting, Part, Share }
 import ./changes { Change }
 import ./handovers { Handover }
+import ./night { Cover, Night, vouches_for }
 import ./play { ActorId, Entrance, Play, RoleId, Scene, SceneId }
 import ./promises { leaves_time_to_change }
 
@@ -68,6 +69,20 @@ pub spec fn plays_in(casting: Casting, actor: ActorId, role: RoleId, scene: Scen
 
 pub spec fn plays(play: Play, casting: Casting, actor: ActorId, role: RoleId) -> Bool {
   any scene in play.scenes { plays_in(casting, actor, role, scene) }
+}
+
+// The actor goes on in this scene of somebody else's role, and nobody has said that they know it.
+pub spec fn reads_in(
+  play: Play,
+  night: Night,
+  casting: Casting,
+  actor: ActorId,
+  role: RoleId,
+  id: SceneId,
+) -> Bool {
+  (any scene in play.scenes { scene.id == id and plays_in(casting, actor, role, scene) })
+    and play.roles.get(role)?.usual_actor != actor
+    and not vouches_for(night, Cover { actor, role }, id)
 }
 
 // It has just the scenes in which its actor plays its role, and there are some.

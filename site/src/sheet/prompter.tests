@@ -2,6 +2,7 @@
 // of the code that makes the call sheet, apart from writing out a time.
 import ../rules/casting { Casting, Part }
 import ../rules/clock { in_words, stopwatch }
+import ../rules/night { Cover }
 import ../rules/plan { Plan }
 import ../rules/play { ActorId, Play, RoleId, Scene }
 
@@ -21,6 +22,13 @@ fn stays(plan: Plan) -> List<Stay> {
   }
 
   found
+}
+
+// It's not their role, and nobody said that they knew the scene.
+fn has_book(plan: Plan, it: Stay) -> Bool {
+  said = plan.night.knows.get(Cover { actor: it.actor, role: it.role })
+  plan.play.roles[it.role].usual_actor != it.actor
+    and not (said is some(:by_scene(scenes)) and scenes.get(it.scene.id) == true)
 }
 
 fn played(plan: Plan) -> List<Scene> {
@@ -104,6 +112,7 @@ pub data Credit {
   actor: Text,
   usually: Text,
   scenes: List<Text>,
+  read: List<Text>,
   is_cover: Bool,
   is_split: Bool,
 }
@@ -117,11 +126,13 @@ pub fn credits(plan: Plan) -> List<Credit> {
     players = Set.of(own.map(it => it.actor))
     for actor in players {
       scenes = play.scenes.filter(scene => own.any(it => it.actor == actor and it.scene == scene))
+      read = scenes.filter(scene => own.any(it => it.scene == scene and has_book(plan, it)))
       found.push(Credit {
         role: role.name,
         actor: play.actors[actor],
         usually: if role.usual_actor is some(usual) { play.actors[usual] } else { "Nobody" },
         scenes: scenes.map(scene => "{number(play, scene)}"),
+        read: read.map(scene => "{number(play, scene)}"),
         is_cover: role.usual_actor != actor,
         is_split: players.size > 1,
       })
@@ -163,7 +174,8 @@ pub fn cards(plan: Plan) -> List<Text> {
       }
 
       role = plan.play.roles[it.role].name
-      lines.push("{stopwatch(it.on)} – {stopwatch(it.off)} {role} {heading(plan.play, it.scene)}")
+      line = "{stopwatch(it.on)} – {stopwatch(it.off)} {role} {heading(plan.play, it.scene)}"
+      lines.push(if has_book(plan, it) { "{line} With the book" } else { line })
     }
 
     lines.append(costumes.map(it => "Handover of {note(it)}"))
@@ -197,15 +209,27 @@ pub fn speech(plan: Plan) -> Text? {
     text += " by {with_and(rows.filter(it => it.role == role).map(it => it.actor))}"
   }
 
-  if text == "" { none } else { "{text}." }
+  if text == "" { return none }
+  text += "."
+  for it in rows.filter(it => it.read.size > 0) {
+    what = if it.read == it.scenes { it.role } else { "some of {it.role}'s lines" }
+    text += " {it.actor} will be reading {what} from the book."
+  }
+
+  text
+}
+
+fn in_scenes(numbers: [Text]) -> Text {
+  " in {if numbers.size == 1 { "scene" } else { "scenes" }} {with_and(numbers)}"
 }
 
 pub fn message(plan: Plan) -> Text {
   play = plan.play
   out = play.actors.filter((id, _) => plan.night.out.has(id)).values()
   covers = credits(plan).filter(it => it.is_cover).map(it => {
-    noun = if it.scenes.size == 1 { "scene" } else { "scenes" }
-    "{it.actor} plays {it.role}{if it.is_split { " in {noun} {with_and(it.scenes)}" } else { "" }}"
+    if it.read == it.scenes { return "{it.actor} reads {it.role} from the book{in_scenes(it.read)}" }
+    line = "{it.actor} plays {it.role}{if it.is_split { in_scenes(it.scenes) } else { "" }}"
+    if it.read.is_empty() { line } else { "{line}, and reads from the book{in_scenes(it.read)}" }
   })
 
   hurried = tight(plan).map(it => {

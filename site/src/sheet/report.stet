@@ -4,22 +4,26 @@ import ../rules/casting { Casting, Part, Share, running_time }
 import ../rules/changes
 import ../rules/changes { Change, Cue }
 import ../rules/clock { in_words, stopwatch }
-import ../rules/evening { are_shares, has_share, is_share, plays, plays_in }
+import ../rules/evening { are_shares, has_share, is_share, plays, plays_in, reads_in }
 import ../rules/handovers
 import ../rules/handovers { Handover }
+import ../rules/night { Cover }
 import ../rules/plan { Plan }
-import ../rules/play { ActorId, Entrance, Play, Scene }
+import ../rules/play { ActorId, Entrance, Play, Scene, SceneId }
+import ../rules/readings
 import ../words
 
 part proofs/report
 
-// A split role has a row for each of its actors.
+// A split role has a row for each of its actors. `read` has those of its `scenes` that are played
+// with the book.
 pub data CastRow {
   id: Text,
   role: Text,
   actor: Text,
   usually: Text,
   scenes: Text,
+  read: Text,
   is_cover: Bool,
   is_split: Bool,
 }
@@ -63,10 +67,24 @@ spec fn is_listed_once(shares: [Share], casting: Casting, part: Part) -> Bool {
   }
 }
 
+fn scenes_read(plan: Plan, share: Share) -> List<SceneId> {
+  claim every id: SceneId {
+    if is_share(plan.play, plan.casting, share) {
+      result.has(id) == reads_in(plan.play, plan.night, plan.casting, share.actor, share.role, id)
+    }
+  }
+
+  readings.scenes_read(plan.play, plan.night, share)
+}
+
 // A role whose scenes are all cut has no row.
 pub fn cast(plan: Plan) -> List<CastRow> {
   claim result.size == lineup(plan).size
   claim every at, share in lineup(plan) { credits(result[at], plan.play, share) }
+  claim every at, share in lineup(plan) {
+    result[at].read
+      == words.numbers_of(plan.play, scenes_read(plan, share)).map(number => "{number}").join(", ")
+  }
 
   (play, shares) = (plan.play, lineup(plan))
   shares.map(share => {
@@ -77,6 +95,7 @@ pub fn cast(plan: Plan) -> List<CastRow> {
       actor: play.actors[share.actor],
       usually: role.usual_actor.map(actor => play.actors[actor]) else "Nobody",
       scenes: words.numbers(play, share.scenes).join(", "),
+      read: words.numbers(play, scenes_read(plan, share)).join(", "),
       is_cover: share.actor != role.usual_actor,
       is_split: shares.count(other => other.role == share.role) > 1,
     }
@@ -170,8 +189,8 @@ pub fn handover_rows(plan: Plan) -> List<HandoverRow> {
 }
 
 // `cues` is the actor's whole evening, their own roles included. `handovers` has the costumes that
-// they give or take.
-pub data Card { actor: ActorId, cues: List<Cue>, handovers: List<Handover> }
+// they give or take, and `read` the parts that they play with the book.
+pub data Card { actor: ActorId, cues: List<Cue>, handovers: List<Handover>, read: List<Part> }
 
 // The costume that has to be collected for the cue at this position.
 pub fn Card.taken_before(self, at: Int) -> List<Handover> {
@@ -199,12 +218,28 @@ pub fn cards(plan: Plan) -> List<Card> {
       .filter(it => card.actor == it.giver or card.actor == it.taker)
   }
 
+  claim every card in result { card.read == parts_read(plan, card.actor) }
+
   all = handovers.all(plan.play, plan.casting)
   covering(plan).keys().map(actor => Card {
     actor,
     cues: changes.cues(plan.play, plan.casting, actor),
     handovers: all.filter(it => it.giver == actor or it.taker == actor),
+    read: parts_read(plan, actor),
   })
+}
+
+fn parts_read(plan: Plan, actor: ActorId) -> List<Part> {
+  claim every it in changes.track(plan.play, plan.casting, actor) {
+    result.has(it.part)
+      == reads_in(plan.play, plan.night, plan.casting, actor, it.part.role, it.part.scene)
+  }
+
+  changes.track(plan.play, plan.casting, actor)
+    .map(it => it.part)
+    .filter(
+      it => readings.needs_book(plan.play, plan.night, Cover { actor, role: it.role }, it.scene)
+    )
 }
 
 fn covering(plan: Plan) -> Set<ActorId> {
@@ -236,15 +271,24 @@ pub fn announcement(plan: Plan) -> Text? {
   }
 
   if credits.is_empty() { return none }
-  "At this performance, {credits.join("; ")}."
+  warnings = plan.casting.covers(play).filter_map(share => warning(plan, share))
+  "At this performance, {credits.join("; ")}.{warnings.join("")}"
+}
+
+// The audience doesn't know the scenes by number.
+fn warning(plan: Plan, share: Share) -> Text? {
+  (actor, role) = (plan.play.actors[share.actor], plan.play.roles[share.role].name)
+  read = scenes_read(plan, share)
+  if read.is_empty() { return none }
+  what = if read.size == share.scenes.size { role } else { "some of {role}'s lines" }
+  " {actor} will be reading {what} from the book."
 }
 
 // The changes from an ordinary night, to send to the company.
 pub fn as_text(plan: Plan) -> Text {
   play = plan.play
   out = words.actors(play, play.actors.keys().filter(actor => plan.night.out.has(actor)))
-  covers = plan.casting.covers(play)
-    .map(it => "{play.actors[it.actor]} plays {words.share(play, plan.casting, it)}")
+  covers = plan.casting.covers(play).map(it => "{play.actors[it.actor]} {words.duty(plan, it)}")
   tight = tight_changes(plan).map(row => {
     "{stopwatch(row.at)} {row.actor}, {row.change}: needs {in_words(row.needs)}, has {in_words(row.has)}"
   })

@@ -3,7 +3,7 @@ import ../rules/book { Book }
 import ../rules/night { Night }
 import ../rules/sketch
 import ../search/interview { next_step }
-import ../search/worlds { serial_world, shared_world, small_world }
+import ../search/worlds { reading_world, serial_world, shared_world, small_world }
 import ../steps
 import ./prompter
 
@@ -28,7 +28,17 @@ fn shared_plan(seed: u32) -> Plan? {
   finished(play, Book(play, night).night)
 }
 
+fn plans_with_readers(seeds: Int) -> List<Plan> {
+  plans = List.filled_by(seeds, seed => {
+    (play, night) = reading_world(u32(seed))
+    finished(play, Book(play, night).night)
+  })
+
+  plans.filter_map(plan => plan).filter(plan => prompter.credits(plan).any(it => it.read.size > 0))
+}
+
 fn expect_prompters_sheet(plan: Plan) {
+  expect cast(plan).map(it => it.read) == prompter.table_rows(plan).map(it => it.read.join(", "))
   expect cast(plan).map(it => (it.role, it.actor, it.usually, it.scenes, it.is_cover, it.is_split))
     == prompter.table_rows(plan)
       .map(it => (it.role, it.actor, it.usually, it.scenes.join(", "), it.is_cover, it.is_split))
@@ -75,6 +85,17 @@ test "it does so with handovers that have 0, 59 and 60 seconds to spare" {
   for spare in [0, 59, 60] { expect spares.count(it => it == spare) >= 10 }
 }
 
+test "it does so with readings of a whole part, of some of it, and of half a split" {
+  set_time_limit(120s)
+  plans = plans_with_readers(600)
+  for plan in plans { expect_prompters_sheet(plan) }
+
+  read = plans.flat_map(prompter.credits).filter(it => it.read.size > 0)
+  expect read.count(it => it.read == it.scenes) >= 10
+    and read.count(it => it.read != it.scenes) >= 10
+  expect read.count(it => it.is_split) >= 10
+}
+
 test "a tight change is new unless it's made on an ordinary night, in no more time" {
   set_time_limit(120s)
   var answers = List<Bool>()
@@ -107,7 +128,8 @@ fn expect_prompters_page(plan: Plan) {
     expect steps.rows(tab, ".cast") == prompter.table_rows(plan).map(it => {
       role = if it.is_split { "{it.role} Split" } else { it.role }
       actor = if it.is_cover { "{it.actor} for {it.usually}" } else { it.actor }
-      "{role} | {actor} | {it.scenes.join(", ")}"
+      read = if it.read.is_empty() { "" } else { " Reads {it.read.join(", ")} from the book" }
+      "{role} | {actor} | {it.scenes.join(", ")}{read}"
     })
   }
 
@@ -136,6 +158,11 @@ test "it does so too when costumes change hands" with test_tabs {
   set_time_limit(120s)
   plans = List.filled_by(150, seed => shared_plan(u32(seed))).filter_map(plan => plan)
   expect_prompters_page(plans.filter(plan => prompter.handovers(plan).size > 1)[each(0..12)])
+}
+
+test "and when somebody reads" with test_tabs {
+  set_time_limit(120s)
+  expect_prompters_page(plans_with_readers(80)[each(0..12)])
 }
 
 test "an entrance that's written down twice has one change before it" with test_tabs {

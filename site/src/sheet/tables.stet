@@ -1,6 +1,7 @@
 // The call sheet's tables.
 import extra/data_table
 import extra/data_table { Query, column }
+import icons { Icon }
 import ../rules/changes { tight_margin }
 import ../rules/clock { in_words, stopwatch }
 import ./report { CastRow, HandoverRow, TightRow }
@@ -31,6 +32,10 @@ pub view CastTable(rows: List<CastRow>) {
         }
         "actor" if row.is_cover => {
           <b class="cover">{row.actor}</b> <span class="muted">" for {row.usually}"</span>
+        }
+        "scenes" if not row.read.is_empty() => {
+          "{row.scenes} "
+          <b class="reading"><Icon name={icons.book_open}/>"Reads {row.read} from the book"</b>
         }
         else => "{@table.cell_text(row, field)}"
       }

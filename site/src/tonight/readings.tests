@@ -2,7 +2,7 @@
 import test_tabs { BrowserTab, css, wait }
 import ../ghost
 import ../rules/play { Scene }
-import ../steps { headline, say_yes, without }
+import ../steps { headline, rows, say_yes, without }
 
 with test_tabs
 
@@ -33,6 +33,21 @@ test "if nobody knows the part, somebody who may read it goes on" {
     "Ann may not read Ghost from the book",
     "Bob may read Ghost from the book",
   ]
+}
+
+test "the table, the announcement, the card and the message all say so" {
+  tab = with_bob_reading()
+  if each(false, true) { tab.reload() }
+  expect rows(tab, ".cast") == ["Ghost | Bob for Cy | 1, 2 Reads 1, 2 from the book"]
+  expect tab.texts(css("blockquote")) == [
+    "“At this performance, Ghost will be played by Bob. Bob will be reading Ghost from the book.”",
+  ]
+  expect tab.texts(css(".cue-card li"))
+    == ["0:00 – 2:00 Ghost 1. One With the book", "2:00 – 4:00 Ghost 2. Two With the book"]
+
+  tab.click("Copy for the company")
+  expect tab.copied()?.contains("Covers:\n- Bob reads Ghost from the book in scenes 1 and 2\n\n")
+    == true
 }
 
 test "each way to answer about reading records what it says, and nothing else" {
@@ -84,6 +99,9 @@ test "whoever has less to read is asked first, and about just those scenes" {
 
   ghost.reply_on_reading(tab, first, "Yes")
   expect figures(tab) == ["4:00", "1", "0", "0"] and tab.count(css(".handovers")) == 0
+  expect rows(tab, ".cast") == ["Ghost | {first} for Cy | 1, 2 Reads 2 from the book"]
+  expect tab.texts(css(".cue-card li"))
+    == ["0:00 – 2:00 Ghost 1. One", "2:00 – 4:00 Ghost 2. Two With the book"]
 }
 
 test "a cut comes before a reading, unless the scene is to be kept" {
@@ -116,7 +134,9 @@ test "a reader can share a role, with a split and a handover like anybody else's
   say_yes(tab, 1)
   ghost.reply_on_reading(tab, "Bob", "Yes")
   expect figures(tab) == ["9:00", "2", "0", "0"]
-  expect steps.rows(tab, ".handovers") == ["Ghost Tight | Bob | Ann | 2:00 | 5:00 | 5:00"]
+  expect rows(tab, ".cast")
+    == ["Ghost Split | Bob for Cy | 1 Reads 1 from the book", "Ghost Split | Ann for Cy | 2"]
+  expect rows(tab, ".handovers") == ["Ghost Tight | Bob | Ann | 2:00 | 5:00 | 5:00"]
 }
 
 test "but not if the costume is a second short" {
@@ -134,4 +154,6 @@ test "in the sample, Wen reads the Sergeant and nothing is cut" {
   }
 
   expect figures(tab)[0] == "1:20:00" and figures(tab)[3] == "0"
+  expect rows(tab, ".cast").filter(row => row.contains("book"))
+    == ["Sergeant Doyle | Wen for Tom | 2, 5, 7 Reads 2, 5, 7 from the book"]
 }
