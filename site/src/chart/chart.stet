@@ -7,6 +7,7 @@ import ../rules/changes { Change, Cue }
 import ../rules/clock { in_words, stopwatch }
 import ../rules/night { Cover, Question }
 import ../rules/play { ActorId, Play }
+import ../rules/readings
 import ../words
 import ./ruler { Column, Ruler }
 import ./stops
@@ -26,7 +27,11 @@ pub view Chart(title: Str, play: Play, casting: Casting, question: Question? = n
   <section class="panel chart">
     <header>
       <h3>"{title} " <small>{stopwatch(running_time(play.scenes, casting.cuts))}</small></h3>
-      <Legend has_covers={not desk.night.out.is_empty()} is_asking={question is not none}/>
+      <Legend
+        has_covers={not desk.night.out.is_empty()}
+        has_readers={not readings.all(play, desk.night, casting).is_empty()}
+        is_asking={question is not none}
+      />
     </header>
     <div
       class="scroller"
@@ -64,6 +69,7 @@ pub view Chart(title: Str, play: Play, casting: Casting, question: Question? = n
                   ruler={@ruler}
                   appearance={cue.entrance}
                   kind={kind_of(play, actor, cue.entrance, question)}
+                  has_book={has_book(play, actor, cue.entrance)}
                 />
               }
             </div>
@@ -102,8 +108,18 @@ fn kind_of(play: Play, actor: ActorId, appearance: Appearance, question: Questio
     return :asked
   }
 
+  if has_book(play, actor, appearance) {
+    if question == Question.may_read(cover) { return :asked }
+    return if desk.night.reads.get(cover) == true { :cover } else { :pencilled }
+  }
+
   if play.roles[cover.role].usual_actor == actor { return :own }
   if desk.night.knows_scene(cover, scene) == true { :cover } else { :pencilled }
+}
+
+fn has_book(play: Play, actor: ActorId, appearance: Appearance) -> Bool {
+  part = appearance.part
+  readings.needs_book(play, desk.night, Cover { actor, role: part.role }, part.scene)
 }
 
 view SceneHead(play: Play, ruler: Ruler, column: Column) {
@@ -133,18 +149,28 @@ view SceneHead(play: Play, ruler: Ruler, column: Column) {
   </div>
 }
 
-view Bar(id: HtmlName, play: Play, ruler: Ruler, appearance: Appearance, kind: Kind) {
+view Bar(
+  id: HtmlName,
+  play: Play,
+  ruler: Ruler,
+  appearance: Appearance,
+  kind: Kind,
+  has_book: Bool,
+) {
   live span = ruler.span(appearance.on, appearance.off)
   live role = play.roles[appearance.part.role].name
+  live times = "{stopwatch(appearance.on)} to {stopwatch(appearance.off)}"
 
   <div
     class="bar is-{kind.name}"
+    class.reading={has_book}
     style.left="{@span.left}%"
     style.width="{@span.width}%"
     tabindex="-1"
     id={id}
-    data-tip="{@role} in {words.scenes(play, [appearance.part.scene])}, {stopwatch(appearance.on)} to {stopwatch(appearance.off)}"
+    data-tip="{@role} in {words.scenes(play, [appearance.part.scene])}, {@times}{if has_book { ", with the book" } else { "" }}"
   >
+    if has_book { <Icon name={icons.book_open} aria-label="With the book"/> }
     <span>{@role}</span>
   </div>
 }
@@ -164,7 +190,7 @@ view Changing(id: HtmlName, play: Play, ruler: Ruler, change: Change) {
   ></div>
 }
 
-view Legend(has_covers: Bool, is_asking: Bool) {
+view Legend(has_covers: Bool, has_readers: Bool, is_asking: Bool) {
   live kinds: List<Kind> = if is_asking {
     Kind.all.list()
   } else if has_covers {
@@ -175,6 +201,9 @@ view Legend(has_covers: Bool, is_asking: Bool) {
 
   <ul class="legend">
     for kind in @kinds { <li><i class="is-{kind.name}"></i>{kind.label}</li> }
+    if has_readers {
+      <li class="readers"><Icon name={icons.book_open}/>"With the book"</li>
+    }
     <li><i class="changing"></i>"Changing"</li>
     <li><i class="changing tight"></i>"Tight change"</li>
   </ul>

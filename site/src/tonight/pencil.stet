@@ -3,6 +3,7 @@ import icons { Icon }
 import ../desk
 import ../rules/night { Cover }
 import ../rules/plan { Plan }
+import ../rules/readings
 import ../search/interview { Asking }
 import ../words
 
@@ -17,7 +18,9 @@ pub view Pencil(asking: Asking) {
     <ul>
       for share in @casting.covers(@play) key (share.actor, share.role) {
         cover = Cover { actor: share.actor, role: share.role }
+        is_read = not readings.scenes_read(@play, desk.night, share).is_empty()
         is_confirmed = desk.night.unasked(cover, share.scenes).is_empty()
+          and (not is_read or desk.night.has_answered(:may_read(cover)))
         <li class.confirmed={is_confirmed}>
           if is_confirmed {
             <Icon name={icons.check} aria-label="Confirmed"/>
@@ -25,8 +28,9 @@ pub view Pencil(asking: Asking) {
             <Icon name={icons.pencil} aria-label="To ask"/>
           }
           <span>
-            <b>{@play.actors[share.actor]}</b>" plays {words.share(@play, @casting, share)}"
+            <b>{@play.actors[share.actor]}</b>" {words.duty(asking.draft, share)}"
           </span>
+          if is_read { <span class="reading"><Icon name={icons.book_open}/></span> }
         </li>
       }
       for at, heading in words.cuts(@play, @casting) key at {
@@ -47,6 +51,9 @@ view Settle(plan: Plan) {
 
   <footer>
     <p>"You could already go on, with {@covers} and {@cuts}."</p>
+    for it in readings.all(plan.play, plan.night, plan.casting) key (it.actor, it.role) {
+      <p>"{plan.play.actors[it.actor]} would read {words.reading(plan.play, it)}."</p>
+    }
     <button on.click={desk.say(:settle)}>"Settle for that"</button>
   </footer>
 }

@@ -104,6 +104,22 @@ test "whoever has less to read is asked first, and about just those scenes" {
     == ["0:00 – 2:00 Ghost 1. One", "2:00 – 4:00 Ghost 2. Two With the book"]
 }
 
+test "the draft and the chart mark the scenes that are read, and no others" {
+  tab = ghost.without_cy(ghost.play())
+  ghost.reply(tab, "Ann", "1. One")
+  expect tab.count(css(".reading, .readers")) == 0
+  ghost.reply(tab, "Bob", "No")
+  expect tab.texts(css(".pencil li")) == ["Ann plays Ghost, and reads from the book in scene 2"]
+  expect tab.count(css(".pencil .reading svg")) == 1 and tab.count(css(".pencil .confirmed")) == 0
+  expect tab.count(css(".bar.is-asked.reading")) == 1 and tab.count(css(".bar.is-cover")) == 1
+
+  ghost.reply_on_reading(tab, "Ann", "Yes")
+  expect tab.count(css(".bar.is-cover")) == 2 and tab.count(css(".bar svg")) == 1
+  expect tab.attribute(css(".bar.reading"), "data-tip")
+    == "Ghost in scene 2, 2:00 to 4:00, with the book"
+  expect tab.texts(css(".legend .readers")) == ["With the book"]
+}
+
 test "a cut comes before a reading, unless the scene is to be kept" {
   var play = ghost.play()
   play.save_scene(Scene { ..play.scenes[1], is_optional: true })
@@ -131,6 +147,8 @@ fn sharing_with_a_reader(interval: Str) -> BrowserTab {
 test "a reader can share a role, with a split and a handover like anybody else's" {
   tab = sharing_with_a_reader("5:00")
   expect headline(tab) == "May Ghost be split between actors?"
+  expect tab.texts(css(".pencil li"))
+    == ["Bob reads Ghost from the book in scene 1", "Ann plays Ghost in scene 2"]
   say_yes(tab, 1)
   ghost.reply_on_reading(tab, "Bob", "Yes")
   expect figures(tab) == ["9:00", "2", "0", "0"]
