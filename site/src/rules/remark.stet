@@ -11,6 +11,8 @@ pub type Remark =
   | new_night
   | answer(Question, is_yes: Bool)
   | only_scenes(Cover, asked: List<SceneId>, ticked: List<SceneId>)
+  | could_read(Cover)
+  | could_read_in(Cover, List<SceneId>)
   | nobody_else(RoleId)
   | nobody_else_in(RoleId, List<SceneId>)
   | nobody_else_reads(RoleId)
@@ -34,6 +36,14 @@ pub fn after(play: Play, was: Night, remark: Remark) -> Night {
     :new_night => night.start_another()
     :answer(question, is_yes) => night.answer(play, question, is_yes)
     :only_scenes(cover, asked, ticked) => night.answer_scenes(play, cover, asked, ticked)
+    :could_read(cover) => {
+      night.answer(play, :knows(cover), false)
+      night.answer(play, :may_read(cover), true)
+    }
+    :could_read_in(cover, scenes) => {
+      night.answer(play, :knows_scenes(cover, scenes), false)
+      night.answer(play, :may_read(cover), true)
+    }
     :nobody_else(role) => night.rule_out_the_rest(play, role)
     :nobody_else_in(role, scenes) => night.rule_out_the_rest_in(play, role, scenes)
     :nobody_else_reads(role) => night.rule_out_other_readers(play, role)
@@ -98,6 +108,7 @@ spec fn split_after(was: Night, remark: Remark, role: RoleId) -> Bool? {
 spec fn reading_after(play: Play, was: Night, remark: Remark, cover: Cover) -> Bool? {
   match remark {
     :answer(:may_read(which), is_yes) if which == cover => is_yes
+    :could_read(which) | :could_read_in(which, _) if which == cover => true
     :nobody_else_reads(role) if could_be_asked(was, play, role, cover) =>
       was.reads.get(cover) else false
     :take_back(:reading(which)) if which == cover => none
@@ -117,10 +128,10 @@ spec fn is_kept_after(was: Night, remark: Remark, scene: SceneId) -> Bool {
 
 spec fn is_ruled_out_after(play: Play, was: Night, remark: Remark, cover: Cover) -> Bool {
   match remark {
-    :answer(:knows(which), false) if which == cover => true
+    :answer(:knows(which), false) | :could_read(which) if which == cover => true
     :answer(:knows(which), true) if which == cover and play.scenes.any(it => it.has(cover.role)) =>
       false
-    :answer(:knows_scenes(which, asked), _) | :only_scenes(which, asked, _)
+    :answer(:knows_scenes(which, asked), _) | :only_scenes(which, asked, _) | :could_read_in(which, asked)
       if which == cover and is_in_any(play, cover.role, asked) => false
     :nobody_else(role) if could_be_asked(was, play, role, cover) and not was.knows.has(cover) =>
       true
@@ -133,7 +144,8 @@ spec fn is_ruled_out_after(play: Play, was: Night, remark: Remark, cover: Cover)
 spec fn said_after(play: Play, was: Night, remark: Remark, cover: Cover, scene: Scene) -> Bool? {
   (before, is_in_it) = (said_of(was, cover, scene.id), scene.has(cover.role))
   match remark {
-    :answer(:knows(which), false) if which == cover => false
+    :answer(:knows(which), false) | :could_read(which) if which == cover => false
+    :could_read_in(which, asked) if which == cover and is_in_it and asked.has(scene.id) => false
     :answer(:knows(which), true) if which == cover and is_in_it => true
     :answer(:knows_scenes(which, asked), is_yes)
       if which == cover and is_in_it and asked.has(scene.id) => is_yes

@@ -60,6 +60,27 @@ test "a no is a dead end if the scene is required" {
   ]
 }
 
+test "an offer to read a new scene is a no to that scene alone" {
+  tab = with_bob_covering()
+  write_in(tab, "Three")
+  tab.click("No, but could read it")
+  expect rows(tab, ".cast") == ["Ghost | Bob for Cy | 1, 2, 3 Reads 3 from the book"]
+  expect said(tab)[1..]
+    == ["Bob knows Ghost only in scenes 1 and 2", "Bob may read Ghost from the book"]
+}
+
+test "a reader is asked whether they know a new scene, before being given the book for it" {
+  tab = ghost.without_cy(ghost.play())
+  ghost.reply(tab, "Ann", "1. One")
+  ghost.reply(tab, "Bob", "No")
+  ghost.reply_on_reading(tab, "Ann", "Yes")
+  write_in(tab, "Three")
+  expect headline(tab) == "Does Ann know the part of Ghost in scene 3, “Three”?"
+  (answer, read) = each(("Yes, all of it", "2"), ("No", "2, 3"))
+  tab.click(answer)
+  expect rows(tab, ".cast") == ["Ghost | Ann for Cy | 1, 2, 3 Reads {read} from the book"]
+}
+
 test "if it's optional it's cut, and the old scenes are still known" {
   tab = with_bob_covering()
   write_in(tab, "Three", is_optional: true)

@@ -51,6 +51,7 @@ pub view QuestionCard(asking: Asking) {
         question={asking.question}
         cover={cover}
         scenes={@play.scenes_with(cover.role)}
+        could_read={:could_read(cover)}
         nobody_else={:nobody_else(cover.role)}
       />
       :knows_scenes(cover, scenes) => <CoverReplies
@@ -58,6 +59,7 @@ pub view QuestionCard(asking: Asking) {
         question={asking.question}
         cover={cover}
         scenes={scenes}
+        could_read={:could_read_in(cover, scenes)}
         nobody_else={:nobody_else_in(cover.role, scenes)}
       />
       :may_split(role) => <div class="replies" key={role}>
@@ -82,7 +84,7 @@ pub view QuestionCard(asking: Asking) {
 }
 
 // `scenes` are the ones that the question is about.
-view CoverReplies(question: Question, cover: Cover, scenes: List<SceneId>, nobody_else: Remark) {
+view CoverReplies(question: Question, cover: Cover, scenes: List<SceneId>, could_read: Remark, nobody_else: Remark) {
   var is_picking_scenes = false
 
   if @is_picking_scenes {
@@ -98,6 +100,7 @@ view CoverReplies(question: Question, cover: Cover, scenes: List<SceneId>, nobod
       if scenes.size > 1 {
         <button on.click={@is_picking_scenes = true}>"Only some scenes"</button>
       }
+      <button on.click={desk.say(could_read)}>"No, but could read it"</button>
       <button on.click={desk.say(nobody_else)}>"No, nor anyone else"</button>
     </div>
   }

@@ -86,6 +86,40 @@ test "taking back an approval asks about reading again, and not about knowing" {
   expect headline(tab) == "Could Bob read Ghost from the book tonight?" and said(tab).size == 3
 }
 
+fn with_ann_offering() -> BrowserTab {
+  tab = ghost.without_cy(ghost.play())
+  ghost.reply(tab, "Ann", "No, but could read it")
+  tab
+}
+
+test "an early offer is a no and an approval, which can be settled for" {
+  tab = with_ann_offering()
+  expect said(tab) == ["Ann doesn't know Ghost", "Ann may read Ghost from the book"]
+  expect headline(tab) == "Does Bob know the part of Ghost?"
+  expect tab.texts(css(".pencil footer p")) == [
+    "You could already go on, with 1 cover and no cuts.",
+    "Ann would read Ghost from the book in scenes 1 and 2.",
+  ]
+
+  tab.click(each("Settle for that", "No"))
+  expect rows(tab, ".cast") == ["Ghost | Ann for Cy | 1, 2 Reads 1, 2 from the book"]
+}
+
+test "it isn't taken up if somebody knows the part" {
+  tab = with_ann_offering()
+  ghost.reply(tab, "Bob", "Yes, all of it")
+  expect rows(tab, ".cast") == ["Ghost | Bob for Cy | 1, 2"] and tab.count(css(".reading")) == 0
+}
+
+test "nor does settling take it up, if a cut would do" {
+  tab = without("Tom")
+  say_yes(tab, 1)
+  expect headline(tab) == "Does Wen know the part of Swagman?"
+  tab.click("No, but could read it")
+  expect tab.texts(css(".pencil footer p"))
+    == ["You could already go on, with 1 cover and scenes 3, 5, 6 and 8 cut."]
+}
+
 test "whoever has less to read is asked first, and about just those scenes" {
   (ann, bob, first) = each(("1. One", "No", "Ann"), ("No", "1. One", "Bob"))
   tab = ghost.without_cy(ghost.play())
