@@ -2,7 +2,7 @@ import test_tabs { css, open_tab }
 import ./rules/book { Book }
 import ./rules/night { Night }
 import ./rules/play { Play }
-import ./search/worlds { serial_world }
+import ./search/worlds { reading_world, serial_world }
 import ./steps { open_editor, open_stored, say_yes, without }
 
 with test_tabs
@@ -123,8 +123,9 @@ test "any play that can be read is drawn, with any answers" (play: Play, night: 
 // A generated Play seldom has a scene.
 test "so is a play with scenes, whose roles have been half answered for" {
   set_time_limit(120s)
-  (play, night) = serial_world(u32(each(0..30)))
+  seed = u32(each(0..40))
+  (play, night) = if seed < 30 { serial_world(seed) } else { reading_world(seed) }
   tab = open_stored(play, night)
   expect tab.count(css("#now")) == 1
-  expect tab.count(css(".answers li")) == Book(play, night).night.decisions().size
+  expect tab.count(css(".answers li, .obstacles li")) == Book(play, night).night.decisions().size
 }

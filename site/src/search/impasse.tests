@@ -2,7 +2,7 @@ import ../rules/night { Cover }
 import ../rules/sketch { actor, add_scene, role, scene }
 import ./interview { next_step }
 import ./plain_search
-import ./worlds { shared_world, with_every_yes }
+import ./worlds { reading_world, shared_world, with_every_yes }
 
 fn could_go_on(play: Play, night: Night, spares: [RoleId]) -> Bool {
   plain_search.lowest_price(play, with_every_yes(play, night), _ => (0, 0, 0), spares: spares)
@@ -27,6 +27,39 @@ test "a dead end blames costumes just when spares would do it, and blames none t
   }
 
   expect blamed >= 100
+}
+
+fn allowing_books(play: Play, scenes: [SceneId]) -> Play {
+  var lenient = copy play
+  for it in play.scenes.filter(it => scenes.has(it.id)) {
+    lenient.save_scene(Scene { ..it, bans_books: false })
+  }
+
+  lenient
+}
+
+test "it blames scenes just when books there would do it, and comes only when no book can" {
+  set_time_limit(120s)
+  var blamed = 0, several = 0, with_costumes = 0
+  for seed in 0..2000 {
+    (play, night) = reading_world(u32(seed))
+    :stuck(impasse) = next_step(play, night).step else continue
+    expect not could_go_on(play, night, [])
+    expect impasse.handovers.is_empty() == not could_go_on(play, night, play.roles.keys())
+
+    (bans, all) = (impasse.bans, play.scenes.map(it => it.id))
+    expect bans.is_empty() == not could_go_on(allowing_books(play, all), night, [])
+    if bans.is_empty() { continue }
+    blamed += 1
+    if bans.size > 1 { several += 1 }
+    if not impasse.handovers.is_empty() { with_costumes += 1 }
+    expect could_go_on(allowing_books(play, bans), night, [])
+    for one in bans {
+      expect not could_go_on(allowing_books(play, bans.filter(it => it != one)), night, [])
+    }
+  }
+
+  expect blamed >= 50 and min(several, with_costumes) >= 3
 }
 
 // Both roles could be shared with no time between. Only the Maid could go to one actor instead, who

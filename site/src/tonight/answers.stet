@@ -5,16 +5,21 @@ import ../rules/night { Cover, Decision, Night }
 import ../rules/play { Play }
 import ../words
 
-pub view Answers() {
-  live decisions = desk.night.decisions()
+// Those that are `shown_above` aren't listed a second time.
+pub view Answers(shown_above: List<Decision>) {
+  live decisions = desk.night.decisions().filter(it => not shown_above.has(it))
 
-  if not @decisions.is_empty() {
+  if not @decisions.is_empty() or not shown_above.is_empty() {
     <section class="panel answers screen-only">
       <header>
-        <h3>"What you've said"</h3>
+        <h3>if shown_above.is_empty() { "What you've said" } else { "What else you've said" }</h3>
         <button class="ghost small" on.click={desk.say(:forget_all)}>"Forget it all"</button>
       </header>
-      <DecisionList decisions={@decisions}/>
+      if @decisions.is_empty() {
+        <p class="muted">"Nothing else."</p>
+      } else {
+        <DecisionList decisions={@decisions}/>
+      }
     </section>
   }
 }

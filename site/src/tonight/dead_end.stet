@@ -9,9 +9,16 @@ import ../search/impasse { Impasse }
 import ../words
 import ./answers { DecisionList }
 
-pub view DeadEnd(impasse: Impasse) {
-  live obstacles = desk.night.decisions()
+// The answers that are worth a second thought. There are none unless this is a dead end.
+pub live obstacles: List<Decision> = if not desk.night.out.is_empty()
+    and desk.progress.step is :stuck(impasse) {
+  desk.night.decisions()
     .filter(it => desk.night.is_refusal(desk.play, it) and bears_on(it, impasse.bottleneck))
+} else {
+  []
+}
+
+pub view DeadEnd(impasse: Impasse) {
   live has_given_up = impasse.bottleneck is none and desk.progress.was_cut_short
 
   <section class="stage dark dead-end">
@@ -21,7 +28,11 @@ pub view DeadEnd(impasse: Impasse) {
     </h2>
     if not @has_given_up { <p class="why">{explain(desk.play, impasse)}</p> }
     <p>
-      "Could one of the crew go on with the book? Add them to the company under “The play”. "
+      if impasse.bans.is_empty() {
+        "Could one of the crew go on with the book? Add them to the company under “The play”. "
+      } else {
+        "If a book would do after all, take off the tick under “The play”. "
+      }
       "You can also make more scenes optional there, or allow less time for a change."
     </p>
   </section>
@@ -45,8 +56,8 @@ fn bears_on(decision: Decision, bottleneck: Bottleneck?) -> Bool {
 }
 
 fn explain(play: Play, impasse: Impasse) -> Text {
-  if impasse.bottleneck is some(found) { return shortage(play, found) }
   var reasons = List<Text>()
+  if impasse.bottleneck is some(found) { reasons.push(shortage(play, found)) }
   if impasse.would_be_empty {
     reasons.push(
       if play.scenes.all(scene => scene.is_interval()) {
@@ -60,6 +71,12 @@ fn explain(play: Play, impasse: Impasse) -> Text {
   if not impasse.handovers.is_empty() {
     reasons.push("All that's in the way is a costume handover.")
     reasons.append(impasse.handovers.map(it => rush(play, it)))
+  }
+
+  if not impasse.bans.is_empty() {
+    lead = if impasse.handovers.is_empty() { "All" } else { "Or else, all" }
+    scenes = words.titled_scenes(play, impasse.bans)
+    reasons.push("{lead} that's in the way is that {scenes}, can't be done with the book.")
   }
 
   if reasons.is_empty() {

@@ -1,4 +1,5 @@
 import test_tabs { css, wait }
+import ../ghost
 import ../steps { headline, refuse_the_book, say_yes, without }
 
 with test_tabs
@@ -28,6 +29,26 @@ test "a role that's only in optional scenes is cut, and insisting on them is wha
   expect tab.is_visible("Nobody is left to play Swagman, who is needed in scene 3.")
   expect tab.texts(css(".obstacles li")).last() == "Keep 8. The Billabong"
   expect not tab.has_text(css(".obstacles"), "Sergeant Doyle")
+  expect tab.has_text(css(".answers"), "Wen knows Sergeant Doyle")
+  expect not tab.has_text(css(".answers"), "Swagman")
+}
+
+test "each answer is shown once, and all of them can still be forgotten" {
+  tab = ghost.without_cy(ghost.play())
+  ghost.reply(tab, "Ann", "No")
+  ghost.reply(tab, "Bob", "No")
+  for name in ["Ann", "Bob"] { ghost.reply_on_reading(tab, name, "No") }
+
+  expect headline(tab) == "There's no way through yet."
+  expect tab.texts(css(".obstacles li")) == [
+    "Ann doesn't know Ghost",
+    "Bob doesn't know Ghost",
+    "Ann may not read Ghost from the book",
+    "Bob may not read Ghost from the book",
+  ]
+  expect tab.count(css(".answers li")) == 0
+  tab.click("Forget it all")
+  expect headline(tab) == "Does Ann know the part of Ghost?"
 }
 
 test "with too few people left, it says so without asking anything" {

@@ -1,12 +1,13 @@
 // Going on with the book, from the question to the call sheet.
+import json
 import test_tabs { BrowserTab, css, wait }
 import ../ghost
-import ../rules/play { Scene }
+import ../rules/play { Play, Scene }
 import ../steps { headline, rows, say_yes, without }
 
 with test_tabs
 
-fn said(tab: BrowserTab) -> List<Text> { tab.texts(css(".answers li")) }
+fn said(tab: BrowserTab) -> List<Text> { tab.texts(css(".obstacles li, .answers li")) }
 
 fn figures(tab: BrowserTab) -> List<Text> { tab.texts(css(".summary dd")) }
 
@@ -192,7 +193,40 @@ test "a reader can share a role, with a split and a handover like anybody else's
 }
 
 test "but not if the costume is a second short" {
-  expect headline(sharing_with_a_reader("4:59")) == "There's no way through yet."
+  tab = sharing_with_a_reader("4:59")
+  expect headline(tab) == "There's no way through yet."
+  expect tab.texts(css(".why")) == [
+    "All that's in the way is a costume handover. Ghost's costume needs 5 min to go from Bob in scene 1 to Ann in scene 2, and has 4 min 59 s. "
+      + "Or else, all that's in the way is that scene 2, “Two”, can't be done with the book.",
+  ]
+}
+
+fn tick_in_two(tab: BrowserTab, tick: Str) {
+  for control in ["The play", "Edit Two", tick, "Save", "Tonight"] { tab.click(control) }
+}
+
+test "a scene's tick outranks an approval, and is named if it's all that's in the way" {
+  tab = with_bob_reading()
+  tick_in_two(tab, "No books in this scene")
+  expect headline(tab) == "There's no way through yet."
+  expect tab.texts(css(".why")) == [
+    "Nobody is left to play Ghost, who is needed in scene 2. All that's in the way is that scene 2, “Two”, can't be done with the book.",
+  ]
+
+  tick_in_two(tab, "Optional: it may be cut")
+  expect figures(tab) == ["2:00", "1", "0", "1"]
+  expect rows(tab, ".cast") == ["Ghost | Bob for Cy | 1 Reads 1 from the book"]
+
+  for control in ["The play", "Save a copy"] { tab.click(control) }
+  expect json.decode<Play>(tab.downloads()[0].text()).scenes.map(it => it.bans_books)
+    == [false, true]
+}
+
+test "it isn't blamed if nobody may read anyway" {
+  tab = with_nobody_knowing()
+  ghost.reply_on_reading(tab, "Ann", "No, nor anyone else")
+  tick_in_two(tab, "No books in this scene")
+  expect tab.texts(css(".why")) == ["Nobody is left to play Ghost, who is needed in scene 1."]
 }
 
 test "in the sample, Wen reads the Sergeant and nothing is cut" {

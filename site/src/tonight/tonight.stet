@@ -20,7 +20,7 @@ pub view Tonight() {
       <WhoIsOut/>
       <Step/>
     }
-    <Answers/>
+    <Answers shown_above={dead_end.obstacles}/>
   </div>
 }
 
