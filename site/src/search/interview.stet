@@ -7,6 +7,7 @@ import ../rules/play { ActorId, Play, RoleId }
 import ../rules/readings
 import ./cuts
 import ./impasse { Impasse }
+import ./puzzle { Outlook }
 import ./recast { Effort }
 
 // `draft` is how the evening goes if `question` and all of `later` get a yes. `fallback` is the
@@ -47,7 +48,7 @@ pub fn next_step(play: Play, night: Night, steps: Int = usual_steps) -> Progress
 fn best_confirmed(play: Play, night: Night, steps: Int) -> (Casting?, Bool) {
   var effort = Effort { steps_left: steps }
   casting = cuts.best_casting(play, night, :confirmed_only, edit effort)
-    else cuts.best_with_books(play, night, :confirmed_only, cuts.any_number, edit effort)
+    else with_books(play, night, :confirmed_only, cuts.any_number, steps, edit effort)
   (casting, effort.has_run_out)
 }
 
@@ -62,14 +63,27 @@ fn best_hoped(play: Play, night: Night, confirmed: Casting?, steps: Int) -> (Cas
   }
 
   if found is none {
-    found = cuts.best_with_books(play, night, :hopeful, most_readings, edit effort)
+    found = with_books(play, night, :hopeful, most_readings, steps, edit effort)
   }
 
   if found is none and effort.has_run_out and confirmed is none {
-    found = cuts.best_with_books(play, night, :hopeful, most_readings, edit haste)
+    found = with_books(play, night, :hopeful, most_readings, steps, edit haste)
   }
 
   (found, effort.has_run_out)
+}
+
+// The book gets the effort that's left, but always enough to find an easy way through.
+fn with_books(
+  play: Play,
+  night: Night,
+  outlook: Outlook,
+  most_readings: Int,
+  steps: Int,
+  edit effort: Effort,
+) -> Casting? {
+  effort.steps_left = max(effort.steps_left, steps / 4)
+  cuts.best_with_books(play, night, outlook, most_readings, edit effort)
 }
 
 fn checked(play: Play, night: Night, casting: Casting) -> Plan {

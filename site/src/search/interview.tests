@@ -125,3 +125,24 @@ test "a search that was cut short doesn't pass for a dead end" {
   progress = next_step(play, Night { out: Set.of([actor(play, "Ann")]) }, steps: 0)
   expect progress == Progress { step: :stuck(Impasse {}), was_cut_short: true }
 }
+
+// Bo needs the Song to change in, so no cuts will do, but there are too many to find that out.
+test "a search that has used up its effort on cuts still offers the book" {
+  var play = sketch.company("Variety", [
+    ("Ann", [("Singer", 0)]),
+    ("Bo", [("King", 0), ("Ghost", 30)]),
+    ("Cy", [("Clown", 0)]),
+  ])
+
+  add_scene(edit play, "Court", "2", ["King", "Clown"])
+  add_scene(edit play, "Song", "1", ["Singer"], is_optional: true)
+  add_scene(edit play, "Crypt", "2", ["Ghost", "Clown"])
+  for at in 0..16 {
+    add_scene(edit play, "Turn {at}", "2", ["Clown"], is_optional: true)
+  }
+
+  var night = Night { out: Set.of([actor(play, "Ann")]) }
+  for id, _ in play.roles { night.rule_out_the_rest(play, id) }
+  expect next_step(play, night, steps: 4000).step is :asking(asking)
+    and asking.question is :may_read(_)
+}
