@@ -38,3 +38,16 @@ test "a stored sick list of nobody in the company is an ordinary night" {
   tab = open_with(json.fill(`{"out":[99],"kept":[?]}`, billabong))
   expect headline(tab) == "Who can't go on tonight?" and tab.count(css(".answers")) == 0
 }
+
+test "a play and answers that were stored before anybody could read still load" {
+  tab = open_tab("/")
+  for control in ["Tom is out", "No, nor anyone else"] { tab.click(control) }
+  now = tab.stored(:local, "prompt-book") else panic("nothing was stored")
+  older = now.replace(`"bans_books":false,`, "").replace(`"reads":[],`, "")
+  expect not older.contains("bans_books") and not older.contains("reads")
+
+  tab.store(:local, "prompt-book", older)
+  tab.reload()
+  expect headline(tab) == "Could Wen read Sergeant Doyle from the book tonight?"
+  expect tab.count(css(".answers li")) == 6
+}
