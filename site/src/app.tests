@@ -102,6 +102,15 @@ test "nothing is cut off on a phone" {
   for part in ["html", ".roles"] { expect not tab.overflows_horizontally(css(part)) }
 }
 
+test "nor is a call sheet with a reader" {
+  tab = without("Tom")
+  tab.resize(360, 740)
+  tab.click("No, nor anyone else")
+  for _ in 0..3 { tab.press("y") }
+  expect tab.count(css(".cast .reading")) == 1
+  for part in ["html", ".cast"] { expect not tab.overflows_horizontally(css(part)) }
+}
+
 test "nothing panics, whatever is pressed" {
   set_time_limit(120s)
   tab = without(each("Marg", "Tom", "Wen"))

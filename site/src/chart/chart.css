@@ -62,6 +62,8 @@ h3 small { margin-inline-start: 0.3rem; font: 0.85rem var(--font-sans); color: v
 .is-asked { z-index: 1; font-weight: 600; color: #2a1a08; background: var(--limelight); box-shadow: 0 0 0 1px #b9811f, 0 0 10px #f6c26baa }
 .is-missing { color: var(--destructive); border: 1px dotted }
 
+/* The underline marks an entrance that's too short for its icon. */
+.bar.reading { border-bottom: 4px double }
 .reading :global(svg) { flex: none; margin-inline-start: 0.2rem }
 .reading.is-cover { background: light-dark(#5b3a9e, #6a48b0) }
 .reading.is-pencilled, .readers :global(svg) { color: var(--reading) }

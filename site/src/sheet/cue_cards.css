@@ -4,7 +4,7 @@ li { display: flex; gap: 0.75rem; margin: 0; padding-block: 0.3rem }
 small { display: block; color: var(--muted-foreground) }
 .times { flex: none; width: 8.25rem; font-variant-numeric: tabular-nums }
 .cover b { color: var(--cover) }
-.reading { display: flex; align-items: center; align-self: start; gap: 0.3rem; margin-inline-start: auto; font-weight: 600; color: var(--reading) }
+.reading { display: flex; align-items: center; gap: 0.3rem; font-weight: 600; color: var(--reading) }
 .reading :global(svg) { flex: none }
 
 .change {

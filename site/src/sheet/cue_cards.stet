@@ -27,10 +27,13 @@ view CueCard(play: Play, card: Card) {
         if cue.change is some(change) { <ChangeLine change={change}/> }
         <li class.cover={role.usual_actor != card.actor}>
           <span class="times">"{stopwatch(entrance.on)} – {stopwatch(entrance.off)}"</span>
-          <span><b>{role.name}</b><small>{words.heading(play, entrance.part.scene)}</small></span>
-          if card.read.has(entrance.part) {
-            <span class="reading"><Icon name={icons.book_open}/>"With the book"</span>
-          }
+          <span>
+            <b>{role.name}</b>
+            <small>{words.heading(play, entrance.part.scene)}</small>
+            if card.read.has(entrance.part) {
+              <span class="reading"><Icon name={icons.book_open}/>"With the book"</span>
+            }
+          </span>
         </li>
         <HandoverLines play={play} handovers={card.given_after(at)}/>
       }

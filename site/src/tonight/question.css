@@ -5,7 +5,7 @@
 .reasons li { margin-block: 0.2rem }
 
 .replies { display: flex; flex-wrap: wrap; gap: 0.5rem }
-.replies button { min-height: 2.75rem; padding-inline: 1.1rem; font-size: 1rem }
+.replies button { min-height: 2.75rem; padding-inline: 0.7rem; font-size: 1rem }
 
 @media (hover: hover) and (min-width: 40rem) {
   .replies [aria-keyshortcuts]::after {
