@@ -54,8 +54,8 @@ pub fn Book.hear(edit self, remark: Remark) {
   claim records_who_knows_what(@play, was, remark, @night)
   claim if not @night.out.is_empty() { records_tonights_choices(@play, was, remark, @night) }
 
-  // Nothing but a yes to that very question approves a split or a cover, and nothing but a yes or an
-  // offer approves a reading. So no reading ever counts as knowing a scene.
+  // Nothing but a yes to that very question approves a split or a cover, and nothing but a yes or
+  // an offer approves a reading. So no reading ever counts as knowing a scene.
   claim every role: RoleId {
     if @night.splits.get(role) == true and was.splits.get(role) != true {
       remark == :answer(:may_split(role), true)

@@ -131,8 +131,10 @@ spec fn is_ruled_out_after(play: Play, was: Night, remark: Remark, cover: Cover)
     :answer(:knows(which), false) | :could_read(which) if which == cover => true
     :answer(:knows(which), true) if which == cover and play.scenes.any(it => it.has(cover.role)) =>
       false
-    :answer(:knows_scenes(which, asked), _) | :only_scenes(which, asked, _) | :could_read_in(which, asked)
-      if which == cover and is_in_any(play, cover.role, asked) => false
+    :answer(:knows_scenes(which, asked), _)
+        | :only_scenes(which, asked, _)
+        | :could_read_in(which, asked) if which == cover and is_in_any(play, cover.role, asked) =>
+          false
     :nobody_else(role) if could_be_asked(was, play, role, cover) and not was.knows.has(cover) =>
       true
     :take_back(:knowledge(which)) if which == cover => false

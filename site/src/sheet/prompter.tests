@@ -227,7 +227,10 @@ pub fn message(plan: Plan) -> Text {
   play = plan.play
   out = play.actors.filter((id, _) => plan.night.out.has(id)).values()
   covers = credits(plan).filter(it => it.is_cover).map(it => {
-    if it.read == it.scenes { return "{it.actor} reads {it.role} from the book{in_scenes(it.read)}" }
+    if it.read == it.scenes {
+      return "{it.actor} reads {it.role} from the book{in_scenes(it.read)}"
+    }
+
     line = "{it.actor} plays {it.role}{if it.is_split { in_scenes(it.scenes) } else { "" }}"
     if it.read.is_empty() { line } else { "{line}, and reads from the book{in_scenes(it.read)}" }
   })

@@ -1,7 +1,7 @@
 // The call sheet's tables.
+import icons { Icon }
 import extra/data_table
 import extra/data_table { Query, column }
-import icons { Icon }
 import ../rules/changes { tight_margin }
 import ../rules/clock { in_words, stopwatch }
 import ./report { CastRow, HandoverRow, TightRow }

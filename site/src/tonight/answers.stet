@@ -12,7 +12,9 @@ pub view Answers(shown_above: List<Decision>) {
   if not @decisions.is_empty() or not shown_above.is_empty() {
     <section class="panel answers screen-only">
       <header>
-        <h3>if shown_above.is_empty() { "What you've said" } else { "What else you've said" }</h3>
+        <h3>
+          if shown_above.is_empty() { "What you've said" } else { "What else you've said" }
+        </h3>
         <button class="ghost small" on.click={desk.say(:forget_all)}>"Forget it all"</button>
       </header>
       if @decisions.is_empty() {

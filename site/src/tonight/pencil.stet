@@ -30,7 +30,9 @@ pub view Pencil(asking: Asking) {
           <span>
             <b>{@play.actors[share.actor]}</b>" {words.duty(asking.draft, share)}"
           </span>
-          if is_read { <span class="reading"><Icon name={icons.book_open}/></span> }
+          if is_read {
+            <span class="reading"><Icon name={icons.book_open}/></span>
+          }
         </li>
       }
       for at, heading in words.cuts(@play, @casting) key at {

@@ -84,7 +84,13 @@ pub view QuestionCard(asking: Asking) {
 }
 
 // `scenes` are the ones that the question is about.
-view CoverReplies(question: Question, cover: Cover, scenes: List<SceneId>, could_read: Remark, nobody_else: Remark) {
+view CoverReplies(
+  question: Question,
+  cover: Cover,
+  scenes: List<SceneId>,
+  could_read: Remark,
+  nobody_else: Remark,
+) {
   var is_picking_scenes = false
 
   if @is_picking_scenes {
