@@ -51,3 +51,16 @@ test "a play and answers that were stored before anybody could read still load" 
   expect headline(tab) == "Could Wen read Sergeant Doyle from the book tonight?"
   expect tab.count(css(".answers li")) == 6
 }
+
+test "so do answers from before a scene could be cut by hand" {
+  tab = open_tab("/")
+  for control in ["Tom is out", "Yes, all of it"] { tab.click(control) }
+  now = tab.stored(:local, "prompt-book") else panic("nothing was stored")
+  older = now.replace(`"cut":[],`, "")
+  expect not older.contains(`"cut"`) and older != now
+
+  tab.store(:local, "prompt-book", older)
+  tab.reload()
+  expect headline(tab) == "Does Wen know the part of Swagman?"
+  expect tab.texts(css(".answers li")) == ["Wen knows Sergeant Doyle"]
+}

@@ -17,9 +17,10 @@ pub type Book { pub readonly play: Play, pub readonly night: Night }
       if vouches_for(@night, cover, scene) { has_scene(@play.scenes, scene) }
     }
   }
-  // An approval lasts only until everyone is back.
+  // An approval or a cut lasts only until everyone is back.
   claim if @night.out.is_empty() { has_no_choices(@night) }
-  // Only a remark can approve anything. No edit to the play does, nor a method that's added later.
+  // Only a remark can approve or cut anything. No edit to the play does, nor a method that's added
+  // later.
   claim every method except [hear] { approves_no_more(@night, old @night) }
 
 spec fn approves_no_more(now: Night, was: Night) -> Bool {
@@ -29,6 +30,7 @@ spec fn approves_no_more(now: Night, was: Night) -> Bool {
     and (every cover: Cover {
       if now.reads.get(cover) == true { was.reads.get(cover) == true }
     })
+    and (every scene in now.cut { was.cut.has(scene) })
     and every cover: Cover {
       every scene: SceneId {
         if vouches_for(now, cover, scene) { vouches_for(was, cover, scene) }
@@ -108,7 +110,10 @@ pub fn Book.change_play(edit self, make_change: pure fn(edit Play)) {
           @night.reads.get(cover) == old @night.reads.get(cover)
         }
       })
-      and every scene in @play.scenes { @night.kept.has(scene.id) == old @night.kept.has(scene.id) }
+      and every scene in @play.scenes {
+        @night.kept.has(scene.id) == old @night.kept.has(scene.id)
+          and @night.cut.has(scene.id) == old @night.cut.has(scene.id)
+      }
   }
 
   var play = copy @play

@@ -1,4 +1,5 @@
 import ./night { Cover, Decision, Knowledge }
+import ./play { Scene }
 import ./sample
 import ./sketch { actor, role, scene }
 
@@ -64,4 +65,54 @@ test "an answer about reading is taken back by itself, and lasts until everyone 
 
   book.hear(remark)
   expect book.night.decisions() == [left]
+}
+
+fn without_tom() -> Book {
+  play = sample.play()
+  Book(play, Night { out: Set.of([actor(play, "Tom")]) })
+}
+
+test "a cut replaces the keeping of that scene alone, which doesn't come back" {
+  var book = without_tom()
+  (yarn, billabong) = (scene(book.play, "The Swagman's Yarn"), scene(book.play, "The Billabong"))
+  for id in [yarn, billabong] { book.hear(:keep(id)) }
+  book.hear(:cut(billabong))
+  expect book.night.decisions() == [:keep(yarn), :cut(billabong)]
+  book.hear(:take_back(:cut(billabong)))
+  expect book.night.decisions() == [:keep(yarn)]
+}
+
+test "a cut lasts until everyone is back, or it's all forgotten" {
+  var book = without_tom()
+  (tom, dev) = (actor(book.play, "Tom"), actor(book.play, "Dev"))
+  billabong = scene(book.play, "The Billabong")
+  book.hear(:cut(billabong))
+  book.hear(:is_out(dev))
+  book.hear(:is_back(tom))
+  expect book.night.decisions() == [:cut(billabong)]
+
+  book.hear(each<Remark>(:is_back(dev), :new_night, :forget_all))
+  book.hear(:is_out(tom))
+  expect book.night.decisions().is_empty() and book.play == sample.play()
+}
+
+test "it outlasts an edit to its scene, and goes when that's removed" {
+  var book = without_tom()
+  billabong = copy book.play.scenes[8]
+  book.hear(:cut(billabong.id))
+  book.change_play(play => play.save_scene(Scene { ..billabong, is_optional: false }))
+  expect book.night.decisions() == [:cut(billabong.id)]
+  book.change_play(play => play.remove_scene(billabong.id))
+  expect book.night.decisions().is_empty()
+}
+
+test "making or withdrawing a cut neither settles nor reopens the interview" (is_settled: Bool) {
+  var book = without_tom()
+  billabong = scene(book.play, "The Billabong")
+  if is_settled { book.hear(:settle) }
+  before = copy book
+  book.hear(:cut(billabong))
+  expect book.night.is_settled == is_settled
+  book.hear(:take_back(:cut(billabong)))
+  expect book == before
 }

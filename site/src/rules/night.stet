@@ -17,14 +17,16 @@ pub data Cover { actor: ActorId, role: RoleId }
 
 // A question that hasn't been answered has no entry. `splits` says whether a role may be shared
 // between actors, `reads` whether a cover may go on with the book in scenes that they don't know,
-// and `kept` has the optional scenes that mustn't be cut after all. `is_settled` says that the
-// stage manager would rather go on with what's confirmed than answer any more.
+// and `kept` has the optional scenes that mustn't be cut after all. `cut` has those that the stage
+// manager has cut, whatever the search would choose. `is_settled` says that they would rather go on
+// with what's confirmed than answer any more.
 pub data Night {
   out: Set<ActorId> = Set(),
   knows: Map<Cover, Knowledge> = Map(),
   splits: Map<RoleId, Bool> = Map(),
   reads: Map<Cover, Bool> = Map(),
   kept: Set<SceneId> = Set(),
+  cut: Set<SceneId> = Set(),
   is_settled: Bool = false,
 }
 
@@ -216,13 +218,14 @@ pub spec fn could_be_asked(night: Night, play: Play, role: RoleId, cover: Cover)
 }
 
 // Something that the stage manager has said, and can take back.
-pub type Decision = knowledge(Cover) | split(RoleId) | reading(Cover) | keep(SceneId)
+pub type Decision = knowledge(Cover) | split(RoleId) | reading(Cover) | keep(SceneId) | cut(SceneId)
 
 pub fn Night.decisions(self) -> List<Decision> {
   @knows.map((cover, _) => Decision.knowledge(cover))
     + @splits.map((role, _) => Decision.split(role))
     + @reads.map((cover, _) => Decision.reading(cover))
     + @kept.map(scene => Decision.keep(scene))
+    + @cut.map(scene => Decision.cut(scene))
 }
 
 // Whether a decision rules something out.
@@ -232,7 +235,7 @@ pub fn Night.is_refusal(self, play: Play, decision: Decision) -> Bool {
       or play.scenes_with(cover.role).any(scene => @knows_scene(cover, scene) == false)
     :split(role) => not @splits[role]
     :reading(cover) => not @reads[cover]
-    :keep(_) => true
+    :keep(_) | :cut(_) => true
   }
 }
 
@@ -242,6 +245,7 @@ pub fn Night.take_back(edit self, decision: Decision) {
     :split(role) => @splits.retain((other, _) => other != role)
     :reading(cover) => @reads.retain((other, _) => other != cover)
     :keep(scene) => @kept.retain(other => other != scene)
+    :cut(scene) => @cut.retain(other => other != scene)
   }
 }
 
@@ -249,7 +253,7 @@ pub fn Night.take_back(edit self, decision: Decision) {
 pub fn Night.start_another(edit self) {
   claim @out.is_empty() and has_no_choices(self) and @knows == old @knows
 
-  self = Night { knows: @knows, reads: Map() }
+  self = Night { knows: @knows, reads: Map(), cut: Set() }
 }
 
 pub fn Night.mark_well(edit self, actor: ActorId) {
@@ -259,7 +263,7 @@ pub fn Night.mark_well(edit self, actor: ActorId) {
 
 // Nothing has been decided that's only for tonight.
 pub spec fn has_no_choices(night: Night) -> Bool {
-  night.splits.is_empty() and night.reads.is_empty() and night.kept.is_empty()
+  night.splits.is_empty() and night.reads.is_empty() and night.kept.is_empty() and night.cut.is_empty()
 }
 
 // Nothing that has been said names an actor, a role or a scene from outside the play.
@@ -270,6 +274,7 @@ pub spec fn is_about(night: Night, play: Play) -> Bool {
       play.actors.has(cover.actor) and play.roles.has(cover.role)
     })
     and (every id in night.kept { play.scenes.any(scene => scene.id == id) })
+    and (every id in night.cut { play.scenes.any(scene => scene.id == id) })
     and every cover, said in night.knows {
       play.actors.has(cover.actor)
         and play.roles.has(cover.role)
@@ -350,6 +355,10 @@ pub fn Night.tidy(edit self, play: Play) {
     @kept.has(id) == (old @kept.has(id) and has_scene(play.scenes, id) and not @out.is_empty())
   }
 
+  claim every id: SceneId {
+    @cut.has(id) == (old @cut.has(id) and has_scene(play.scenes, id) and not @out.is_empty())
+  }
+
   claim every cover, _ in @knows { (old @knows).has(cover) }
   claim remembers_who_knows_what(play, old self, self)
 
@@ -357,6 +366,7 @@ pub fn Night.tidy(edit self, play: Play) {
   @splits.retain((role, _) => play.roles.has(role))
   @reads.retain((cover, _) => play.actors.has(cover.actor) and play.roles.has(cover.role))
   @kept.retain(scene => has_scene(play.scenes, scene))
+  @cut.retain(scene => has_scene(play.scenes, scene))
   @out.retain(actor => play.actors.has(actor))
   if @out.is_empty() { @start_another() }
 }

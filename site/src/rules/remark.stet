@@ -17,19 +17,22 @@ pub type Remark =
   | nobody_else_in(RoleId, List<SceneId>)
   | nobody_else_reads(RoleId)
   | keep(SceneId)
+  | cut(SceneId)
   | take_back(Decision)
   | forget_all
   | settle
   | keep_asking
 
 // A decision to settle was about things as they stood, so any other remark reopens the interview.
+// Making or withdrawing a cut doesn't, since that would ask again what was waved aside.
 pub fn after(play: Play, was: Night, remark: Remark) -> Night {
   claim if has_no_empty_answer(was, play) { has_no_empty_answer(result, play) }
   claim records_who_is_out(play, was, remark, result)
   claim records_who_knows_what(play, was, remark, result)
   claim if not result.out.is_empty() { records_tonights_choices(play, was, remark, result) }
 
-  var night = Night { ..copy was, is_settled: false }
+  is_settled = was.is_settled and remark is :cut(_) | :take_back(:cut(_))
+  var night = Night { ..copy was, is_settled }
   match remark {
     :is_out(actor) => _ = night.out.add(actor)
     :is_back(actor) => night.mark_well(actor)
@@ -48,8 +51,12 @@ pub fn after(play: Play, was: Night, remark: Remark) -> Night {
     :nobody_else_in(role, scenes) => night.rule_out_the_rest_in(play, role, scenes)
     :nobody_else_reads(role) => night.rule_out_other_readers(play, role)
     :keep(scene) => _ = night.kept.add(scene)
+    :cut(scene) => {
+      night.take_back(:keep(scene))
+      night.cut.add(scene)
+    }
     :take_back(decision) => night.take_back(decision)
-    :forget_all => night = Night { out: night.out, reads: Map() }
+    :forget_all => night = Night { out: night.out, reads: Map(), cut: Set() }
     :settle => night.is_settled = true
     :keep_asking => {}
   }
@@ -75,7 +82,7 @@ pub spec fn records_who_knows_what(play: Play, was: Night, remark: Remark, now: 
 }
 
 pub spec fn records_tonights_choices(play: Play, was: Night, remark: Remark, now: Night) -> Bool {
-  now.is_settled == (remark is :settle)
+  now.is_settled == is_settled_after(was, remark)
     and (every role, _ in play.roles { now.splits.get(role) == split_after(was, remark, role) })
     and (every cover: Cover {
       if play.actors.has(cover.actor) and play.roles.has(cover.role) {
@@ -84,6 +91,7 @@ pub spec fn records_tonights_choices(play: Play, was: Night, remark: Remark, now
     })
     and every scene in play.scenes {
       now.kept.has(scene.id) == is_kept_after(was, remark, scene.id)
+        and now.cut.has(scene.id) == is_cut_after(was, remark, scene.id)
     }
 }
 
@@ -93,6 +101,14 @@ spec fn is_out_after(was: Night, remark: Remark, actor: ActorId) -> Bool {
     :is_back(who) if who == actor => false
     :new_night => false
     else => was.out.has(actor)
+  }
+}
+
+spec fn is_settled_after(was: Night, remark: Remark) -> Bool {
+  match remark {
+    :settle => true
+    :cut(_) | :take_back(:cut(_)) => was.is_settled
+    else => false
   }
 }
 
@@ -120,9 +136,18 @@ spec fn reading_after(play: Play, was: Night, remark: Remark, cover: Cover) -> B
 spec fn is_kept_after(was: Night, remark: Remark, scene: SceneId) -> Bool {
   match remark {
     :keep(which) if which == scene => true
-    :take_back(:keep(which)) if which == scene => false
+    :take_back(:keep(which)) | :cut(which) if which == scene => false
     :forget_all => false
     else => was.kept.has(scene)
+  }
+}
+
+spec fn is_cut_after(was: Night, remark: Remark, scene: SceneId) -> Bool {
+  match remark {
+    :cut(which) if which == scene => true
+    :take_back(:cut(which)) if which == scene => false
+    :forget_all => false
+    else => was.cut.has(scene)
   }
 }
 

@@ -54,6 +54,7 @@ fn sentence(play: Play, night: Night, decision: Decision) -> Text {
       "{play.actors[cover.actor]} {verb} read {play.roles[cover.role].name} from the book"
     }
     :keep(scene) => "Keep {words.heading(play, scene)}"
+    :cut(scene) => "Cut {words.heading(play, scene)}"
   }
 }
 

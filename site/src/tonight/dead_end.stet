@@ -51,7 +51,7 @@ fn bears_on(decision: Decision, bottleneck: Bottleneck?) -> Bool {
   match decision {
     :knowledge(cover) | :reading(cover) => found.roles.has(cover.role)
     :split(role) => found.roles.has(role)
-    :keep(_) => true
+    :keep(_) | :cut(_) => true
   }
 }
 
