@@ -5,7 +5,8 @@ import ./night { Cover, Night }
 import ./play { Play, RoleId, Scene }
 import ./promises {
   cuts_only_what_can_go, hands_over_in_time, is_fully_cast, leaves_something_to_play,
-  leaves_time_between, leaves_time_to_change, leaves_time_to_hand_over, splits_only_if_approved,
+  leaves_time_between, leaves_time_to_change, leaves_time_to_hand_over, makes_the_cuts_asked_for,
+  splits_only_if_approved,
 }
 
 pub type Plan { pub readonly play: Play, pub readonly night: Night, pub readonly casting: Casting }
@@ -14,6 +15,7 @@ pub type Plan { pub readonly play: Play, pub readonly night: Night, pub readonly
   claim leaves_time_to_hand_over(@play, @casting)
   claim splits_only_if_approved(@play, @night, @casting)
   claim cuts_only_what_can_go(@play, @night, @casting)
+  claim makes_the_cuts_asked_for(@play, @night, @casting)
   claim leaves_something_to_play(@play, @casting)
 
 pub fn Plan.check(play: Play, night: Night, casting: Casting) -> Plan? {
@@ -24,6 +26,7 @@ pub fn Plan.check(play: Play, night: Night, casting: Casting) -> Plan? {
       and leaves_time_to_hand_over(play, casting)
       and splits_only_if_approved(play, night, casting)
       and cuts_only_what_can_go(play, night, casting)
+      and makes_the_cuts_asked_for(play, night, casting)
       and leaves_something_to_play(play, casting))
   claim if result is some(plan) {
     plan.play == play and plan.night == night and plan.casting == casting
@@ -39,11 +42,13 @@ pub fn Plan.check(play: Play, night: Night, casting: Casting) -> Plan? {
 }
 
 fn are_cuts_allowed(play: Play, night: Night, casting: Casting) -> Bool {
-  claim result == cuts_only_what_can_go(play, night, casting)
+  claim result
+    == (cuts_only_what_can_go(play, night, casting)
+      and makes_the_cuts_asked_for(play, night, casting))
 
   play.scenes.all(scene => {
     if casting.cuts.has(scene.id) { return scene.is_optional and not night.kept.has(scene.id) }
-    not scene.needs.any(needed => casting.cuts.has(needed))
+    not night.cut.has(scene.id) and not scene.needs.any(needed => casting.cuts.has(needed))
   })
 }
 

@@ -60,6 +60,21 @@ test "a scene is cut only if it's optional, not kept and not needed" {
   expect not passes(play, Night { kept: Set.of([scene(play, "Reply")]) }, cutting(play, ["Reply"]))
 }
 
+test "the stage manager's cut has to be made, and by the same rules as any other" {
+  play = haunting()
+  (title, also, is_allowed) = each<(Str, List<Str>, Bool)>(
+    ("Reply", [], true),
+    ("Letter", ["Reply"], true),
+    ("Letter", [], false),
+    ("Song", [], false),
+    ("Crypt", [], false),
+  )
+
+  night = Night { cut: Set.of([scene(play, title)]) }
+  expect not passes(play, night, cutting(play, also))
+  expect passes(play, night, cutting(play, also + [title])) == is_allowed
+}
+
 test "a cover has to be here, know the scene and be offstage" {
   play = haunting()
   var night = Night { out: Set.of([actor(play, "Ann")]) }, casting = Casting.usual(play)

@@ -130,6 +130,13 @@ pub spec fn cuts_only_what_can_go(play: Play, night: Night, casting: Casting) ->
   }
 }
 
+// No scene that the stage manager has cut is played.
+pub spec fn makes_the_cuts_asked_for(play: Play, night: Night, casting: Casting) -> Bool {
+  every scene in play.scenes {
+    if night.cut.has(scene.id) { not is_played(casting, scene) }
+  }
+}
+
 // At least one scene with somebody in it is played.
 pub spec fn leaves_something_to_play(play: Play, casting: Casting) -> Bool {
   any scene in play.scenes { is_played(casting, scene) and scene.entrances.size > 0 }

@@ -22,10 +22,14 @@ pub fn best_casting(
   spares: [RoleId] = [],
   most_readings: Int = 0,
 ) -> Casting? {
+  forced = forced_cuts(play, night)
+  if not forced.all(id => may_go(play, night, id)) { return none }
   var search = Search { play, night, outlook, spares, most_readings, effort }
 
   // Cutting an interval never helps, so one goes only along with a scene that it depends on.
-  search.explore(Set(), cuttable(play, night).filter(id => play.scene(id)?.is_interval() == false))
+  undecided = cuttable(play, night)
+    .filter(id => not forced.has(id) and play.scene(id)?.is_interval() == false)
+  search.explore(forced, undecided)
   effort = search.effort
   search.best
 }
@@ -62,7 +66,7 @@ fn has_a_reader(play: Play, night: Night, outlook: Outlook) -> Bool {
 
 // Looks for a bottleneck that no cut or spare costume could clear.
 pub fn unavoidable_bottleneck(play: Play, night: Night) -> Bottleneck? {
-  tonight = appearances_without(play, Set(), cuttable(play, night))
+  tonight = appearances_without(play, forced_cuts(play, night), cuttable(play, night))
   spares = play.roles.keys()
   bottleneck.find(Puzzle(play, night, :hopeful, tonight, spares: spares, most_readings: any_number))
 }
@@ -74,6 +78,11 @@ pub fn cuttable(play: Play, night: Night) -> List<SceneId> {
     .filter(scene => with_dependents(play, scene.id).all(id => may_go(play, night, id)))
     .sorted_by(scene => -Int(scene.length))
     .map(scene => scene.id)
+}
+
+// The stage manager's own cuts, and all that they take with them.
+fn forced_cuts(play: Play, night: Night) -> Set<SceneId> {
+  Set.of(night.cut.keys().flat_map(id => with_dependents(play, id).keys()))
 }
 
 fn may_go(play: Play, night: Night, id: SceneId) -> Bool {

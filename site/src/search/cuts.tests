@@ -5,7 +5,8 @@ import ../rules/play { Role }
 import ../rules/sketch { actor, add_scene, role, scene }
 import ./plain_search { Price, would_read }
 import ./worlds {
-  every_choice, reading_world, serial_world, shared_world, small_world, with_every_yes,
+  cutting_world, every_choice, reading_world, serial_world, shared_world, small_world,
+  with_every_yes,
 }
 
 // Adds up a casting's price from its finished form, which the search never does.
@@ -130,6 +131,30 @@ test "those plays include some with several readings, and some with a cut as wel
   }
 
   expect min(several, min(with_cuts, partly_known)) >= 20
+}
+
+test "and with the stage manager's own cuts" (seed: u32, outlook: Outlook) {
+  (play, night) = cutting_world(seed)
+  expect_cheapest(play, night, outlook)
+}
+
+test "those include cuts of intervals, cuts that stop the show, and cuts that take other scenes along" {
+  set_time_limit(120s)
+  var intervals = 0, stopped = 0, chains = 0
+  for seed in 0..800 {
+    (play, night) = cutting_world(u32(seed))
+    for outlook in Outlook.all { expect_cheapest(play, night, outlook) }
+
+    if search(play, night, :hopeful) is none {
+      if search(play, Night { ..night, cut: Set() }, :hopeful) is not none { stopped += 1 }
+      continue
+    }
+
+    if night.cut.any(id => play.scene(id)?.is_interval() == true) { intervals += 1 }
+    if forced_cuts(play, night).size > night.cut.size { chains += 1 }
+  }
+
+  expect min(intervals, min(stopped, chains)) >= 20
 }
 
 // The play with a second more, or less, for every change.

@@ -3,7 +3,7 @@ import ../rules/casting { Part }
 import ../rules/sample
 import ../rules/sketch { actor, add_scene, role, scene }
 import ./plain_search
-import ./worlds { reading_world, serial_world, small_world, some_knowledge }
+import ./worlds { cutting_world, reading_world, serial_world, small_world, some_knowledge }
 
 // What the stage manager would say to every question.
 fn whole_truth(play: Play, seed: u32) -> Night {
@@ -61,6 +61,21 @@ test "it ends with as few readings as the whole truth allows, and asks about one
   fewest = plain_search.lowest_price(play, truth, it => (count_readings(play, truth, it), 0, 0))
   expect found.map(it => count_readings(play, truth, it)) == fewest?.0
   expect night.reads.is_empty() or fewest?.0 != 0
+}
+
+test "after a cut, it carries on to a show without that scene whenever the whole truth allows one" (
+  world: u32,
+  seed: u32,
+) {
+  (play, given) = cutting_world(world)
+  truth = Night { ..whole_truth(play, seed), out: given.out, kept: given.kept, cut: given.cut }
+  var night = Night { out: given.out, kept: given.kept }
+  _ = interview(play, edit night, truth)
+  night.cut = given.cut
+  match interview(play, edit night, truth).step {
+    :ready(plan) => expect Plan.check(play, truth, plan.casting) is not none
+    else => expect plain_search.lowest_price(play, truth, _ => (0, 0, 0)) is none
+  }
 }
 
 fn count_readings(play: Play, night: Night, casting: Casting) -> Int {

@@ -38,7 +38,7 @@ fn may_cut(play: Play, night: Night, casting: Casting) -> Bool {
   play.scenes.all(scene => if casting.cuts.has(scene.id) {
     scene.is_optional and not night.kept.has(scene.id)
   } else {
-    scene.needs.all(needed => not casting.cuts.has(needed))
+    not night.cut.has(scene.id) and scene.needs.all(needed => not casting.cuts.has(needed))
   })
 }
 

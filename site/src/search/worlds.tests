@@ -114,6 +114,27 @@ pub fn reading_world(seed: u32) -> (Play, Night) {
   (play, night)
 }
 
+// A play of any of those kinds, in which the stage manager has cut a scene or two. Now and then it's
+// one that has since been made required.
+pub fn cutting_world(seed: u32) -> (Play, Night) {
+  var (play, night) = match seed % 4 {
+    0 => small_world(seed)
+    1 => serial_world(seed)
+    2 => shared_world(seed)
+    else => reading_world(seed)
+  }
+
+  var rng = random.new(seed)
+  choices = play.scenes.filter(scene => scene.is_optional or rng.below(12) == 0)
+  for _ in 0..min(1 + rng.below(2), choices.size) {
+    id = choices[rng.below(choices.size)].id
+    night.kept.swap_remove(id)
+    night.cut.add(id)
+  }
+
+  (play, night)
+}
+
 // It may be an interval, and a role may come on in it more than once.
 fn some_scene(play: Play, title: Str, edit rng: random.Rng) -> Scene {
   length = 20 + rng.below(180)
