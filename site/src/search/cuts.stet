@@ -80,6 +80,11 @@ pub fn cuttable(play: Play, night: Night) -> List<SceneId> {
     .map(scene => scene.id)
 }
 
+// Those that would go with this scene, itself included, but are required or kept.
+pub fn must_stay(play: Play, night: Night, id: SceneId) -> List<SceneId> {
+  with_dependents(play, id).keys().filter(other => not may_go(play, night, other))
+}
+
 // The stage manager's own cuts, and all that they take with them.
 fn forced_cuts(play: Play, night: Night) -> Set<SceneId> {
   Set.of(night.cut.keys().flat_map(id => with_dependents(play, id).keys()))

@@ -10,8 +10,10 @@ import ./recast { Effort }
 
 // The show could go on if the `handovers` had more time, or else if the scenes in `bans` allowed
 // books. If it `would_be_empty`, the only way left is to cut every scene that has somebody in it.
+// `barred_cuts` has those of the stage manager's cuts that would lose a scene which has to stay.
 // There may be no simple reason at all.
 pub data Impasse {
+  barred_cuts: List<SceneId> = [],
   bottleneck: Bottleneck? = none,
   handovers: List<Handover> = [],
   bans: List<SceneId> = [],
@@ -20,6 +22,8 @@ pub data Impasse {
 
 // A search that `was_cut_short` may have missed a casting, so then only a bottleneck is certain.
 pub fn explain(play: Play, night: Night, was_cut_short: Bool, steps: Int) -> Impasse {
+  barred_cuts = night.cut.keys().filter(id => not cuts.must_stay(play, night, id).is_empty())
+  if not barred_cuts.is_empty() { return Impasse { barred_cuts } }
   bottleneck = cuts.unavoidable_bottleneck(play, night)
   if bottleneck is none and was_cut_short { return Impasse {} }
   var effort = Effort { steps_left: steps, is_hasty: true }

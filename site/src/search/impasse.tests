@@ -2,7 +2,7 @@ import ../rules/night { Cover }
 import ../rules/sketch { actor, add_scene, role, scene }
 import ./interview { next_step }
 import ./plain_search
-import ./worlds { reading_world, shared_world, with_every_yes }
+import ./worlds { cutting_world, every_choice, reading_world, shared_world, with_every_yes }
 
 fn could_go_on(play: Play, night: Night, spares: [RoleId]) -> Bool {
   plain_search.lowest_price(play, with_every_yes(play, night), _ => (0, 0, 0), spares: spares)
@@ -60,6 +60,44 @@ test "it blames scenes just when books there would do it, and comes only when no
   }
 
   expect blamed >= 50 and min(several, with_costumes) >= 3
+}
+
+// Whether some set of cuts that has this scene keeps the rules about cuts, whoever plays what.
+fn could_lose(play: Play, night: Night, id: SceneId) -> Bool {
+  every_choice(play.scenes.size, 2).any(flags => {
+    var gone = Set<SceneId>()
+    for at, it in play.scenes {
+      if flags[at] == 1 { gone.add(it.id) }
+    }
+
+    gone.has(id) and play.scenes.all(it => if gone.has(it.id) {
+      it.is_optional and not night.kept.has(it.id)
+    } else {
+      it.needs.all(needed => not gone.has(needed))
+    })
+  })
+}
+
+test "it blames just the cuts that can't be made, and gives the usual reasons after any other" {
+  set_time_limit(120s)
+  var barred = 0, with_costumes = 0
+  for seed in 0..1000 {
+    var (play, night) = cutting_world(u32(seed))
+
+    // A costume is seldom in the way while somebody could still read the whole part.
+    if seed % 3 > 0 {
+      for role, _ in play.roles { night.rule_out_other_readers(play, role) }
+    }
+
+    :stuck(impasse) = next_step(play, night).step else continue
+    expect not could_go_on(play, night, [])
+    expect impasse.barred_cuts == night.cut.keys().filter(id => not could_lose(play, night, id))
+    expect impasse.handovers.is_empty() == not could_go_on(play, night, play.roles.keys())
+    if not impasse.barred_cuts.is_empty() { barred += 1 }
+    if not impasse.handovers.is_empty() { with_costumes += 1 }
+  }
+
+  expect barred >= 50 and with_costumes >= 3
 }
 
 // Both roles could be shared with no time between. Only the Maid could go to one actor instead, who

@@ -2,9 +2,10 @@
 import ../desk
 import ../rules/clock { in_words }
 import ../rules/handovers { Handover }
-import ../rules/night { Decision }
-import ../rules/play { Play }
+import ../rules/night { Decision, Night }
+import ../rules/play { Play, SceneId }
 import ../search/bottleneck { Bottleneck }
+import ../search/cuts
 import ../search/impasse { Impasse }
 import ../words
 import ./answers { DecisionList }
@@ -12,8 +13,9 @@ import ./answers { DecisionList }
 // The answers that are worth a second thought. There are none unless this is a dead end.
 pub live obstacles: List<Decision> = if not desk.night.out.is_empty()
     and desk.progress.step is :stuck(impasse) {
-  desk.night.decisions()
-    .filter(it => desk.night.is_refusal(desk.play, it) and bears_on(it, impasse.bottleneck))
+  desk.night.decisions().filter(
+    it => desk.night.is_refusal(desk.play, it) and bears_on(desk.play, desk.night, it, impasse)
+  )
 } else {
   []
 }
@@ -26,15 +28,21 @@ pub view DeadEnd(impasse: Impasse) {
     <h2 id="now" tabindex="-1">
       if @has_given_up { "No way through has turned up." } else { "There's no way through yet." }
     </h2>
-    if not @has_given_up { <p class="why">{explain(desk.play, impasse)}</p> }
-    <p>
-      if impasse.bans.is_empty() {
-        "Could one of the crew go on with the book? Add them to the company under “The play”. "
-      } else {
-        "If a book would do after all, take off the tick under “The play”. "
-      }
-      "You can also make more scenes optional there, or allow less time for a change."
-    </p>
+    if not @has_given_up {
+      <p class="why">{explain(desk.play, desk.night, impasse)}</p>
+    }
+    if impasse.barred_cuts.is_empty() {
+      <p>
+        if impasse.bans.is_empty() {
+          "Could one of the crew go on with the book? Add them to the company under “The play”. "
+        } else {
+          "If a book would do after all, take off the tick under “The play”. "
+        }
+        "You can also make more scenes optional there, or allow less time for a change."
+      </p>
+    } else {
+      <p>"Take one of these answers back, or change the scenes under “The play”."</p>
+    }
   </section>
   <aside class="panel obstacles">
     <h3>"Worth a second thought"</h3>
@@ -46,8 +54,16 @@ pub view DeadEnd(impasse: Impasse) {
   </aside>
 }
 
-fn bears_on(decision: Decision, bottleneck: Bottleneck?) -> Bool {
-  found = bottleneck else return true
+fn bears_on(play: Play, night: Night, decision: Decision, impasse: Impasse) -> Bool {
+  if not impasse.barred_cuts.is_empty() {
+    return match decision {
+      :cut(scene) => impasse.barred_cuts.has(scene)
+      :keep(scene) => impasse.barred_cuts.any(id => cuts.must_stay(play, night, id).has(scene))
+      else => false
+    }
+  }
+
+  found = impasse.bottleneck else return true
   match decision {
     :knowledge(cover) | :reading(cover) => found.roles.has(cover.role)
     :split(role) => found.roles.has(role)
@@ -55,8 +71,8 @@ fn bears_on(decision: Decision, bottleneck: Bottleneck?) -> Bool {
   }
 }
 
-fn explain(play: Play, impasse: Impasse) -> Text {
-  var reasons = List<Text>()
+fn explain(play: Play, night: Night, impasse: Impasse) -> Text {
+  var reasons = impasse.barred_cuts.map(id => objection(play, night, id))
   if impasse.bottleneck is some(found) { reasons.push(shortage(play, found)) }
   if impasse.would_be_empty {
     reasons.push(
@@ -84,6 +100,12 @@ fn explain(play: Play, impasse: Impasse) -> Text {
   }
 
   reasons.join(" ")
+}
+
+fn objection(play: Play, night: Night, id: SceneId) -> Text {
+  lead = "You've cut {words.scenes(play, [id])}, but"
+  if play.scene(id)?.is_optional == false { return "{lead} it's no longer optional." }
+  "{lead} it's needed by {words.scenes(play, cuts.must_stay(play, night, id))}, which must stay."
 }
 
 fn rush(play: Play, handover: Handover) -> Text {
