@@ -95,7 +95,7 @@ fn may_go(play: Play, night: Night, id: SceneId) -> Bool {
 }
 
 // The scene, and all that would have to be cut along with it.
-fn with_dependents(play: Play, id: SceneId) -> Set<SceneId> {
+pub fn with_dependents(play: Play, id: SceneId) -> Set<SceneId> {
   var found = Set.of([id])
   while play.scenes.first_where(scene => depends_on(scene, found)) is some(dependent) {
     found.add(dependent.id)

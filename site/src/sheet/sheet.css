@@ -17,6 +17,8 @@ dd { margin: 0; font: 600 2rem / 1.15 var(--font-heading); font-variant-numeric:
 .details { display: grid; grid-template-columns: minmax(0, 5fr) minmax(0, 6fr); align-items: start; gap: 1rem }
 .beside { display: grid; grid-template-columns: minmax(0, 1fr); gap: 1rem }
 
+.optional h4 { margin: 0 0 0.4rem; font-size: 0.9rem }
+
 @media (max-width: 64rem) {
   .details { grid-template-columns: minmax(0, 1fr) }
 }

@@ -6,6 +6,7 @@ import ../desk
 import ../rules/clock { in_words }
 import ../rules/plan { Plan }
 import ../rules/play { Scene }
+import ../search/cuts
 import ../words
 import ./cue_cards { CueCards }
 import ./report
@@ -67,37 +68,88 @@ view Summary(plan: Plan) {
 }
 
 view Cuts(plan: Plan) {
-  <section class="panel cuts">
+  live could_go = plan.play.scenes.filter(it => it.is_optional and not plan.casting.cuts.has(it.id))
+
+  <section class="panel">
     <h3>"Scenes to cut"</h3>
     if plan.casting.cuts.is_empty() {
       <p class="muted">"None. The whole play goes on."</p>
     } else {
-      <ul class="list">
+      <ul class="list cuts">
         for scene in plan.play.scenes if plan.casting.cuts.has(scene.id) {
           <Cut plan={plan} scene={scene}/>
         }
       </ul>
+    }
+    if not @could_go.is_empty() {
+      <div class="optional screen-only">
+        <h4>"Optional, and still being played"</h4>
+        <ul class="list">
+          for scene in @could_go { <OptionalScene plan={plan} scene={scene}/> }
+        </ul>
+      </div>
     }
   </section>
 }
 
 view Cut(plan: Plan, scene: Scene) {
   live lost_needs = scene.needs.filter(needed => plan.casting.cuts.has(needed))
+  live is_own = plan.night.cut.has(scene.id)
+
+  <li>
+    <div>
+      {words.heading(plan.play, scene.id)}
+      if @is_own { " " <span class="badge">"Your cut"</span> }
+      <small>
+        {in_words(scene.length)}
+        if not @lost_needs.is_empty() { ". It depends on {words.scenes(plan.play, @lost_needs)}." }
+      </small>
+    </div>
+    if @is_own {
+      <button
+        class="small screen-only"
+        aria-label="Put {scene.title} back"
+        on.click={desk.say(:take_back(:cut(scene.id)))}
+      >
+        "Put it back"
+      </button>
+    } else {
+      <button
+        class="small screen-only"
+        aria-label="Try to keep {scene.title}"
+        on.click={desk.say(:keep(scene.id))}
+      >
+        "Try to keep it"
+      </button>
+    }
+  </li>
+}
+
+view OptionalScene(plan: Plan, scene: Scene) {
+  live staying = cuts.must_stay(plan.play, plan.night, scene.id).filter(id => id != scene.id)
+  live going_too = cuts.with_dependents(plan.play, scene.id)
+    .keys()
+    .filter(id => id != scene.id and not plan.casting.cuts.has(id))
 
   <li>
     <div>
       {words.heading(plan.play, scene.id)}
       <small>
         {in_words(scene.length)}
-        if not @lost_needs.is_empty() { ". It depends on {words.scenes(plan.play, @lost_needs)}." }
+        if not @staying.is_empty() {
+          ". It's needed by {words.scenes(plan.play, @staying)}, which must stay."
+        } else if not @going_too.is_empty() {
+          ". It would take {words.scenes(plan.play, @going_too)} with it."
+        }
       </small>
     </div>
     <button
-      class="small screen-only"
-      aria-label="Try to keep {scene.title}"
-      on.click={desk.say(:keep(scene.id))}
+      class="small"
+      aria-label="Cut {scene.title} tonight"
+      disabled={not @staying.is_empty()}
+      on.click={desk.say(:cut(scene.id))}
     >
-      "Try to keep it"
+      "Cut it tonight"
     </button>
   </li>
 }
