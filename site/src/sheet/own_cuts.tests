@@ -1,7 +1,8 @@
 // Cutting a scene yourself, from the button to the call sheet.
-import test_tabs { BrowserTab, css, wait }
+import test_tabs { BrowserTab, css, open_tab, wait }
 import ../ghost
 import ../rules/play { Play, Scene }
+import ../rules/sketch { add_scene }
 import ../steps { headline, rows, say_yes, without }
 
 with test_tabs
@@ -134,4 +135,75 @@ test "one of two cuts is taken back by itself" {
   press(tab, ["Take back: Cut 8. The Billabong"])
   expect figures(tab)[0] == "1:16:00"
     and cuts(tab) == ["6. Dot's Proposal Your cut 4 min Put it back"]
+}
+
+test "the scenes that depend on a cut go too, and trying to keep one is a dead end" {
+  tab = without_tom()
+  expect tab.texts(css(".optional.screen-only li div")) == [
+    "3. The Swagman's Yarn 4 min. It would take scene 8 with it.",
+    "5. The Woolshed Dance 6 min. It would take scene 6 with it.",
+    "6. Dot's Proposal 4 min",
+    "8. The Billabong 5 min",
+  ]
+
+  press(tab, ["Cut The Swagman's Yarn tonight"])
+  expect figures(tab)[0] == "1:11:00"
+    and cuts(tab) == [
+      "3. The Swagman's Yarn Your cut 4 min Put it back",
+      "8. The Billabong 5 min. It depends on scene 3. Try to keep it",
+    ]
+
+  press(tab, ["Try to keep The Billabong"])
+  expect tab.texts(css(".obstacles li")) == ["Keep 8. The Billabong", "Cut 3. The Swagman's Yarn"]
+  press(tab, ["Take back: Cut 3. The Swagman's Yarn"])
+  expect figures(tab)[0] == "1:20:00" and tab.is_disabled("Cut The Swagman's Yarn tonight")
+  expect not tab.is_disabled("Cut The Billabong tonight")
+}
+
+test "a scene that a required one needs, however indirectly, can't be cut" {
+  var play = with_two_optional()
+  add_scene(edit play, "Three", "1", ["Ghost"], is_optional: true, needs: ["Two"])
+  add_scene(edit play, "Four", "1", ["Ghost"], needs: ["Three"])
+  tab = ghost.without_cy(play)
+  ghost.reply(tab, "Ann", "Yes, all of it")
+  expect tab.texts(css(".optional li div")) == [
+    "2. Two 2 min. It's needed by scene 4, which must stay.",
+    "3. Three 1 min. It's needed by scene 4, which must stay.",
+  ]
+  expect tab.is_disabled("Cut Two tonight") and tab.is_disabled("Cut Three tonight")
+}
+
+test "cutting the last scene with anybody in it is a dead end, and not an empty show" {
+  tab = ghost.without_cy(ghost.play(interval: "15", is_optional: true))
+  ghost.reply(tab, "Ann", "Yes, all of it")
+  press(tab, ["Cut One tonight", "Cut Two tonight"])
+  expect tab.texts(css(".why"))
+    == ["Every scene with somebody in it would have to be cut, so nothing would be left to play."]
+  expect tab.texts(css(".obstacles li")) == ["Cut 1. One", "Cut 2. Two"]
+}
+
+test "after settling, a cut doesn't bring back the question that was waved aside" {
+  var play = ghost.play(interval: "15")
+  play.save_scene(Scene { ..play.scenes[1], is_optional: true })
+  tab = ghost.without_cy(play)
+  ghost.reply(tab, "Ann", "No, but could read it")
+  press(tab, ["Settle for that", "Cut Interval tonight"])
+  expect figures(tab) == ["4:00", "1", "0", "1"]
+  press(tab, ["Put Interval back"])
+  expect figures(tab) == ["19:00", "1", "0", "0"]
+  press(tab, ["Keep asking"])
+  expect headline(tab) == "Does Bob know the part of Ghost?"
+}
+
+test "two tabs can each cut a scene" {
+  (first, second) = (without_tom(), open_tab("/"))
+  first.click("Cut The Billabong tonight")
+  second.click("Cut Dot's Proposal tonight")
+  for tab in [first, second] { expect figures(tab)[0] == "1:11:00" and cuts(tab).size == 2 }
+}
+
+test "a double click cuts one scene" {
+  tab = without_tom()
+  tab.double_click("Cut Dot's Proposal tonight")
+  expect cuts(tab) == ["6. Dot's Proposal Your cut 4 min Put it back"]
 }

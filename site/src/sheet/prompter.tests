@@ -153,6 +153,10 @@ pub fn cuts(plan: Plan) -> List<Text> {
   plan.play.scenes.filter(it => not played(plan).has(it)).map(it => heading(plan.play, it))
 }
 
+pub fn could_go(plan: Plan) -> List<Text> {
+  played(plan).filter(it => it.is_optional).map(it => heading(plan.play, it))
+}
+
 // Each cover's card, as its heading and then its lines.
 pub fn cards(plan: Plan) -> List<Text> {
   var lines = List<Text>()

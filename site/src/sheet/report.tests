@@ -3,7 +3,7 @@ import ../rules/book { Book }
 import ../rules/night { Night }
 import ../rules/sketch
 import ../search/interview { next_step }
-import ../search/worlds { reading_world, serial_world, shared_world, small_world }
+import ../search/worlds { cutting_world, reading_world, serial_world, shared_world, small_world }
 import ../steps
 import ./prompter
 
@@ -35,6 +35,15 @@ fn plans_with_readers(seeds: Int) -> List<Plan> {
   })
 
   plans.filter_map(plan => plan).filter(plan => prompter.credits(plan).any(it => it.read.size > 0))
+}
+
+fn plans_with_own_cuts(seeds: Int) -> List<Plan> {
+  plans = List.filled_by(seeds, seed => {
+    (play, night) = cutting_world(u32(seed))
+    finished(play, Book(play, night).night)
+  })
+
+  plans.filter_map(plan => plan).filter(plan => not plan.night.cut.is_empty())
 }
 
 fn expect_prompters_sheet(plan: Plan) {
@@ -96,6 +105,14 @@ test "it does so with readings of a whole part, of some of it, and of half a spl
   expect read.count(it => it.is_split) >= 10
 }
 
+test "it does so with the stage manager's own cuts" {
+  set_time_limit(120s)
+  plans = plans_with_own_cuts(300)
+  for plan in plans { expect_prompters_sheet(plan) }
+
+  expect plans.count(plan => plan.casting.cuts.size > plan.night.cut.size) >= 10
+}
+
 test "a tight change is new unless it's made on an ordinary night, in no more time" {
   set_time_limit(120s)
   var answers = List<Bool>()
@@ -123,6 +140,13 @@ fn expect_prompters_page(plan: Plan) {
   cuts = tab.texts(css(".cuts li div"))
   expect cuts.size == prompter.cuts(plan).size
   for at, heading in prompter.cuts(plan) { expect cuts[at].starts_with("{heading} ") }
+
+  gone = plan.play.scenes.filter(it => plan.casting.cuts.has(it.id))
+  expect cuts.map(it => it.contains("Your cut")) == gone.map(it => plan.night.cut.has(it.id))
+
+  offered = tab.texts(css(".optional li div"))
+  expect offered.size == prompter.could_go(plan).size
+  for at, heading in prompter.could_go(plan) { expect offered[at].starts_with("{heading} ") }
 
   if prompter.credits(plan).size > 0 {
     expect steps.rows(tab, ".cast") == prompter.table_rows(plan).map(it => {
@@ -163,6 +187,11 @@ test "it does so too when costumes change hands" with test_tabs {
 test "and when somebody reads" with test_tabs {
   set_time_limit(120s)
   expect_prompters_page(plans_with_readers(80)[each(0..12)])
+}
+
+test "and when the stage manager has cut a scene" with test_tabs {
+  set_time_limit(120s)
+  expect_prompters_page(plans_with_own_cuts(60)[each(0..12)])
 }
 
 test "an entrance that's written down twice has one change before it" with test_tabs {
