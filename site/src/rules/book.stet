@@ -1,6 +1,6 @@
 // The prompt book: a play, along with what has been said about it.
 import ./night {
-  Cover, Night, has_no_choices, has_no_empty_answer, is_about, remembers_who_knows_what,
+  Cover, Night, has_no_choices, has_no_empty_answer, is_about, remembers_who_knows_what, said_of,
   vouches_for,
 }
 import ./play { Play, RoleId, SceneId, has_scene }
@@ -92,6 +92,17 @@ pub fn Book.hear(edit self, remark: Remark) {
       }
     }
   }
+
+  // Making or withdrawing a cut doesn't touch who knows what, and nothing else makes one.
+  claim if remark is :cut(_) | :take_back(:cut(_)) {
+    every cover: Cover {
+      every scene in @play.scenes {
+        said_of(@night, cover, scene.id) == said_of(was, cover, scene.id)
+      }
+    }
+  }
+
+  claim every scene in @night.cut { was.cut.has(scene) or remark == :cut(scene) }
 
   self = Book(@play, after(@play, @night, remark))
 }

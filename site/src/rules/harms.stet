@@ -79,3 +79,11 @@ pub proof fn no_thread_is_lost(plan: Plan, chain: [Scene]) {
 
   if chain.size > 1 { no_thread_is_lost(plan, chain[1..]) }
 }
+
+// Nobody has to go on in a scene that the stage manager has cut, or in one that makes no sense
+// without it.
+pub proof fn nobody_goes_on_in_a_cut_scene(plan: Plan, cover: Cover, cut: Scene, scene: Scene) {
+  require plan.play.scenes.has(cut) and plan.night.cut.has(cut.id)
+  require plan.play.scenes.has(scene) and (scene.id == cut.id or scene.needs.has(cut.id))
+  claim not plays_in(plan.casting, cover.actor, cover.role, scene)
+}

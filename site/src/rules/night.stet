@@ -263,7 +263,10 @@ pub fn Night.mark_well(edit self, actor: ActorId) {
 
 // Nothing has been decided that's only for tonight.
 pub spec fn has_no_choices(night: Night) -> Bool {
-  night.splits.is_empty() and night.reads.is_empty() and night.kept.is_empty() and night.cut.is_empty()
+  night.splits.is_empty()
+    and night.reads.is_empty()
+    and night.kept.is_empty()
+    and night.cut.is_empty()
 }
 
 // Nothing that has been said names an actor, a role or a scene from outside the play.

@@ -114,8 +114,8 @@ pub fn reading_world(seed: u32) -> (Play, Night) {
   (play, night)
 }
 
-// A play of any of those kinds, in which the stage manager has cut a scene or two. Now and then it's
-// one that has since been made required.
+// A play of any of those kinds, in which the stage manager has cut a scene or two. Now and then
+// it's one that has since been made required.
 pub fn cutting_world(seed: u32) -> (Play, Night) {
   var (play, night) = match seed % 4 {
     0 => small_world(seed)
