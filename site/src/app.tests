@@ -111,6 +111,16 @@ test "nor is a call sheet with a reader" {
   for part in ["html", ".cast"] { expect not tab.overflows_horizontally(css(part)) }
 }
 
+test "nor is the reason that a scene can't be cut by itself" {
+  tab = without("Tom")
+  tab.resize(360, 740)
+  say_yes(tab, 3)
+  tab.click("Cut The Swagman's Yarn tonight")
+  for part in [css("html"), css("small", text: "6 min. It would take scene 6 with it.")] {
+    expect not tab.overflows_horizontally(part)
+  }
+}
+
 test "nothing panics, whatever is pressed" {
   set_time_limit(120s)
   tab = without(each("Marg", "Tom", "Wen"))

@@ -18,6 +18,7 @@ dd { margin: 0; font: 600 2rem / 1.15 var(--font-heading); font-variant-numeric:
 .beside { display: grid; grid-template-columns: minmax(0, 1fr); gap: 1rem }
 
 .optional h4 { margin: 0 0 0.4rem; font-size: 0.9rem }
+.optional .list li small { white-space: normal }
 
 @media (max-width: 64rem) {
   .details { grid-template-columns: minmax(0, 1fr) }
