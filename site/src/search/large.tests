@@ -72,6 +72,27 @@ test "so is one in which nobody knows the missing actor's roles, with a reading 
   expect night.reads.all((cover, _) => play.roles[cover.role].usual_actor == missing)
 }
 
+test "so is one whose optional scenes the stage manager cuts, one after another" {
+  set_time_limit(120s)
+  seed = each(0..4)
+  play = epic(u32(seed))
+  var night = Night { out: Set.of([play.actors.key_at(seed)]) }
+  loop {
+    progress = next_step(play, night)
+    expect not progress.was_cut_short
+    match progress.step {
+      :asking(asking) => night.answer(play, asking.question, true)
+      :ready(plan) => {
+        next = play.scenes.first_where(it => it.is_optional and not plan.casting.cuts.has(it.id))
+        _ = night.cut.add(next?.id else break)
+      }
+      :stuck(_) => panic("a cut stopped the show")
+    }
+  }
+
+  expect night.cut.size >= 8
+}
+
 test "with too little effort to finish, it still suggests something and says that it was cut short" {
   play = epic(4)
   progress = next_step(play, Night { out: Set.of([play.actors.key_at(4)]) }, steps: 2000)
