@@ -68,3 +68,18 @@ test "the keys bring up every tip in the chart, even where it has to scroll" {
 
   expect read.size == count
 }
+
+test "the hint about the keys moves nothing, so a click below the chart doesn't miss" {
+  tab = without("Tom")
+  tab.resize(each(1280, 390), 800)
+  tab.press("y")
+  height = tab.bounding_box(css(".chart")).height
+  expect tab.texts(css(".hint")) == []
+
+  tab.focus(css(".scroller"))
+  tab.press("right")
+  wait(1s)
+  expect tab.texts(css(".hint")).size == 1 and tab.bounding_box(css(".chart")).height == height
+  tab.click("Take back: Wen knows Sergeant Doyle")
+  expect tab.count(css(".answers li")) == 0
+}
