@@ -1,4 +1,4 @@
-.chart { --hatch: var(--input); print-color-adjust: exact }
+.chart { --hatch: var(--input); position: relative; print-color-adjust: exact }
 h3 small { margin-inline-start: 0.3rem; font: 0.85rem var(--font-sans); color: var(--muted-foreground) }
 
 .scroller { --name-width: 4.75rem; overflow-x: auto; scroll-padding-left: var(--name-width) }
@@ -73,6 +73,9 @@ h3 small { margin-inline-start: 0.3rem; font: 0.85rem var(--font-sans); color: v
 .tight { background: var(--chart-1) }
 
 .track :focus-visible { z-index: 1; outline: 2px solid var(--foreground); outline-offset: -2px }
+
+/* The hint takes no room, or its going would move a button that's being pressed. */
+.hint { position: absolute; inset: auto 1.25rem 0.1rem; font-size: 0.75rem }
 .chart:not(:has(:focus-visible)) .hint { display: none }
 
 .legend { display: flex; flex-wrap: wrap; gap: 0.25rem 0.9rem; margin: 0; padding: 0; list-style: none }
