@@ -1,6 +1,7 @@
 // The page's frame.
 import icons { Icon }
 import site
+import extra/undo
 import widgets/dialog
 import widgets/shortcuts
 import widgets/tabs
@@ -9,12 +10,19 @@ import widgets/tooltips
 import ./desk
 import ./editor/editor { Editor }
 import ./keys
+import ./presses
+import ./rules/book { Book }
 import ./tonight/tonight { Tonight }
 
 const config = site.Config { base: "./" }
 
 // No screen can store an answer or an edit without going through the desk.
 claim never uses Storage.set except [desk.change, desk.undo, desk.redo]
+
+// Nothing is said, undone or redone by a press that was made before the screen had caught up.
+claim before Book.hear(_) { presses.accept returned true }
+claim before undo.History.undo(_) { presses.accept returned true }
+claim before undo.History.redo(_) { presses.accept returned true }
 
 table Screen | label: Str {
   tonight    | "Tonight"
@@ -25,13 +33,20 @@ view Page() {
   var screen = Screen.tonight
   var listener = shortcuts.Listener()
 
+  task watch_the_screen {
+    restart on desk.play, desk.night, @screen
+
+    await presses.watch_the_screen()
+  }
+
   // A key that's held down would answer questions that nobody had read.
   fn press(key: KeyEvent) {
     if key.repeat { return }
+    presses.begin(key.time_stamp)
     keys.run(@listener.press(key, keys.commands()) else return)
   }
 
-  <div class="frame" on.keydown={press(event)}>
+  <div class="frame" on.keydown={press(event)} on.pointerdown={presses.begin(event.time_stamp)}>
     <header class="screen-only">
       <hgroup>
         <h1>"Going On One Actor Short"</h1>

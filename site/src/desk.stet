@@ -3,6 +3,7 @@
 import json { Json }
 import storage
 import extra/undo
+import ./presses
 import ./rules/book { Book }
 import ./rules/night { Night }
 import ./rules/night_v1 { NightV1 }
@@ -47,6 +48,7 @@ fn change(make_change: pure fn(edit Book)) {
 
 // The focus goes to the heading of whatever comes next, so that it's in sight and is read out.
 pub fn say(remark: Remark) {
+  if not presses.accept() { return }
   change(it => it.hear(remark))
   Window.focus("now")
 }
@@ -57,11 +59,13 @@ pub fn change_play(make_change: pure fn(edit Play)) { change(it => it.change_pla
 pub fn replace_play(play: Play) { change(it => it = Book(play, Night {})) }
 
 pub fn undo() {
+  if not presses.accept() { return }
   var stored = copy @store.value
   if @history.undo(edit stored) { @store.set(stored) }
 }
 
 pub fn redo() {
+  if not presses.accept() { return }
   var stored = copy @store.value
   if @history.redo(edit stored) { @store.set(stored) }
 }
