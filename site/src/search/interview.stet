@@ -16,7 +16,7 @@ pub data Asking { question: Question, later: List<Question>, draft: Plan, fallba
 
 pub type Step = asking(Asking) | ready(Plan) | stuck(Impasse)
 
-// If the search `was_cut_short`, it may have missed a better casting, or the only one.
+// If the search `was_cut_short`, it may have missed a better casting or offer, or the only one.
 pub data Progress { step: Step, was_cut_short: Bool }
 
 const usual_steps = 80_000
@@ -42,7 +42,8 @@ pub fn next_step(play: Play, night: Night, steps: Int = usual_steps) -> Progress
     (none, none) => :stuck(impasse.explain(play, night, was_cut_short, steps))
   }
 
-  Progress { step, was_cut_short }
+  // Only a question comes with an offer to settle.
+  Progress { step, was_cut_short: was_cut_short or (is_rough and step is :asking(_)) }
 }
 
 fn best_confirmed(play: Play, night: Night, steps: Int) -> (Casting?, Bool) {
