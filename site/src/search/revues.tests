@@ -31,3 +31,7 @@ pub fn turns(roles: [Str], required: Int = 1) -> Play {
 pub fn singer(scenes: Size = 16) -> Play {
   turns(List.filled_by(scenes, at => ["King", "Singer", "Ghost", "Clown"][min(at, 3)]))
 }
+
+pub fn rounds() -> Play {
+  turns(List.filled_by(20, at => ["King", "Singer", "Ghost", "Clown"][at % 4]))
+}

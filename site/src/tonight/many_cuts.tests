@@ -1,5 +1,5 @@
 // Shows that have too many sets of cuts for the search to try.
-import test_tabs { BrowserTab }
+import test_tabs { BrowserTab, css, wait }
 import ../rules/play { Play }
 import ../search/revues
 import ../steps { headline, open_stored }
@@ -17,4 +17,41 @@ test "a question has the warning if the search for an offer reached its limit, a
   tab = without_ann(revues.singer(scenes))
   expect headline(tab) == "Does Di know the part of Singer?"
   expect tab.is_visible(warning) == (scenes == 16)
+}
+
+fn figures(tab: BrowserTab) -> List<Text> { tab.texts(css(".summary dd")) }
+
+fn cuts(tab: BrowserTab) -> List<Text> { tab.texts(css(".cuts li div")) }
+
+fn refuse_everything(tab: BrowserTab) {
+  while tab.is_visible("No, nor anyone else") {
+    expect not headline(tab).contains("from the book")
+    tab.click("No, nor anyone else")
+    wait(1s)
+  }
+}
+
+test "the Singer goes on with two cuts and no reading, however many scenes the Clown has" {
+  set_time_limit(120s)
+  (scenes, length) = each((16, "42:00"), (60, "2:54:00"))
+  tab = without_ann(revues.singer(scenes))
+  refuse_everything(tab)
+  expect figures(tab) == [length, "0", "0", "2"]
+  expect cuts(tab) == ["2. Singer 2 2 min", "3. Ghost 3 5 min"]
+}
+
+test "its first question offers those cuts" {
+  set_time_limit(120s)
+  tab = without_ann(revues.singer())
+  expect tab.is_visible("You could already go on, with 0 covers and scenes 2 and 3 cut.")
+  tab.click("Settle for that")
+  expect figures(tab) == ["42:00", "0", "0", "2"]
+}
+
+test "the Rounds lose the Singer, and in each round the shorter of Bob's scenes that can go" {
+  set_time_limit(120s)
+  tab = without_ann(revues.rounds())
+  refuse_everything(tab)
+  expect figures(tab) == ["38:00", "0", "0", "10"]
+  expect cuts(tab).map(it => it.cut('.').0).join(" ") == "2 3 5 6 9 10 13 14 17 18"
 }
