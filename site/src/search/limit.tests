@@ -1,8 +1,13 @@
 // What holds wherever the search's limit falls. A low one stands in for a large play.
+import random
+import ../rules/casting { Part }
 import ../rules/night { Night }
+import ../rules/plan { Plan }
 import ../rules/play { Play }
-import ./interview { next_step }
-import ./worlds { cutting_world, reading_world, serial_world }
+import ../rules/readings
+import ./interview { Step, next_step }
+import ./revues
+import ./worlds { cutting_world, every_choice, reading_world, serial_world }
 
 fn some_world(seed: Int) -> (Play, Night) {
   (play, night) = match seed % 3 {
@@ -37,4 +42,67 @@ test "with no warning, the question, the offer and the casting are what they'd b
   }
 
   expect min(warned, offers) >= 20
+}
+
+// The casting that could go on at this step, with no more questions.
+fn on_offer(step: Step) -> Plan? {
+  match step {
+    :asking(asking) => asking.fallback
+    :ready(plan) => plan
+    :stuck(_) => none
+  }
+}
+
+// Tries each cut scene with everybody in each of its roles, and leaves the other scenes alone.
+fn expect_no_needless_cut(plan: Plan) {
+  (play, night) = (plan.play, plan.night)
+  for scene in play.scenes.filter(it => plan.casting.cuts.has(it.id)) {
+    roles = Set.of(scene.entrances.map(it => it.role)).keys()
+    var casting = copy plan.casting
+    casting.cuts.swap_remove(scene.id)
+    for choice in every_choice(roles.size, play.actors.size) {
+      for at, role in roles {
+        casting.cast[Part { scene: scene.id, role }] = play.actors.key_at(choice[at])
+      }
+
+      expect Plan.check(play, night, casting) is none
+        or readings.all(play, night, casting).size > readings.all(play, night, plan.casting).size
+    }
+  }
+}
+
+test "a casting that comes with the warning cuts no scene that could simply be put back" {
+  set_time_limit(120s)
+  var with_cuts = 0
+  for seed in 0..2000 {
+    (play, night) = some_world(seed)
+    for steps in low_limits {
+      progress = next_step(play, night, steps: steps)
+      if not progress.was_cut_short { break }
+      plan = on_offer(progress.step) else continue
+      expect_no_needless_cut(plan)
+      if plan.casting.cuts.size > night.cut.size { with_cuts += 1 }
+    }
+  }
+
+  expect with_cuts >= 20
+}
+
+// This has the real limit, so it answers all the questions about a role at once.
+test "a revue that cuts alone would save always has a way on offer, and never needs the book" {
+  set_time_limit(120s)
+  seed = u32(each(0..16))
+  play = revues.revue(seed)
+  var rng = random.new(seed), night = revues.without_ann(play)
+  var roles = play.roles.keys()
+  rng.shuffle(edit roles)
+  for refused in [roles[..0], roles[..6], roles[6..]] {
+    for role in refused { night.rule_out_the_rest(play, role) }
+    step = next_step(play, night).step
+    expect on_offer(step) is not none
+    expect_no_needless_cut(on_offer(step) else return)
+    :asking(asking) = step else break
+    expect readings.all(play, asking.draft.night, asking.draft.casting).is_empty()
+    night.answer(play, asking.question, rng.below(2) == 0)
+  }
 }
