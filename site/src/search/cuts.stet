@@ -86,7 +86,7 @@ pub fn must_stay(play: Play, night: Night, id: SceneId) -> List<SceneId> {
 }
 
 // The stage manager's own cuts, and all that they take with them.
-fn forced_cuts(play: Play, night: Night) -> Set<SceneId> {
+pub fn forced_cuts(play: Play, night: Night) -> Set<SceneId> {
   Set.of(night.cut.keys().flat_map(id => with_dependents(play, id).keys()))
 }
 

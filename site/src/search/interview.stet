@@ -9,6 +9,7 @@ import ./cuts
 import ./impasse { Impasse }
 import ./puzzle { Outlook }
 import ./recast { Effort }
+import ./restore
 
 // `draft` is how the evening goes if `question` and all of `later` get a yes. `fallback` is the
 // best that could go on without asking anything more.
@@ -50,7 +51,7 @@ fn best_confirmed(play: Play, night: Night, steps: Int) -> (Casting?, Bool) {
   var effort = Effort { steps_left: steps }
   casting = cuts.best_casting(play, night, :confirmed_only, edit effort)
     else with_books(play, night, :confirmed_only, cuts.any_number, steps, edit effort)
-  (casting, effort.has_run_out)
+  outcome(play, night, :confirmed_only, casting, effort)
 }
 
 // Looking for the best casting can use up the effort before it has found any. A poor one is better
@@ -71,7 +72,13 @@ fn best_hoped(play: Play, night: Night, confirmed: Casting?, steps: Int) -> (Cas
     found = with_books(play, night, :hopeful, most_readings, steps, edit haste)
   }
 
-  (found, effort.has_run_out)
+  outcome(play, night, :hopeful, found, effort)
+}
+
+// The casting to use, and whether the search was cut short.
+fn outcome(play: Play, night: Night, outlook: Outlook, found: Casting?, effort: Effort) -> (Casting?, Bool) {
+  if not effort.has_run_out { return (found, false) }
+  (found.map(casting => restore.needless_cuts(play, night, outlook, casting)), true)
 }
 
 // The book gets the effort that's left, but always enough to find an easy way through.

@@ -19,6 +19,7 @@ fn some_world(seed: Int) -> (Play, Night) {
   (play, Night { ..night, is_settled: seed % 7 == 0 })
 }
 
+const no_limit = 1_000_000_000
 const low_limits = [10, 30, 100, 300, 1000]
 
 test "with no warning, the question, the offer and the casting are what they'd be with no limit" {
@@ -26,7 +27,7 @@ test "with no warning, the question, the offer and the casting are what they'd b
   var warned = 0, offers = 0
   for seed in 0..400 {
     (play, night) = some_world(seed)
-    unlimited = next_step(play, night, steps: 1_000_000_000)
+    unlimited = next_step(play, night, steps: no_limit)
     expect not unlimited.was_cut_short
     for steps in low_limits {
       progress = next_step(play, night, steps: steps)
@@ -80,7 +81,10 @@ test "a casting that comes with the warning cuts no scene that could simply be p
       progress = next_step(play, night, steps: steps)
       if not progress.was_cut_short { break }
       plan = on_offer(progress.step) else continue
-      expect_no_needless_cut(plan)
+
+      // The best offer may prefer a cut to several covers.
+      best = next_step(play, Night { ..night, is_settled: true }, steps: no_limit)
+      if plan.casting != on_offer(best.step)?.casting { expect_no_needless_cut(plan) }
       if plan.casting.cuts.size > night.cut.size { with_cuts += 1 }
     }
   }
