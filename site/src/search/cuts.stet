@@ -110,7 +110,7 @@ fn depends_on(scene: Scene, others: Set<SceneId>) -> Bool {
 
 // The `emptied` scenes take their usual time but need no actors. That's kinder than either playing
 // or cutting them, so if it can't be cast then no choice about them can.
-fn appearances_without(play: Play, cuts: Set<SceneId>, emptied: [SceneId]) -> List<Appearance> {
+pub fn appearances_without(play: Play, cuts: Set<SceneId>, emptied: [SceneId]) -> List<Appearance> {
   appearances(play, cuts).filter(it => not emptied.has(it.part.scene))
 }
 

@@ -3,8 +3,9 @@ import random
 import ../rules/casting { Part }
 import ../rules/night { Night }
 import ../rules/plan { Plan }
-import ../rules/play { Play }
+import ../rules/play { Play, Role }
 import ../rules/readings
+import ../rules/sketch
 import ./interview { Step, next_step }
 import ./revues
 import ./worlds { cutting_world, every_choice, reading_world, serial_world }
@@ -109,4 +110,25 @@ test "a revue that cuts alone would save always has a way on offer, and never ne
     expect readings.all(play, asking.draft.night, asking.draft.casting).is_empty()
     night.answer(play, asking.question, rng.below(2) == 0)
   }
+}
+
+test "an offer of cuts doesn't stop it from looking for covers instead" {
+  play = revues.revue(0)
+  :asking(asking) = next_step(play, revues.without_ann(play)).step else panic("nothing was asked")
+  expect asking.fallback is not none and asking.draft.casting.cuts.is_empty()
+}
+
+test "nor is the book needed when a required scene has to be covered as well" {
+  var play = revues.singer()
+  usual_actor = sketch.actor(play, "Ann")
+  host = play.add_role(Role { name: "Host", usual_actor, change: 60 })
+  sketch.add_scene(edit play, "Farewell", "1", ["Host"])
+  var night = revues.without_ann(play)
+  for role in play.roles.keys().filter(it => it != host) { night.rule_out_the_rest(play, role) }
+
+  :asking(asking) = next_step(play, night).step else panic("nothing was asked")
+  expect asking.question.cover()?.role == host and asking.later.is_empty()
+  night.answer(play, asking.question, true)
+  expect next_step(play, night).step is :ready(plan)
+    and plan.casting.cuts == Set.of(play.scenes[1..3].map(it => it.id))
 }

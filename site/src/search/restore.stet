@@ -2,7 +2,7 @@
 // may have. Nobody gives up a part for that, and nobody new takes up the book.
 import ../rules/casting { Casting, appearances }
 import ../rules/night { Night }
-import ../rules/play { Play, SceneId }
+import ../rules/play { ActorId, Play, RoleId, SceneId }
 import ../rules/readings
 import ./cuts
 import ./puzzle { Outlook, Puzzle }
@@ -17,12 +17,13 @@ pub fn needless_cuts(play: Play, night: Night, outlook: Outlook, take casting: C
   forced = cuts.forced_cuts(play, night)
   candidates = cuts.cuttable(play, night).filter(id => casting.cuts.has(id) and not forced.has(id))
   dependents = Map.of(candidates, id => (id, cuts.with_dependents(play, id)))
+  readers = readings.all(play, night, casting).map(it => (it.actor, it.role))
   loop {
     before = casting.cuts.size
     for id in candidates {
       if not casting.cuts.has(id) { continue }
       needed = candidates.filter(other => casting.cuts.has(other) and dependents[other].has(id))
-      casting = with_scenes(play, night, outlook, casting, needed) else continue
+      casting = with_scenes(play, night, outlook, casting, readers, needed) else continue
     }
 
     if casting.cuts.size == before { return casting }
@@ -35,13 +36,13 @@ fn with_scenes(
   night: Night,
   outlook: Outlook,
   casting: Casting,
+  readers: [(ActorId, RoleId)],
   scenes: [SceneId],
 ) -> Casting? {
   fewer = Set.of(casting.cuts.keys().filter(id => not scenes.has(id)))
   tonight = appearances(play, fewer)
   others = tonight.filter_map(it => Stint.of(it, try casting.cast.get(it.part)))
   added = tonight.filter(it => scenes.has(it.part.scene))
-  readers = readings.all(play, night, casting).map(it => (it.actor, it.role))
 
   var puzzle = Puzzle(play, night, outlook, added, most_readings: cuts.any_number)
   for edit slot in puzzle.slots {
@@ -51,7 +52,9 @@ fn with_scenes(
       if slot.prices[at] is none { continue }
       is_allowed = (players.is_empty() or players.has(actor) or night.splits.get(role) == true)
         and (slot.readings[at] is none or readers.has((actor, role)))
-        and not slot.appearances.any(it => others.any(other => other.clashes_with(Stint.of(it, actor))))
+        and not slot.appearances.any(
+          it => others.any(other => other.clashes_with(Stint.of(it, actor)))
+        )
       if not is_allowed {
         slot.prices[at] = none
         if slot.usual_actor == at { slot.usual_actor = none }
