@@ -90,6 +90,12 @@ pub fn forced_cuts(play: Play, night: Night) -> Set<SceneId> {
   Set.of(night.cut.keys().flat_map(id => with_dependents(play, id).keys()))
 }
 
+// The same, but for any cut that can't be made.
+pub fn cuts_made(play: Play, night: Night) -> Set<SceneId> {
+  possible = night.cut.keys().filter(id => must_stay(play, night, id).is_empty())
+  forced_cuts(play, Night { cut: Set.of(possible) })
+}
+
 fn may_go(play: Play, night: Night, id: SceneId) -> Bool {
   play.scene(id)?.is_optional == true and not night.kept.has(id)
 }

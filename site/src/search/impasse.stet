@@ -10,6 +10,7 @@ import ./recast { Effort }
 
 // The show could go on if the `handovers` had more time, or else if the scenes in `bans` allowed
 // books. If it `would_be_empty`, the only way left is to cut every scene that has somebody in it.
+// If it `is_all_cut`, the stage manager's own cuts have done that.
 // `barred_cuts` has those of the stage manager's cuts that would lose a scene which has to stay.
 // There may be no simple reason at all.
 pub data Impasse {
@@ -18,11 +19,16 @@ pub data Impasse {
   handovers: List<Handover> = [],
   bans: List<SceneId> = [],
   would_be_empty: Bool = false,
+  is_all_cut: Bool = false,
 }
 
 // A search that `was_cut_short` may have missed a casting, so then only a bottleneck is certain.
 pub fn explain(play: Play, night: Night, was_cut_short: Bool, steps: Int) -> Impasse {
   barred_cuts = night.cut.keys().filter(id => not cuts.must_stay(play, night, id).is_empty())
+  if is_all_cut(play, night) {
+    return Impasse { barred_cuts, would_be_empty: true, is_all_cut: true }
+  }
+
   if not barred_cuts.is_empty() { return Impasse { barred_cuts } }
   bottleneck = cuts.unavoidable_bottleneck(play, night)
   if bottleneck is none and was_cut_short { return Impasse {} }
@@ -35,6 +41,12 @@ pub fn explain(play: Play, night: Night, was_cut_short: Bool, steps: Int) -> Imp
     bans,
     would_be_empty: play.scenes.all(scene => scene.is_interval() or cuttable.has(scene.id)),
   }
+}
+
+fn is_all_cut(play: Play, night: Night) -> Bool {
+  gone = cuts.cuts_made(play, night)
+  acted = play.scenes.filter(scene => not scene.is_interval())
+  not acted.is_empty() and acted.all(scene => gone.has(scene.id))
 }
 
 fn in_the_way(play: Play, night: Night, edit effort: Effort) -> List<Handover> {

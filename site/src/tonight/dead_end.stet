@@ -31,7 +31,9 @@ pub view DeadEnd(impasse: Impasse) {
     if not @has_given_up {
       <p class="why">{explain(desk.play, desk.night, impasse)}</p>
     }
-    if impasse.barred_cuts.is_empty() {
+    if impasse.is_all_cut {
+      <p>"Put a scene back, by taking back one of your cuts."</p>
+    } else if impasse.barred_cuts.is_empty() {
       <p>
         if impasse.bans.is_empty() {
           "Could one of the crew go on with the book? Add them to the company under “The play”. "
@@ -55,6 +57,7 @@ pub view DeadEnd(impasse: Impasse) {
 }
 
 fn bears_on(play: Play, night: Night, decision: Decision, impasse: Impasse) -> Bool {
+  if impasse.is_all_cut { return decision is :cut(_) }
   if not impasse.barred_cuts.is_empty() {
     return match decision {
       :cut(scene) => impasse.barred_cuts.has(scene)

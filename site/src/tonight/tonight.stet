@@ -3,6 +3,7 @@ import ../chart/chart { Chart }
 import ../desk
 import ../editor/snags { Snags }
 import ../rules/casting { Casting }
+import ../search/cuts
 import ../sheet/sheet { CallSheet }
 import ./answers { Answers }
 import ./dead_end { DeadEnd }
@@ -43,7 +44,10 @@ view Step() {
     :ready(plan) => <CallSheet plan={plan}/>
     :stuck(impasse) => {
       <div class="interview"><DeadEnd impasse={impasse}/></div>
-      <Chart title="The gaps to fill" play={desk.play} casting={Casting.usual(desk.play)}/>
+      if not impasse.is_all_cut {
+        casting = Casting { ..Casting.usual(desk.play), cuts: cuts.cuts_made(desk.play, desk.night) }
+        <Chart title="The gaps to fill" play={desk.play} casting={casting}/>
+      }
     }
   }
 }
