@@ -131,3 +131,21 @@ test "it also asks while the play's title is half typed" {
   tab.reload()
   expect tab.browser_messages().has("Leave site?") != is_entered
 }
+
+test "a scene that another tab has removed comes back only if you go on, and then as a new one" {
+  (first, second) = (open_editor(), open_editor())
+  for tab in [first, second] { tab.click("Edit The Swagman's Yarn") }
+  first.type("Length", "4:30")
+  second.click("Remove")
+  expect first.texts(css("dialog [role=alert] p")) == [
+    "Another tab has removed this since you opened it, so saving would add it as a new one. Cancel to keep it removed.",
+  ]
+
+  first.click("Save")
+  expect first.count(css("dialog")) == 1 and not second.is_visible("Edit The Swagman's Yarn")
+  first.click("Go on with mine")
+  wait(1s)
+  first.click("Save")
+  expect second.texts(css(".scene-row b")).last() == "10. The Swagman's Yarn"
+  expect second.texts(css(".scene-row .number")).last() == "4:30"
+}
