@@ -149,3 +149,59 @@ test "a scene that another tab has removed comes back only if you go on, and the
   expect second.texts(css(".scene-row b")).last() == "10. The Swagman's Yarn"
   expect second.texts(css(".scene-row .number")).last() == "4:30"
 }
+
+type Elsewhere = rename | remove | start_over | undo
+
+fn do_elsewhere(tab: BrowserTab, form: Str, field: Str, step: Elsewhere) {
+  match step {
+    :rename | :remove => {
+      tab.click(form)
+      if step is :rename { tab.type(field, "Renamed") }
+      tab.click(if step is :rename { "Save" } else { "Remove" })
+    }
+    :start_over => for control in ["Start over", "With a blank play", "Replace it"] {
+      tab.click(control)
+    }
+    :undo => tab.click("Undo")
+  }
+
+  wait(1s)
+}
+
+test "whatever another tab does to its subject, Save waits just if that's no longer as it was" {
+  set_time_limit(120s)
+  (form, field) = each_form()
+  (first, second) = (open_editor(), open_editor())
+  first.click(form)
+  first.type(field, "Mine")
+  for step in each<List<Elsewhere>>([:rename], [:remove], [:start_over], [:remove, :undo]) {
+    do_elsewhere(second, form, field, step)
+  }
+
+  (is_untouched, is_renamed) = (second.is_visible(form), second.is_visible("Edit Renamed"))
+  theirs = second.stored(:local, "prompt-book")
+  first.click("Save")
+  expect (first.stored(:local, "prompt-book") != theirs) == is_untouched
+  if is_untouched { return }
+
+  what = if is_renamed { "changed" } else { "removed" }
+  expect first.has_text(css("dialog [role=alert]"), "Another tab has {what} this")
+  first.click("Cancel")
+  expect first.stored(:local, "prompt-book") == theirs and first.count(css("dialog")) == 0
+}
+
+test "going on after one change doesn't cover a removal that follows it" {
+  (form, field) = each_form()
+  (first, second) = (open_editor(), open_editor())
+  first.click(form)
+  do_elsewhere(second, form, field, :rename)
+  first.click("Go on with mine")
+  do_elsewhere(second, "Edit Renamed", field, :remove)
+
+  first.click("Save")
+  expect not second.is_visible(form)
+  first.click("Go on with mine")
+  wait(1s)
+  first.click("Save")
+  expect second.is_visible(form)
+}
