@@ -58,6 +58,7 @@ test "a form outlives the removal, in another tab, of what it's editing" {
     second.click("Remove")
   }
 
+  first.click("Go on with mine")
   first.click("Save")
   expect second.texts(css(".scene-row")).last() == "9. The BillabongOptional Ghost and Swagman 5:00"
 }

@@ -5,7 +5,7 @@ import widgets/dialog
 
 // `typed` is all that its fields hold. So that this isn't lost by accident, a click outside does
 // nothing, and Escape or a reload asks first. `stored` is what the play now has under the form's
-// id, which another tab may change while the form is open.
+// id, which another tab may change or remove while the form is open.
 pub view FormDialog<F: Copy + Equal + Owned, T: Copy + Equal + Owned>(
   title: Str,
   typed: F,
@@ -20,7 +20,7 @@ pub view FormDialog<F: Copy + Equal + Owned, T: Copy + Equal + Owned>(
 ) {
   var seen = stored
   var at_first = typed
-  live is_stale = stored is not none and stored != @seen
+  live is_stale = stored != @seen
   live is_changed = typed != @at_first
 
   task guard_changes {
@@ -53,7 +53,14 @@ pub view FormDialog<F: Copy + Equal + Owned, T: Copy + Equal + Owned>(
       children()
       if @is_stale {
         <div id="stale" class="alert warning" role="alert" tabindex="-1">
-          <p>"Another tab has changed this since you opened it. Cancel to keep that change."</p>
+          <p>
+            if stored is none {
+              "Another tab has removed this since you opened it, so saving would add it as a new one. "
+              "Cancel to keep it removed."
+            } else {
+              "Another tab has changed this since you opened it. Cancel to keep that change."
+            }
+          </p>
           <button type="button" on.click={@seen = stored}>"Go on with mine"</button>
         </div>
       }
@@ -63,7 +70,9 @@ pub view FormDialog<F: Copy + Equal + Owned, T: Copy + Equal + Owned>(
           <button
             type="button"
             class="ghost danger remove"
-            on.click={if @is_stale { Window.focus("stale") } else { on.remove() }}
+            on.click={
+              if @is_stale and stored is not none { Window.focus("stale") } else { on.remove() }
+            }
           >
             "Remove"
           </button>
