@@ -2,7 +2,7 @@
 import test_tabs { BrowserTab, css, wait }
 import ../rules/play { Play }
 import ../search/revues
-import ../steps { headline, open_stored }
+import ../steps { headline, open_stored, rows, say_yes, without }
 
 with test_tabs
 
@@ -54,4 +54,16 @@ test "the Rounds lose the Singer, and in each round the shorter of Bob's scenes 
   refuse_everything(tab)
   expect figures(tab) == ["38:00", "0", "0", "10"]
   expect cuts(tab).map(it => it.cut('.').0).join(" ") == "2 3 5 6 9 10 13 14 17 18"
+}
+
+test "the sample is within the limit, and has no warning at any point" {
+  tab = without("Tom")
+  for _ in 0..3 {
+    expect not tab.is_visible(warning)
+    say_yes(tab, 1)
+  }
+
+  expect not tab.is_visible(warning) and figures(tab)[0] == "1:20:00"
+  expect rows(tab, ".cast").filter(it => it.contains(" for ")).map(it => it.cut_last('|').0.trim())
+    == ["Sergeant Doyle | Wen for Tom", "Swagman | Wen for Tom", "Shearer | Priya for Wen"]
 }
