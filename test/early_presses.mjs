@@ -27,10 +27,10 @@ async function test(title, steps) {
   })
 }
 
-// Holds up the frame that shows the next change for a second, however fast this machine is.
+// Holds up the frame that shows the next change for two seconds, however fast this machine is.
 const slowTheNextFrame = tab => tab.run(() => {
   const once = (Observer, work) => new Observer((_, observer) => { observer.disconnect(); work() })
-  const stall = () => { for (const end = performance.now() + 1000; performance.now() < end;); }
+  const stall = () => { for (const end = performance.now() + 2000; performance.now() < end;); }
   once(MutationObserver, () => once(ResizeObserver, stall).observe(document.body))
     .observe(document.body, { subtree: true, childList: true })
 })
@@ -71,14 +71,15 @@ async function take(tab, step, at) {
 }
 
 await withTab(async tab => {
-  for (const presses of [["click", "click"], ["y", "y"], ["y", "n"]]) {
+  for (const presses of [["click", "click"], ["y", "y"], ["y", "n"], ["tap", "tap", "tap", "tap"]]) {
     await test(`in the Sketches, ${presses.join(" and then ")} is one answer`, async () => {
       await tab.open(sketches)
       const yes = await tab.find("Yes, all of it")
-      const make = (it, at) => it === "click" ? tab.click(yes, at) : tab.press(it, at)
+      const make = (it, at) => it.length > 1 ? tab[it](yes, at) : tab.press(it, at)
       await slowTheNextFrame(tab)
       const start = Date.now()
-      await Promise.all([make(presses[0], start), sleep(600).then(() => make(presses[1], start + 600))])
+      await Promise.all(presses.map((it, at) => sleep(600 * at).then(() => make(it, start + 600 * at))))
+      await sleep(500)  // A tap's click comes some time after the tap.
       await tab.shown()
       deepEqual(await tab.texts(".answers li"), ["Ed knows Part 1"])
       deepEqual(await tab.texts("#now"), ["Does Cy know the part of Part 7?"])

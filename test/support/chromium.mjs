@@ -108,16 +108,20 @@ async function openTab(sendToBrowser, address) {
     return { x: box.x + box.width / 2, y: box.y + box.height / 2 }
   }, label)
 
-  // In these two, `at` is when the press was made, which may be before the page gets it.
+  // In these three, `at` is when the press was made, which may be before the page gets it.
   const click = (point, at = Date.now(), types = ["mousePressed", "mouseReleased"]) =>
     Promise.all(types.map(type => send("Input.dispatchMouseEvent", {
       type, ...point, button: "left", clickCount: 1, timestamp: at / 1000,
     })))
+
+  const tap = (point, at = Date.now()) =>
+    Promise.all([["touchStart", [point]], ["touchEnd", []]].map(([type, touchPoints]) =>
+      send("Input.dispatchTouchEvent", { type, touchPoints, timestamp: at / 1000 })))
 
   const press = (keys, at = Date.now()) =>
     Promise.all(["keyDown", "keyUp"].map(type => send("Input.dispatchKeyEvent", {
       type, key: keys.at(-1), modifiers: keys.startsWith("ctrl+") ? 2 : 0, timestamp: at / 1000,
     })))
 
-  return { send, run, shown, texts, open, find, click, press }
+  return { send, run, shown, texts, open, find, click, tap, press }
 }
