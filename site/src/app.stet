@@ -46,7 +46,12 @@ view Page() {
     keys.run(@listener.press(key, keys.commands()) else return)
   }
 
-  <div class="frame" on.keydown={press(event)} on.pointerdown={presses.begin(event.time_stamp)}>
+  <div
+    class="frame"
+    on.keydown={press(event)}
+    on.pointerdown={presses.begin(event.time_stamp)}
+    on.mousedown={presses.continue_with(event.time_stamp)}
+  >
     <header class="screen-only">
       <hgroup>
         <h1>"Going On One Actor Short"</h1>

@@ -16,9 +16,15 @@ pub fn watch_the_screen() {
 }
 
 // A press is judged by when the key or the pointer went down, and not by when the page hears of it.
-pub fn begin(time_stamp: F64) {
-  @began_too_soon = not (@shown_at is some(time) and time <= time_stamp)
+pub fn begin(time_stamp: F64) { @began_too_soon = is_too_soon(time_stamp) }
+
+// The fingers of several taps can all come before any of their clicks. Each click comes straight
+// after a mousedown, which has that tap's time.
+pub fn continue_with(time_stamp: F64) {
+  if is_too_soon(time_stamp) { @began_too_soon = true }
 }
+
+fn is_too_soon(time_stamp: F64) -> Bool { not (@shown_at is some(time) and time <= time_stamp) }
 
 // Whether the press that's being handled counts. That uses it up, since the next may come from a
 // screen reader, with no key or pointer to begin it.
