@@ -45,7 +45,10 @@ view Step() {
     :stuck(impasse) => {
       <div class="interview"><DeadEnd impasse={impasse}/></div>
       if not impasse.is_all_cut {
-        casting = Casting { ..Casting.usual(desk.play), cuts: cuts.cuts_made(desk.play, desk.night) }
+        casting = Casting {
+          ..Casting.usual(desk.play),
+          cuts: cuts.cuts_made(desk.play, desk.night),
+        }
         <Chart title="The gaps to fill" play={desk.play} casting={casting}/>
       }
     }
