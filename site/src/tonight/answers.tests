@@ -1,4 +1,5 @@
 import test_tabs { css }
+import ../ghost
 import ../steps { headline, say_yes, without }
 
 with test_tabs
@@ -86,4 +87,17 @@ test "settling records no answer to the questions that were left" {
   tab.click("Settle for that")
   expect headline(tab) == "The show goes on."
   expect tab.texts(css(".answers li")) == ["Wen knows Sergeant Doyle"]
+}
+
+test "an answer says so once its role has left all the scenes that it was about" {
+  tab = ghost.without_cy(ghost.play())
+  ghost.reply(tab, "Ann", "Yes, all of it")
+  tab.click("The play")
+  for title in ["One", "Two"] {
+    for control in ["Edit {title}", "Remove entrance 1", "Save"] { tab.click(control) }
+  }
+
+  tab.click("Tonight")
+  expect tab.texts(css(".answers li"))
+    == ["Ann has been asked only about scenes that Ghost is no longer in"]
 }

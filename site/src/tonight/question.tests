@@ -1,5 +1,7 @@
 import test_tabs { css }
+import ../ghost
 import ../rules/night { Night }
+import ../rules/play { Role }
 import ../rules/sketch
 import ../steps { headline, open_stored, say_yes, without }
 
@@ -17,6 +19,16 @@ test "a question says why it's asked, and what it's part of" {
   expect tab.texts(css(".pencil li"))
     == ["Wen plays Sergeant Doyle", "Wen plays Swagman", "Priya plays Shearer"]
   expect tab.is_visible("3 more yeses would do it")
+}
+
+test "a question about a role that has no usual actor says so" {
+  var play = ghost.play()
+  role = sketch.role(play, "Ghost")
+  play.save_role(role, Role { ..play.roles[role], usual_actor: none })
+  tab = ghost.without_cy(play)
+  expect headline(tab) == "Does Ann know the part of Ghost?"
+  expect tab.texts(css(".reasons li"))[0]
+    == "Nobody is cast in it. That leaves scenes 1 and 2 to cover, with 4 min on stage."
 }
 
 test "the chart tells what's confirmed from what's asked and what's pencilled in" {
