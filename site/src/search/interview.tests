@@ -42,7 +42,7 @@ test "the interview finds a casting exactly when the whole truth allows one" (
   var night = Night { out: given.out, kept: given.kept }
   match interview(play, edit night, truth).step {
     :ready(plan) => expect Plan.check(play, truth, plan.casting) is not none
-    else => expect best_confirmed(play, truth, usual_steps).casting is none
+    else => expect attempts.best_offer(play, truth, usual_steps).casting is none
   }
 }
 

@@ -1,9 +1,11 @@
 import ../rules/plan { Plan }
+import ./attempts
 import ./plain_search
 import ./revues
 import ./worlds { cutting_world, serial_world, shared_world, with_every_yes }
 
-const usual_steps = 5000
+// This is what it gets on the page.
+const allowance = attempts.usual_steps / attempts.makeshift_share
 
 fn price_of_cuts(play: Play, found: Casting) -> Int {
   play.scenes.filter(it => found.cuts.has(it.id)).sum(prices.cut)
@@ -13,7 +15,7 @@ test "with no covers to call on, it finds cuts as cheap as trying everything doe
   (play, given) = if seed % 2 == 0 { serial_world(seed) } else { cutting_world(seed) }
   night = Night { out: given.out, kept: given.kept, cut: given.cut }
   lowest = plain_search.lowest_price(play, night, it => (0, price_of_cuts(play, it), 0))
-  expect casting(play, night, :confirmed_only, usual_steps).map(it => price_of_cuts(play, it))
+  expect casting(play, night, :confirmed_only, allowance).map(it => price_of_cuts(play, it))
     == lowest?.1
 }
 
@@ -23,7 +25,7 @@ test "whatever it finds keeps the rules, with covers and shared costumes too" {
   for seed in 0..1500 {
     (play, night) = if seed % 2 == 0 { shared_world(u32(seed)) } else { cutting_world(u32(seed)) }
     for outlook in Outlook.all {
-      found = casting(play, night, outlook, usual_steps) else continue
+      found = casting(play, night, outlook, allowance) else continue
       assumed = if outlook is :hopeful { with_every_yes(play, night) } else { night }
       expect Plan.check(play, assumed, found) is not none
       if not found.cuts.is_empty() and not found.covers(play).is_empty() { with_both += 1 }
@@ -36,5 +38,5 @@ test "whatever it finds keeps the rules, with covers and shared costumes too" {
 test "it finds a way through a revue" (seed: u32) {
   set_time_limit(120s)
   play = revues.revue(seed)
-  expect casting(play, revues.without_ann(play), :confirmed_only, usual_steps) is not none
+  expect casting(play, revues.without_ann(play), :confirmed_only, allowance) is not none
 }
