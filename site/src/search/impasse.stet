@@ -8,38 +8,53 @@ import ./bottleneck { Bottleneck }
 import ./cuts
 import ./recast { Effort }
 
-// The show could go on if the `handovers` had more time, or else if the scenes in `bans` allowed
-// books. If it `would_be_empty`, the only way left is to cut every scene that has somebody in it.
-// If it `is_all_cut`, the stage manager's own cuts have done that.
-// `barred_cuts` has those of the stage manager's cuts that would lose a scene which has to stay.
-// There may be no simple reason at all.
-pub data Impasse {
-  barred_cuts: List<SceneId> = [],
-  bottleneck: Bottleneck? = none,
-  handovers: List<Handover> = [],
-  bans: List<SceneId> = [],
-  would_be_empty: Bool = false,
-  is_all_cut: Bool = false,
+// Where a kind has them, the show could go on if the `handovers` had more time, or else if the
+// scenes in `bans` allowed books.
+pub type Impasse =
+  // The stage manager's own cuts leave nothing to play. Some of their others may be `barred`.
+  | all_cut(barred: List<SceneId>)
+  // These cuts of theirs would lose a scene that has to stay.
+  | barred_cuts(List<SceneId>)
+  // No scene has anybody in it.
+  | blank_play
+  | bottleneck(Bottleneck, bans: List<SceneId>)
+  // The search reached its limit, so there may be a casting after all.
+  | gave_up
+  // The only way left is to cut every scene that has somebody in it.
+  | would_be_empty(handovers: List<Handover>, bans: List<SceneId>)
+  // Nothing else is in the way, and at least one of the lists has something in it.
+  | near_miss(handovers: List<Handover>, bans: List<SceneId>)
+  | no_simple_reason
+
+pub table Impasse.bans(self) -> List<SceneId> {
+  :bottleneck(_, bans) or :would_be_empty(_, bans) or :near_miss(_, bans) => bans
+  else => []
 }
 
-// A search that `was_cut_short` may have missed a casting, so then only a bottleneck is certain.
+// The kinds are tried in order. Those before `:gave_up` are certain even if the search
+// `was_cut_short`.
 pub fn explain(play: Play, night: Night, was_cut_short: Bool, steps: Int) -> Impasse {
-  barred_cuts = night.cut.keys().filter(id => not cuts.must_stay(play, night, id).is_empty())
-  if is_all_cut(play, night) {
-    return Impasse { barred_cuts, would_be_empty: true, is_all_cut: true }
-  }
+  barred = night.cut.keys().filter(id => not cuts.must_stay(play, night, id).is_empty())
+  if is_all_cut(play, night) { return :all_cut(barred) }
+  if not barred.is_empty() { return :barred_cuts(barred) }
+  if play.scenes.all(scene => scene.is_interval()) { return :blank_play }
 
-  if not barred_cuts.is_empty() { return Impasse { barred_cuts } }
   bottleneck = cuts.unavoidable_bottleneck(play, night)
-  if bottleneck is none and was_cut_short { return Impasse {} }
+  if bottleneck is none and was_cut_short { return :gave_up }
   var effort = Effort { steps_left: steps, is_hasty: true }
   bans = effort.lend(2, share => bans_in_the_way(play, night, edit share))
-  if bottleneck is not none { return Impasse { bottleneck, bans } }
+  if bottleneck is some(found) { return :bottleneck(found, bans) }
+
+  handovers = handovers_in_the_way(play, night, edit effort)
   cuttable = cuts.cuttable(play, night)
-  Impasse {
-    handovers: in_the_way(play, night, edit effort),
-    bans,
-    would_be_empty: play.scenes.all(scene => scene.is_interval() or cuttable.has(scene.id)),
+  if play.scenes.all(scene => scene.is_interval() or cuttable.has(scene.id)) {
+    return :would_be_empty(handovers, bans)
+  }
+
+  if handovers.is_empty() and bans.is_empty() {
+    :no_simple_reason
+  } else {
+    :near_miss(handovers, bans)
   }
 }
 
@@ -49,7 +64,7 @@ fn is_all_cut(play: Play, night: Night) -> Bool {
   not acted.is_empty() and acted.all(scene => gone.has(scene.id))
 }
 
-fn in_the_way(play: Play, night: Night, edit effort: Effort) -> List<Handover> {
+fn handovers_in_the_way(play: Play, night: Night, edit effort: Effort) -> List<Handover> {
   var found = rushed(play, night, play.roles.keys(), edit effort) else return []
 
   // That casting may rush a costume only because it's cheaper, so each is tried without its spare.

@@ -4,6 +4,16 @@ import ./interview { next_step }
 import ./plain_search
 import ./worlds { cutting_world, every_choice, reading_world, shared_world, with_every_yes }
 
+table Impasse.handovers(self) -> List<Handover> {
+  :would_be_empty(found, _) or :near_miss(found, _) => found
+  else => []
+}
+
+table Impasse.barred(self) -> List<SceneId> {
+  :all_cut(barred) or :barred_cuts(barred) => barred
+  else                                     => []
+}
+
 fn could_go_on(play: Play, night: Night, spares: [RoleId]) -> Bool {
   plain_search.lowest_price(play, with_every_yes(play, night), _ => (0, 0, 0), spares: spares)
     is not none
@@ -16,7 +26,7 @@ test "a dead end blames costumes just when spares would do it, and blames none t
     var (play, night) = shared_world(u32(seed))
     for role, _ in play.roles { night.rule_out_other_readers(play, role) }
     :stuck(impasse) = next_step(play, night).step else continue
-    roles = roles_in(impasse.handovers)
+    roles = roles_in(impasse.handovers())
     expect roles.is_empty() == not could_go_on(play, night, play.roles.keys())
     if roles.is_empty() { continue }
     blamed += 1
@@ -45,14 +55,14 @@ test "it blames scenes just when books there would do it, and comes only when no
     (play, night) = reading_world(u32(seed))
     :stuck(impasse) = next_step(play, night).step else continue
     expect not could_go_on(play, night, [])
-    expect impasse.handovers.is_empty() == not could_go_on(play, night, play.roles.keys())
+    expect impasse.handovers().is_empty() == not could_go_on(play, night, play.roles.keys())
 
-    (bans, all) = (impasse.bans, play.scenes.map(it => it.id))
+    (bans, all) = (impasse.bans(), play.scenes.map(it => it.id))
     expect bans.is_empty() == not could_go_on(allowing_books(play, all), night, [])
     if bans.is_empty() { continue }
     blamed += 1
     if bans.size > 1 { several += 1 }
-    if not impasse.handovers.is_empty() { with_costumes += 1 }
+    if not impasse.handovers().is_empty() { with_costumes += 1 }
     expect could_go_on(allowing_books(play, bans), night, [])
     for one in bans {
       expect not could_go_on(allowing_books(play, bans.filter(it => it != one)), night, [])
@@ -91,10 +101,10 @@ test "it blames just the cuts that can't be made, and gives the usual reasons af
 
     :stuck(impasse) = next_step(play, night).step else continue
     expect not could_go_on(play, night, [])
-    expect impasse.barred_cuts == night.cut.keys().filter(id => not could_lose(play, night, id))
-    expect impasse.handovers.is_empty() == not could_go_on(play, night, play.roles.keys())
-    if not impasse.barred_cuts.is_empty() { barred += 1 }
-    if not impasse.handovers.is_empty() { with_costumes += 1 }
+    expect impasse.barred() == night.cut.keys().filter(id => not could_lose(play, night, id))
+    expect impasse.handovers().is_empty() == not could_go_on(play, night, play.roles.keys())
+    if not impasse.barred().is_empty() { barred += 1 }
+    if not impasse.handovers().is_empty() { with_costumes += 1 }
   }
 
   expect barred >= 50 and with_costumes >= 3
@@ -141,7 +151,7 @@ test "a costume that's only rushed to save trouble isn't blamed" {
 
   var effort = Effort { steps_left: 10_000 }
   expect rushed(play, night, play.roles.keys(), edit effort)?.size == 2
-  expect roles_in(explain(play, night, false, 10_000).handovers) == [role(play, "Ghost")]
+  expect roles_in(explain(play, night, false, 10_000).handovers()) == [role(play, "Ghost")]
 }
 
 test "a long play with many optional pauses is found to have nothing left, and isn't given up on" {
@@ -154,5 +164,5 @@ test "a long play with many optional pauses is found to have nothing left, and i
   var night = Night { out: Set.of([actor(play, "Ann")]) }
   night.rule_out_the_rest(play, role(play, "Host"))
   night.rule_out_other_readers(play, role(play, "Host"))
-  expect next_step(play, night).step == :stuck(Impasse { would_be_empty: true })
+  expect next_step(play, night).step == :stuck(:would_be_empty([], []))
 }

@@ -138,7 +138,7 @@ test "settling takes what's confirmed, and is ignored if that isn't enough" {
 test "a search that was cut short doesn't pass for a dead end" {
   play = ward()
   progress = next_step(play, Night { out: Set.of([actor(play, "Ann")]) }, steps: 0)
-  expect progress == Progress { step: :stuck(Impasse {}), was_cut_short: true }
+  expect progress == Progress { step: :stuck(:gave_up), was_cut_short: true }
 }
 
 // Bo needs the Song to change in, so no cuts will do, but there are too many to find that out.

@@ -21,30 +21,19 @@ pub live obstacles: List<Decision> = if not desk.night.out.is_empty()
 }
 
 pub view DeadEnd(impasse: Impasse) {
-  live has_given_up = impasse.bottleneck is none and desk.progress.was_cut_short
+  live why = reasons(desk.play, desk.night, impasse)
 
   <section class="stage dark dead-end">
     <p class="eyebrow">"Hold the curtain"</p>
     <h2 id="now" tabindex="-1">
-      if @has_given_up { "No way through has turned up." } else { "There's no way through yet." }
+      if impasse is :gave_up {
+        "No way through has turned up."
+      } else {
+        "There's no way through yet."
+      }
     </h2>
-    if not @has_given_up {
-      <p class="why">{explain(desk.play, desk.night, impasse)}</p>
-    }
-    if impasse.is_all_cut {
-      <p>"Put a scene back, by taking back one of your cuts."</p>
-    } else if impasse.barred_cuts.is_empty() {
-      <p>
-        if impasse.bans.is_empty() {
-          "Could one of the crew go on with the book? Add them to the company under “The play”. "
-        } else {
-          "If a book would do after all, take off the tick under “The play”. "
-        }
-        "You can also make more scenes optional there, or allow less time for a change."
-      </p>
-    } else {
-      <p>"Take one of these answers back, or change the scenes under “The play”."</p>
-    }
+    if not @why.is_empty() { <p class="why">{@why.join(" ")}</p> }
+    <p>{advice(impasse)}</p>
   </section>
   <aside class="panel obstacles">
     <h3>"Worth a second thought"</h3>
@@ -57,52 +46,70 @@ pub view DeadEnd(impasse: Impasse) {
 }
 
 fn bears_on(play: Play, night: Night, decision: Decision, impasse: Impasse) -> Bool {
-  if impasse.is_all_cut { return decision is :cut(_) }
-  if not impasse.barred_cuts.is_empty() {
-    return match decision {
-      :cut(scene) => impasse.barred_cuts.has(scene)
-      :keep(scene) => impasse.barred_cuts.any(id => cuts.must_stay(play, night, id).has(scene))
+  match impasse {
+    :all_cut(_) => decision is :cut(_)
+    :barred_cuts(barred) => match decision {
+      :cut(scene) => barred.has(scene)
+      :keep(scene) => barred.any(id => cuts.must_stay(play, night, id).has(scene))
       else => false
     }
-  }
-
-  found = impasse.bottleneck else return true
-  match decision {
-    :knowledge(cover) | :reading(cover) => found.roles.has(cover.role)
-    :split(role) => found.roles.has(role)
-    :keep(_) | :cut(_) => true
+    :bottleneck(found, _) => match decision {
+      :knowledge(cover) | :reading(cover) => found.roles.has(cover.role)
+      :split(role) => found.roles.has(role)
+      :keep(_) | :cut(_) => true
+    }
+    :blank_play | :gave_up | :would_be_empty(..) | :near_miss(..) | :no_simple_reason => true
   }
 }
 
-fn explain(play: Play, night: Night, impasse: Impasse) -> Text {
-  var reasons = impasse.barred_cuts.map(id => objection(play, night, id))
-  if impasse.bottleneck is some(found) { reasons.push(shortage(play, found)) }
-  if impasse.would_be_empty {
-    reasons.push(
-      if play.scenes.all(scene => scene.is_interval()) {
-        "No scene has anybody in it, so nothing would be left to play."
+fn advice(impasse: Impasse) -> Text {
+  match impasse {
+    :all_cut(_) => "Put a scene back, by taking back one of your cuts."
+    :barred_cuts(_) => "Take one of these answers back, or change the scenes under “The play”."
+    else => {
+      about_books = if impasse.bans().is_empty() {
+        "Could one of the crew go on with the book? Add them to the company under “The play”."
       } else {
-        "Every scene with somebody in it would have to be cut, so nothing would be left to play."
+        "If a book would do after all, take off the tick under “The play”."
       }
-    )
+
+      "{about_books} You can also make more scenes optional there, or allow less time for a change."
+    }
+  }
+}
+
+const nothing_left: Text =
+  "Every scene with somebody in it would have to be cut, so nothing would be left to play."
+
+fn reasons(play: Play, night: Night, impasse: Impasse) -> List<Text> {
+  match impasse {
+    :all_cut(barred) => barred.map(id => objection(play, night, id)) + [nothing_left]
+    :barred_cuts(barred) => barred.map(id => objection(play, night, id))
+    :blank_play => ["No scene has anybody in it, so nothing would be left to play."]
+    :bottleneck(found, bans) => [shortage(play, found)] + hindrances(play, [], bans)
+    :gave_up => []
+    :would_be_empty(handovers, bans) => [nothing_left] + hindrances(play, handovers, bans)
+    :near_miss(handovers, bans) => hindrances(play, handovers, bans)
+    :no_simple_reason => [
+      "However the roles are shared out, somebody would be in two places at once or short of time to change.",
+    ]
+  }
+}
+
+fn hindrances(play: Play, handovers: [Handover], bans: [SceneId]) -> List<Text> {
+  var said = List<Text>()
+  if not handovers.is_empty() {
+    said.push("All that's in the way is a costume handover.")
+    said.append(handovers.map(it => rush(play, it)))
   }
 
-  if not impasse.handovers.is_empty() {
-    reasons.push("All that's in the way is a costume handover.")
-    reasons.append(impasse.handovers.map(it => rush(play, it)))
+  if not bans.is_empty() {
+    lead = if handovers.is_empty() { "All" } else { "Or else, all" }
+    scenes = words.titled_scenes(play, bans)
+    said.push("{lead} that's in the way is that {scenes}, can't be done with the book.")
   }
 
-  if not impasse.bans.is_empty() {
-    lead = if impasse.handovers.is_empty() { "All" } else { "Or else, all" }
-    scenes = words.titled_scenes(play, impasse.bans)
-    reasons.push("{lead} that's in the way is that {scenes}, can't be done with the book.")
-  }
-
-  if reasons.is_empty() {
-    return "However the roles are shared out, somebody would be in two places at once or short of time to change."
-  }
-
-  reasons.join(" ")
+  said
 }
 
 fn objection(play: Play, night: Night, id: SceneId) -> Text {

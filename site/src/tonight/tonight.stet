@@ -44,7 +44,7 @@ view Step() {
     :ready(plan) => <CallSheet plan={plan}/>
     :stuck(impasse) => {
       <div class="interview"><DeadEnd impasse={impasse}/></div>
-      if not impasse.is_all_cut {
+      if impasse is not :all_cut(_) {
         casting = Casting {
           ..Casting.usual(desk.play),
           cuts: cuts.cuts_made(desk.play, desk.night),
