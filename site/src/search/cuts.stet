@@ -1,8 +1,9 @@
 // Chooses the running order: the one whose cuts and recasting together cost least. A cut
 // isn't always a help, since it also shortens the changes that ran through that scene.
 import ../rules/casting { Appearance, Casting, appearances }
+import ../rules/cutting { cuttable, lost_to_own_cuts, with_dependents }
 import ../rules/night { Night }
-import ../rules/play { Play, RoleId, Scene, SceneId }
+import ../rules/play { Play, RoleId, SceneId }
 import ../rules/readings
 import ./bottleneck { Bottleneck }
 import ./prices
@@ -22,8 +23,8 @@ pub fn best_casting(
   spares: [RoleId] = [],
   most_readings: Int = 0,
 ) -> Casting? {
-  forced = forced_cuts(play, night)
-  if not forced.all(id => may_go(play, night, id)) { return none }
+  if not cutting.barred(play, night).is_empty() { return none }
+  forced = lost_to_own_cuts(play, night)
   var search = Search { play, night, outlook, spares, most_readings, effort }
 
   // Cutting an interval never helps, so one goes only along with a scene that it depends on.
@@ -66,57 +67,19 @@ fn has_a_reader(play: Play, night: Night, outlook: Outlook) -> Bool {
 
 // Looks for a bottleneck that no cut or spare costume could clear.
 pub fn unavoidable_bottleneck(play: Play, night: Night) -> Bottleneck? {
-  tonight = appearances_without(play, forced_cuts(play, night), cuttable(play, night))
+  tonight = unavoidable_appearances(play, night)
   spares = play.roles.keys()
   bottleneck.find(Puzzle(play, night, :hopeful, tonight, spares: spares, most_readings: any_number))
 }
 
-// The scenes that could go, longest first. That leaves out an optional one that another needs, if
-// that other has to stay.
-pub fn cuttable(play: Play, night: Night) -> List<SceneId> {
-  play.scenes
-    .filter(scene => with_dependents(play, scene.id).all(id => may_go(play, night, id)))
-    .sorted_by(scene => -Int(scene.length))
-    .map(scene => scene.id)
-}
-
-// Those that would go with this scene, itself included, but are required or kept.
-pub fn must_stay(play: Play, night: Night, id: SceneId) -> List<SceneId> {
-  with_dependents(play, id).keys().filter(other => not may_go(play, night, other))
-}
-
-// The stage manager's own cuts, and all that they take with them.
-pub fn forced_cuts(play: Play, night: Night) -> Set<SceneId> {
-  Set.of(night.cut.keys().flat_map(id => with_dependents(play, id).keys()))
-}
-
-// The same, but for any cut that can't be made.
-pub fn cuts_made(play: Play, night: Night) -> Set<SceneId> {
-  possible = night.cut.keys().filter(id => must_stay(play, night, id).is_empty())
-  forced_cuts(play, Night { cut: Set.of(possible) })
-}
-
-fn may_go(play: Play, night: Night, id: SceneId) -> Bool {
-  play.scene(id)?.is_optional == true and not night.kept.has(id)
-}
-
-// The scene, and all that would have to be cut along with it.
-pub fn with_dependents(play: Play, id: SceneId) -> Set<SceneId> {
-  var found = Set.of([id])
-  while play.scenes.first_where(scene => depends_on(scene, found)) is some(dependent) {
-    found.add(dependent.id)
-  }
-
-  found
-}
-
-fn depends_on(scene: Scene, others: Set<SceneId>) -> Bool {
-  not others.has(scene.id) and scene.needs.any(needed => others.has(needed))
+// The entrances that are made whatever else is cut.
+pub fn unavoidable_appearances(play: Play, night: Night) -> List<Appearance> {
+  appearances_without(play, lost_to_own_cuts(play, night), cuttable(play, night))
 }
 
 // The `emptied` scenes take their usual time but need no actors. That's kinder than either playing
 // or cutting them, so if it can't be cast then no choice about them can.
-pub fn appearances_without(play: Play, cuts: Set<SceneId>, emptied: [SceneId]) -> List<Appearance> {
+fn appearances_without(play: Play, cuts: Set<SceneId>, emptied: [SceneId]) -> List<Appearance> {
   appearances(play, cuts).filter(it => not emptied.has(it.part.scene))
 }
 

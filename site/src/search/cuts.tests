@@ -151,7 +151,7 @@ test "those include cuts of intervals, cuts that stop the show, and cuts that ta
     }
 
     if night.cut.any(id => play.scene(id)?.is_interval() == true) { intervals += 1 }
-    if forced_cuts(play, night).size > night.cut.size { chains += 1 }
+    if lost_to_own_cuts(play, night).size > night.cut.size { chains += 1 }
   }
 
   expect min(intervals, min(stopped, chains)) >= 20

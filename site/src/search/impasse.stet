@@ -1,4 +1,5 @@
 // Works out why no casting is left.
+import ../rules/cutting
 import ../rules/handovers
 import ../rules/handovers { Handover }
 import ../rules/night { Night }
@@ -34,7 +35,7 @@ pub table Impasse.bans(self) -> List<SceneId> {
 // The kinds are tried in order. Those before `:gave_up` are certain even if the search
 // `was_cut_short`.
 pub fn explain(play: Play, night: Night, was_cut_short: Bool, steps: Int) -> Impasse {
-  barred = night.cut.keys().filter(id => not cuts.must_stay(play, night, id).is_empty())
+  barred = cutting.barred(play, night)
   if is_all_cut(play, night) { return :all_cut(barred) }
   if not barred.is_empty() { return :barred_cuts(barred) }
   if play.scenes.all(scene => scene.is_interval()) { return :blank_play }
@@ -46,7 +47,7 @@ pub fn explain(play: Play, night: Night, was_cut_short: Bool, steps: Int) -> Imp
   if bottleneck is some(found) { return :bottleneck(found, bans) }
 
   handovers = handovers_in_the_way(play, night, edit effort)
-  cuttable = cuts.cuttable(play, night)
+  cuttable = cutting.cuttable(play, night)
   if play.scenes.all(scene => scene.is_interval() or cuttable.has(scene.id)) {
     return :would_be_empty(handovers, bans)
   }
@@ -59,7 +60,7 @@ pub fn explain(play: Play, night: Night, was_cut_short: Bool, steps: Int) -> Imp
 }
 
 fn is_all_cut(play: Play, night: Night) -> Bool {
-  gone = cuts.cuts_made(play, night)
+  gone = cutting.lost_to_unbarred_cuts(play, night)
   acted = play.scenes.filter(scene => not scene.is_interval())
   not acted.is_empty() and acted.all(scene => gone.has(scene.id))
 }

@@ -2,6 +2,7 @@
 // have to stay, and then takes that cast through the running order, playing or cutting each scene.
 // Most choices are soon too far back to matter, so what follows them is worked out only once.
 import ../rules/casting { Casting, Part }
+import ../rules/cutting
 import ../rules/night { Night }
 import ../rules/play { ActorId, Play, Scene, SceneId }
 import ./cuts
@@ -14,14 +15,14 @@ import ./stint { Stint }
 pub fn casting(play: Play, night: Night, outlook: Outlook, steps: Int) -> Casting? {
   var cast = try least_recasting(play, night, outlook, steps)
   stints = play.scenes.map(scene => stints_in(play, scene, cast))
-  dependents = Map.of(play.scenes, scene => (scene.id, cuts.with_dependents(play, scene.id)))
+  dependents = Map.of(play.scenes, scene => (scene.id, cutting.with_dependents(play, scene.id)))
 
-  var lost = cuts.forced_cuts(play, night)
+  var lost = cutting.lost_to_own_cuts(play, night)
   for at, scene in play.scenes {
     if stints[at] is none { lost = lost.union(dependents[scene.id]) }
   }
 
-  cuttable = Set.of(cuts.cuttable(play, night))
+  cuttable = Set.of(cutting.cuttable(play, night))
   if not lost.all(id => cuttable.has(id)) { return none }
   fates = play.scenes.map(it => {
     if lost.has(it.id) { Fate.cut } else if cuttable.has(it.id) { :open } else { :played }
@@ -42,9 +43,7 @@ pub fn casting(play: Play, night: Night, outlook: Outlook, steps: Int) -> Castin
 
 // A role that needs a cover in the scenes which have to stay has no actor in the others.
 fn least_recasting(play: Play, night: Night, outlook: Outlook, steps: Int) -> Map<Part, ActorId>? {
-  staying =
-    cuts.appearances_without(play, cuts.forced_cuts(play, night), cuts.cuttable(play, night))
-  puzzle = Puzzle(play, night, outlook, staying)
+  puzzle = Puzzle(play, night, outlook, cuts.unavoidable_appearances(play, night))
   var effort = Effort { steps_left: steps }
   found = try recast.cheapest(puzzle, Cost { price: Int.max_value() }, edit effort)
 

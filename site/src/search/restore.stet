@@ -1,6 +1,7 @@
 // Puts back the scenes that a casting has cut for nothing, as one from a search that was cut short
 // may have. Nobody gives up a part for that, and nobody new takes up the book.
 import ../rules/casting { Casting, appearances }
+import ../rules/cutting
 import ../rules/night { Night }
 import ../rules/play { ActorId, Play, RoleId, SceneId }
 import ../rules/readings
@@ -14,9 +15,9 @@ const steps_for_a_scene = 300
 
 // The longest go back first. Each gives others more time to change, so it goes round again.
 pub fn needless_cuts(play: Play, night: Night, outlook: Outlook, take casting: Casting) -> Casting {
-  forced = cuts.forced_cuts(play, night)
-  candidates = cuts.cuttable(play, night).filter(id => casting.cuts.has(id) and not forced.has(id))
-  dependents = Map.of(candidates, id => (id, cuts.with_dependents(play, id)))
+  forced = cutting.lost_to_own_cuts(play, night)
+  candidates = cutting.cuttable(play, night).filter(id => casting.cuts.has(id) and not forced.has(id))
+  dependents = Map.of(candidates, id => (id, cutting.with_dependents(play, id)))
   readers = readings.all(play, night, casting).map(it => (it.actor, it.role))
   loop {
     before = casting.cuts.size

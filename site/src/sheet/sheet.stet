@@ -4,9 +4,9 @@ import widgets/toasts
 import ../chart/chart { Chart }
 import ../desk
 import ../rules/clock { in_words }
+import ../rules/cutting
 import ../rules/plan { Plan }
 import ../rules/play { Scene }
-import ../search/cuts
 import ../words
 import ./cue_cards { CueCards }
 import ./report
@@ -126,8 +126,8 @@ view Cut(plan: Plan, scene: Scene) {
 }
 
 view OptionalScene(plan: Plan, scene: Scene) {
-  live staying = cuts.must_stay(plan.play, plan.night, scene.id).filter(id => id != scene.id)
-  live going_too = cuts.with_dependents(plan.play, scene.id)
+  live staying = cutting.must_stay(plan.play, plan.night, scene.id).filter(id => id != scene.id)
+  live going_too = cutting.with_dependents(plan.play, scene.id)
     .keys()
     .filter(id => id != scene.id and not plan.casting.cuts.has(id))
 

@@ -1,11 +1,11 @@
 // For when no casting is left: why, and which answers stand in the way.
 import ../desk
 import ../rules/clock { in_words }
+import ../rules/cutting
 import ../rules/handovers { Handover }
 import ../rules/night { Decision, Night }
 import ../rules/play { Play, SceneId }
 import ../search/bottleneck { Bottleneck }
-import ../search/cuts
 import ../search/impasse { Impasse }
 import ../words
 import ./answers { DecisionList }
@@ -50,7 +50,7 @@ fn bears_on(play: Play, night: Night, decision: Decision, impasse: Impasse) -> B
     :all_cut(_) => decision is :cut(_)
     :barred_cuts(barred) => match decision {
       :cut(scene) => barred.has(scene)
-      :keep(scene) => barred.any(id => cuts.must_stay(play, night, id).has(scene))
+      :keep(scene) => barred.any(id => cutting.must_stay(play, night, id).has(scene))
       else => false
     }
     :bottleneck(found, _) => match decision {
@@ -115,7 +115,7 @@ fn hindrances(play: Play, handovers: [Handover], bans: [SceneId]) -> List<Text> 
 fn objection(play: Play, night: Night, id: SceneId) -> Text {
   lead = "You've cut {words.scenes(play, [id])}, but"
   if play.scene(id)?.is_optional == false { return "{lead} it's no longer optional." }
-  "{lead} it's needed by {words.scenes(play, cuts.must_stay(play, night, id))}, which must stay."
+  "{lead} it's needed by {words.scenes(play, cutting.must_stay(play, night, id))}, which must stay."
 }
 
 fn rush(play: Play, handover: Handover) -> Text {

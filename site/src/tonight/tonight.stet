@@ -3,7 +3,7 @@ import ../chart/chart { Chart }
 import ../desk
 import ../editor/snags { Snags }
 import ../rules/casting { Casting }
-import ../search/cuts
+import ../rules/cutting
 import ../sheet/sheet { CallSheet }
 import ./answers { Answers }
 import ./dead_end { DeadEnd }
@@ -47,7 +47,7 @@ view Step() {
       if impasse is not :all_cut(_) {
         casting = Casting {
           ..Casting.usual(desk.play),
-          cuts: cuts.cuts_made(desk.play, desk.night),
+          cuts: cutting.lost_to_unbarred_cuts(desk.play, desk.night),
         }
         <Chart title="The gaps to fill" play={desk.play} casting={casting}/>
       }
