@@ -153,10 +153,3 @@ pub fn appearances(play: Play, cuts: Set<SceneId>) -> List<Appearance> {
 
   found.sorted_by(appearance => appearance.on)
 }
-
-// Whether one actor couldn't make both of these.
-pub fn Appearance.clashes_with(self, other: Appearance) -> Bool {
-  is_before = @off + other.change <= other.on
-  is_after = other.off + @change <= @on
-  @part.role != other.part.role and not is_before and not is_after
-}

@@ -5,11 +5,11 @@ import ../rules/casting { Casting, Part }
 import ../rules/cutting
 import ../rules/night { Night }
 import ../rules/play { ActorId, Play, Scene, SceneId }
+import ./clashes { Stint, rush_actor_or_costume }
 import ./cuts
 import ./prices
 import ./puzzle { Outlook, Puzzle }
 import ./recast { Cost, Effort }
-import ./stint { Stint }
 
 // Nobody reads in it. Each of the two stages may take this many `steps`.
 pub fn casting(play: Play, night: Night, outlook: Outlook, steps: Int) -> Casting? {
@@ -74,11 +74,11 @@ fn stints_in(play: Play, scene: Scene, cast: Map<Part, ActorId>) -> List<Stint>?
     })
   }
 
-  if any_clash(found, found) { none } else { found }
+  if any_rush(found, found) { none } else { found }
 }
 
-fn any_clash(some_stints: [Stint], others: [Stint]) -> Bool {
-  some_stints.any(one => others.any(other => one.clashes_with(other)))
+fn any_rush(some_stints: [Stint], others: [Stint]) -> Bool {
+  some_stints.any(one => others.any(other => rush_actor_or_costume(one, other)))
 }
 
 type Fate = played | cut | open
@@ -120,7 +120,7 @@ fn Walk.cheapest(edit self, point: Point) -> Loss? {
 
 fn Walk.after_playing(edit self, point: Point, at: Size) -> Loss? {
   (scene, own) = (@scenes[at], try @stints[at])
-  if point.fates[0] == :cut or any_clash(own, point.recent) { return none }
+  if point.fates[0] == :cut or any_rush(own, point.recent) { return none }
   recent = (point.recent + own)
     .map(it => Stint { ..it, on: it.on - scene.length, off: it.off - scene.length })
     .filter(it => it.off + @longest_change > 0)

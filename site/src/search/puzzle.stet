@@ -4,6 +4,7 @@ import ../rules/casting { Appearance, Part }
 import ../rules/night { Cover, Knowledge, Night }
 import ../rules/play { ActorId, Play, RoleId }
 import ../rules/readings
+import ./clashes { need_two_actors }
 import ./prices
 
 // What the search makes of a question that hasn't been answered.
@@ -52,7 +53,7 @@ pub fn Puzzle.new(
 
   for at in 0..puzzle.slots.size {
     for other in 0..at {
-      if not puzzle.slots[at].clashes_with(puzzle.slots[other]) { continue }
+      if not puzzle.slots[at].is_rival_of(puzzle.slots[other]) { continue }
       puzzle.slots[at].rivals.push(other)
       puzzle.slots[other].rivals.push(at)
     }
@@ -167,8 +168,8 @@ fn stretches(appearances: [Appearance], has_spare: Bool) -> List<List<Appearance
 
 pub fn Slot.read_time(self, actor: Size) -> Int { @readings[actor]?.time else 0 }
 
-fn Slot.clashes_with(self, other: Slot) -> Bool {
-  @appearances.any(mine => other.appearances.any(theirs => mine.clashes_with(theirs)))
+fn Slot.is_rival_of(self, other: Slot) -> Bool {
+  @appearances.any(mine => other.appearances.any(theirs => need_two_actors(mine, theirs)))
 }
 
 // Turns an actor for each slot into an actor for each part.

@@ -5,10 +5,10 @@ import ../rules/cutting
 import ../rules/night { Night }
 import ../rules/play { ActorId, Play, RoleId, SceneId }
 import ../rules/readings
+import ./clashes { Stint, rush_actor_or_costume }
 import ./cuts
 import ./puzzle { Outlook, Puzzle }
 import ./recast { Cost, Effort }
-import ./stint { Stint }
 
 // This is ample for casting one scene.
 const steps_for_a_scene = 300
@@ -16,7 +16,8 @@ const steps_for_a_scene = 300
 // The longest go back first. Each gives others more time to change, so it goes round again.
 pub fn needless_cuts(play: Play, night: Night, outlook: Outlook, take casting: Casting) -> Casting {
   forced = cutting.lost_to_own_cuts(play, night)
-  candidates = cutting.cuttable(play, night).filter(id => casting.cuts.has(id) and not forced.has(id))
+  candidates =
+    cutting.cuttable(play, night).filter(id => casting.cuts.has(id) and not forced.has(id))
   dependents = Map.of(candidates, id => (id, cutting.with_dependents(play, id)))
   readers = readings.all(play, night, casting).map(it => (it.actor, it.role))
   loop {
@@ -54,7 +55,7 @@ fn with_scenes(
       is_allowed = (players.is_empty() or players.has(actor) or night.splits.get(role) == true)
         and (slot.readings[at] is none or readers.has((actor, role)))
         and not slot.appearances.any(
-          it => others.any(other => other.clashes_with(Stint.of(it, actor)))
+          it => others.any(other => rush_actor_or_costume(other, Stint.of(it, actor)))
         )
       if not is_allowed {
         slot.prices[at] = none
