@@ -2,8 +2,8 @@ import test_tabs { css, open_tab }
 import ./rules/book { Book }
 import ./rules/night { Night }
 import ./rules/play { Play }
-import ./search/worlds { reading_world, serial_world }
-import ./steps { open_editor, open_stored, say_yes, without }
+import ./test_support/steps { open_editor, open_stored, say_yes, without }
+import ./test_support/worlds { reading_world, serial_world }
 
 with test_tabs
 

@@ -1,7 +1,7 @@
 import json
 import test_tabs { BrowserTab, css, open_tab }
 import ./rules/sketch { actor, role, scene }
-import ./steps { headline }
+import ./test_support/steps { headline }
 
 with test_tabs
 

@@ -1,5 +1,5 @@
 import test_tabs { css, wait }
-import ./steps { headline, without }
+import ./test_support/steps { headline, without }
 
 with test_tabs
 

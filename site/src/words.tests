@@ -1,7 +1,7 @@
 import random
 import ./rules/sample
 import ./rules/sketch { scene }
-import ./search/worlds { serial_world }
+import ./test_support/worlds { serial_world }
 
 expect listed([]) == "" and listed(["A"]) == "A" and listed(["A", "B", "C"]) == "A, B and C"
 

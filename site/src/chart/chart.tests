@@ -1,7 +1,7 @@
 import test_tabs { BrowserTab, css, open_tab, role, wait }
 import ../rules/night { Night }
 import ../rules/sketch
-import ../steps { open_stored, without }
+import ../test_support/steps { open_stored, without }
 
 with test_tabs
 

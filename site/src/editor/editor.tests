@@ -1,5 +1,5 @@
 import test_tabs { css }
-import ../steps { headline, open_editor, rows, say_yes, without }
+import ../test_support/steps { headline, open_editor, rows, say_yes, without }
 
 with test_tabs
 

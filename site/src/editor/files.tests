@@ -1,5 +1,5 @@
 import test_tabs { BrowserTab, css, open_tab }
-import ../steps { headline, open_editor, say_yes, without }
+import ../test_support/steps { headline, open_editor, say_yes, without }
 
 with test_tabs
 

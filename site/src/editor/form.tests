@@ -1,6 +1,6 @@
 // What holds of all three forms.
 import test_tabs { BrowserTab, css, wait }
-import ../steps { open_editor }
+import ../test_support/steps { open_editor }
 
 with test_tabs
 

@@ -1,5 +1,5 @@
 import test_tabs { css, role }
-import ../steps { open_editor }
+import ../test_support/steps { open_editor }
 
 with test_tabs
 

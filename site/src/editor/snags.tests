@@ -1,6 +1,6 @@
 import test_tabs { css }
 import ../rules/sample
-import ../steps { open_editor }
+import ../test_support/steps { open_editor }
 
 expect find(sample.play()).is_empty()
 

@@ -3,8 +3,8 @@ import ../rules/night { Cover }
 import ../rules/plan { Plan }
 import ../rules/play { Role }
 import ../rules/sketch { actor, add_scene, role, scene }
-import ./plain_search { Price, would_read }
-import ./worlds {
+import ../test_support/plain_search { Price, would_read }
+import ../test_support/worlds {
   cutting_world, every_choice, reading_world, serial_world, shared_world, small_world,
   with_every_yes,
 }

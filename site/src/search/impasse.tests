@@ -1,8 +1,10 @@
 import ../rules/night { Cover }
 import ../rules/sketch { actor, add_scene, role, scene }
+import ../test_support/plain_search
+import ../test_support/worlds {
+  cutting_world, every_choice, reading_world, shared_world, with_every_yes,
+}
 import ./interview { next_step }
-import ./plain_search
-import ./worlds { cutting_world, every_choice, reading_world, shared_world, with_every_yes }
 
 table Impasse.handovers(self) -> List<Handover> {
   :would_be_empty(found, _) or :near_miss(found, _) => found

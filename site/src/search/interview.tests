@@ -2,8 +2,10 @@ import random
 import ../rules/casting { Part }
 import ../rules/sample
 import ../rules/sketch { actor, add_scene, role, scene }
-import ./plain_search
-import ./worlds { cutting_world, reading_world, serial_world, small_world, some_knowledge }
+import ../test_support/plain_search
+import ../test_support/worlds {
+  cutting_world, reading_world, serial_world, small_world, some_knowledge,
+}
 
 // What the stage manager would say to every question.
 fn whole_truth(play: Play, seed: u32) -> Night {

@@ -6,9 +6,9 @@ import ../rules/plan { Plan }
 import ../rules/play { Play, Role }
 import ../rules/readings
 import ../rules/sketch
+import ../test_support/revues
+import ../test_support/worlds { cutting_world, every_choice, reading_world, serial_world }
 import ./interview { Step, next_step }
-import ./revues
-import ./worlds { cutting_world, every_choice, reading_world, serial_world }
 
 fn some_world(seed: Int) -> (Play, Night) {
   (play, night) = match seed % 3 {

@@ -1,8 +1,8 @@
 import ../rules/plan { Plan }
+import ../test_support/plain_search
+import ../test_support/revues
+import ../test_support/worlds { cutting_world, serial_world, shared_world, with_every_yes }
 import ./attempts
-import ./plain_search
-import ./revues
-import ./worlds { cutting_world, serial_world, shared_world, with_every_yes }
 
 // This is what it gets on the page.
 const allowance = attempts.usual_steps / attempts.makeshift_share

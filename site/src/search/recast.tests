@@ -1,8 +1,8 @@
 import ../rules/casting { appearances }
 import ../rules/night { Cover, Night }
 import ../rules/sketch { actor, add_scene, role }
+import ../test_support/worlds { every_choice, small_world }
 import ./puzzle { Outlook }
-import ./worlds { every_choice, small_world }
 
 const no_limit = Cost { price: Int.max_value() }
 

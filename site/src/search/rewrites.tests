@@ -5,8 +5,8 @@ import ../rules/night { Cover, Night }
 import ../rules/plan { Plan }
 import ../rules/play { Entrance, Play, Scene, SceneId }
 import ../rules/readings
+import ../test_support/worlds { small_world }
 import ./interview { next_step }
-import ./worlds { small_world }
 
 // Each scene that a cover has answered about, and whether they knew it.
 type Notes = Map<(Cover, SceneId), Bool>

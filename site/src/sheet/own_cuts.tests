@@ -1,9 +1,9 @@
 // Cutting a scene yourself, from the button to the call sheet.
 import test_tabs { BrowserTab, css, open_tab, wait }
-import ../ghost
 import ../rules/play { Play, Scene }
 import ../rules/sketch { add_scene }
-import ../steps { headline, rows, say_yes, without }
+import ../test_support/ghost
+import ../test_support/steps { headline, rows, say_yes, without }
 
 with test_tabs
 

@@ -3,9 +3,11 @@ import ../rules/book { Book }
 import ../rules/night { Night }
 import ../rules/sketch
 import ../search/interview { next_step }
-import ../search/worlds { cutting_world, reading_world, serial_world, shared_world, small_world }
-import ../steps
-import ./prompter
+import ../test_support/prompter
+import ../test_support/steps
+import ../test_support/worlds {
+  cutting_world, reading_world, serial_world, shared_world, small_world,
+}
 
 // Where the interview ends if every question that's left gets a yes.
 fn finished(play: Play, take night: Night) -> Plan? {

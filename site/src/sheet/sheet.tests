@@ -1,5 +1,5 @@
 import test_tabs { BrowserTab, css }
-import ../steps { headline, rows, say_yes, without }
+import ../test_support/steps { headline, rows, say_yes, without }
 
 with test_tabs
 

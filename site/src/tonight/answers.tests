@@ -1,6 +1,6 @@
 import test_tabs { css }
-import ../ghost
-import ../steps { headline, say_yes, without }
+import ../test_support/ghost
+import ../test_support/steps { headline, say_yes, without }
 
 with test_tabs
 

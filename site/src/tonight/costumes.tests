@@ -1,7 +1,7 @@
 // A role has one costume, however many actors share it.
 import test_tabs { BrowserTab, css }
-import ../ghost
-import ../steps { headline, refuse_the_book, rows, say_yes }
+import ../test_support/ghost
+import ../test_support/steps { headline, refuse_the_book, rows, say_yes }
 
 with test_tabs
 

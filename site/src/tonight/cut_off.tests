@@ -5,9 +5,9 @@ import ../rules/night { Cover, Night }
 import ../rules/play { Play, Scene, SceneId }
 import ../rules/sketch { actor, role }
 import ../search/interview { next_step }
-import ../search/revues
-import ../search/worlds { cutting_world, every_choice }
-import ../steps { headline, open_stored, say_yes }
+import ../test_support/revues
+import ../test_support/steps { headline, open_stored, say_yes }
+import ../test_support/worlds { cutting_world, every_choice }
 import ../words
 
 with test_tabs

@@ -1,11 +1,11 @@
 import test_tabs { BrowserTab, css, wait }
-import ../ghost
 import ../rules/night { Night }
 import ../rules/play { Scene }
 import ../rules/sample
 import ../rules/sketch { actor, add_scene, scene }
-import ../search/revues
-import ../steps { headline, open_stored, refuse_the_book, say_yes, without }
+import ../test_support/ghost
+import ../test_support/revues
+import ../test_support/steps { headline, open_stored, refuse_the_book, say_yes, without }
 
 with test_tabs
 

@@ -1,8 +1,8 @@
 // Shows that have too many sets of cuts for the search to try.
 import test_tabs { BrowserTab, css, wait }
 import ../rules/play { Play }
-import ../search/revues
-import ../steps { headline, open_stored, rows, say_yes, without }
+import ../test_support/revues
+import ../test_support/steps { headline, open_stored, rows, say_yes, without }
 
 with test_tabs
 

@@ -1,9 +1,9 @@
 // What's asked once a role has gained a scene.
 import json
 import test_tabs { BrowserTab, css, open_tab, wait }
-import ../ghost
 import ../rules/sketch { add_scene }
-import ../steps { headline, refuse_the_book, rows, say_yes }
+import ../test_support/ghost
+import ../test_support/steps { headline, refuse_the_book, rows, say_yes }
 
 with test_tabs
 

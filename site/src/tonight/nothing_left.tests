@@ -1,9 +1,9 @@
 // Cuts have to leave something to play.
 import test_tabs { css }
-import ../ghost
 import ../rules/play { Scene }
 import ../rules/sketch { add_scene }
-import ../steps { headline, refuse_the_book }
+import ../test_support/ghost
+import ../test_support/steps { headline, refuse_the_book }
 
 with test_tabs
 

@@ -1,9 +1,9 @@
 import test_tabs { css }
-import ../ghost
 import ../rules/night { Night }
 import ../rules/play { Role }
 import ../rules/sketch
-import ../steps { headline, open_stored, say_yes, without }
+import ../test_support/ghost
+import ../test_support/steps { headline, open_stored, say_yes, without }
 
 with test_tabs
 

@@ -1,9 +1,9 @@
 // Going on with the book, from the question to the call sheet.
 import json
 import test_tabs { BrowserTab, css, wait }
-import ../ghost
 import ../rules/play { Play, Scene }
-import ../steps { headline, rows, say_yes, without }
+import ../test_support/ghost
+import ../test_support/steps { headline, rows, say_yes, without }
 
 with test_tabs
 

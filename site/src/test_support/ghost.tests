@@ -1,9 +1,9 @@
 // A play with one role, which is Cy's and takes five minutes to change into, and a night without
 // Cy.
 import test_tabs { BrowserTab, css, wait }
-import ./rules/night { Night }
-import ./rules/play { Play }
-import ./rules/sketch { actor, add_scene }
+import ../rules/night { Night }
+import ../rules/play { Play }
+import ../rules/sketch { actor, add_scene }
 import ./steps { headline, open_stored }
 
 pub fn play(interval: Str? = none, is_optional: Bool = false) -> Play {

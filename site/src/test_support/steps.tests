@@ -1,8 +1,8 @@
 // Steps that several page tests take.
 import json
 import test_tabs { BrowserTab, css, open_tab, wait }
-import ./rules/night { Night }
-import ./rules/play { Play }
+import ../rules/night { Night }
+import ../rules/play { Play }
 
 pub fn without(name: Str) -> BrowserTab {
   tab = open_tab("/")
