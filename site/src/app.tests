@@ -2,7 +2,7 @@ import test_tabs { css, open_tab }
 import ./rules/book { Book }
 import ./rules/night { Night }
 import ./rules/play { Play }
-import ./test_support/steps { open_editor, open_stored, say_yes, without }
+import ./test_support/steps { figures, open_editor, open_stored, say_yes, without }
 import ./test_support/worlds { reading_world, serial_world }
 
 with test_tabs
@@ -45,8 +45,7 @@ test "two tabs can take turns at one interview" {
   say_yes(first, 1)
   say_yes(second, 1)
   say_yes(first, 1)
-  expect second.texts(css(".summary dd")) == first.texts(css(".summary dd"))
-    and second.is_visible("The show goes on.")
+  expect figures(second) == figures(first) and second.is_visible("The show goes on.")
 }
 
 test "a form outlives the removal, in another tab, of what it's editing" {

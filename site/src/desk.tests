@@ -1,7 +1,7 @@
 import json
 import test_tabs { BrowserTab, css, open_tab }
 import ./rules/sketch { actor, role, scene }
-import ./test_support/steps { headline }
+import ./test_support/steps { answers, headline }
 
 with test_tabs
 
@@ -29,7 +29,7 @@ test "a stored answer that isn't about the play is dropped, and all else is kept
   said = "\{\"out\":[{tom}{out}],\"knows\":[{sound}{knows}]{rest}}"
   tab = open_with(said)
   expect tab.texts(css(".patient")) == ["Tom"]
-  expect tab.texts(css(".answers li")) == ["Wen knows Sergeant Doyle"]
+  expect answers(tab) == ["Wen knows Sergeant Doyle"]
   expect headline(tab) == "Does Wen know the part of Swagman?"
 }
 
@@ -62,5 +62,5 @@ test "so do answers from before a scene could be cut by hand" {
   tab.store(:local, "prompt-book", older)
   tab.reload()
   expect headline(tab) == "Does Wen know the part of Swagman?"
-  expect tab.texts(css(".answers li")) == ["Wen knows Sergeant Doyle"]
+  expect answers(tab) == ["Wen knows Sergeant Doyle"]
 }

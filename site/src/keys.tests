@@ -1,5 +1,5 @@
-import test_tabs { css, wait }
-import ./test_support/steps { headline, without }
+import test_tabs { css }
+import ./test_support/steps { answers, click_each, headline, without }
 
 with test_tabs
 
@@ -7,8 +7,7 @@ test "Y and N answer the question, and the usual keys undo and redo" {
   tab = without("Tom")
   tab.press("n")
   tab.press("y")
-  expect tab.texts(css(".answers li"))
-    == ["Wen doesn't know Sergeant Doyle", "Lachie knows Sergeant Doyle"]
+  expect answers(tab) == ["Wen doesn't know Sergeant Doyle", "Lachie knows Sergeant Doyle"]
   tab.press("ctrl+z")
   expect headline(tab) == "Does Lachie know the part of Sergeant Doyle?"
   tab.press("ctrl+shift+z")
@@ -44,24 +43,24 @@ test "nor does it after a click beside the ticks" {
   tab.click(css("label", text: "7. The Lock-Up"))
   tab.click(css("legend"))
   tab.press("y")
-  expect tab.texts(css(".answers li")) == []
+  expect answers(tab) == []
   expect tab.count(css("fieldset :checked")) == 1
 }
 
 test "wherever the focus is, a key answers just when its button is showing" {
   set_time_limit(120s)
   tab = without("Tom")
-  for control in each<List<Str>>(
-    [],
-    ["Only some scenes"],
-    ["Only some scenes", "Back"],
-    ["Only some scenes", "The play", "Tonight"],
-    ["The play"],
-    ["Tom is back"],
-  ) {
-    tab.click(control)
-    wait(1s)
-  }
+  click_each(
+    tab,
+    each<List<Str>>(
+      [],
+      ["Only some scenes"],
+      ["Only some scenes", "Back"],
+      ["Only some scenes", "The play", "Tonight"],
+      ["The play"],
+      ["Tom is back"],
+    ),
+  )
 
   tab.focus(css(each("[role=tab][aria-selected=true]", ".history button:first-child")))
   (key, button) = each(("y", "Yes, all of it"), ("n", "No"))

@@ -5,6 +5,9 @@ import ../test_support/steps { open_stored, without }
 
 with test_tabs
 
+// A tip comes up a moment after its bar gets the focus, and this is ample for that.
+const tip_delay = 1s
+
 fn tip(tab: BrowserTab, selector: Str) -> Text { tab.attribute(css(selector), "data-tip") else "" }
 
 test "an ordinary night is drawn with each entrance at its time" {
@@ -44,7 +47,7 @@ test "an entrance's times can be read without a mouse" {
   tab = open_tab("/")
   tab.focus(css(".scroller"))
   for key in ["down", "down", "right"] { tab.press(key) }
-  wait(1s)
+  wait(tip_delay)
   expect tab.texts(role(:tooltip)) == ["Nell Quill in scene 2, 8:30 to 16:00"]
 }
 
@@ -60,7 +63,7 @@ test "the keys bring up every tip in the chart, even where it has to scroll" {
   var read = Set<Text>()
   for _ in 0..count {
     tab.press("right")
-    wait(1s)
+    wait(tip_delay)
     expect tab.count(css(".chart [data-tip]:focus")) == 1
     expect tab.texts(role(:tooltip)) == [tip(tab, ":focus")]
     read.add("{tip(tab, ":focus")} for {tab.texts(css(".lane:focus-within .name")).join("")}")
@@ -78,7 +81,7 @@ test "the hint about the keys moves nothing, so a click below the chart doesn't 
 
   tab.focus(css(".scroller"))
   tab.press("right")
-  wait(1s)
+  wait(tip_delay)
   expect tab.texts(css(".hint")).size == 1 and tab.bounding_box(css(".chart")).height == height
   tab.click("Take back: Wen knows Sergeant Doyle")
   expect tab.count(css(".answers li")) == 0

@@ -1,5 +1,5 @@
 import test_tabs { BrowserTab, css, open_tab }
-import ../test_support/steps { headline, open_editor, say_yes, without }
+import ../test_support/steps { figures, headline, open_editor, say_yes, without }
 
 with test_tabs
 
@@ -187,7 +187,7 @@ test "a play is typed up from nothing, and then cast without one of its actors" 
   tab.click("Ann is out")
   say_yes(tab, 1)
   expect tab.texts(css("blockquote")) == ["“At this performance, Hermit will be played by Bo.”"]
-  expect tab.texts(css(".summary dd")) == ["12:00", "1", "0", "0"]
+  expect figures(tab) == ["12:00", "1", "0", "0"]
 }
 
 test "damaged storage is owned up to" {

@@ -1,6 +1,6 @@
 // What holds of all three forms.
-import test_tabs { BrowserTab, css, wait }
-import ../test_support/steps { open_editor }
+import test_tabs { BrowserTab, css }
+import ../test_support/steps { click_each, open_editor, pause }
 
 with test_tabs
 
@@ -51,8 +51,7 @@ test "a form says so before it overrides any change from another tab, and then m
   for _ in 0..2 { first.click(button) }
   expect first.stored(:local, "prompt-book") == theirs
   expect first.has_text(css("dialog [role=alert]"), "Another tab has changed this")
-  first.click("Go on with mine")
-  wait(1s)
+  click_each(first, ["Go on with mine"])
   first.click(button)
   expect first.stored(:local, "prompt-book") != theirs and first.count(css("dialog")) == 0
 }
@@ -143,8 +142,7 @@ test "a scene that another tab has removed comes back only if you go on, and the
 
   first.click("Save")
   expect first.count(css("dialog")) == 1 and not second.is_visible("Edit The Swagman's Yarn")
-  first.click("Go on with mine")
-  wait(1s)
+  click_each(first, ["Go on with mine"])
   first.click("Save")
   expect second.texts(css(".scene-row b")).last() == "10. The Swagman's Yarn"
   expect second.texts(css(".scene-row .number")).last() == "4:30"
@@ -165,7 +163,7 @@ fn do_elsewhere(tab: BrowserTab, form: Str, field: Str, step: Elsewhere) {
     :undo => tab.click("Undo")
   }
 
-  wait(1s)
+  pause()
 }
 
 test "whatever another tab does to its subject, Save waits just if that's no longer as it was" {
@@ -200,8 +198,7 @@ test "going on after one change doesn't cover a removal that follows it" {
 
   first.click("Save")
   expect not second.is_visible(form)
-  first.click("Go on with mine")
-  wait(1s)
+  click_each(first, ["Go on with mine"])
   first.click("Save")
   expect second.is_visible(form)
 }

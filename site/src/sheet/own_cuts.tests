@@ -1,27 +1,16 @@
 // Cutting a scene yourself, from the button to the call sheet.
-import test_tabs { BrowserTab, css, open_tab, wait }
+import test_tabs { BrowserTab, css, open_tab }
 import ../rules/play { Play, Scene }
 import ../rules/sketch { add_scene }
 import ../test_support/ghost
-import ../test_support/steps { headline, rows, say_yes, without }
+import ../test_support/steps {
+  all_answers, click_each, cuts_with_buttons, figures, headline, obstacles, rows, say_yes, without,
+}
 
 with test_tabs
 
-fn said(tab: BrowserTab) -> List<Text> { tab.texts(css(".obstacles li, .answers li")) }
-
-fn figures(tab: BrowserTab) -> List<Text> { tab.texts(css(".summary dd")) }
-
-// Each of these has a line's words, and then its button's.
-fn cuts(tab: BrowserTab) -> List<Text> { tab.texts(css(".cuts li")) }
-
+// Each has a line's words, and then its button's.
 fn offered(tab: BrowserTab) -> List<Text> { tab.texts(css(".optional li")) }
-
-fn press(tab: BrowserTab, controls: [Str]) {
-  for control in controls {
-    tab.click(control)
-    wait(1s)
-  }
-}
 
 fn with_two_optional() -> Play {
   var play = ghost.play()
@@ -39,32 +28,35 @@ test "an optional scene is cut with no question, until it's put back" {
   tab = with_ann_covering()
   expect figures(tab) == ["4:00", "1", "0", "0"] and offered(tab) == ["2. Two 2 min Cut it tonight"]
 
-  press(tab, ["Cut Two tonight"])
+  click_each(tab, ["Cut Two tonight"])
   if each(false, true) { tab.reload() }
   expect figures(tab) == ["2:00", "1", "0", "1"]
     and rows(tab, ".cast") == ["Ghost | Ann for Cy | 1"]
-  expect cuts(tab) == ["2. Two Your cut 2 min Put it back"] and tab.count(css(".optional")) == 0
-  expect said(tab) == ["Ann knows Ghost", "Cut 2. Two"] and tab.count(css(".scene.cut")) == 1
+  expect cuts_with_buttons(tab) == ["2. Two Your cut 2 min Put it back"]
+    and tab.count(css(".optional")) == 0
+  expect all_answers(tab) == ["Ann knows Ghost", "Cut 2. Two"] and tab.count(css(".scene.cut")) == 1
 
-  press(tab, [each("Put Two back", "Take back: Cut 2. Two")])
-  expect figures(tab) == ["4:00", "1", "0", "0"] and said(tab) == ["Ann knows Ghost"]
+  click_each(tab, [each("Put Two back", "Take back: Cut 2. Two")])
+  expect figures(tab) == ["4:00", "1", "0", "0"] and all_answers(tab) == ["Ann knows Ghost"]
 }
 
 test "the cut is in no saved copy, and has gone by the next night" {
   tab = with_ann_covering()
-  press(tab, ["The play", "Save a copy", "Tonight", "Cut Two tonight", "The play", "Save a copy"])
+  click_each(tab, [
+    "The play", "Save a copy", "Tonight", "Cut Two tonight", "The play", "Save a copy",
+  ])
   expect tab.downloads().size == 2 and tab.downloads()[0].text() == tab.downloads()[1].text()
 
-  press(tab, ["Tonight", each("Start a new night", "Cy is back"), "Cy is out"])
-  expect figures(tab) == ["4:00", "1", "0", "0"] and said(tab) == ["Ann knows Ghost"]
+  click_each(tab, ["Tonight", each("Start a new night", "Cy is back"), "Cy is out"])
+  expect figures(tab) == ["4:00", "1", "0", "0"] and all_answers(tab) == ["Ann knows Ghost"]
   expect rows(tab, ".cast") == ["Ghost | Ann for Cy | 1, 2"]
 }
 
 test "forgetting it all forgets the cut too" {
   tab = with_ann_covering()
-  press(tab, ["Cut Two tonight", "Forget it all"])
+  click_each(tab, ["Cut Two tonight", "Forget it all"])
   ghost.reply(tab, "Ann", "Yes, all of it")
-  expect figures(tab) == ["4:00", "1", "0", "0"] and said(tab) == ["Ann knows Ghost"]
+  expect figures(tab) == ["4:00", "1", "0", "0"] and all_answers(tab) == ["Ann knows Ghost"]
 }
 
 test "a reader has less to read, on the card and in the message, until it's undone" {
@@ -74,7 +66,7 @@ test "a reader has less to read, on the card and in the message, until it's undo
   ghost.reply_on_reading(tab, "Bob", "Yes")
   expect rows(tab, ".cast") == ["Ghost | Bob for Cy | 1, 2 Reads 1, 2 from the book"]
 
-  press(tab, ["Cut Two tonight", "Copy for the company"])
+  click_each(tab, ["Cut Two tonight", "Copy for the company"])
   expect rows(tab, ".cast") == ["Ghost | Bob for Cy | 1 Reads 1 from the book"]
   expect tab.texts(css(".cue-card li")) == ["0:00 – 2:00 Ghost 1. One With the book"]
   expect tab.copied() == """
@@ -100,16 +92,16 @@ test "a cut replaces a keep, and once it's put back the page may cut the scene i
   tab = ghost.without_cy(with_two_optional())
   ghost.reply(tab, "Ann", "1. One")
   ghost.reply(tab, "Bob", "No")
-  press(tab, ["Try to keep Two"])
+  click_each(tab, ["Try to keep Two"])
   ghost.reply_on_reading(tab, "Ann", "Yes")
-  expect figures(tab)[0] == "4:00" and said(tab).has("Keep 2. Two")
+  expect figures(tab)[0] == "4:00" and all_answers(tab).has("Keep 2. Two")
 
-  press(tab, ["Cut Two tonight"])
+  click_each(tab, ["Cut Two tonight"])
   expect figures(tab)[0] == "2:00" and rows(tab, ".cast") == ["Ghost | Ann for Cy | 1"]
-  expect said(tab).has("Cut 2. Two") and not said(tab).has("Keep 2. Two")
+  expect all_answers(tab).has("Cut 2. Two") and not all_answers(tab).has("Keep 2. Two")
 
-  press(tab, ["Put Two back"])
-  expect figures(tab)[0] == "2:00" and cuts(tab) == ["2. Two 2 min Try to keep it"]
+  click_each(tab, ["Put Two back"])
+  expect figures(tab)[0] == "2:00" and cuts_with_buttons(tab) == ["2. Two 2 min Try to keep it"]
 }
 
 fn without_tom() -> BrowserTab {
@@ -120,7 +112,7 @@ fn without_tom() -> BrowserTab {
 
 test "in the sample, the Billabong takes the Ghost with it, and brings the Trial forward" {
   tab = without_tom()
-  press(tab, ["Cut The Billabong tonight"])
+  click_each(tab, ["Cut The Billabong tonight"])
   expect figures(tab) == ["1:15:00", "3", "4", "1"]
   expect rows(tab, ".cast").has("Swagman | Wen for Tom | 3")
   expect not rows(tab, ".cast").any(row => row.starts_with("Ghost"))
@@ -129,12 +121,12 @@ test "in the sample, the Billabong takes the Ghost with it, and brings the Trial
 
 test "one of two cuts is taken back by itself" {
   tab = without_tom()
-  press(tab, ["Cut The Billabong tonight", "Cut Dot's Proposal tonight"])
+  click_each(tab, ["Cut The Billabong tonight", "Cut Dot's Proposal tonight"])
   expect figures(tab)[0] == "1:11:00" and rows(tab, ".cast").has("Shearer | Priya for Wen | 3, 5")
 
-  press(tab, ["Take back: Cut 8. The Billabong"])
+  click_each(tab, ["Take back: Cut 8. The Billabong"])
   expect figures(tab)[0] == "1:16:00"
-    and cuts(tab) == ["6. Dot's Proposal Your cut 4 min Put it back"]
+    and cuts_with_buttons(tab) == ["6. Dot's Proposal Your cut 4 min Put it back"]
 }
 
 test "the scenes that depend on a cut go too, and trying to keep one is a dead end" {
@@ -146,16 +138,16 @@ test "the scenes that depend on a cut go too, and trying to keep one is a dead e
     "8. The Billabong 5 min",
   ]
 
-  press(tab, ["Cut The Swagman's Yarn tonight"])
+  click_each(tab, ["Cut The Swagman's Yarn tonight"])
   expect figures(tab)[0] == "1:11:00"
-    and cuts(tab) == [
+    and cuts_with_buttons(tab) == [
       "3. The Swagman's Yarn Your cut 4 min Put it back",
       "8. The Billabong 5 min. It depends on scene 3. Try to keep it",
     ]
 
-  press(tab, ["Try to keep The Billabong"])
-  expect tab.texts(css(".obstacles li")) == ["Keep 8. The Billabong", "Cut 3. The Swagman's Yarn"]
-  press(tab, ["Take back: Cut 3. The Swagman's Yarn"])
+  click_each(tab, ["Try to keep The Billabong"])
+  expect obstacles(tab) == ["Keep 8. The Billabong", "Cut 3. The Swagman's Yarn"]
+  click_each(tab, ["Take back: Cut 3. The Swagman's Yarn"])
   expect figures(tab)[0] == "1:20:00" and tab.is_disabled("Cut The Swagman's Yarn tonight")
   expect not tab.is_disabled("Cut The Billabong tonight")
 }
@@ -176,10 +168,10 @@ test "a scene that a required one needs, however indirectly, can't be cut" {
 test "cutting the last scene with anybody in it is a dead end, and not an empty show" {
   tab = ghost.without_cy(ghost.play(interval: "15", is_optional: true))
   ghost.reply(tab, "Ann", "Yes, all of it")
-  press(tab, ["Cut One tonight", "Cut Two tonight"])
+  click_each(tab, ["Cut One tonight", "Cut Two tonight"])
   expect tab.texts(css(".why"))
     == ["Every scene with somebody in it would have to be cut, so nothing would be left to play."]
-  expect tab.texts(css(".obstacles li")) == ["Cut 1. One", "Cut 2. Two"]
+  expect obstacles(tab) == ["Cut 1. One", "Cut 2. Two"]
 }
 
 test "after settling, a cut doesn't bring back the question that was waved aside" {
@@ -187,11 +179,11 @@ test "after settling, a cut doesn't bring back the question that was waved aside
   play.save_scene(Scene { ..play.scenes[1], is_optional: true })
   tab = ghost.without_cy(play)
   ghost.reply(tab, "Ann", "No, but could read it")
-  press(tab, ["Settle for that", "Cut Interval tonight"])
+  click_each(tab, ["Settle for that", "Cut Interval tonight"])
   expect figures(tab) == ["4:00", "1", "0", "1"]
-  press(tab, ["Put Interval back"])
+  click_each(tab, ["Put Interval back"])
   expect figures(tab) == ["19:00", "1", "0", "0"]
-  press(tab, ["Keep asking"])
+  click_each(tab, ["Keep asking"])
   expect headline(tab) == "Does Bob know the part of Ghost?"
 }
 
@@ -199,11 +191,13 @@ test "two tabs can each cut a scene" {
   (first, second) = (without_tom(), open_tab("/"))
   first.click("Cut The Billabong tonight")
   second.click("Cut Dot's Proposal tonight")
-  for tab in [first, second] { expect figures(tab)[0] == "1:11:00" and cuts(tab).size == 2 }
+  for tab in [first, second] {
+    expect figures(tab)[0] == "1:11:00" and cuts_with_buttons(tab).size == 2
+  }
 }
 
 test "a double click cuts one scene" {
   tab = without_tom()
   tab.double_click("Cut Dot's Proposal tonight")
-  expect cuts(tab) == ["6. Dot's Proposal Your cut 4 min Put it back"]
+  expect cuts_with_buttons(tab) == ["6. Dot's Proposal Your cut 4 min Put it back"]
 }

@@ -135,11 +135,11 @@ test "a tight change is new unless it's made on an ordinary night, in no more ti
 
 fn expect_prompters_page(plan: Plan) {
   tab = steps.open_stored(plan.play, plan.night)
-  expect tab.texts(css(".summary dd")) == prompter.figures(plan)
+  expect steps.figures(tab) == prompter.figures(plan)
   expect tab.texts(css("blockquote")).first() == prompter.speech(plan).map(it => "“{it}”")
   expect tab.texts(css(".cue-card h3, .cue-card li")) == prompter.cards(plan)
 
-  cuts = tab.texts(css(".cuts li div"))
+  cuts = steps.cuts(tab)
   expect cuts.size == prompter.cuts(plan).size
   for at, heading in prompter.cuts(plan) { expect cuts[at].starts_with("{heading} ") }
 

@@ -1,5 +1,5 @@
 import test_tabs { BrowserTab, css }
-import ../test_support/steps { headline, rows, say_yes, without }
+import ../test_support/steps { cuts, figures, headline, rows, say_yes, without }
 
 with test_tabs
 
@@ -22,7 +22,7 @@ fn settled_early() -> BrowserTab {
 test "the casting lists the roles that changed hands first, with a row for each half of a split" {
   tab = without_the_lead()
   expect headline(tab) == "The show goes on."
-  expect tab.texts(css(".summary dd")) == ["1:20:00", "3", "3", "0"]
+  expect figures(tab) == ["1:20:00", "3", "3", "0"]
   expect rows(tab, ".cast").size == 15
   expect rows(tab, ".cast")[..5] == [
     "Nell Quill | Lachie for Marg | 1, 2, 5, 7, 9, 10",
@@ -46,8 +46,8 @@ test "the tight changes have their times, and say which are new tonight" {
 
 test "cuts shorten the show, and take their roles and their dependents with them" {
   tab = settled_early()
-  expect tab.texts(css(".summary dd")) == ["1:01:00", "1", "0", "4"]
-  expect tab.texts(css(".cuts li div")) == [
+  expect figures(tab) == ["1:01:00", "1", "0", "4"]
+  expect cuts(tab) == [
     "3. The Swagman's Yarn 4 min",
     "5. The Woolshed Dance 6 min",
     "6. Dot's Proposal 4 min. It depends on scene 5.",

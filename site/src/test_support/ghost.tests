@@ -1,10 +1,10 @@
 // A play with one role, which is Cy's and takes five minutes to change into, and a night without
 // Cy.
-import test_tabs { BrowserTab, css, wait }
+import test_tabs { BrowserTab, css }
 import ../rules/night { Night }
 import ../rules/play { Play }
 import ../rules/sketch { actor, add_scene }
-import ./steps { headline, open_stored }
+import ./steps { click_each, headline, open_stored, pause }
 
 pub fn play(interval: Str? = none, is_optional: Bool = false) -> Play {
   var play = sketch.company("Haunting", [("Ann", []), ("Bob", []), ("Cy", [("Ghost", 300)])])
@@ -22,7 +22,7 @@ pub fn without_cy(play: Play) -> BrowserTab {
 pub fn reply(tab: BrowserTab, name: Str, answer: Str) {
   expect headline(tab) == "Does {name} know the part of Ghost?"
   if answer[0].is_digit() { tick(tab, answer) } else { tab.click(answer) }
-  wait(1s)
+  pause()
 }
 
 pub fn tick(tab: BrowserTab, scene: Str) {
@@ -34,6 +34,5 @@ pub fn tick(tab: BrowserTab, scene: Str) {
 // Answers the question about this actor's reading the part.
 pub fn reply_on_reading(tab: BrowserTab, name: Str, answer: Str) {
   expect headline(tab) == "Could {name} read Ghost from the book tonight?"
-  tab.click(answer)
-  wait(1s)
+  click_each(tab, [answer])
 }

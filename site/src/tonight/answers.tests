@@ -1,13 +1,13 @@
 import test_tabs { css }
 import ../test_support/ghost
-import ../test_support/steps { headline, say_yes, without }
+import ../test_support/steps { answers, headline, say_yes, without }
 
 with test_tabs
 
 test "taking an answer back asks it again, and leaves the others" {
   tab = without("Marg")
   say_yes(tab, 4)
-  expect tab.texts(css(".answers li")) == [
+  expect answers(tab) == [
     "Lachie knows Nell Quill",
     "Priya knows Squatter Crane",
     "Priya knows Fiddler",
@@ -38,7 +38,7 @@ test "knowing some scenes is recorded as just that" {
   tab.click("Only some scenes")
   for scene in ["7. The Lock-Up", "2. The Railway Hotel"] { tab.click(css("label", text: scene)) }
   tab.click("Just those")
-  expect tab.texts(css(".answers li")) == ["Wen knows Sergeant Doyle only in scenes 2 and 7"]
+  expect answers(tab) == ["Wen knows Sergeant Doyle only in scenes 2 and 7"]
 }
 
 test "each way to answer about a cover records what it says, and nothing else" {
@@ -52,7 +52,7 @@ test "each way to answer about a cover records what it says, and nothing else" {
   tab = without("Tom")
   if control.size == 1 { tab.press(control) } else { tab.click(control) }
   tab.reload()
-  expect tab.texts(css(".answers li")) == [said]
+  expect answers(tab) == [said]
 }
 
 test "each way to answer about a split records what it says, and nothing else" {
@@ -67,7 +67,7 @@ test "each way to answer about a split records what it says, and nothing else" {
   say_yes(tab, 1)
   if control.size == 1 { tab.press(control) } else { tab.click(control) }
   tab.reload()
-  expect tab.texts(css(".answers li")) == ["Lachie knows Nell Quill", said]
+  expect answers(tab) == ["Lachie knows Nell Quill", said]
 }
 
 test "a scene that's ticked and then unticked isn't recorded as known" {
@@ -78,7 +78,7 @@ test "a scene that's ticked and then unticked isn't recorded as known" {
   }
 
   tab.click("Just those")
-  expect tab.texts(css(".answers li")) == ["Wen knows Sergeant Doyle only in scene 2"]
+  expect answers(tab) == ["Wen knows Sergeant Doyle only in scene 2"]
 }
 
 test "settling records no answer to the questions that were left" {
@@ -86,7 +86,7 @@ test "settling records no answer to the questions that were left" {
   say_yes(tab, 1)
   tab.click("Settle for that")
   expect headline(tab) == "The show goes on."
-  expect tab.texts(css(".answers li")) == ["Wen knows Sergeant Doyle"]
+  expect answers(tab) == ["Wen knows Sergeant Doyle"]
 }
 
 test "an answer says so once its role has left all the scenes that it was about" {
@@ -98,6 +98,5 @@ test "an answer says so once its role has left all the scenes that it was about"
   }
 
   tab.click("Tonight")
-  expect tab.texts(css(".answers li"))
-    == ["Ann has been asked only about scenes that Ghost is no longer in"]
+  expect answers(tab) == ["Ann has been asked only about scenes that Ghost is no longer in"]
 }

@@ -1,7 +1,7 @@
 // A role has one costume, however many actors share it.
 import test_tabs { BrowserTab, css }
 import ../test_support/ghost
-import ../test_support/steps { headline, refuse_the_book, rows, say_yes }
+import ../test_support/steps { figures, headline, refuse_the_book, rows, say_yes }
 
 with test_tabs
 
@@ -41,7 +41,7 @@ test "with time enough, the handover is on the sheet, in the message and on both
 
   tab = shared(interval)
   expect headline(tab) == "The show goes on."
-  expect tab.texts(css(".summary dd")) == [length, "2", "0", "0"]
+  expect figures(tab) == [length, "2", "0", "0"]
   expect rows(tab, ".handovers") == [row] and rows(tab, ".tight-changes") == []
 
   line = "Ghost, Ann to Bob: free at 2:00, needs 5 min, has {has}"

@@ -1,21 +1,16 @@
 // Dead ends that come after the stage manager's own cuts.
-import test_tabs { BrowserTab, css, wait }
+import test_tabs { css }
 import ../rules/clock { stopwatch }
 import ../rules/night { Cover, Night }
 import ../rules/play { Play, Scene, SceneId }
 import ../rules/sketch { actor, role }
 import ../search/interview { next_step }
 import ../test_support/revues
-import ../test_support/steps { headline, open_stored, say_yes }
+import ../test_support/steps { click_each, figures, headline, obstacles, open_stored, say_yes }
 import ../test_support/worlds { cutting_world, every_choice }
 import ../words
 
 with test_tabs
-
-fn press(tab: BrowserTab, control: Str) {
-  tab.click(control)
-  wait(1s)
-}
 
 test "the chart leaves out a cut, and shows the clash that it led to" {
   var play = revues.singer(3)
@@ -24,8 +19,8 @@ test "the chart leaves out a cut, and shows the clash that it led to" {
   cover = Cover { actor: actor(play, "Cy"), role: role(play, "Singer") }
   night.answer(play, :knows(cover), true)
   tab = open_stored(play, night)
-  press(tab, "Cut Singer 2 tonight")
-  while tab.is_visible("No, nor anyone else") { press(tab, "No, nor anyone else") }
+  click_each(tab, ["Cut Singer 2 tonight"])
+  while tab.is_visible("No, nor anyone else") { click_each(tab, ["No, nor anyone else"]) }
 
   expect tab.texts(css(".why")) == [
     "Around scene 3, King and Ghost are all on stage or changing at once, and only Bob could take them.",
@@ -36,8 +31,8 @@ test "the chart leaves out a cut, and shows the clash that it led to" {
   expect tab.attribute(css(".bar", text: "Ghost"), "data-tip") == "Ghost in scene 3, 3:00 to 8:00"
   expect tab.attribute(css(".change"), "data-tip") == "Into Ghost: needs 1 min, has 0 s"
 
-  press(tab, "Take back: Cut 2. Singer 2")
-  expect headline(tab) == "The show goes on." and tab.texts(css(".summary dd"))[0] == "10:00"
+  click_each(tab, ["Take back: Cut 2. Singer 2"])
+  expect headline(tab) == "The show goes on." and figures(tab)[0] == "10:00"
 }
 
 const put_one_back = "Put a scene back, by taking back one of your cuts."
@@ -46,14 +41,14 @@ test "with every scene cut, the only advice is to put one back, and there's no c
   play = revues.turns(["Singer", "Singer"], required: 0)
   tab = open_stored(play, revues.without_ann(play))
   say_yes(tab, 1)
-  for title in ["Singer 1", "Singer 2"] { press(tab, "Cut {title} tonight") }
+  for title in ["Singer 1", "Singer 2"] { click_each(tab, ["Cut {title} tonight"]) }
 
   expect tab.texts(css(".dead-end p")) == [
     "Hold the curtain",
     "Every scene with somebody in it would have to be cut, so nothing would be left to play.",
     put_one_back,
   ]
-  expect tab.texts(css(".obstacles li")) == ["Cut 1. Singer 1", "Cut 2. Singer 2"]
+  expect obstacles(tab) == ["Cut 1. Singer 1", "Cut 2. Singer 2"]
   expect tab.count(css(".chart")) == 0
 }
 
@@ -95,7 +90,7 @@ test "any dead end charts just what your cuts leave, or if that's nothing, lists
     if is_empty {
       emptied += 1
       expect tab.count(css(".chart")) == 0
-      expect tab.texts(css(".obstacles li")).all(it => it.starts_with("Cut "))
+      expect obstacles(tab).all(it => it.starts_with("Cut "))
     } else {
       if not lost.is_empty() { shortened += 1 }
       if night.cut.any(id => not lost.has(id)) { barred += 1 }

@@ -1,11 +1,13 @@
-import test_tabs { BrowserTab, css, wait }
+import test_tabs { BrowserTab, css }
 import ../rules/night { Night }
 import ../rules/play { Scene }
 import ../rules/sample
 import ../rules/sketch { actor, add_scene, scene }
 import ../test_support/ghost
 import ../test_support/revues
-import ../test_support/steps { headline, open_stored, refuse_the_book, say_yes, without }
+import ../test_support/steps {
+  click_each, headline, obstacles, open_stored, refuse_the_book, say_yes, without,
+}
 
 with test_tabs
 
@@ -24,15 +26,14 @@ test "a role that nobody knows or may read is a dead end, until one of the noes 
 test "a role that's only in optional scenes is cut, and insisting on them is what's blamed" {
   tab = without("Tom")
   say_yes(tab, 1)
-  tab.click("No, nor anyone else")
-  wait(1s)
+  click_each(tab, ["No, nor anyone else"])
   while tab.count(css(".replies")) > 0 { say_yes(tab, 1) }
   expect tab.count(css(".cuts li")) == 2
 
   tab.click("Try to keep The Billabong")
   refuse_the_book(tab)
   expect tab.is_visible("Nobody is left to play Swagman, who is needed in scene 3.")
-  expect tab.texts(css(".obstacles li")).last() == "Keep 8. The Billabong"
+  expect obstacles(tab).last() == "Keep 8. The Billabong"
   expect not tab.has_text(css(".obstacles"), "Sergeant Doyle")
   expect tab.has_text(css(".answers"), "Wen knows Sergeant Doyle")
   expect not tab.has_text(css(".answers"), "Swagman")
@@ -45,7 +46,7 @@ test "each answer is shown once, and all of them can still be forgotten" {
   for name in ["Ann", "Bob"] { ghost.reply_on_reading(tab, name, "No") }
 
   expect headline(tab) == "There's no way through yet."
-  expect tab.texts(css(".obstacles li")) == [
+  expect obstacles(tab) == [
     "Ann doesn't know Ghost",
     "Bob doesn't know Ghost",
     "Ann may not read Ghost from the book",
@@ -79,7 +80,7 @@ test "a cut that would lose a kept scene is named, along with just the answers t
 
   expect tab.texts(css(".why"))
     == ["You've cut scene 3, but it's needed by scene 8, which must stay."]
-  expect tab.texts(css(".obstacles li")) == ["Keep 8. The Billabong", "Cut 3. The Swagman's Yarn"]
+  expect obstacles(tab) == ["Keep 8. The Billabong", "Cut 3. The Swagman's Yarn"]
   tab.click(each("Take back: Keep 8. The Billabong", "Take back: Cut 3. The Swagman's Yarn"))
   expect headline(tab) == "Does Wen know the part of Sergeant Doyle?"
 }
@@ -97,7 +98,7 @@ test "so is the cut of a scene that has since been made required" {
   }
 
   expect tab.texts(css(".why")) == ["You've cut scene 2, but it's no longer optional."]
-  expect tab.texts(css(".obstacles li")) == ["Cut 2. Two"]
+  expect obstacles(tab) == ["Cut 2. Two"]
 }
 
 test "a cut that takes away the time for a change is worth a second thought" {
@@ -128,13 +129,6 @@ const put_one_back = "Put a scene back, by taking back one of your cuts."
 fn explanation(tab: BrowserTab) -> List<Text> { tab.texts(css(".dead-end p:not(.eyebrow)")) }
 
 fn chart_length(tab: BrowserTab) -> List<Text> { tab.texts(css(".chart h3 small")) }
-
-fn click_each(tab: BrowserTab, controls: [Str]) {
-  for control in controls {
-    tab.click(control)
-    wait(1s)
-  }
-}
 
 test "with nobody left for a role, the advice is to try the crew" {
   tab = ghost.without_cy(ghost.play())
@@ -178,7 +172,7 @@ test "with every scene cut, a cut that can't be made is named too, but the advic
     "You've cut “Interval”, but it's no longer optional. Every scene with somebody in it would have to be cut, so nothing would be left to play.",
     put_one_back,
   ]
-  expect tab.texts(css(".obstacles li")) == ["Cut Interval", "Cut 1. One", "Cut 2. Two"]
+  expect obstacles(tab) == ["Cut Interval", "Cut 1. One", "Cut 2. Two"]
   expect tab.count(css(".chart")) == 0
 }
 

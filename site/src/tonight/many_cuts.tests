@@ -1,8 +1,10 @@
 // Shows that have too many sets of cuts for the search to try.
-import test_tabs { BrowserTab, css, wait }
+import test_tabs { BrowserTab }
 import ../rules/play { Play }
 import ../test_support/revues
-import ../test_support/steps { headline, open_stored, rows, say_yes, without }
+import ../test_support/steps {
+  click_each, cuts, figures, headline, open_stored, rows, say_yes, without,
+}
 
 with test_tabs
 
@@ -19,15 +21,10 @@ test "a question has the warning if the search for an offer reached its limit, a
   expect tab.is_visible(warning) == (scenes == 16)
 }
 
-fn figures(tab: BrowserTab) -> List<Text> { tab.texts(css(".summary dd")) }
-
-fn cuts(tab: BrowserTab) -> List<Text> { tab.texts(css(".cuts li div")) }
-
 fn refuse_everything(tab: BrowserTab) {
   while tab.is_visible("No, nor anyone else") {
     expect not headline(tab).contains("from the book")
-    tab.click("No, nor anyone else")
-    wait(1s)
+    click_each(tab, ["No, nor anyone else"])
   }
 }
 

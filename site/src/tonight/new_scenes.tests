@@ -1,9 +1,11 @@
 // What's asked once a role has gained a scene.
 import json
-import test_tabs { BrowserTab, css, open_tab, wait }
+import test_tabs { BrowserTab, css, open_tab }
 import ../rules/sketch { add_scene }
 import ../test_support/ghost
-import ../test_support/steps { headline, refuse_the_book, rows, say_yes }
+import ../test_support/steps {
+  answers, click_each, figures, headline, obstacles, refuse_the_book, rows, say_yes,
+}
 
 with test_tabs
 
@@ -26,8 +28,6 @@ fn write_in(tab: BrowserTab, title: Str, is_optional: Bool = false) {
   tab.click("Tonight")
 }
 
-fn said(tab: BrowserTab) -> List<Text> { tab.texts(css(".answers li")) }
-
 test "a cover is asked about a new scene, also after a reload" {
   tab = with_bob_covering()
   write_in(tab, "Three")
@@ -35,7 +35,7 @@ test "a cover is asked about a new scene, also after a reload" {
   expect headline(tab) == "Does Bob know the part of Ghost in scene 3, “Three”?"
   expect tab.count(css(".pencil .confirmed")) == 0
   expect tab.count(css(".bar.is-cover")) == 2 and tab.count(css(".bar.is-asked")) == 1
-  expect said(tab) == ["Ann doesn't know Ghost", "Bob knows Ghost in scenes 1 and 2"]
+  expect answers(tab) == ["Ann doesn't know Ghost", "Bob knows Ghost in scenes 1 and 2"]
 }
 
 test "after a yes they play it" {
@@ -43,7 +43,7 @@ test "after a yes they play it" {
   write_in(tab, "Three")
   if each(false, true) { tab.press("y") } else { say_yes(tab, 1) }
   expect rows(tab, ".cast") == ["Ghost | Bob for Cy | 1, 2, 3"]
-    and said(tab)[1] == "Bob knows Ghost"
+    and answers(tab)[1] == "Bob knows Ghost"
 }
 
 test "a no is a dead end if the scene is required" {
@@ -52,7 +52,7 @@ test "a no is a dead end if the scene is required" {
   tab.click("No")
   refuse_the_book(tab)
   expect tab.texts(css(".why")) == ["Nobody is left to play Ghost, who is needed in scene 3."]
-  expect tab.texts(css(".obstacles li")) == [
+  expect obstacles(tab) == [
     "Ann doesn't know Ghost",
     "Bob knows Ghost only in scenes 1 and 2",
     "Ann may not read Ghost from the book",
@@ -65,7 +65,7 @@ test "an offer to read a new scene is a no to that scene alone" {
   write_in(tab, "Three")
   tab.click("No, but could read it")
   expect rows(tab, ".cast") == ["Ghost | Bob for Cy | 1, 2, 3 Reads 3 from the book"]
-  expect said(tab)[1..]
+  expect answers(tab)[1..]
     == ["Bob knows Ghost only in scenes 1 and 2", "Bob may read Ghost from the book"]
 }
 
@@ -90,11 +90,11 @@ test "if it's optional it's cut, and the old scenes are still known" {
   }
 
   expect rows(tab, ".cast") == ["Ghost | Bob for Cy | 1, 2"]
-  expect tab.texts(css(".summary dd")) == ["4:00", "1", "0", "1"]
+  expect figures(tab) == ["4:00", "1", "0", "1"]
 
   write_in(tab, "Four")
   expect headline(tab) == "Does Bob know the part of Ghost in scene 4, “Four”?"
-  expect said(tab)[1] == "Bob knows Ghost in scenes 1 and 2, but not in scene 3"
+  expect answers(tab)[1] == "Bob knows Ghost in scenes 1 and 2, but not in scene 3"
 }
 
 test "several new scenes are one question, and can be ticked one by one" {
@@ -122,9 +122,8 @@ test "that nobody else knows a new scene says nothing of the rest of the part" {
   tab = ghost.without_cy(ghost.play())
   ghost.reply(tab, "Ann", "Yes, all of it")
   write_in(tab, "Three", is_optional: true)
-  tab.click("No, nor anyone else")
-  wait(1s)
-  expect said(tab)
+  click_each(tab, ["No, nor anyone else"])
+  expect answers(tab)
     == ["Ann knows Ghost only in scenes 1 and 2", "Bob doesn't know Ghost in scene 3"]
   expect headline(tab) == "The show goes on."
 

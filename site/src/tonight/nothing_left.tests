@@ -3,7 +3,7 @@ import test_tabs { css }
 import ../rules/play { Scene }
 import ../rules/sketch { add_scene }
 import ../test_support/ghost
-import ../test_support/steps { headline, refuse_the_book }
+import ../test_support/steps { cuts, figures, headline, refuse_the_book }
 
 with test_tabs
 
@@ -25,8 +25,8 @@ test "one scene is enough" {
   ghost.reply(tab, "Ann", "1. One")
   expect tab.is_visible("Settle for that")
   ghost.reply(tab, "Bob", "No")
-  expect tab.texts(css(".cuts li div")) == ["2. Two 2 min"]
-  expect tab.texts(css(".summary dd")) == ["2:00", "1", "0", "1"]
+  expect cuts(tab) == ["2. Two 2 min"]
+  expect figures(tab) == ["2:00", "1", "0", "1"]
 }
 
 test "a play with nobody in any scene doesn't go on either" {

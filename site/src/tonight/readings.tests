@@ -1,15 +1,11 @@
 // Going on with the book, from the question to the call sheet.
 import json
-import test_tabs { BrowserTab, css, wait }
+import test_tabs { BrowserTab, css }
 import ../rules/play { Play, Scene }
 import ../test_support/ghost
-import ../test_support/steps { headline, rows, say_yes, without }
+import ../test_support/steps { all_answers, figures, headline, rows, say_yes, without }
 
 with test_tabs
-
-fn said(tab: BrowserTab) -> List<Text> { tab.texts(css(".obstacles li, .answers li")) }
-
-fn figures(tab: BrowserTab) -> List<Text> { tab.texts(css(".summary dd")) }
 
 fn with_nobody_knowing() -> BrowserTab {
   tab = ghost.without_cy(ghost.play())
@@ -28,7 +24,7 @@ test "if nobody knows the part, somebody who may read it goes on" {
   tab = with_bob_reading()
   if each(false, true) { tab.reload() }
   expect figures(tab) == ["4:00", "1", "0", "0"]
-  expect said(tab) == [
+  expect all_answers(tab) == [
     "Ann doesn't know Ghost",
     "Bob doesn't know Ghost",
     "Ann may not read Ghost from the book",
@@ -63,7 +59,7 @@ test "each way to answer about reading records what it says, and nothing else" {
   tab = with_nobody_knowing()
   if control.size == 1 { tab.press(control) } else { tab.click(control) }
   tab.reload()
-  expect said(tab)
+  expect all_answers(tab)
     == ["Ann doesn't know Ghost", "Bob doesn't know Ghost"]
       + added.map(it => "{it} Ghost from the book")
 }
@@ -77,14 +73,15 @@ test "a double click doesn't refuse two readers" {
 test "another night has forgotten who may read, and nobody has come to know the part" {
   tab = with_bob_reading()
   for control in [each("Start a new night", "Cy is back"), "Cy is out"] { tab.click(control) }
-  expect said(tab) == ["Ann doesn't know Ghost", "Bob doesn't know Ghost"]
+  expect all_answers(tab) == ["Ann doesn't know Ghost", "Bob doesn't know Ghost"]
   expect headline(tab) == "Could Ann read Ghost from the book tonight?"
 }
 
 test "taking back an approval asks about reading again, and not about knowing" {
   tab = with_bob_reading()
   tab.click("Take back: Bob may read Ghost from the book")
-  expect headline(tab) == "Could Bob read Ghost from the book tonight?" and said(tab).size == 3
+  expect headline(tab) == "Could Bob read Ghost from the book tonight?"
+    and all_answers(tab).size == 3
 }
 
 fn with_ann_offering() -> BrowserTab {
@@ -95,7 +92,7 @@ fn with_ann_offering() -> BrowserTab {
 
 test "an early offer is a no and an approval, which can be settled for" {
   tab = with_ann_offering()
-  expect said(tab) == ["Ann doesn't know Ghost", "Ann may read Ghost from the book"]
+  expect all_answers(tab) == ["Ann doesn't know Ghost", "Ann may read Ghost from the book"]
   expect headline(tab) == "Does Bob know the part of Ghost?"
   expect tab.texts(css(".pencil footer p")) == [
     "You could already go on, with 1 cover and no cuts.",
@@ -236,7 +233,6 @@ test "in the sample, Wen reads the Sergeant and nothing is cut" {
     is_yes = question == "Could Wen read Sergeant Doyle from the book tonight?"
       or (question.starts_with("Does") and not question.contains("Sergeant Doyle"))
     tab.press(if is_yes { "y" } else { "n" })
-    wait(1s)
   }
 
   expect figures(tab)[0] == "1:20:00" and figures(tab)[3] == "0"
