@@ -1,5 +1,5 @@
-// What holds of all three forms.
-import test_tabs { BrowserTab, css }
+// What holds of all three forms, and what they do about changes from another tab.
+import test_tabs { BrowserTab, css, open_tab }
 import ../test_support/steps { click_each, open_editor, pause }
 
 with test_tabs
@@ -201,4 +201,45 @@ test "going on after one change doesn't cover a removal that follows it" {
   click_each(first, ["Go on with mine"])
   first.click("Save")
   expect second.is_visible(form)
+}
+
+test "a form outlives the removal, in another tab, of what it's editing" {
+  (first, second) = (open_tab("/"), open_tab("/"))
+  for tab in [first, second] { tab.click("The play") }
+  first.click("Edit The Billabong")
+  for name in ["The Billabong", "The Swagman's Yarn"] {
+    second.click("Edit {name}")
+    second.click("Remove")
+  }
+
+  first.click("Go on with mine")
+  first.click("Save")
+  expect second.texts(css(".scene-row")).last() == "9. The BillabongOptional Ghost and Swagman 5:00"
+}
+
+test "a form that was left open doesn't wipe out a dependency that another tab has added" {
+  (first, second) = (open_editor(), open_editor())
+  for tab in [first, second] { tab.click("Edit The Last Coach") }
+  second.type("Depends on", "woolshed")
+  second.press("enter")
+  second.focus("Save")
+  second.click("Save")
+
+  first.type("Title", "Finale")
+  first.click("Save")
+  expect second.texts(css(".depends")).last() == "Depends on scenes 5 and 9"
+  expect first.value("Title") == "Finale"
+}
+
+test "nor does it remove somebody from a play that another tab has put in its place" {
+  (first, second) = (open_editor(), open_editor())
+  first.click("Edit Marg")
+  for control in ["Start over", "With a blank play", "Replace it", "Add an actor"] {
+    second.click(control)
+  }
+
+  second.type("Name", "Zed")
+  second.click("Save")
+  first.click("Remove")
+  expect second.is_visible("Edit Zed")
 }

@@ -3,9 +3,7 @@ import test_tabs { BrowserTab, css, open_tab }
 import ../rules/play { Play, Scene }
 import ../rules/sketch { add_scene }
 import ../test_support/ghost
-import ../test_support/steps {
-  all_answers, click_each, cuts_with_buttons, figures, headline, obstacles, rows, say_yes, without,
-}
+import ../test_support/steps { all_answers, click_each, cuts_with_buttons, figures, headline, rows, say_yes, without }
 
 with test_tabs
 
@@ -129,7 +127,7 @@ test "one of two cuts is taken back by itself" {
     and cuts_with_buttons(tab) == ["6. Dot's Proposal Your cut 4 min Put it back"]
 }
 
-test "the scenes that depend on a cut go too, and trying to keep one is a dead end" {
+test "the scenes that depend on a cut go too, as the list says beforehand" {
   tab = without_tom()
   expect tab.texts(css(".optional.screen-only li div")) == [
     "3. The Swagman's Yarn 4 min. It would take scene 8 with it.",
@@ -144,12 +142,6 @@ test "the scenes that depend on a cut go too, and trying to keep one is a dead e
       "3. The Swagman's Yarn Your cut 4 min Put it back",
       "8. The Billabong 5 min. It depends on scene 3. Try to keep it",
     ]
-
-  click_each(tab, ["Try to keep The Billabong"])
-  expect obstacles(tab) == ["Keep 8. The Billabong", "Cut 3. The Swagman's Yarn"]
-  click_each(tab, ["Take back: Cut 3. The Swagman's Yarn"])
-  expect figures(tab)[0] == "1:20:00" and tab.is_disabled("Cut The Swagman's Yarn tonight")
-  expect not tab.is_disabled("Cut The Billabong tonight")
 }
 
 test "a scene that a required one needs, however indirectly, can't be cut" {
@@ -163,15 +155,6 @@ test "a scene that a required one needs, however indirectly, can't be cut" {
     "3. Three 1 min. It's needed by scene 4, which must stay.",
   ]
   expect tab.is_disabled("Cut Two tonight") and tab.is_disabled("Cut Three tonight")
-}
-
-test "cutting the last scene with anybody in it is a dead end, and not an empty show" {
-  tab = ghost.without_cy(ghost.play(interval: "15", is_optional: true))
-  ghost.reply(tab, "Ann", "Yes, all of it")
-  click_each(tab, ["Cut One tonight", "Cut Two tonight"])
-  expect tab.texts(css(".why"))
-    == ["Every scene with somebody in it would have to be cut, so nothing would be left to play."]
-  expect obstacles(tab) == ["Cut 1. One", "Cut 2. Two"]
 }
 
 test "after settling, a cut doesn't bring back the question that was waved aside" {

@@ -3,9 +3,7 @@ import json
 import test_tabs { BrowserTab, css, open_tab }
 import ../rules/sketch { add_scene }
 import ../test_support/ghost
-import ../test_support/steps {
-  answers, click_each, figures, headline, obstacles, refuse_the_book, rows, say_yes,
-}
+import ../test_support/steps { answers, click_each, figures, headline, obstacles, refuse_the_book, rows, say_yes }
 
 with test_tabs
 

@@ -1,10 +1,9 @@
-// Shows that have too many sets of cuts for the search to try.
+// What the page shows when the search reaches its limit, as it does with too many sets of cuts to
+// try. If it then finds nothing, see dead_end.tests.
 import test_tabs { BrowserTab }
 import ../rules/play { Play }
 import ../test_support/revues
-import ../test_support/steps {
-  click_each, cuts, figures, headline, open_stored, rows, say_yes, without,
-}
+import ../test_support/steps { click_each, cuts, figures, headline, open_stored, rows, say_yes, without }
 
 with test_tabs
 
