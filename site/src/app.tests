@@ -61,7 +61,7 @@ test "nothing is cut off on a phone" {
   for part in ["html", ".roles"] { expect not tab.overflows_horizontally(css(part)) }
 }
 
-test "nor is a call sheet with a reader" {
+test "a call sheet with a reader isn't cut off on a phone" {
   tab = without("Tom")
   tab.resize(360, 740)
   tab.click("No, nor anyone else")
@@ -70,7 +70,7 @@ test "nor is a call sheet with a reader" {
   for part in ["html", ".cast"] { expect not tab.overflows_horizontally(css(part)) }
 }
 
-test "nor is the reason that a scene can't be cut by itself" {
+test "the note that a scene would take another with it isn't cut off on a phone" {
   tab = without("Tom")
   tab.resize(360, 740)
   say_yes(tab, 3)
@@ -99,7 +99,7 @@ test "any play that can be read is drawn, with any answers" (play: Play, night: 
 }
 
 // A generated Play seldom has a scene.
-test "so is a play with scenes, whose roles have been half answered for" {
+test "a play with scenes is drawn, though its roles have been only half answered for" {
   set_time_limit(120s)
   seed = u32(each(0..40))
   (play, night) = if seed < 30 { serial_world(seed) } else { reading_world(seed) }

@@ -52,7 +52,7 @@ test "a play and answers that were stored before anybody could read still load" 
   expect tab.count(css(".answers li")) == 6
 }
 
-test "so do answers from before a scene could be cut by hand" {
+test "answers that were stored before a scene could be cut by hand still load" {
   tab = open_tab("/")
   for control in ["Tom is out", "Yes, all of it"] { tab.click(control) }
   now = tab.stored(:local, "prompt-book") else panic("nothing was stored")

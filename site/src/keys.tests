@@ -37,7 +37,7 @@ test "a stray Y while ticking scenes doesn't vouch for the whole part" {
   expect tab.is_visible("Which scenes does Wen know?") and tab.count(css(".answers li")) == 0
 }
 
-test "nor does it after a click beside the ticks" {
+test "a stray Y after a click beside the ticks doesn't vouch for the whole part" {
   tab = without("Tom")
   tab.click("Only some scenes")
   tab.click(css("label", text: "7. The Lock-Up"))

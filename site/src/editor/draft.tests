@@ -15,7 +15,7 @@ test "blank times follow the scene's length, and a blank line is skipped" {
     == [Entrance { role: dot, on: 0, off: 150 }]
 }
 
-test "each mistake gets its own sentence" {
+test "each mistake in a scene's form gets its own sentence" {
   play = sample.play()
   (title, length, on, off, message) = each(
     (" ", "5", "", "", "Give the scene a title."),

@@ -72,7 +72,7 @@ test "a copy in which a scene depends on one that doesn't exist is refused" {
     and tab.is_disabled("Undo")
 }
 
-test "such a copy that an earlier version let in is kept, with its other dependencies" {
+test "a stored play that depends on a missing scene still loads, with its other dependencies" {
   tab = open_tab("/")
   tab.store(:local, "prompt-book", "\{\"play\":{with_a_missing_scene()}}")
   tab.reload()

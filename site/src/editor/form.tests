@@ -122,7 +122,7 @@ test "the browser asks before a reload just when a form has changes" {
   expect tab.browser_messages().has("Leave site?") == is_changed
 }
 
-test "it also asks while the play's title is half typed" {
+test "the browser asks before a reload while the play's title is half typed" {
   tab = open_editor()
   tab.type("Title of the play", "Hamlet")
   is_entered = each(false, true)
@@ -231,7 +231,7 @@ test "a form that was left open doesn't wipe out a dependency that another tab h
   expect first.value("Title") == "Finale"
 }
 
-test "nor does it remove somebody from a play that another tab has put in its place" {
+test "a form that was left open doesn't remove somebody from a play that another tab has put in its place" {
   (first, second) = (open_editor(), open_editor())
   first.click("Edit Marg")
   for control in ["Start over", "With a blank play", "Replace it", "Add an actor"] {

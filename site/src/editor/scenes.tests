@@ -95,7 +95,7 @@ test "a scene that's typed under Depends on, but not chosen, isn't dropped in si
   expect tab.texts(css(".depends"))[3] == "Depends on scenes 4, 5 and 7"
 }
 
-test "a search that has been cleared doesn't hold up Save" {
+test "a search under Depends on that has been cleared doesn't hold up Save" {
   tab = open_editor()
   tab.click("Edit The Trial")
   tab.type("Depends on", "Wool")

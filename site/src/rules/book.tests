@@ -96,7 +96,7 @@ test "a cut lasts until everyone is back, or it's all forgotten" {
   expect book.night.decisions().is_empty() and book.play == sample.play()
 }
 
-test "it outlasts an edit to its scene, and goes when that's removed" {
+test "a cut outlasts an edit to its scene, and goes when that's removed" {
   var book = without_tom()
   billabong = copy book.play.scenes[8]
   book.hear(:cut(billabong.id))

@@ -98,17 +98,23 @@ fn expect_cheapest(play: Play, night: Night, outlook: Outlook) {
   expect found is none or unavoidable_bottleneck(play, night) is none
 }
 
-test "it does so too with close changes and chains of cuts" (seed: u32, outlook: Outlook) {
+test "the search finds the cheapest night with close changes and chains of cuts" (
+  seed: u32,
+  outlook: Outlook,
+) {
   (play, night) = serial_world(seed)
   expect_cheapest(play, night, outlook)
 }
 
-test "and with costumes that have to change hands" (seed: u32, outlook: Outlook) {
+test "the search finds the cheapest night with costumes that have to change hands" (
+  seed: u32,
+  outlook: Outlook,
+) {
   (play, night) = shared_world(seed)
   expect_cheapest(play, night, outlook)
 }
 
-test "and with readings, of which it takes the fewest and then the shortest" (
+test "the search finds the cheapest night with the fewest readings, and then the shortest" (
   seed: u32,
   outlook: Outlook,
 ) {
@@ -116,7 +122,7 @@ test "and with readings, of which it takes the fewest and then the shortest" (
   expect_cheapest(play, night, outlook)
 }
 
-test "those plays include some with several readings, and some with a cut as well" {
+test "the search finds the cheapest night with several readings, and with a reading and a cut" {
   set_time_limit(120s)
   var several = 0, with_cuts = 0, partly_known = 0
   for seed in 0..900 {
@@ -133,12 +139,15 @@ test "those plays include some with several readings, and some with a cut as wel
   expect min(several, min(with_cuts, partly_known)) >= 20
 }
 
-test "and with the stage manager's own cuts" (seed: u32, outlook: Outlook) {
+test "the search finds the cheapest night with the stage manager's own cuts" (
+  seed: u32,
+  outlook: Outlook,
+) {
   (play, night) = cutting_world(seed)
   expect_cheapest(play, night, outlook)
 }
 
-test "those include cuts of intervals, cuts that stop the show, and cuts that take other scenes along" {
+test "the search is right about own cuts of intervals, that stop the show or that take others along" {
   set_time_limit(120s)
   var intervals = 0, stopped = 0, chains = 0
   for seed in 0..800 {
@@ -167,7 +176,7 @@ fn eased(play: Play, seconds: Int) -> Play {
   changed
 }
 
-test "these plays include some that turn on one second, and some that lose a long chain" {
+test "the search finds the cheapest night in plays that turn on one second or lose a long chain" {
   set_time_limit(120s)
   var one_short = 0, exact = 0, long_chains = 0
   for seed in 0..1600 {

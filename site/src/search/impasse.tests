@@ -50,7 +50,7 @@ fn allowing_books(play: Play, scenes: [SceneId]) -> Play {
   lenient
 }
 
-test "it blames scenes just when books there would do it, and comes only when no book can" {
+test "a dead end blames scenes just when books there would do it, and comes only when no book can" {
   set_time_limit(120s)
   var blamed = 0, several = 0, with_costumes = 0
   for seed in 0..2000 {
@@ -90,7 +90,7 @@ fn could_lose(play: Play, night: Night, id: SceneId) -> Bool {
   })
 }
 
-test "it blames just the cuts that can't be made, and gives the usual reasons after any other" {
+test "a dead end blames just the cuts that can't be made, and gives the usual reasons after others" {
   set_time_limit(120s)
   var barred = 0, with_costumes = 0
   for seed in 0..1000 {

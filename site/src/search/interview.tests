@@ -48,7 +48,7 @@ test "the interview finds a casting exactly when the whole truth allows one" (
   }
 }
 
-test "it ends with as few readings as the whole truth allows, and asks about one only when it must" (
+test "the interview ends with the fewest readings there can be, and asks about one only if it must" (
   world: u32,
   seed: u32,
 ) {
@@ -65,7 +65,7 @@ test "it ends with as few readings as the whole truth allows, and asks about one
   expect night.reads.is_empty() or fewest?.0 != 0
 }
 
-test "after a cut, it carries on to a show without that scene whenever the whole truth allows one" (
+test "after a cut, the interview finds a show without that scene if the whole truth allows one" (
   world: u32,
   seed: u32,
 ) {

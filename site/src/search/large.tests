@@ -55,7 +55,7 @@ test "a large play is recast without running out of effort, when half the answer
   }
 }
 
-test "so is one in which nobody knows the missing actor's roles, with a reading for no other" {
+test "a large play is recast within the limit when only the missing actor's roles have to be read" {
   seed = each(0..4)
   play = epic(u32(seed))
   missing = play.actors.key_at(seed)
@@ -72,7 +72,7 @@ test "so is one in which nobody knows the missing actor's roles, with a reading 
   expect night.reads.all((cover, _) => play.roles[cover.role].usual_actor == missing)
 }
 
-test "so is one whose optional scenes the stage manager cuts, one after another" {
+test "a large play is recast within the limit as its optional scenes are cut, one after another" {
   set_time_limit(120s)
   seed = each(0..4)
   play = epic(u32(seed))
@@ -93,7 +93,7 @@ test "so is one whose optional scenes the stage manager cuts, one after another"
   expect night.cut.size >= 8
 }
 
-test "with too little effort to finish, it still suggests something and says that it was cut short" {
+test "with too little effort to finish, the search suggests something and says it was cut short" {
   play = epic(4)
   progress = next_step(play, Night { out: Set.of([play.actors.key_at(4)]) }, steps: 2000)
   expect progress.was_cut_short and progress.step is :asking(_)

@@ -112,13 +112,13 @@ test "a revue that cuts alone would save always has a way on offer, and never ne
   }
 }
 
-test "an offer of cuts doesn't stop it from looking for covers instead" {
+test "an offer of cuts doesn't stop the search from looking for covers instead" {
   play = revues.revue(0)
   :asking(asking) = next_step(play, revues.without_ann(play)).step else panic("nothing was asked")
   expect asking.fallback is not none and asking.draft.casting.cuts.is_empty()
 }
 
-test "nor is the book needed when a required scene has to be covered as well" {
+test "past the limit, a cover for a required scene and some cuts are found before the book" {
   var play = revues.singer()
   usual_actor = sketch.actor(play, "Ann")
   host = play.add_role(Role { name: "Host", usual_actor, change: 60 })

@@ -11,7 +11,9 @@ fn price_of_cuts(play: Play, found: Casting) -> Int {
   play.scenes.filter(it => found.cuts.has(it.id)).sum(prices.cut)
 }
 
-test "with no covers to call on, it finds cuts as cheap as trying everything does" (seed: u32) {
+test "with no covers to call on, the makeshift finds cuts as cheap as trying everything does" (
+  seed: u32,
+) {
   (play, given) = if seed % 2 == 0 { serial_world(seed) } else { cutting_world(seed) }
   night = Night { out: given.out, kept: given.kept, cut: given.cut }
   lowest = plain_search.lowest_price(play, night, it => (0, price_of_cuts(play, it), 0))
@@ -19,7 +21,7 @@ test "with no covers to call on, it finds cuts as cheap as trying everything doe
     == lowest?.1
 }
 
-test "whatever it finds keeps the rules, with covers and shared costumes too" {
+test "whatever the makeshift finds keeps the rules, with covers and shared costumes too" {
   set_time_limit(120s)
   var with_both = 0
   for seed in 0..1500 {
@@ -35,7 +37,7 @@ test "whatever it finds keeps the rules, with covers and shared costumes too" {
   expect with_both >= 100
 }
 
-test "it finds a way through a revue" (seed: u32) {
+test "the makeshift finds a way through a revue" (seed: u32) {
   set_time_limit(120s)
   play = revues.revue(seed)
   expect casting(play, revues.without_ann(play), :confirmed_only, allowance) is not none

@@ -97,7 +97,7 @@ test "the interview ends in a call sheet, though half the answers that aren't ne
   expect next_step(play, night).step is :ready(plan) and plan.night.reads.is_empty()
 }
 
-test "it does so too if the casting needs readers, and nobody else knows anything" {
+test "the interview ends in a call sheet if it needs readers, and nobody else knows anything" {
   set_time_limit(120s)
   var rng = random.new(u32(each(0..10))), planted = Casting {}
   var play = company(7, edit rng)

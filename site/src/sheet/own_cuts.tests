@@ -3,7 +3,9 @@ import test_tabs { BrowserTab, css, open_tab }
 import ../rules/play { Play, Scene }
 import ../rules/sketch { add_scene }
 import ../test_support/ghost
-import ../test_support/steps { all_answers, click_each, cuts_with_buttons, figures, headline, rows, say_yes, without }
+import ../test_support/steps {
+  all_answers, click_each, cuts_with_buttons, figures, headline, rows, say_yes, without,
+}
 
 with test_tabs
 
@@ -38,7 +40,7 @@ test "an optional scene is cut with no question, until it's put back" {
   expect figures(tab) == ["4:00", "1", "0", "0"] and all_answers(tab) == ["Ann knows Ghost"]
 }
 
-test "the cut is in no saved copy, and has gone by the next night" {
+test "your own cut is in no saved copy, and has gone by the next night" {
   tab = with_ann_covering()
   click_each(tab, [
     "The play", "Save a copy", "Tonight", "Cut Two tonight", "The play", "Save a copy",
@@ -50,14 +52,14 @@ test "the cut is in no saved copy, and has gone by the next night" {
   expect rows(tab, ".cast") == ["Ghost | Ann for Cy | 1, 2"]
 }
 
-test "forgetting it all forgets the cut too" {
+test "forgetting it all forgets your own cut too" {
   tab = with_ann_covering()
   click_each(tab, ["Cut Two tonight", "Forget it all"])
   ghost.reply(tab, "Ann", "Yes, all of it")
   expect figures(tab) == ["4:00", "1", "0", "0"] and all_answers(tab) == ["Ann knows Ghost"]
 }
 
-test "a reader has less to read, on the card and in the message, until it's undone" {
+test "a cut leaves a reader less to read, on the card and in the message, until it's undone" {
   tab = ghost.without_cy(with_two_optional())
   for name in ["Ann", "Bob"] { ghost.reply(tab, name, "No") }
   ghost.reply_on_reading(tab, "Ann", "No")

@@ -76,7 +76,7 @@ test "the sheet says what a prompter would see" (seed: u32) {
   expect_prompters_sheet(some_plan(seed) else return)
 }
 
-test "it does so with splits, with cuts, and with 0, 59 and 60 seconds to spare" {
+test "the sheet agrees with a prompter on splits, on cuts, and with 0, 59 and 60 seconds to spare" {
   set_time_limit(120s)
   plans = List.filled_by(500, seed => some_plan(u32(seed))).filter_map(plan => plan)
   for plan in plans { expect_prompters_sheet(plan) }
@@ -87,7 +87,7 @@ test "it does so with splits, with cuts, and with 0, 59 and 60 seconds to spare"
   expect plans.count(plan => plan.casting.cuts.size > 0 and tight_changes(plan).size > 0) >= 10
 }
 
-test "it does so with handovers that have 0, 59 and 60 seconds to spare" {
+test "the sheet agrees with a prompter on handovers that have 0, 59 and 60 seconds to spare" {
   set_time_limit(120s)
   plans = List.filled_by(1000, seed => shared_plan(u32(seed))).filter_map(plan => plan)
   for plan in plans { expect_prompters_sheet(plan) }
@@ -96,7 +96,7 @@ test "it does so with handovers that have 0, 59 and 60 seconds to spare" {
   for spare in [0, 59, 60] { expect spares.count(it => it == spare) >= 10 }
 }
 
-test "it does so with readings of a whole part, of some of it, and of half a split" {
+test "the sheet agrees with a prompter on readings of a whole part, of some of it, and of half a split" {
   set_time_limit(120s)
   plans = plans_with_readers(600)
   for plan in plans { expect_prompters_sheet(plan) }
@@ -107,7 +107,7 @@ test "it does so with readings of a whole part, of some of it, and of half a spl
   expect read.count(it => it.is_split) >= 10
 }
 
-test "it does so with the stage manager's own cuts" {
+test "the sheet agrees with a prompter on the stage manager's own cuts" {
   set_time_limit(120s)
   plans = plans_with_own_cuts(300)
   for plan in plans { expect_prompters_sheet(plan) }
@@ -180,18 +180,18 @@ test "the page shows and copies what a prompter would see" with test_tabs {
   expect_prompters_page(some_plan(u32(each(0..60))) else return)
 }
 
-test "it does so too when costumes change hands" with test_tabs {
+test "the page agrees with a prompter when costumes change hands" with test_tabs {
   set_time_limit(120s)
   plans = List.filled_by(150, seed => shared_plan(u32(seed))).filter_map(plan => plan)
   expect_prompters_page(plans.filter(plan => prompter.handovers(plan).size > 1)[each(0..12)])
 }
 
-test "and when somebody reads" with test_tabs {
+test "the page agrees with a prompter when somebody reads" with test_tabs {
   set_time_limit(120s)
   expect_prompters_page(plans_with_readers(80)[each(0..12)])
 }
 
-test "and when the stage manager has cut a scene" with test_tabs {
+test "the page agrees with a prompter when the stage manager has cut a scene" with test_tabs {
   set_time_limit(120s)
   expect_prompters_page(plans_with_own_cuts(60)[each(0..12)])
 }

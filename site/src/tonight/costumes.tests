@@ -32,7 +32,7 @@ test "the costume isn't blamed for a scene that nobody knows" {
   expect tab.texts(css(".why")) == ["Nobody is left to play Ghost, who is needed in scene 2."]
 }
 
-test "with time enough, the handover is on the sheet, in the message and on both cards" {
+test "with time enough, a handover is on the sheet, in the message and on both cards" {
   (interval, length, row, has) = each(
     ("5:00", "9:00", "Ghost Tight | Ann | Bob | 2:00 | 5:00 | 5:00", "5 min (tight)"),
     ("5:59", "9:59", "Ghost Tight | Ann | Bob | 2:00 | 5:00 | 5:59", "5 min 59 s (tight)"),

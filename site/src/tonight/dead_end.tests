@@ -9,7 +9,9 @@ import ../rules/sketch { actor, add_scene, role, scene }
 import ../search/interview { next_step }
 import ../test_support/ghost
 import ../test_support/revues
-import ../test_support/steps { click_each, cuts, figures, headline, obstacles, open_stored, refuse_the_book, say_yes, without }
+import ../test_support/steps {
+  click_each, cuts, figures, headline, obstacles, open_stored, refuse_the_book, say_yes, without,
+}
 import ../test_support/worlds { cutting_world, every_choice }
 
 with test_tabs
@@ -75,7 +77,7 @@ test "a role that's only in optional scenes is cut, and insisting on them is wha
   expect not tab.has_text(css(".answers"), "Swagman")
 }
 
-test "each answer is shown once, and all of them can still be forgotten" {
+test "at a dead end each answer is shown once, and all of them can still be forgotten" {
   tab = ghost.without_cy(ghost.play())
   ghost.reply(tab, "Ann", "No")
   ghost.reply(tab, "Bob", "No")
@@ -93,7 +95,7 @@ test "each answer is shown once, and all of them can still be forgotten" {
   expect headline(tab) == "Does Ann know the part of Ghost?"
 }
 
-test "with too few people left, it says so without asking anything" {
+test "with too few people left, the page says so without asking anything" {
   tab = without("Tom")
   for name in ["Dev", "Wen", "Priya"] {
     tab.click("Someone else too")
@@ -157,7 +159,7 @@ test "a cut that would lose a kept scene is named, along with just the answers t
   expect headline(tab) == "Does Wen know the part of Sergeant Doyle?"
 }
 
-test "so is the cut of a scene that has since been made required" {
+test "a dead end names the cut of a scene that has since been made required" {
   play = ghost.play(is_optional: true)
   tab = open_stored(play, Night {
     out: Set.of([actor(play, "Cy")]),
@@ -199,7 +201,7 @@ test "with every scene cut, the only advice is to put one back, and there's no c
   expect tab.count(css(".chart")) == 0
 }
 
-test "with every scene cut, a cut that can't be made is named too, but the advice is the same" {
+test "with every scene cut, a barred cut is named too, but the only advice is to put one back" {
   var play = ghost.play(interval: "15:00", is_optional: true)
   play.save_scene(Scene { ..play.scenes[1], is_optional: true })
   tab = ghost.without_cy(play)
@@ -229,7 +231,7 @@ test "a show isn't cut down to nothing, or to its interval" {
     == ["Every scene with somebody in it would have to be cut, so nothing would be left to play."]
 }
 
-test "one scene is enough" {
+test "one scene is enough for the show to go on" {
   tab = ghost.without_cy(ghost.play(is_optional: true))
   ghost.reply(tab, "Ann", "1. One")
   expect tab.is_visible("Settle for that")
@@ -238,7 +240,7 @@ test "one scene is enough" {
   expect figures(tab) == ["2:00", "1", "0", "1"]
 }
 
-test "if it's for want of time for a handover, the dead end says both" {
+test "if nothing would be left for want of time for a handover, the dead end says both" {
   var play = ghost.play(is_optional: true)
   for at in 0..2 {
     play.save_scene(Scene { ..play.scenes[at], needs: [play.scenes[1 - at].id] })
@@ -252,7 +254,7 @@ test "if it's for want of time for a handover, the dead end says both" {
   expect tab.has_text(css(".why"), "Ghost's costume needs 5 min")
 }
 
-test "a play with nobody in any scene doesn't go on either" {
+test "a play with nobody in any scene is a dead end" {
   var play = sketch.company("Blank", [("Ann", []), ("Cy", [])])
   if each(false, true) { add_scene(edit play, "Interval", "15", []) }
   expect ghost.without_cy(play).texts(css(".why"))
@@ -291,7 +293,7 @@ test "a search that gives up says only that no way has turned up, with the warni
 
 // The chart under a dead end.
 
-test "the chart leaves out a cut, and shows the clash that it led to" {
+test "a dead end's chart leaves out a cut, and shows the clash that it led to" {
   var play = revues.singer(3)
   play.save_scene(Scene { ..play.scenes[2], is_optional: false })
   var night = revues.without_ann(play)

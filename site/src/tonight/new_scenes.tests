@@ -3,7 +3,9 @@ import json
 import test_tabs { BrowserTab, css, open_tab }
 import ../rules/sketch { add_scene }
 import ../test_support/ghost
-import ../test_support/steps { answers, click_each, figures, headline, obstacles, refuse_the_book, rows, say_yes }
+import ../test_support/steps {
+  answers, click_each, figures, headline, obstacles, refuse_the_book, rows, say_yes,
+}
 
 with test_tabs
 
@@ -36,7 +38,7 @@ test "a cover is asked about a new scene, also after a reload" {
   expect answers(tab) == ["Ann doesn't know Ghost", "Bob knows Ghost in scenes 1 and 2"]
 }
 
-test "after a yes they play it" {
+test "a cover plays a new scene after a yes to it" {
   tab = with_bob_covering()
   write_in(tab, "Three")
   if each(false, true) { tab.press("y") } else { say_yes(tab, 1) }
@@ -44,7 +46,7 @@ test "after a yes they play it" {
     and answers(tab)[1] == "Bob knows Ghost"
 }
 
-test "a no is a dead end if the scene is required" {
+test "a no to a new scene is a dead end if the scene is required" {
   tab = with_bob_covering()
   write_in(tab, "Three")
   tab.click("No")
@@ -79,7 +81,7 @@ test "a reader is asked whether they know a new scene, before being given the bo
   expect rows(tab, ".cast") == ["Ghost | Ann for Cy | 1, 2, 3 Reads {read} from the book"]
 }
 
-test "if it's optional it's cut, and the old scenes are still known" {
+test "after a no to an optional new scene it's cut, and the old scenes are still known" {
   tab = with_bob_covering()
   write_in(tab, "Three", is_optional: true)
   match each("No", "No, nor anyone else", "n") {

@@ -32,7 +32,7 @@ test "if nobody knows the part, somebody who may read it goes on" {
   ]
 }
 
-test "the table, the announcement, the card and the message all say so" {
+test "the table, the announcement, the card and the message all say who reads from the book" {
   tab = with_bob_reading()
   if each(false, true) { tab.reload() }
   expect rows(tab, ".cast") == ["Ghost | Bob for Cy | 1, 2 Reads 1, 2 from the book"]
@@ -90,7 +90,7 @@ fn with_ann_offering() -> BrowserTab {
   tab
 }
 
-test "an early offer is a no and an approval, which can be settled for" {
+test "an early offer to read is a no and an approval, which can be settled for" {
   tab = with_ann_offering()
   expect all_answers(tab) == ["Ann doesn't know Ghost", "Ann may read Ghost from the book"]
   expect headline(tab) == "Does Bob know the part of Ghost?"
@@ -103,13 +103,13 @@ test "an early offer is a no and an approval, which can be settled for" {
   expect rows(tab, ".cast") == ["Ghost | Ann for Cy | 1, 2 Reads 1, 2 from the book"]
 }
 
-test "it isn't taken up if somebody knows the part" {
+test "an offer to read isn't taken up if somebody knows the part" {
   tab = with_ann_offering()
   ghost.reply(tab, "Bob", "Yes, all of it")
   expect rows(tab, ".cast") == ["Ghost | Bob for Cy | 1, 2"] and tab.count(css(".reading")) == 0
 }
 
-test "nor does settling take it up, if a cut would do" {
+test "settling doesn't take up an offer to read, if a cut would do" {
   tab = without("Tom")
   say_yes(tab, 1)
   expect headline(tab) == "Does Wen know the part of Swagman?"
@@ -189,7 +189,7 @@ test "a reader can share a role, with a split and a handover like anybody else's
   expect rows(tab, ".handovers") == ["Ghost Tight | Bob | Ann | 2:00 | 5:00 | 5:00"]
 }
 
-test "but not if the costume is a second short" {
+test "a reader can't share a role if the costume is a second short" {
   tab = sharing_with_a_reader("4:59")
   expect headline(tab) == "There's no way through yet."
   expect tab.texts(css(".why")) == [
@@ -202,7 +202,7 @@ fn tick_in_two(tab: BrowserTab, tick: Str) {
   for control in ["The play", "Edit Two", tick, "Save", "Tonight"] { tab.click(control) }
 }
 
-test "a scene's tick outranks an approval, and is named if it's all that's in the way" {
+test "a tick against books outranks an approval, and is named if it's all that's in the way" {
   tab = with_bob_reading()
   tick_in_two(tab, "No books in this scene")
   expect headline(tab) == "There's no way through yet."
@@ -219,7 +219,7 @@ test "a scene's tick outranks an approval, and is named if it's all that's in th
     == [false, true]
 }
 
-test "it isn't blamed if nobody may read anyway" {
+test "a tick against books isn't blamed if nobody may read anyway" {
   tab = with_nobody_knowing()
   ghost.reply_on_reading(tab, "Ann", "No, nor anyone else")
   tick_in_two(tab, "No books in this scene")

@@ -3,7 +3,9 @@
 import test_tabs { BrowserTab }
 import ../rules/play { Play }
 import ../test_support/revues
-import ../test_support/steps { click_each, cuts, figures, headline, open_stored, rows, say_yes, without }
+import ../test_support/steps {
+  click_each, cuts, figures, headline, open_stored, rows, say_yes, without,
+}
 
 with test_tabs
 
@@ -36,7 +38,7 @@ test "the Singer goes on with two cuts and no reading, however many scenes the C
   expect cuts(tab) == ["2. Singer 2 2 min", "3. Ghost 3 5 min"]
 }
 
-test "its first question offers those cuts" {
+test "the Singer's first question offers to settle for the two cuts" {
   set_time_limit(120s)
   tab = without_ann(revues.singer())
   expect tab.is_visible("You could already go on, with 0 covers and scenes 2 and 3 cut.")
