@@ -1,0 +1,155 @@
+// How an answer is recorded or taken back, and how the night ends.
+part of night
+
+pub fn Night.answer(edit self, play: Play, question: Question, is_yes: Bool) {
+  match question {
+    :knows(cover) if is_yes => {
+      all = play.scenes_with(cover.role)
+      @answer_scenes(play, cover, all, all)
+    }
+    :knows(cover) => @knows[cover] = :nothing
+    :knows_scenes(cover, asked) =>
+      @answer_scenes(play, cover, asked, if is_yes { asked } else { [] })
+    :may_split(role) => @splits[role] = is_yes
+    :may_read(cover) => @reads[cover] = is_yes
+  }
+}
+
+// Records which of the `asked` scenes of a role are known. What was said of the others stands.
+pub fn Night.answer_scenes(
+  edit self,
+  play: Play,
+  cover: Cover,
+  asked: [SceneId],
+  known: [SceneId],
+) {
+  claim identical(self, Night { ..old self, knows: @knows })
+  claim every other: Cover {
+    other == cover or identical(@knows.get(other), (old @knows).get(other))
+  }
+
+  claim if has_no_empty_answer(old self, play) { has_no_empty_answer(self, play) }
+  claim every scene in play.scenes {
+    said_of(self, cover, scene.id)
+      == if scene.has(cover.role) and asked.has(scene.id) {
+        some(known.has(scene.id))
+      } else {
+        said_of(old self, cover, scene.id)
+      }
+  }
+
+  claim is_ruled_out(self, cover)
+    == (is_ruled_out(old self, cover) and not is_in_any(play, cover.role, asked))
+
+  answered = play.scenes_with(cover.role).filter(scene => asked.has(scene))
+  if answered.is_empty() { return }
+  var said = Map<SceneId, Bool>()
+  for at, scene in play.scenes {
+    invariant every id: SceneId {
+      said.get(id)
+        == if not has_scene(play.scenes[..at], id) {
+          none
+        } else if answered.has(id) {
+          some(known.has(id))
+        } else {
+          said_of(self, cover, id)
+        }
+    }
+
+    said[scene.id] = if answered.has(scene.id) {
+      known.has(scene.id)
+    } else {
+      @knows_scene(cover, scene.id) else continue
+    }
+  }
+
+  @knows[cover] = :by_scene(said)
+}
+
+// Answers no for everybody who is here and hasn't been asked about this role.
+pub fn Night.rule_out_the_rest(edit self, play: Play, role: RoleId) {
+  claim identical(self, Night { ..old self, knows: @knows })
+  claim every cover, said in old @knows { @knows.get(cover) == said }
+  claim every cover: Cover {
+    if not (old @knows).has(cover) {
+      @knows.get(cover)
+        == if could_be_asked(self, play, role, cover) { some(Knowledge.nothing) } else { none }
+    }
+  }
+
+  for actor, _ in play.actors {
+    invariant every cover: Cover {
+      if not (old @knows).has(cover) {
+        is_done = could_be_asked(self, play, role, cover) and not _rest.has(cover.actor)
+        @knows.get(cover) == if is_done { some(Knowledge.nothing) } else { none }
+      }
+    }
+
+    if @out.has(actor) or actor == play.roles.get(role)?.usual_actor { continue }
+    _ = @knows.get_or_insert(Cover { actor, role }, :nothing)
+  }
+}
+
+// The same for these scenes alone.
+pub fn Night.rule_out_the_rest_in(edit self, play: Play, role: RoleId, scenes: [SceneId]) {
+  claim identical(self, Night { ..old self, knows: @knows })
+  claim if has_no_empty_answer(old self, play) { has_no_empty_answer(self, play) }
+  claim every cover: Cover {
+    has_noes_added(play, old self, self, cover, scenes, could_be_asked(self, play, role, cover))
+  }
+
+  for actor, _ in play.actors {
+    invariant identical(self, Night { ..old self, knows: @knows })
+    invariant if has_no_empty_answer(old self, play) { has_no_empty_answer(self, play) }
+    invariant every cover: Cover {
+      is_done = could_be_asked(self, play, role, cover) and not _rest.has(cover.actor)
+      has_noes_added(play, old self, self, cover, scenes, is_done)
+    }
+
+    if @out.has(actor) or actor == play.roles.get(role)?.usual_actor { continue }
+    cover = Cover { actor, role }
+    @answer_scenes(play, cover, @unasked(cover, scenes), [])
+  }
+}
+
+// Refuses the book to everybody who is here and hasn't been asked about reading this role.
+pub fn Night.rule_out_other_readers(edit self, play: Play, role: RoleId) {
+  claim identical(self, Night { ..old self, reads: @reads })
+  claim every cover: Cover {
+    is_added = could_be_asked(self, play, role, cover) and not (old @reads).has(cover)
+    @reads.get(cover) == if is_added { some(false) } else { (old @reads).get(cover) }
+  }
+
+  for actor, _ in play.actors {
+    invariant every cover: Cover {
+      is_done = could_be_asked(self, play, role, cover) and not _rest.has(cover.actor)
+      is_added = is_done and not (old @reads).has(cover)
+      @reads.get(cover) == if is_added { some(false) } else { (old @reads).get(cover) }
+    }
+
+    if @out.has(actor) or actor == play.roles.get(role)?.usual_actor { continue }
+    _ = @reads.get_or_insert(Cover { actor, role }, false)
+  }
+}
+
+pub fn Night.take_back(edit self, decision: Decision) {
+  match decision {
+    :knowledge(cover) => @knows.retain((other, _) => other != cover)
+    :split(role) => @splits.retain((other, _) => other != role)
+    :reading(cover) => @reads.retain((other, _) => other != cover)
+    :keep(scene) => @kept.retain(other => other != scene)
+    :cut(scene) => @cut.retain(other => other != scene)
+  }
+}
+
+// Who knows what is still true tomorrow, but an approval was only for the night that it was given.
+pub fn Night.start_another(edit self) {
+  claim @out.is_empty() and has_no_choices(self) and @knows == old @knows
+
+  self = Night { knows: @knows, reads: Map(), cut: Set() }
+}
+
+pub fn Night.mark_well(edit self, actor: ActorId) {
+  @out.swap_remove(actor)
+  if @out.is_empty() { @start_another() }
+}
