@@ -56,7 +56,7 @@ pub fn after(play: Play, was: Night, remark: Remark) -> Night {
       night.cut.add(scene)
     }
     :take_back(decision) => night.take_back(decision)
-    :forget_all => night = Night { out: night.out, reads: Map(), cut: Set() }
+    :forget_all => night = Night { out: night.out }
     :settle => night.is_settled = true
     :keep_asking => {}
   }

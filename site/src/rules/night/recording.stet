@@ -66,7 +66,16 @@ pub fn Night.answer_scenes(
   @knows[cover] = :by_scene(said)
 }
 
-// Answers no for everybody who is here and hasn't been asked about this role.
+// Whom "nor anyone else" speaks for: everybody who is here, but for the role's usual actor.
+fn Night.possible_covers(self, play: Play, role: RoleId) -> List<Cover> {
+  claim every cover: Cover { result.has(cover) == could_be_asked(self, play, role, cover) }
+
+  play.actors.keys()
+    .filter(actor => not @out.has(actor) and actor != play.roles.get(role)?.usual_actor)
+    .map(actor => Cover { actor, role })
+}
+
+// Answers no for each possible cover who hasn't been asked about this role.
 pub fn Night.rule_out_the_rest(edit self, play: Play, role: RoleId) {
   claim identical(self, Night { ..old self, knows: @knows })
   claim every cover, said in old @knows { @knows.get(cover) == said }
@@ -77,16 +86,16 @@ pub fn Night.rule_out_the_rest(edit self, play: Play, role: RoleId) {
     }
   }
 
-  for actor, _ in play.actors {
+  covers = @possible_covers(play, role)
+  for at, next in covers {
     invariant every cover: Cover {
       if not (old @knows).has(cover) {
-        is_done = could_be_asked(self, play, role, cover) and not _rest.has(cover.actor)
+        is_done = covers[..at].has(cover)
         @knows.get(cover) == if is_done { some(Knowledge.nothing) } else { none }
       }
     }
 
-    if @out.has(actor) or actor == play.roles.get(role)?.usual_actor { continue }
-    _ = @knows.get_or_insert(Cover { actor, role }, :nothing)
+    _ = @knows.get_or_insert(next, :nothing)
   }
 }
 
@@ -98,21 +107,19 @@ pub fn Night.rule_out_the_rest_in(edit self, play: Play, role: RoleId, scenes: [
     has_noes_added(play, old self, self, cover, scenes, could_be_asked(self, play, role, cover))
   }
 
-  for actor, _ in play.actors {
+  covers = @possible_covers(play, role)
+  for at, next in covers {
     invariant identical(self, Night { ..old self, knows: @knows })
     invariant if has_no_empty_answer(old self, play) { has_no_empty_answer(self, play) }
     invariant every cover: Cover {
-      is_done = could_be_asked(self, play, role, cover) and not _rest.has(cover.actor)
-      has_noes_added(play, old self, self, cover, scenes, is_done)
+      has_noes_added(play, old self, self, cover, scenes, covers[..at].has(cover))
     }
 
-    if @out.has(actor) or actor == play.roles.get(role)?.usual_actor { continue }
-    cover = Cover { actor, role }
-    @answer_scenes(play, cover, @unasked(cover, scenes), [])
+    @answer_scenes(play, next, @unasked(next, scenes), [])
   }
 }
 
-// Refuses the book to everybody who is here and hasn't been asked about reading this role.
+// Refuses the book to each possible cover who hasn't been asked about reading this role.
 pub fn Night.rule_out_other_readers(edit self, play: Play, role: RoleId) {
   claim identical(self, Night { ..old self, reads: @reads })
   claim every cover: Cover {
@@ -120,15 +127,14 @@ pub fn Night.rule_out_other_readers(edit self, play: Play, role: RoleId) {
     @reads.get(cover) == if is_added { some(false) } else { (old @reads).get(cover) }
   }
 
-  for actor, _ in play.actors {
+  covers = @possible_covers(play, role)
+  for at, next in covers {
     invariant every cover: Cover {
-      is_done = could_be_asked(self, play, role, cover) and not _rest.has(cover.actor)
-      is_added = is_done and not (old @reads).has(cover)
+      is_added = covers[..at].has(cover) and not (old @reads).has(cover)
       @reads.get(cover) == if is_added { some(false) } else { (old @reads).get(cover) }
     }
 
-    if @out.has(actor) or actor == play.roles.get(role)?.usual_actor { continue }
-    _ = @reads.get_or_insert(Cover { actor, role }, false)
+    _ = @reads.get_or_insert(next, false)
   }
 }
 
@@ -146,7 +152,7 @@ pub fn Night.take_back(edit self, decision: Decision) {
 pub fn Night.start_another(edit self) {
   claim @out.is_empty() and has_no_choices(self) and @knows == old @knows
 
-  self = Night { knows: @knows, reads: Map(), cut: Set() }
+  self = Night { knows: @knows }
 }
 
 pub fn Night.mark_well(edit self, actor: ActorId) {
