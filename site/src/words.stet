@@ -1,5 +1,6 @@
 // How things are named in a sentence.
 import ./rules/casting { Casting, Share }
+import ./rules/clock { in_words }
 import ./rules/plan { Plan }
 import ./rules/play { ActorId, Play, RoleId, SceneId }
 import ./rules/readings
@@ -92,4 +93,9 @@ pub fn reading(play: Play, it: Share) -> Text {
 // The headings of the scenes that are cut, in order.
 pub fn cuts(play: Play, casting: Casting) -> List<Text> {
   play.scenes.filter(scene => casting.cuts.has(scene.id)).map(scene => heading(play, scene.id))
+}
+
+// The seconds for a change or a handover, as in "needs 45 s, has 1 min".
+pub fn needs_and_has(needs: Int, has: Int) -> Text {
+  "needs {in_words(needs)}, has {in_words(has)}"
 }

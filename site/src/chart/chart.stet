@@ -4,7 +4,7 @@ import ../desk
 import ../rules/casting { Appearance, Casting, running_time }
 import ../rules/changes
 import ../rules/changes { Change, Cue }
-import ../rules/clock { in_words, stopwatch }
+import ../rules/clock { stopwatch }
 import ../rules/night { Cover, Question }
 import ../rules/play { ActorId, Play }
 import ../rules/readings
@@ -178,6 +178,7 @@ view Bar(
 // A change is drawn at the last moment that it could be made.
 view Changing(id: HtmlName, play: Play, ruler: Ruler, change: Change) {
   live span = ruler.span(change.to.on - change.to.change, change.to.on)
+  live times = words.needs_and_has(change.to.change, max(change.available(), 0))
 
   <div
     class="change"
@@ -186,7 +187,7 @@ view Changing(id: HtmlName, play: Play, ruler: Ruler, change: Change) {
     style.width="{@span.width}%"
     tabindex="-1"
     id={id}
-    data-tip="Into {play.roles[change.to.part.role].name}: needs {in_words(change.to.change)}, has {in_words(max(change.available(), 0))}"
+    data-tip="Into {play.roles[change.to.part.role].name}: {@times}"
   ></div>
 }
 

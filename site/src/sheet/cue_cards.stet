@@ -2,11 +2,12 @@
 // wings.
 import icons { Icon }
 import ../rules/changes { Change }
-import ../rules/clock { in_words, stopwatch }
+import ../rules/clock { stopwatch }
 import ../rules/handovers { Handover }
 import ../rules/play { Play }
 import ../words
-import ./report { Card, handover_line }
+import ./messages { handover_line }
+import ./report { Card }
 
 pub view CueCards(play: Play, cards: List<Card>) {
   if not cards.is_empty() {
@@ -42,9 +43,11 @@ view CueCard(play: Play, card: Card) {
 }
 
 view ChangeLine(change: Change) {
+  live times = words.needs_and_has(change.to.change, change.available())
+
   <li class="change" class.tight={change.is_tight()}>
     <Icon name={icons.shirt}/>
-    "{if change.is_tight() { "Tight change" } else { "Change" }}: needs {in_words(change.to.change)}, has {in_words(change.available())}"
+    "{if change.is_tight() { "Tight change" } else { "Change" }}: {@times}"
   </li>
 }
 

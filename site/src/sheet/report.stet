@@ -1,9 +1,9 @@
-// What the call sheet says about a finished plan, for both the screen and the clipboard.
+// The call sheet's rows and cue cards, which are proved against rules/evening.stet. The sentences
+// that are made of them are in messages.stet.
 import fields
-import ../rules/casting { Casting, Part, Share, running_time }
+import ../rules/casting { Casting, Part, Share }
 import ../rules/changes
 import ../rules/changes { Change, Cue }
-import ../rules/clock { in_words, stopwatch }
 import ../rules/evening { are_shares, has_share, is_share, plays, plays_in, reads_in }
 import ../rules/handovers
 import ../rules/handovers { Handover }
@@ -255,60 +255,4 @@ spec fn is_covering(plan: Plan, actor: ActorId) -> Bool {
   any role, details in plan.play.roles {
     details.usual_actor != actor and plays(plan.play, plan.casting, actor, role)
   }
-}
-
-pub fn length(plan: Plan) -> Text { stopwatch(running_time(plan.play.scenes, plan.casting.cuts)) }
-
-// What's said to the audience before the lights go down. It's none if every role has its own actor.
-pub fn announcement(plan: Plan) -> Text? {
-  play = plan.play
-  recast = Set.of(plan.casting.covers(play).map(share => share.role))
-  var credits = List<Text>()
-  for role in recast {
-    actors = words.actors(play, plan.casting.shares(play, role).map(share => share.actor))
-    verb = if credits.is_empty() { "will be played by" } else { "by" }
-    credits.push("{play.roles[role].name} {verb} {actors}")
-  }
-
-  if credits.is_empty() { return none }
-  warnings = plan.casting.covers(play).filter_map(share => warning(plan, share))
-  "At this performance, {credits.join("; ")}.{warnings.join("")}"
-}
-
-// The audience doesn't know the scenes by number.
-fn warning(plan: Plan, share: Share) -> Text? {
-  (actor, role) = (plan.play.actors[share.actor], plan.play.roles[share.role].name)
-  read = scenes_read(plan, share)
-  if read.is_empty() { return none }
-  what = if read.size == share.scenes.size { role } else { "some of {role}'s lines" }
-  " {actor} will be reading {what} from the book."
-}
-
-// The changes from an ordinary night, to send to the company.
-pub fn as_text(plan: Plan) -> Text {
-  play = plan.play
-  out = words.actors(play, play.actors.keys().filter(actor => plan.night.out.has(actor)))
-  covers = plan.casting.covers(play).map(it => "{play.actors[it.actor]} {words.duty(plan, it)}")
-  tight = tight_changes(plan).map(row => {
-    "{stopwatch(row.at)} {row.actor}, {row.change}: needs {in_words(row.needs)}, has {in_words(row.has)}"
-  })
-
-  [
-    "{play.title}, without {out}\nRunning time {length(plan)}",
-    section("Covers", covers),
-    section("Cuts", words.cuts(play, plan.casting)),
-    section("Tight changes", tight),
-    section("Handovers", handovers.all(play, plan.casting).map(it => handover_line(play, it))),
-  ].join("\n\n")
-}
-
-// A handover as the message and the cue cards put it.
-pub fn handover_line(play: Play, it: Handover) -> Text {
-  who = "{play.roles[it.to.part.role].name}, {play.actors[it.giver]} to {play.actors[it.taker]}"
-  times = "needs {in_words(it.to.change)}, has {in_words(it.available())}"
-  "{who}: free at {stopwatch(it.from.off)}, {times}{if it.is_tight() { " (tight)" } else { "" }}"
-}
-
-fn section(title: Str, lines: [Text]) -> Text {
-  if lines.is_empty() { "{title}: none" } else { "{title}:\n- {lines.join("\n- ")}" }
 }

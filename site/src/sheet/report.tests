@@ -1,5 +1,6 @@
 import test_tabs { css }
 import ../rules/book { Book }
+import ../rules/clock { stopwatch }
 import ../rules/night { Night }
 import ../rules/sketch
 import ../search/interview { next_step }
@@ -8,6 +9,7 @@ import ../test_support/steps
 import ../test_support/worlds {
   cutting_world, reading_world, serial_world, shared_world, small_world,
 }
+import ./messages
 
 // Where the interview ends if every question that's left gets a yes.
 fn finished(play: Play, take night: Night) -> Plan? {
@@ -68,8 +70,8 @@ fn expect_prompters_sheet(plan: Plan) {
       .map(it => (it.role, it.from, it.to, it.at, it.needs, it.has, it.is_tight))
     == prompter.handovers(plan)
       .map(it => (it.role, it.giver, it.taker, it.off, it.needs, it.on - it.off, it.is_tight()))
-  expect announcement(plan) == prompter.speech(plan)
-  expect as_text(plan) == prompter.message(plan)
+  expect messages.announcement(plan) == prompter.speech(plan)
+  expect messages.as_text(plan) == prompter.message(plan)
 }
 
 test "the sheet says what a prompter would see" (seed: u32) {

@@ -9,6 +9,7 @@ import ../rules/plan { Plan }
 import ../rules/play { Scene }
 import ../words
 import ./cue_cards { CueCards }
+import ./messages
 import ./report
 import ./tables { CastTable, HandoverTable, TightTable }
 
@@ -47,9 +48,9 @@ view Summary(plan: Plan) {
     <div class="words">
       <p class="eyebrow">"Call sheet · {plan.play.title}"</p>
       <h2 id="now" tabindex="-1">"The show goes on."</h2>
-      if report.announcement(plan) is some(speech) { <blockquote>"“{speech}”"</blockquote> }
+      if messages.announcement(plan) is some(speech) { <blockquote>"“{speech}”"</blockquote> }
       <div class="row screen-only">
-        <button class="primary" on.click={copy_text(report.as_text(plan))}>
+        <button class="primary" on.click={copy_text(messages.as_text(plan))}>
           <Icon name={icons.clipboard}/>"Copy for the company"
         </button>
         <button on.click={Window.print()}><Icon name={icons.printer}/>"Print"</button>
@@ -59,7 +60,7 @@ view Summary(plan: Plan) {
       </div>
     </div>
     <dl>
-      <div><dt>"Running time"</dt><dd>{report.length(plan)}</dd></div>
+      <div><dt>"Running time"</dt><dd>{messages.length(plan)}</dd></div>
       <div><dt>"Covers"</dt><dd>{plan.casting.covers(plan.play).size}</dd></div>
       <div><dt>"Tight changes"</dt><dd>{report.tight_changes(plan).size}</dd></div>
       <div><dt>"Scenes cut"</dt><dd>{plan.casting.cuts.size}</dd></div>
