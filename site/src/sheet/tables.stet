@@ -1,7 +1,8 @@
 // The call sheet's tables.
+import fields
 import icons { Icon }
 import extra/data_table
-import extra/data_table { Query, column }
+import extra/data_table { Column, Query, column }
 import ../rules/changes { tight_margin }
 import ../rules/clock { in_words, stopwatch }
 import ./report { CastRow, HandoverRow, TightRow }
@@ -44,63 +45,82 @@ pub view CastTable(rows: List<CastRow>) {
 }
 
 pub view TightTable(rows: List<TightRow>) {
-  var query = one_page
-  live columns = [
-    column("actor", "Who"),
-    column("at", "Off at"),
-    column("change", "Change", sortable: false, cell_class: "wrap"),
-    column("needs", "Needs"),
-    column("has", "Has"),
-  ]
-  live table = data_table.table(rows, row => row.id, @columns, @query, on.query: @query = value)
-
-  if rows.is_empty() {
-    <p class="muted">"None. Every change has at least {in_words(tight_margin)} to spare."</p>
-  } else {
-    <p class="muted">
-      "These have less than {in_words(tight_margin)} to spare. Walk through any new ones before the half."
-    </p>
-    <data_table.Table table={@table} label="Tight changes" class="tight-changes">
-      view cell(row, field) {
-        match field {
-          "at" => "{stopwatch(row.at)}"
-          "change" => {
-            "{row.change} " if row.is_new { <span class="badge warning">"New"</span> }
-          }
-          "needs" => "{stopwatch(row.needs)}"
-          "has" => <b>{stopwatch(row.has)}</b>
-          else => "{row.actor}"
-        }
-      }
-    </data_table.Table>
-  }
+  <TimesTable
+    rows={rows}
+    id_of={row => row.id}
+    times_of={row => (row.at, row.needs, row.has)}
+    first_columns={[
+      column("actor", "Who"),
+      column("at", "Off at"),
+      column("change", "Change", sortable: false, cell_class: "wrap"),
+    ]}
+    label="Tight changes"
+    class="tight-changes"
+    intro="These have less than {in_words(tight_margin)} to spare. Walk through any new ones before the half."
+    if_empty="None. Every change has at least {in_words(tight_margin)} to spare."
+    badge_field="change"
+  >
+    view badge(row) {
+      if row.is_new { <span class="badge warning">"New"</span> }
+    }
+  </TimesTable>
 }
 
 pub view HandoverTable(rows: List<HandoverRow>) {
+  <TimesTable
+    rows={rows}
+    id_of={row => row.id}
+    times_of={row => (row.at, row.needs, row.has)}
+    first_columns={[
+      column("role", "Role", cell_class: "wrap"),
+      column("from", "From"),
+      column("to", "To"),
+      column("at", "Free at"),
+    ]}
+    label="Handovers"
+    class="handovers"
+    intro="Each role has one costume, which wardrobe has to get to its next actor."
+    if_empty="None. No costume changes hands."
+    badge_field="role"
+  >
+    view badge(row) {
+      if row.is_tight { <span class="badge warning">"Tight"</span> }
+    }
+  </TimesTable>
+}
+
+// A table of things to be done against the clock. Each row has the fields `at`, `needs` and `has`,
+// which `times_of` gives in that order.
+view TimesTable<T: fields.Fields + Owned + Copy>(
+  rows: List<T>,
+  id_of: fn(T) -> Text,
+  times_of: fn(T) -> (Int, Int, Int),
+  first_columns: List<Column>,
+  label: Str,
+  intro: Str,
+  if_empty: Str,
+  badge_field: Str,
+  badge: view(T),
+  ...div,
+) {
   var query = one_page
-  live columns = [
-    column("role", "Role", cell_class: "wrap"),
-    column("from", "From"),
-    column("to", "To"),
-    column("at", "Free at"),
-    column("needs", "Needs"),
-    column("has", "Has"),
-  ]
-  live table = data_table.table(rows, row => row.id, @columns, @query, on.query: @query = value)
+  live columns = first_columns + [column("needs", "Needs"), column("has", "Has")]
+  live table = data_table.table(rows, id_of, @columns, @query, on.query: @query = value)
 
   if rows.is_empty() {
-    <p class="muted">"None. No costume changes hands."</p>
+    <p class="muted">{if_empty}</p>
   } else {
-    <p class="muted">"Each role has one costume, which wardrobe has to get to its next actor."</p>
-    <data_table.Table table={@table} label="Handovers" class="handovers">
+    <p class="muted">{intro}</p>
+    <data_table.Table table={@table} label={label} ...>
       view cell(row, field) {
+        (at, needs, has) = times_of(row)
         match field {
-          "role" => {
-            "{row.role} " if row.is_tight { <span class="badge warning">"Tight"</span> }
+          "at" => "{stopwatch(at)}"
+          "needs" => "{stopwatch(needs)}"
+          "has" => <b>{stopwatch(has)}</b>
+          _ if field == badge_field => {
+            "{@table.cell_text(row, field)} " badge(row)
           }
-          "at" => "{stopwatch(row.at)}"
-          "needs" => "{stopwatch(row.needs)}"
-          "has" => <b>{stopwatch(row.has)}</b>
           else => "{@table.cell_text(row, field)}"
         }
       }
