@@ -2,7 +2,7 @@ import test_tabs { css, open_tab }
 import ./rules/book { Book }
 import ./rules/night { Night }
 import ./rules/play { Play }
-import ./test_support/steps { figures, open_stored, say_yes, without }
+import ./test_support/steps { click_each, figures, headline, open_stored, say_yes, without }
 import ./test_support/worlds { reading_world, serial_world }
 
 with test_tabs
@@ -12,6 +12,23 @@ test "the first screen lists the company with their roles" {
   expect tab.texts(css(".roll-call li strong"))
     == ["Marg", "Dev", "Priya", "Tom", "Kirra", "Lachie", "Wen"]
   expect tab.texts(css(".roll-call li small"))[6] == "Coach Driver, Shearer and Telegraph Boy"
+}
+
+test "the example in README.md runs as shown" {
+  tab = without("Tom")
+  for question in [
+    "Does Wen know the part of Sergeant Doyle?",
+    "Does Wen know the part of Swagman?",
+    "Does Priya know the part of Shearer?",
+  ] {
+    expect headline(tab) == question
+    click_each(tab, ["Yes, all of it"])
+  }
+
+  expect headline(tab) == "The show goes on." and figures(tab) == ["1:20:00", "3", "4", "0"]
+  expect tab.texts(css("blockquote")) == [
+    "“At this performance, Sergeant Doyle will be played by Wen; Swagman by Wen; Shearer by Priya.”",
+  ]
 }
 
 test "people go on and off the sick list, which outlasts a reload" {

@@ -118,9 +118,7 @@ view TimesTable<T: fields.Fields + Owned + Copy>(
           "at" => "{stopwatch(at)}"
           "needs" => "{stopwatch(needs)}"
           "has" => <b>{stopwatch(has)}</b>
-          _ if field == badge_field => {
-            "{@table.cell_text(row, field)} " badge(row)
-          }
+          _ if field == badge_field => { "{@table.cell_text(row, field)} " badge(row) }
           else => "{@table.cell_text(row, field)}"
         }
       }
